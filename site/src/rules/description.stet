@@ -1,0 +1,39 @@
+// What a card says about a sign, in the words of whoever proposed it.
+import json { Json }
+import ./people { Region }
+
+pub table Part | label: Str {
+  meaning      | "Meaning"
+  handshape    | "Handshape"
+  location     | "Location"
+  movement     | "Movement"
+  expression   | "Facial expression"
+}
+
+pub Part is Json
+
+// These four parts say how a sign is made.
+pub const form_parts: List<Part> = [:handshape, :location, :movement, :expression]
+
+pub data Description {
+  meaning: Text,
+  handshape: Text,
+  location: Text,
+  movement: Text,
+  expression: Text,
+  translation: Text = "",
+  regions: List<Region> = [],
+  users: Text = "",
+}
+
+pub Description is Json
+
+pub fn Description.words(self, part: Part) -> Str {
+  match part {
+    :meaning => @meaning
+    :handshape => @handshape
+    :location => @location
+    :movement => @movement
+    :expression => @expression
+  }
+}

@@ -1,0 +1,89 @@
+// Works out where a sign is confirmed, and whose input is still needed. Nothing here is stored, so
+// no count can go out of date.
+import ./card { Card }
+import ./people { Community, PersonId, Region }
+
+// Returns the contributors whose confirmations count for a region. It goes through the people and
+// not through the confirmations, so one who confirmed several merged proposals is met only once.
+pub fn supporters(community: Community, card: Card, region: Region) -> List<PersonId> {
+  claim every later in 0..result.size {
+    every earlier in 0..later { result[earlier] != result[later] }
+  }
+
+  claim every id in result {
+    community.people.get(id)?.region == region
+      and (any proposal in card.proposals { proposal.confirmed_by.has(id) })
+      and (every proposal in card.proposals { proposal.proposer != id })
+  }
+
+  // Nobody who should count is left out.
+  claim every id, person in community.people {
+    if person.region == region and card.was_confirmed_by(id) and not card.was_proposed_by(id) {
+      result.has(id)
+    }
+  }
+
+  community.people.keys().filter(id => {
+    community.is_from(id, region) and card.was_confirmed_by(id) and not card.was_proposed_by(id)
+  })
+}
+
+pub fn is_confirmed_in(community: Community, card: Card, region: Region) -> Bool {
+  supporters(community, card, region).size >= community.required
+}
+
+pub fn confirmed_regions(community: Community, card: Card) -> List<Region> {
+  claim every region: Region {
+    result.has(region) == is_confirmed_in(community, card, region)
+  }
+
+  Region.all.filter(region => is_confirmed_in(community, card, region))
+}
+
+// How a sign stands in one region.
+pub data Standing {
+  key region: Region,
+  supporters: List<PersonId>,
+  // These people said that they don't sign it this way.
+  differing: List<PersonId>,
+  // These people could still add a confirmation.
+  unasked: List<PersonId>,
+  // A sign is reported in a region if a proposal names it, or someone from there confirms it.
+  is_reported: Bool,
+  missing: Int,
+}
+
+pub fn standing(community: Community, card: Card, region: Region) -> Standing {
+  claim (result.missing == 0) == is_confirmed_in(community, card, region)
+  claim every id in result.unasked {
+    community.is_from(id, region) and not card.was_proposed_by(id) and card.answer_of(id) is none
+  }
+
+  counted = supporters(community, card, region)
+  locals = community.people_from(region).filter(id => not card.was_proposed_by(id))
+  is_named = card.proposals.any(proposal => proposal.description.regions.has(region))
+  Standing {
+    region,
+    differing: locals.filter(id => card.answer_of(id) == :differs),
+    unasked: locals.filter(id => card.answer_of(id) is none),
+    is_reported: is_named or not counted.is_empty(),
+    missing: max(community.required - counted.size, 0),
+    supporters: counted,
+  }
+}
+
+pub fn standings(community: Community, card: Card) -> List<Standing> {
+  Region.all.map(region => standing(community, card, region))
+}
+
+pub fn Standing.is_confirmed(self) -> Bool { @missing == 0 }
+
+pub fn Standing.is_waiting(self) -> Bool { @is_reported and @missing > 0 }
+
+// How many people the region would lack even if all who are left confirmed.
+pub fn Standing.shortfall(self) -> Int { max(@missing - @unasked.size, 0) }
+
+// Returns everyone whose answer could help to confirm the sign where it's still waiting.
+pub fn awaited(community: Community, card: Card) -> List<PersonId> {
+  standings(community, card).filter(it => it.is_waiting()).flat_map(it => it.unasked)
+}
