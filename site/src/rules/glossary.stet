@@ -1,0 +1,71 @@
+// The community's own terms. Regions often have different words for one handshape or one thing, so
+// the glossary records which words mean the same. A word that isn't in it stands for itself.
+import json { Json }
+import text_search
+import unicode
+import ./description { Part }
+
+// `head` is the spelling of the first word in this one's group, which may be its own.
+data Term { name: Text, head: Text }
+
+pub type Glossary { terms: Map<(Part, Text), Term> = Map() }
+pub Glossary is Json
+
+// Words that mean the same, with the usual one first.
+pub data Group { key head: Text, names: List<Text> }
+
+pub fn Glossary.new() -> Glossary { Glossary {} }
+
+// Reduces words to what matters in comparing them. A meaning keeps its accents, since in Portuguese
+// "avó" is a grandmother and "avô" a grandfather.
+pub fn spelling(part: Part, words: Str) -> Text {
+  plain = unicode.name_key(words).replace("-", " ").replace(",", " ").replace(".", " ")
+  spaced = unicode.words(plain).join(" ")
+  if part == :meaning { spaced } else { text_search.fold(spaced) }
+}
+
+// Two wordings mean the same just when they have the same head.
+pub fn Glossary.head(self, part: Part, words: Str) -> Text {
+  spelled = spelling(part, words)
+  @terms.get((part, spelled))?.head else spelled
+}
+
+pub fn Glossary.usual_name(self, part: Part, words: Str) -> Text {
+  @terms.get((part, @head(part, words)))?.name else words
+}
+
+pub fn Glossary.learn(edit self, part: Part, words: Str) {
+  spelled = spelling(part, words)
+  if not @terms.has((part, spelled)) {
+    @terms[(part, spelled)] = Term { name: unicode.trim(words), head: spelled }
+  }
+}
+
+// Records that `other`, with all of its group, is another way to say `usual`.
+pub fn Glossary.link(edit self, part: Part, usual: Str, other: Str) {
+  @learn(part, usual)
+  @learn(part, other)
+  (kept, dropped) = (@head(part, usual), @head(part, other))
+  for (term_part, spelled) in @terms.keys() {
+    if term_part == part and @terms[(part, spelled)].head == dropped {
+      @terms[(part, spelled)].head = kept
+    }
+  }
+}
+
+// Makes a word stand for itself again. It does nothing to a group's usual word.
+pub fn Glossary.unlink(edit self, part: Part, words: Str) {
+  spelled = spelling(part, words)
+  if edit @terms.get((part, spelled)) is some(term) { term.head = spelled }
+}
+
+pub fn Glossary.groups(self, part: Part) -> List<Group> {
+  var names = Map<Text, List<Text>>()
+  for (term_part, spelled), term in @terms {
+    if term_part != part { continue }
+    edit group = names.get_or_insert(term.head, [])
+    group.insert(if spelled == term.head { 0 } else { group.size }, term.name)
+  }
+
+  names.map((head, group) => Group { head, names: group })
+}

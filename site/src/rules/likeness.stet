@@ -1,0 +1,54 @@
+// Tells how two signs are related, by comparing their descriptions through the glossary.
+import ./description { Description, Part, form_parts }
+import ./glossary { Glossary }
+
+pub type Likeness = duplicate | close_variant | other_variant | look_alike | unrelated
+
+// A description with each part reduced to its head in the glossary.
+pub data Signature {
+  meaning: Text,
+  handshape: Text,
+  location: Text,
+  movement: Text,
+  expression: Text,
+}
+
+pub fn signature(glossary: Glossary, description: Description) -> Signature {
+  Signature {
+    meaning: glossary.head(:meaning, description.meaning),
+    handshape: glossary.head(:handshape, description.handshape),
+    location: glossary.head(:location, description.location),
+    movement: glossary.head(:movement, description.movement),
+    expression: glossary.head(:expression, description.expression),
+  }
+}
+
+pub fn Signature.differs(self, other: Signature, part: Part) -> Bool {
+  match part {
+    :meaning => @meaning != other.meaning
+    :handshape => @handshape != other.handshape
+    :location => @location != other.location
+    :movement => @movement != other.movement
+    :expression => @expression != other.expression
+  }
+}
+
+table classify(is_same_meaning: Bool, parts_that_differ: Int) -> Likeness {
+  true  | 0     => :duplicate
+  true  | 1     => :close_variant
+  true  | _     => :other_variant
+  false | 0..=1 => :look_alike
+  false | _     => :unrelated
+}
+
+pub fn compare(first: Signature, second: Signature) -> Likeness {
+  // A variant is never taken for a duplicate, and nor is a sign that means something else.
+  claim (result == :duplicate) == (first == second)
+  claim (result is :look_alike | :unrelated) == (first.meaning != second.meaning)
+
+  classify(first.meaning == second.meaning, form_parts.count(part => first.differs(second, part)))
+}
+
+pub proof fn order_does_not_matter(first: Signature, second: Signature) {
+  claim compare(first, second) == compare(second, first)
+}
