@@ -3,13 +3,11 @@ import json { Json }
 import ./description { Description }
 import ./people { PersonId }
 
-// A card has the id of its first proposal.
 pub type CardId = distinct Int
 
 pub type Answer = confirms | differs
 
 pub data Proposal {
-  key id: CardId,
   proposer: PersonId,
   description: Description,
   confirmed_by: List<PersonId> = [],
@@ -18,12 +16,18 @@ pub data Proposal {
 
 pub Proposal is Json
 
+fn Proposal.without(self, person: PersonId) -> Proposal {
+  Proposal {
+    ..self,
+    confirmed_by: @confirmed_by.filter(other => other != person),
+    differs_for: @differs_for.filter(other => other != person),
+  }
+}
+
 pub type Proposals = List<Proposal> where it.size >= 1
 
-pub data Card { proposals: Proposals }
+pub data Card { key id: CardId, proposals: Proposals }
 pub Card is Json
-
-pub fn Card.id(self) -> CardId { @proposals[0].id }
 
 // This is the wording that the card shows.
 pub fn Card.description(self) -> read Description { @proposals[0].description }
@@ -44,4 +48,25 @@ pub fn Card.answer_of(self, person: PersonId) -> Answer? {
   if @was_confirmed_by(person) { return :confirms }
   if @differs_for(person) { return :differs }
   none
+}
+
+// Once others have vouched for a wording, changing it would put words in their mouths.
+pub fn Card.is_vouched_for(self) -> Bool {
+  @proposals.size > 1 or not @proposals[0].confirmed_by.is_empty()
+}
+
+pub fn Card.involves(self, person: PersonId) -> Bool {
+  @was_proposed_by(person) or @answer_of(person) is not none
+}
+
+// Replaces a person's answer. None takes it back.
+pub fn Card.set_answer(edit self, person: PersonId, answer: Answer?) {
+  claim @id == old @id and @proposals.size == old @proposals.size
+  claim every at, proposal in old @proposals { @proposals[at].description == proposal.description }
+  claim @answer_of(person) == answer
+
+  if @answer_of(person) == answer { return }
+  @proposals = @proposals.map(proposal => proposal.without(person))
+  if answer == :confirms { @proposals[0].confirmed_by.push(person) }
+  if answer == :differs { @proposals[0].differs_for.push(person) }
 }

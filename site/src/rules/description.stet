@@ -37,3 +37,8 @@ pub fn Description.words(self, part: Part) -> Str {
     :expression => @expression
   }
 }
+
+// Whether two descriptions give the sign and its meaning in just the same words.
+pub fn Description.has_words_of(self, other: Description) -> Bool {
+  Part.all.all(part => @words(part) == other.words(part))
+}

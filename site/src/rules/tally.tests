@@ -32,11 +32,11 @@ fn proposal(proposer: PersonId, confirmed_by: List<PersonId>) -> Proposal {
     regions: [:sul],
   }
 
-  Proposal { id: CardId(Int(proposer)), proposer, description, confirmed_by }
+  Proposal { proposer, description, confirmed_by }
 }
 
 fn regions_of(proposals: List<Proposal>) -> List<Region> {
-  confirmed_regions(five_people(), Card { proposals })
+  confirmed_regions(five_people(), Card { id: CardId(1), proposals })
 }
 
 expect regions_of([proposal(ana, [bia, caio])]) == [:sul]
@@ -59,13 +59,18 @@ test "someone who confirmed twice counts once" {
 
 test "input is awaited only where the sign is reported and not yet confirmed" {
   community = five_people()
-  expect awaited(community, Card { proposals: [proposal(ana, [])] }) == [bia, caio]
-  expect awaited(community, Card { proposals: [proposal(ana, [bia, caio])] }) == []
-  expect awaited(community, Card { proposals: [proposal(ana, [bia, davi])] }) == [eva, caio]
+  expect awaited(community, Card { id: CardId(1), proposals: [proposal(ana, [])] }) == [bia, caio]
+  expect awaited(community, Card { id: CardId(1), proposals: [proposal(ana, [bia, caio])] }) == []
+  expect awaited(community, Card { id: CardId(1), proposals: [proposal(ana, [bia, davi])] })
+    == [eva, caio]
 }
 
 test "a region runs short of people once someone says that they sign it differently" {
-  card = Card { proposals: [Proposal { ..proposal(ana, [bia]), differs_for: [caio] }] }
+  card = Card {
+    id: CardId(1),
+    proposals: [Proposal { ..proposal(ana, [bia]), differs_for: [caio] }],
+  }
+
   sul = standing(five_people(), card, :sul)
   expect (sul.missing, sul.shortfall()) == (1, 1)
   expect sul.differing == [caio] and sul.unasked.is_empty()

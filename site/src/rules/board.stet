@@ -1,0 +1,55 @@
+// The whole board. Other modules can read it, but can change it only by the methods in its parts,
+// so the claims below hold whatever the page does.
+import json { Json }
+import unicode
+import ./card { Answer, Card, CardId, Proposal }
+import ./description { Description, Part }
+import ./glossary { Glossary }
+import ./people { Community, Person, PersonId, Region, Required }
+import ./refusal { Refusal }
+
+part board/members, board/proposals
+
+pub type Board {
+  pub readonly community: Community = Community {},
+  pub readonly glossary: Glossary = Glossary(),
+  pub readonly cards: Map<CardId, Card> = Map(),
+  next_id: Int = 1,
+}
+  claim every id, card in @cards { card.id == id and Int(id) < @next_id }
+  claim every id, _ in @community.people { Int(id) < @next_id }
+  // No description is ever removed or reworded, except by its own proposer.
+  claim every pub method except [correct, withdraw] { keeps_descriptions(old @cards, @cards) }
+  // Nobody can carry their confirmations to another region.
+  claim every pub method {
+    every id, person in old @community.people {
+      if @community.people.get(id) is some(now) { now.region == person.region }
+    }
+  }
+
+pub Board is Json
+
+pub spec fn keeps_descriptions(before: Map<CardId, Card>, after: Map<CardId, Card>) -> Bool {
+  every _, card in before {
+    every proposal in card.proposals {
+      any _, now in after { holds(now, proposal.description) }
+    }
+  }
+}
+
+spec fn holds(card: Card, description: Description) -> Bool {
+  any proposal in card.proposals { proposal.description == description }
+}
+
+// Whether every card but one is as it was.
+spec fn keeps_others(before: Map<CardId, Card>, after: Map<CardId, Card>, changed: CardId) -> Bool {
+  every id, card in before { id == changed or after.get(id) == card }
+}
+
+pub fn Board.new() -> Board { Board {} }
+
+fn Board.check_member(self, person: PersonId) {
+  if not @community.people.has(person) { fail Refusal.unknown_person }
+}
+
+fn Board.card(self, id: CardId) -> read Card { @cards.get(id) else fail Refusal.unknown_card }

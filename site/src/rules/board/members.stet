@@ -1,0 +1,34 @@
+// Adding and removing contributors.
+part of board
+
+// Names have to differ, so that one person isn't entered twice by mistake and counted twice.
+fn Board.check_name(self, name: Str, owner: PersonId) {
+  if unicode.trim(name).is_empty() { fail Refusal.blank_name }
+  key = name_key(name)
+  if @community.people.any((id, person) => id != owner and name_key(person.name) == key) {
+    fail Refusal.name_taken
+  }
+}
+
+fn name_key(name: Str) -> Text { unicode.words(unicode.name_key(name)).join(" ") }
+
+pub fn Board.add_person(edit self, name: Str, region: Region) -> PersonId {
+  id = PersonId(@next_id)
+  @check_name(name, id)
+  @community.people[id] = Person { name: unicode.trim(name), region }
+  @next_id += 1
+  id
+}
+
+pub fn Board.rename_person(edit self, id: PersonId, name: Str) {
+  @check_name(name, id)
+  edit person = @community.people.get(id) else fail Refusal.unknown_person
+  person.name = unicode.trim(name)
+}
+
+pub fn Board.remove_person(edit self, id: PersonId) {
+  if @cards.any((_, card) => card.involves(id)) { fail Refusal.person_involved }
+  @community.people.retain((other, _) => other != id)
+}
+
+pub fn Board.set_required(edit self, required: Required) { @community.required = required }

@@ -1,0 +1,65 @@
+// Proposing a sign, and answering someone else's.
+part of board
+
+pub fn is_complete(description: Description) -> Bool {
+  has_words = Part.all.all(part => not glossary.spelling(part, description.words(part)).is_empty())
+  has_words and not description.regions.is_empty()
+}
+
+pub fn Board.propose(edit self, proposer: PersonId, description: Description) -> CardId {
+  claim every id, card in old @cards { @cards.get(id) == card }
+
+  @check_member(proposer)
+  if not is_complete(description) { fail Refusal.incomplete }
+  id = CardId(@next_id)
+  @cards[id] = Card { id, proposals: [Proposal { proposer, description }] }
+  @next_id += 1
+  id
+}
+
+// The translation and who uses the sign can always be corrected. The sign itself can be only until
+// someone has confirmed it.
+pub fn Board.correct(edit self, by: PersonId, id: CardId, description: Description) {
+  claim keeps_others(old @cards, @cards, id)
+  claim if old @cards.get(id) is some(card) and succeeds {
+    card.proposals[0].proposer == by
+      and (not card.is_vouched_for() or description.has_words_of(card.description()))
+  }
+
+  claim if old @cards.get(id) is some(card) {
+    @cards.get(id) is some(now) and now.proposals[1..] == card.proposals[1..]
+  }
+
+  var card = copy @card(id)
+  if card.proposals[0].proposer != by { fail Refusal.not_proposer }
+  if not is_complete(description) { fail Refusal.incomplete }
+  if not description.has_words_of(card.description()) {
+    if card.is_vouched_for() { fail Refusal.vouched_for }
+    card.proposals[0].differs_for.clear()
+  }
+
+  card.proposals[0].description = description
+  @cards[id] = card
+}
+
+pub fn Board.withdraw(edit self, by: PersonId, id: CardId) {
+  claim keeps_others(old @cards, @cards, id)
+  claim if old @cards.get(id) is some(card) and not @cards.has(id) {
+    every proposal in card.proposals { proposal.proposer == by and proposal.confirmed_by == [] }
+  }
+
+  card = @card(id)
+  if card.is_vouched_for() { fail Refusal.vouched_for }
+  if not card.was_proposed_by(by) { fail Refusal.not_proposer }
+  @cards.retain((other, _) => other != id)
+}
+
+pub fn Board.answer(edit self, by: PersonId, id: CardId, answer: Answer?) {
+  claim keeps_others(old @cards, @cards, id)
+
+  @check_member(by)
+  var card = copy @card(id)
+  if card.was_proposed_by(by) { fail Refusal.own_proposal }
+  card.set_answer(by, answer)
+  @cards[id] = card
+}

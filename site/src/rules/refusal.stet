@@ -1,0 +1,12 @@
+// Why the board turned a change down. A change that's refused leaves the board as it was.
+pub table Refusal | message: Str {
+  unknown_person  | "Choose who you are first."
+  unknown_card    | "That card is no longer on the board."
+  blank_name      | "Type a name."
+  name_taken      | "Someone has that name already. If this is another person, add a surname."
+  person_involved | "Someone who has proposed, answered or commented stays on the list."
+  incomplete      | "Describe all four parts, give a meaning and tick a region."
+  own_proposal    | "You proposed this sign, so others have to confirm it."
+  not_proposer    | "Only the person who proposed a card can change it."
+  vouched_for     | "Others have confirmed this description. Propose a variant instead."
+}
