@@ -5,19 +5,30 @@ import unicode
 import ./card { Answer, Card, CardId, Proposal }
 import ./description { Description, Part }
 import ./glossary { Glossary }
+import ./likeness
 import ./people { Community, Person, PersonId, Region, Required }
 import ./refusal { Refusal }
+import ./tally
 
-part board/members, board/proposals
+part board/members, board/merging, board/proposals, board/saving
 
 pub type Board {
   pub readonly community: Community = Community {},
   pub readonly glossary: Glossary = Glossary(),
   pub readonly cards: Map<CardId, Card> = Map(),
+  // Pairs of cards that read alike, but which the editors say are different signs.
+  kept_apart: List<(CardId, CardId)> = [],
   next_id: Int = 1,
 }
   claim every id, card in @cards { card.id == id and Int(id) < @next_id }
   claim every id, _ in @community.people { Int(id) < @next_id }
+  // Two variants never share a card, so one can never stand in for the other.
+  claim every _, card in @cards {
+    every at in 1..card.proposals.size {
+      likeness.signature(@glossary, card.proposals[at].description)
+        == likeness.signature(@glossary, card.proposals[0].description)
+    }
+  }
   // No description is ever removed or reworded, except by its own proposer.
   claim every pub method except [correct, withdraw] { keeps_descriptions(old @cards, @cards) }
   // Nobody can carry their confirmations to another region.
@@ -27,7 +38,12 @@ pub type Board {
     }
   }
 
-pub Board is Json
+fn is_one_sign(glossary: Glossary, card: Card) -> Bool {
+  card.proposals[1..].all(merged => {
+    likeness.signature(glossary, merged.description)
+      == likeness.signature(glossary, card.description())
+  })
+}
 
 pub spec fn keeps_descriptions(before: Map<CardId, Card>, after: Map<CardId, Card>) -> Bool {
   every _, card in before {

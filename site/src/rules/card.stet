@@ -55,6 +55,10 @@ pub fn Card.is_vouched_for(self) -> Bool {
   @proposals.size > 1 or not @proposals[0].confirmed_by.is_empty()
 }
 
+pub fn Card.is_used_by(self, person: PersonId) -> Bool {
+  @was_proposed_by(person) or @was_confirmed_by(person)
+}
+
 pub fn Card.involves(self, person: PersonId) -> Bool {
   @was_proposed_by(person) or @answer_of(person) is not none
 }
@@ -69,4 +73,9 @@ pub fn Card.set_answer(edit self, person: PersonId, answer: Answer?) {
   @proposals = @proposals.map(proposal => proposal.without(person))
   if answer == :confirms { @proposals[0].confirmed_by.push(person) }
   if answer == :differs { @proposals[0].differs_for.push(person) }
+}
+
+// Nothing is added up or thrown away in a merge. The proposals are only put on one card.
+pub fn Card.merged_with(self, other: Card) -> Card {
+  Card { id: @id, proposals: @proposals + other.proposals }
 }

@@ -9,4 +9,10 @@ pub table Refusal | message: Str {
   own_proposal    | "You proposed this sign, so others have to confirm it."
   not_proposer    | "Only the person who proposed a card can change it."
   vouched_for     | "Others have confirmed this description. Propose a variant instead."
+  not_duplicates  | "Only cards with the same meaning and the same four parts can be merged."
+  kept_apart      | "These two were kept apart as different signs."
+  told_apart      | "Someone uses one of these and says the other isn't how they sign it."
+  loses_region    | "A region would lose its confirmation, since a proposer can't count. Get one more there first."
+  not_merged      | "That description isn't a merged one."
+  holds_merge     | "A merged card depends on these words meaning the same. Separate that card first."
 }

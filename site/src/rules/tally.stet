@@ -87,3 +87,19 @@ pub fn Standing.shortfall(self) -> Int { max(@missing - @unasked.size, 0) }
 pub fn awaited(community: Community, card: Card) -> List<PersonId> {
   standings(community, card).filter(it => it.is_waiting()).flat_map(it => it.unasked)
 }
+
+// After a merge, a region's count is the number of people from there who confirmed either card and
+// proposed neither. Someone who confirmed both is one person.
+pub proof fn merging_counts_nobody_twice(
+  community: Community,
+  first: Card,
+  second: Card,
+  region: Region,
+) {
+  claim supporters(community, first.merged_with(second), region).size
+    == community.people.keys().count(id => {
+      community.is_from(id, region)
+        and (first.was_confirmed_by(id) or second.was_confirmed_by(id))
+        and not (first.was_proposed_by(id) or second.was_proposed_by(id))
+    })
+}

@@ -1,0 +1,87 @@
+// Merging duplicates, keeping signs apart, and the glossary that decides which are which.
+part of board
+
+pub fn Board.are_kept_apart(self, first: CardId, second: CardId) -> Bool {
+  @kept_apart.has((first, second)) or @kept_apart.has((second, first))
+}
+
+pub fn Board.signature(self, card: Card) -> likeness.Signature {
+  likeness.signature(@glossary, card.description())
+}
+
+// Says why two cards can't be merged, or returns none if they can.
+pub fn Board.merge_obstacle(self, kept: Card, folded: Card) -> Refusal? {
+  if kept.id == folded.id or @signature(kept) != @signature(folded) { return :not_duplicates }
+  if @are_kept_apart(kept.id, folded.id) { return :kept_apart }
+  if @community.people.any((id, _) => tells_apart(id, kept, folded)) { return :told_apart }
+  merged = kept.merged_with(folded)
+  if loses_region(@community, kept, merged) or loses_region(@community, folded, merged) {
+    return :loses_region
+  }
+
+  none
+}
+
+// Someone who uses one sign and not the other knows of a difference that the words have missed.
+fn tells_apart(person: PersonId, first: Card, second: Card) -> Bool {
+  (first.is_used_by(person) and second.differs_for(person))
+    or (second.is_used_by(person) and first.differs_for(person))
+}
+
+fn loses_region(community: Community, before: Card, after: Card) -> Bool {
+  tally.confirmed_regions(community, before)
+    .any(region => not tally.is_confirmed_in(community, after, region))
+}
+
+pub fn Board.merge(edit self, kept: CardId, folded: CardId) {
+  claim every id, card in old @cards { id == kept or id == folded or @cards.get(id) == card }
+  claim if fails { identical(self, old self) }
+  claim if succeeds {
+    not @cards.has(folded) and @cards[kept] == (old @cards[kept]).merged_with(old @cards[folded])
+  }
+
+  // No region ever loses a confirmed sign to a merge.
+  claim every id, card in old @cards {
+    every region: Region {
+      if succeeds
+          and (id == kept or id == folded)
+          and tally.is_confirmed_in(old @community, card, region) {
+        tally.is_confirmed_in(@community, @cards[kept], region)
+      }
+    }
+  }
+
+  if @merge_obstacle(@card(kept), @card(folded)) is some(refusal) { fail refusal }
+  @cards[kept] = @card(kept).merged_with(@card(folded))
+  @cards.retain((id, _) => id != folded)
+  @kept_apart = @kept_apart.map(((first, second)) => {
+    (if first == folded { kept } else { first }, if second == folded { kept } else { second })
+  })
+}
+
+// Takes a merged proposal off a card, and gives it one of its own, with the answers that it came
+// with.
+pub fn Board.separate(edit self, id: CardId, position: Int) -> CardId {
+  claim keeps_others(old @cards, @cards, id)
+
+  var card = copy @card(id)
+  if not (1 <= position < card.proposals.size) { fail Refusal.not_merged }
+  new_id = CardId(@next_id)
+  @cards[new_id] = Card { id: new_id, proposals: [card.proposals.remove(position)] }
+  @cards[id] = card
+  @next_id += 1
+  @kept_apart.push((id, new_id))
+  new_id
+}
+
+pub fn Board.set_apart(edit self, first: CardId, second: CardId, is_apart: Bool) {
+  @kept_apart.retain(pair => pair != (first, second) and pair != (second, first))
+  if is_apart { @kept_apart.push((first, second)) }
+}
+
+pub fn Board.change_glossary(edit self, change: fn(edit Glossary)) {
+  var changed = copy @glossary
+  change(edit changed)
+  if not @cards.all((_, card) => is_one_sign(changed, card)) { fail Refusal.holds_merge }
+  @glossary = changed
+}

@@ -1,0 +1,29 @@
+import ../fixtures { add_card, ana, bia, davi, mother, six_people }
+
+fn saved_after_a_merge() -> Text {
+  var board = six_people()
+  first = add_card(edit board, ana, [bia])
+  board.change_glossary(it => it.link(:handshape, "Index", "Pointer"))
+  reworded = Description { ..mother, handshape: "Pointer" }
+  board.merge(first, add_card(edit board, davi, [], description: reworded))
+  json.encode(board)
+}
+
+test "a board reads back as it was saved" {
+  expect json.encode(json.decode<Board>(saved_after_a_merge())) == saved_after_a_merge()
+}
+
+test "a file that breaks a rule isn't a board" {
+  saved = saved_after_a_merge()
+  for (from, to) in [
+    (`"handshape":"Pointer"`, `"handshape":"Claw"`),
+    (`"name":"Caio"`, `"name":"bia"`),
+    (`"required":2`, `"required":0`),
+    (`"next_id":9`, `"next_id":7`),
+  ] {
+    expect saved.contains(from)
+    expect json.try_decode<Board>(saved.replace(from, to)) is none
+  }
+
+  expect json.try_decode<Board>(`{}`) is none
+}
