@@ -2,7 +2,7 @@
 // so the claims below hold whatever the page does.
 import json { Json }
 import unicode
-import ./card { Answer, Card, CardId, Proposal }
+import ./card { Answer, Card, CardId, Note, NoteKind, Proposal }
 import ./description { Description, Part }
 import ./glossary { Glossary }
 import ./likeness
@@ -10,7 +10,7 @@ import ./people { Community, Person, PersonId, Region, Required }
 import ./refusal { Refusal }
 import ./tally
 
-part board/members, board/merging, board/proposals, board/saving
+part board/members, board/merging, board/proposals, board/saving, board/stages
 
 pub type Board {
   pub readonly community: Community = Community {},

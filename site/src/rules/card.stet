@@ -26,7 +26,19 @@ fn Proposal.without(self, person: PersonId) -> Proposal {
 
 pub type Proposals = List<Proposal> where it.size >= 1
 
-pub data Card { key id: CardId, proposals: Proposals }
+pub type NoteKind = comment | open_question | settled_question
+pub data Note { author: PersonId, text: Text, kind: NoteKind }
+
+// How far the editors have taken a card. It only counts while some region confirms the sign.
+pub type Progress = undiscussed | discussed | published
+
+pub data Card {
+  key id: CardId,
+  proposals: Proposals,
+  notes: List<Note> = [],
+  progress: Progress = :undiscussed,
+}
+
 pub Card is Json
 
 // This is the wording that the card shows.
@@ -60,8 +72,10 @@ pub fn Card.is_used_by(self, person: PersonId) -> Bool {
 }
 
 pub fn Card.involves(self, person: PersonId) -> Bool {
-  @was_proposed_by(person) or @answer_of(person) is not none
+  @is_used_by(person) or @differs_for(person) or @notes.any(note => note.author == person)
 }
+
+pub fn Card.open_questions(self) -> Int { @notes.count(note => note.kind == :open_question) }
 
 // Replaces a person's answer. None takes it back.
 pub fn Card.set_answer(edit self, person: PersonId, answer: Answer?) {
@@ -77,5 +91,10 @@ pub fn Card.set_answer(edit self, person: PersonId, answer: Answer?) {
 
 // Nothing is added up or thrown away in a merge. The proposals are only put on one card.
 pub fn Card.merged_with(self, other: Card) -> Card {
-  Card { id: @id, proposals: @proposals + other.proposals }
+  Card {
+    id: @id,
+    proposals: @proposals + other.proposals,
+    notes: @notes + other.notes,
+    progress: if Int(other.progress) > Int(@progress) { other.progress } else { @progress },
+  }
 }

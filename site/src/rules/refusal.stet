@@ -15,4 +15,13 @@ pub table Refusal | message: Str {
   loses_region    | "A region would lose its confirmation, since a proposer can't count. Get one more there first."
   not_merged      | "That description isn't a merged one."
   holds_merge     | "A merged card depends on these words meaning the same. Separate that card first."
+  blank_note      | "Write something first."
+  unknown_note    | "That question is no longer on the card."
+  not_confirmed   | "No region has confirmed this sign yet."
+  still_confirmed | "A sign stays confirmed for as long as a region stands behind it."
+  no_discussion   | "Add a note to the discussion first."
+  not_discussed   | "A sign has to be discussed before it's published."
+  open_question   | "Settle the open questions first."
+  has_duplicate   | "This has a likely duplicate. Merge the two, or keep them apart."
+  not_local       | "Only someone from a region that confirmed this sign can unpublish it."
 }

@@ -1,0 +1,77 @@
+import ../fixtures { add_card, ana, bia, caio, davi, eva, flor, mother, six_people }
+
+fn stage_of(board: Board, id: CardId) -> Stage { board.stage(board.cards[id]) }
+
+fn publish(edit board: Board, id: CardId) {
+  board.add_note(ana, id, "We agree.", false)
+  board.move(ana, id, :discussed)
+  board.move(ana, id, :published)
+}
+
+test "a card passes through every stage in turn" {
+  var board = six_people()
+  id = add_card(edit board, ana, [bia])
+  expect board.move(ana, id, :confirmed) fails Refusal.not_confirmed
+  board.answer(caio, id, :confirms)
+  expect stage_of(board, id) == :confirmed
+  expect board.move(ana, id, :proposed) fails Refusal.still_confirmed
+  expect board.move(ana, id, :discussed) fails Refusal.no_discussion
+  expect board.add_note(bia, id, " ", false) fails Refusal.blank_note
+  board.add_note(bia, id, "One tap or two?", true)
+  expect board.move(ana, id, :published) fails Refusal.not_discussed
+  board.move(ana, id, :discussed)
+  expect board.move(ana, id, :published) fails Refusal.open_question
+  board.settle_question(id, 0)
+  board.move(ana, id, :published)
+  expect stage_of(board, id) == :published
+}
+
+test "a published sign that loses its region is on hold until it's confirmed again" {
+  var board = six_people()
+  id = add_card(edit board, ana, [bia, caio])
+  publish(edit board, id)
+  board.answer(bia, id, none)
+  expect stage_of(board, id) == :proposed
+  board.answer(bia, id, :confirms)
+  expect stage_of(board, id) == :published
+}
+
+test "a sign that's reworded while on hold has to be discussed again" {
+  var board = six_people()
+  id = add_card(edit board, ana, [bia, caio])
+  publish(edit board, id)
+  for person in [bia, caio] { board.answer(person, id, none) }
+  board.correct(ana, id, Description { ..mother, location: "Chin" })
+  for person in [bia, caio] { board.answer(person, id, :confirms) }
+  expect stage_of(board, id) == :confirmed
+}
+
+test "a likely duplicate holds up publication, but a variant doesn't" {
+  var board = six_people()
+  id = add_card(edit board, ana, [bia, caio])
+  _ = add_card(edit board, davi, [], description: Description { ..mother, location: "Chin" })
+  twin = add_card(edit board, davi, [])
+  expect publish(edit board, id) fails Refusal.has_duplicate
+  board.set_apart(twin, id, true)
+  board.move(ana, id, :published)
+}
+
+test "only a local can unpublish a local sign" {
+  var board = six_people()
+  id = add_card(edit board, davi, [eva, flor])
+  publish(edit board, id)
+  expect board.move(ana, id, :discussed) fails Refusal.not_local
+  board.move(eva, id, :discussed)
+  expect stage_of(board, id) == :discussed
+}
+
+test "a merge keeps both discussions, and a published sign stays published" {
+  var board = six_people()
+  published = add_card(edit board, ana, [bia, caio])
+  publish(edit board, published)
+  twin = add_card(edit board, davi, [])
+  board.add_note(eva, twin, "Seen in Belém.", false)
+  board.merge(twin, published)
+  expect stage_of(board, twin) == :published
+  expect board.cards[twin].notes.map(note => note.text) == ["Seen in Belém.", "We agree."]
+}
