@@ -14,7 +14,7 @@ part board/members, board/merging, board/proposals, board/saving, board/stages
 
 pub type Board {
   pub readonly community: Community = Community {},
-  pub readonly glossary: Glossary = Glossary(),
+  pub readonly glossary: Glossary = glossary.starter(),
   pub readonly cards: Map<CardId, Card> = Map(),
   // Pairs of cards that read alike, but which the editors say are different signs.
   kept_apart: List<(CardId, CardId)> = [],

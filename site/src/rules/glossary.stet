@@ -3,18 +3,29 @@
 import json { Json }
 import text_search
 import unicode
-import ./description { Part }
+import ./description { Part, form_parts }
+import ./pictures { Picture }
 
 // `head` is the spelling of the first word in this one's group, which may be its own.
-data Term { name: Text, head: Text }
+data Term { name: Text, head: Text, picture: Picture? = none }
 
 pub type Glossary { terms: Map<(Part, Text), Term> = Map() }
 pub Glossary is Json
 
 // Words that mean the same, with the usual one first.
-pub data Group { key head: Text, names: List<Text> }
+pub data Group { key head: Text, names: List<Text>, picture: Picture? }
 
 pub fn Glossary.new() -> Glossary { Glossary {} }
+
+// A new board has a plain name for each drawing, to which the community adds its own.
+pub fn starter() -> Glossary {
+  var glossary = Glossary()
+  for part in form_parts {
+    for picture in pictures.choices(part) { glossary.set_picture(part, picture.label(), picture) }
+  }
+
+  glossary
+}
 
 // Reduces words to what matters in comparing them. A meaning keeps its accents, since in Portuguese
 // "avó" is a grandmother and "avô" a grandfather.
@@ -34,6 +45,10 @@ pub fn Glossary.usual_name(self, part: Part, words: Str) -> Text {
   @terms.get((part, @head(part, words)))?.name else words
 }
 
+pub fn Glossary.picture(self, part: Part, words: Str) -> Picture? {
+  (try @terms.get((part, spelling(part, words)))).picture
+}
+
 pub fn Glossary.learn(edit self, part: Part, words: Str) {
   spelled = spelling(part, words)
   if not @terms.has((part, spelled)) {
@@ -41,16 +56,31 @@ pub fn Glossary.learn(edit self, part: Part, words: Str) {
   }
 }
 
+fn Glossary.regroup(edit self, part: Part, from: Str, to: Str, picture: Picture?) {
+  for (term_part, spelled) in @terms.keys() {
+    edit term = @terms[(term_part, spelled)]
+    if term_part == part and term.head == from { (term.head, term.picture) = (to, picture) }
+  }
+}
+
 // Records that `other`, with all of its group, is another way to say `usual`.
 pub fn Glossary.link(edit self, part: Part, usual: Str, other: Str) {
   @learn(part, usual)
   @learn(part, other)
-  (kept, dropped) = (@head(part, usual), @head(part, other))
-  for (term_part, spelled) in @terms.keys() {
-    if term_part == part and @terms[(part, spelled)].head == dropped {
-      @terms[(part, spelled)].head = kept
-    }
-  }
+  head = @head(part, usual)
+  picture = @picture(part, if @picture(part, usual) is none { other } else { usual })
+  for words in [usual, other] { @regroup(part, @head(part, words), head, picture) }
+}
+
+// Makes a word the usual one of its group.
+pub fn Glossary.prefer(edit self, part: Part, words: Str) {
+  @regroup(part, @head(part, words), spelling(part, words), @picture(part, words))
+}
+
+pub fn Glossary.set_picture(edit self, part: Part, words: Str, picture: Picture?) {
+  @learn(part, words)
+  head = @head(part, words)
+  @regroup(part, head, head, picture)
 }
 
 // Makes a word stand for itself again. It does nothing to a group's usual word.
@@ -67,5 +97,5 @@ pub fn Glossary.groups(self, part: Part) -> List<Group> {
     group.insert(if spelled == term.head { 0 } else { group.size }, term.name)
   }
 
-  names.map((head, group) => Group { head, names: group })
+  names.map((head, group) => Group { head, names: group, picture: @picture(part, group[0]) })
 }

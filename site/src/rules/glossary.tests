@@ -27,3 +27,20 @@ test "unlinking frees one word, and leaves the rest of its group" {
   expect not are_same(glossary, :meaning, "aipim", "mandioca")
   expect are_same(glossary, :meaning, "macaxeira", "mandioca")
 }
+
+test "a group shares its drawing, whichever word brought it" {
+  var glossary = starter()
+  glossary.link(:handshape, "Stone", "Fist")
+  expect glossary.picture(:handshape, "stone") == :hand(:fist)
+  glossary.link(:handshape, "Claw", "Stone")
+  expect glossary.picture(:handshape, "fist") == :hand(:claw)
+  expect glossary.picture(:handshape, "unheard of") is none
+}
+
+test "preferring a word renames its group, and keeps it together" {
+  var glossary = starter()
+  glossary.link(:handshape, "Fist", "Stone")
+  glossary.prefer(:handshape, "Stone")
+  expect glossary.usual_name(:handshape, "fist") == "Stone"
+  expect glossary.groups(:handshape)[0].names == ["Stone", "Fist"]
+}
