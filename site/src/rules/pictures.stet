@@ -53,7 +53,7 @@ pub table Motion | label: Str         | arrow: Str {
 }
 
 pub table Face | label: Str      | brows: Str                             | mouth: Str {
-  neutral      | "Neutral"       | "M44 38H54M66 38H76"                   | "M53 66H67"
+  neutral      | "Neutral"       | "M44 38Q49 36 54 38M66 38Q71 36 76 38" | "M53 66Q60 68 67 66"
   smile        | "Smile"         | "M44 38Q49 35 54 38M66 38Q71 35 76 38" | "M50 63Q60 73 70 63"
   sad          | "Sad face"      | "M44 40 54 36M66 36 76 40"             | "M52 69Q60 61 68 69"
   raised       | "Raised brows"  | "M43 35Q49 29 55 34M65 34Q71 29 77 35" | "M56 66A4 5 0 1 0 64 66A4 5 0 1 0 56 66"

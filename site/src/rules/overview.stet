@@ -1,0 +1,44 @@
+// Everything that the page shows about the cards, worked out once from a board.
+import ./board { Board, Stage }
+import ./card { Card, CardId }
+import ./description { Description }
+import ./likeness { Signature }
+import ./people { PersonId, Region }
+import ./tally { Standing }
+
+pub data Summary {
+  key id: CardId,
+  card: Card,
+  description: Description,
+  signature: Signature,
+  stage: Stage,
+  standings: List<Standing>,
+  confirmed_in: List<Region>,
+  awaited: List<PersonId>,
+}
+
+pub fn summarize(board: Board, card: Card) -> Summary {
+  Summary {
+    id: card.id,
+    card,
+    description: card.description(),
+    signature: board.signature(card),
+    stage: board.stage(card),
+    standings: tally.standings(board.community, card),
+    confirmed_in: tally.confirmed_regions(board.community, card),
+    awaited: tally.awaited(board.community, card),
+  }
+}
+
+pub fn summaries(board: Board) -> List<Summary> {
+  board.cards.map((_, card) => summarize(board, card))
+}
+
+pub fn Summary.reported_in(self) -> List<Region> {
+  @standings.filter(standing => standing.is_reported).map(standing => standing.region)
+}
+
+// This tells a card from its variants, where it's named in a sentence or to a screen reader.
+pub fn Summary.title(self) -> Text {
+  "{@description.meaning} ({@reported_in().map(region => region.code).join(", ")})"
+}

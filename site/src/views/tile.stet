@@ -1,0 +1,40 @@
+// A card as it appears in a column of the board.
+import icons { Icon }
+import ../rules/overview { Summary }
+import ../rules/tally { Standing }
+import ../state
+import ./sketch { Sketch }
+import ./wording
+
+pub view Tile(summary: Summary) {
+  <article class="tile" aria-label={summary.title()}>
+    <div class="picture"><Sketch description={summary.description}/></div>
+    <h3>
+      <span lang="pt-BR">{summary.description.meaning}</span>
+      <small>{summary.description.translation}</small>
+    </h3>
+    <p class="form">{wording.form(summary.description)}</p>
+    <RegionChips standings={summary.standings}/>
+    if not summary.awaited.is_empty() {
+      <p class="awaited">"Ask {wording.names(summary.awaited, conjunction: "or")}"</p>
+    }
+  </article>
+}
+
+pub view RegionChips(standings: [Standing]) {
+  <div class="regions">
+    for standing in standings if standing.is_reported {
+      if standing.is_confirmed() {
+        <span class="region is-confirmed">
+          <Icon name={icons.check}/>
+          {standing.region.label}
+          <span class="sr-only">" confirmed"</span>
+        </span>
+      } else {
+        <span class="region">
+          "{standing.region.label} {standing.supporters.size}/{state.community.required}"
+        </span>
+      }
+    }
+  </div>
+}
