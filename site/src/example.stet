@@ -14,6 +14,8 @@ const contributors: List<(Region, List<Text>)> = [
   (:sul, ["Ingrid", "Vítor", "Gabi"]),
 ]
 
+pub const first_person = PersonId(1)
+
 pub fn board() -> Board {
   build() catch e { panic("the example breaks a rule: {e.message}") }
 }

@@ -1,16 +1,84 @@
-// The board that's open, which is saved in the browser.
+// The board that's open, which is saved in the browser, and who is working on it.
 import json { Json }
 import storage
+import extra/undo
+import widgets/toasts
 import ./example
 import ./rules/board { Board }
-import ./rules/overview
+import ./rules/card { CardId }
+import ./rules/overview { Summary }
+import ./rules/people { PersonId }
+import ./rules/refusal { Refusal }
 
 data Workspace { board: Board }
 Workspace is Json
 
-live store = storage.slot("workspace", Workspace { board: example.board() })
+data Identity { person: PersonId? = none }
+Identity is Json
+
+var history = undo.History<Workspace>.new(max_steps: 50)
+
+// Undoing past another tab's change would erase that change.
+live store = storage.slot(
+  "workspace",
+  Workspace { board: example.board() },
+  on.outside_change: @history.clear(),
+)
+
+live identity = storage.slot("identity", Identity { person: example.first_person })
 
 pub live board = @store.value.board
 pub live community = @board.community
 pub live glossary = @board.glossary
 pub live summaries = overview.summaries(@board)
+pub live can_undo = @history.can_undo()
+pub live can_redo = @history.can_redo()
+
+// The contributor who is at the keyboard, if they're on this board.
+pub live me: PersonId? = if @identity.value.person is some(id) and @community.people.has(id) {
+  id
+} else {
+  none
+}
+
+// The card whose sheet is open.
+pub var opened: CardId? = none
+
+pub fn open(id: CardId) { @opened = id }
+
+pub fn close() { @opened = none }
+
+pub fn act_as(person: PersonId?) { @identity.set(Identity { person }) }
+
+pub fn summary_of(id: CardId) -> Summary? { @summaries.first_where(summary => summary.id == id) }
+
+// Changes the board as one step that can be undone, or says why it couldn't.
+pub fn change(make_change: pure fn(edit Board) fails Refusal) -> ignorable Bool {
+  before = @store.change(workspace => {
+    was = copy workspace
+    make_change(edit workspace.board)
+    was
+  }) catch refusal {
+    toasts.show(refusal.message, kind: :warning)
+    return false
+  }
+
+  if before != @store.value { @history.record(before) }
+  true
+}
+
+// The same, for a change that's made in someone's name.
+pub fn change_as_me(make_change: pure fn(edit Board, PersonId) fails Refusal) -> ignorable Bool {
+  person = @me
+  change(board => make_change(edit board, person else fail Refusal.unknown_person))
+}
+
+pub fn undo() {
+  var workspace = copy @store.value
+  if @history.undo(edit workspace) { @store.set(workspace) }
+}
+
+pub fn redo() {
+  var workspace = copy @store.value
+  if @history.redo(edit workspace) { @store.set(workspace) }
+}

@@ -5,6 +5,7 @@
   gap: 0.4rem;
   padding: 0 0.8rem 0.8rem;
   overflow-wrap: anywhere;
+  cursor: pointer;
 }
 
 .tile:hover, .tile:focus-within { --plays: running }
@@ -22,6 +23,7 @@
 .picture :global(svg) { max-width: 12.5rem }
 
 h3 { display: flex; flex-wrap: wrap; align-items: baseline; gap: 0 0.5rem; font-size: 1.25rem }
+.opener { width: auto; font: inherit; white-space: normal; text-align: start }
 h3 small { font: 400 0.85rem var(--font-sans); color: var(--muted-foreground) }
 .form, .awaited { font-size: 0.8rem; line-height: 1.35; color: var(--muted-foreground) }
 

@@ -7,10 +7,13 @@ import ./sketch { Sketch }
 import ./wording
 
 pub view Tile(summary: Summary) {
-  <article class="tile" aria-label={summary.title()}>
+  <article class="tile" aria-label={summary.title()} on.click={state.open(summary.id)}>
     <div class="picture"><Sketch description={summary.description}/></div>
+    // A press on this button reaches the card's own handler, so the keys can open it too.
     <h3>
-      <span lang="pt-BR">{summary.description.meaning}</span>
+      <button class="plain opener" lang="pt-BR" aria-label="Open {summary.title()}">
+        {summary.description.meaning}
+      </button>
       <small>{summary.description.translation}</small>
     </h3>
     <p class="form">{wording.form(summary.description)}</p>

@@ -1,0 +1,49 @@
+// One card in full, in a sheet at the side of the page.
+import icons { Icon }
+import widgets/dialog
+import ../rules/description { form_parts }
+import ../rules/overview { Summary }
+import ../state
+import ./confirmations { AnswerBox, Confirmations }
+import ./sketch { Sketch }
+
+pub view CardSheet(summary: Summary) {
+  <dialog.Sheet
+    side={:right}
+    class="card-sheet"
+    aria-label={summary.title()}
+    on.close={state.close()}
+  >
+    <div class="title">
+      <h2>
+        <span lang="pt-BR">{summary.description.meaning}</span>
+        <small>{summary.description.translation}</small>
+      </h2>
+      <span class="badge stage">{summary.stage.label}</span>
+      <button class="ghost icon" aria-label="Close" on.click={state.close()}>
+        <Icon name={icons.x}/>
+      </button>
+    </div>
+    <Overview summary={summary}/>
+    <section>
+      <h3>"Where it's confirmed"</h3>
+      <Confirmations summary={summary}/>
+      <AnswerBox summary={summary}/>
+    </section>
+  </dialog.Sheet>
+}
+
+view Overview(summary: Summary) {
+  <div class="picture"><Sketch description={summary.description}/></div>
+  <dl class="facts">
+    for part in form_parts {
+      <div><dt>{part.label}</dt><dd>{summary.description.words(part)}</dd></div>
+    }
+    if not summary.description.users.is_empty() {
+      <div><dt>"Who uses it"</dt><dd>{summary.description.users}</dd></div>
+    }
+    <div>
+      <dt>"Proposed by"</dt><dd>{state.community.name_of(summary.card.proposals[0].proposer)}</dd>
+    </div>
+  </dl>
+}
