@@ -4,7 +4,7 @@ import storage
 import extra/undo
 import widgets/toasts
 import ./example
-import ./rules/board { Board }
+import ./rules/board { Board, Stage }
 import ./rules/card { CardId }
 import ./rules/overview { Summary }
 import ./rules/people { PersonId }
@@ -44,6 +44,13 @@ pub live me: PersonId? = if @identity.value.person is some(id) and @community.pe
 // The card whose sheet is open.
 pub var opened: CardId? = none
 
+// What's been typed on each card is kept here, so that closing its sheet doesn't lose it.
+var unsent_notes = Map<CardId, Text>()
+
+pub fn unsent_note(id: CardId) -> Text { @unsent_notes.get(id) else "" }
+
+pub fn set_unsent_note(id: CardId, text: Str) { @unsent_notes[id] = text }
+
 pub fn open(id: CardId) { @opened = id }
 
 pub fn close() { @opened = none }
@@ -71,6 +78,10 @@ pub fn change(make_change: pure fn(edit Board) fails Refusal) -> ignorable Bool 
 pub fn change_as_me(make_change: pure fn(edit Board, PersonId) fails Refusal) -> ignorable Bool {
   person = @me
   change(board => make_change(edit board, person else fail Refusal.unknown_person))
+}
+
+pub fn move(id: CardId, to: Stage) -> ignorable Bool {
+  change_as_me((board, me) => board.move(me, id, to))
 }
 
 pub fn undo() {

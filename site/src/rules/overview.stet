@@ -42,3 +42,6 @@ pub fn Summary.reported_in(self) -> List<Region> {
 pub fn Summary.title(self) -> Text {
   "{@description.meaning} ({@reported_in().map(region => region.code).join(", ")})"
 }
+
+// Whether a card that had been discussed or published has since lost its last region.
+pub fn Summary.is_on_hold(self) -> Bool { @stage == :proposed and @card.progress != :undiscussed }

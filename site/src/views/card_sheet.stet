@@ -5,6 +5,7 @@ import ../rules/description { form_parts }
 import ../rules/overview { Summary }
 import ../state
 import ./confirmations { AnswerBox, Confirmations }
+import ./discussion { Discussion, NextStep }
 import ./sketch { Sketch }
 
 pub view CardSheet(summary: Summary) {
@@ -29,6 +30,14 @@ pub view CardSheet(summary: Summary) {
       <h3>"Where it's confirmed"</h3>
       <Confirmations summary={summary}/>
       <AnswerBox summary={summary}/>
+    </section>
+    <section>
+      <h3>"Discussion"</h3>
+      <Discussion summary={summary}/>
+    </section>
+    <section>
+      <h3>"Toward publication"</h3>
+      <NextStep summary={summary}/>
     </section>
   </dialog.Sheet>
 }

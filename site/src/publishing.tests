@@ -1,0 +1,57 @@
+import test_tabs { css, open_tab }
+import ./app
+import ./helpers { lane, toast }
+
+with test_tabs
+
+test "a confirmed sign is discussed, and published once its question is settled" {
+  tab = open_tab("/")
+  tab.click("Open chimarrão (S)")
+  expect tab.is_disabled("Mark as discussed") and tab.is_disabled("Add note")
+  expect tab.texts(css(".advice")) == ["Add a note to the discussion first."]
+  tab.type("Your note", "Is the straw shown?")
+  tab.click("This is a question to settle")
+  tab.click("Add note")
+  expect tab.texts(css(".notes strong, .notes .badge, .notes p"))
+    == ["Marina", "Open question", "Is the straw shown?"]
+  expect tab.value("Your note") == "" and not tab.is_checked("This is a question to settle")
+  tab.click("Mark as discussed")
+  expect tab.is_disabled("Publish")
+  expect tab.texts(css(".advice")) == ["Settle the open questions first."]
+  tab.click("Settle")
+  tab.click("Publish")
+  tab.click("Close")
+  expect lane(tab, "published") == ["mãe", "mãe", "aprender", "chimarrão"]
+}
+
+test "a half-written note stays with its card" {
+  tab = open_tab("/")
+  tab.click("Open chimarrão (S)")
+  tab.type("Your note", "In Pelotas")
+  tab.click("Close")
+  tab.click("Open pequi (CO)")
+  expect tab.value("Your note") == ""
+  tab.click("Close")
+  tab.click("Open chimarrão (S)")
+  expect tab.value("Your note") == "In Pelotas"
+}
+
+test "Sul's sign for mãe can be unpublished only from Sul" {
+  tab = open_tab("/")
+  tab.click("Open mãe (S)")
+  tab.click("Unpublish")
+  expect toast(tab, "Only someone from a region that confirmed this sign can unpublish it.")
+  expect tab.texts(css("dialog .stage")) == ["Published"]
+  tab.type("Answering as", "Gabi · Sul")
+  tab.click("Unpublish")
+  expect tab.texts(css("dialog .stage")) == ["Discussed"]
+}
+
+test "a published sign that loses its region says that it's on hold" {
+  tab = open_tab("/")
+  tab.type("You are", "Gabi · Sul")
+  tab.click("Open mãe (S)")
+  tab.click("Take it back")
+  expect tab.texts(css(".steps [aria-current] span")) == ["Proposed"]
+  expect tab.has_text(css(".advice"), "on hold")
+}
