@@ -6,12 +6,30 @@
   --radius: 10px;
   --font-heading: "Iowan Old Style", "Palatino Linotype", Palatino, Georgia, "Liberation Serif", serif;
 
-  /* The color of a sketch's marks, the backdrop behind one, and a card's shadow. */
+  /* The color of a sketch's marks, and the backdrop behind one. */
   --mark: light-dark(#d6336c, #ff7aa8);
   --stage: light-dark(#e4f2f0, #22383b);
-  --lift: 0 1px 2px #0002, 0 0 0 1px var(--border);
+  --gutter: max(clamp(0.8rem, 2.5vw, 2rem), 50vw - 42rem);
 }
 
-.screen { display: grid; grid-template-columns: minmax(0, 1fr); gap: 1.1rem; width: 100%; max-width: 88rem; margin: 0 auto; padding: 1.4rem clamp(0.8rem, 2.5vw, 2rem) 3rem; align-content: start }
+.shell > header { padding-inline: var(--gutter) }
+
+.screen {
+  display: grid;
+  grid-template-columns: minmax(0, 1fr);
+  align-content: start;
+  gap: 1.1rem;
+  padding: 1.4rem var(--gutter) 3rem;
+}
 
 h1, h2, h3 { font-family: var(--font-heading) }
+
+.heading { display: flex; flex-wrap: wrap; align-items: center; justify-content: space-between; gap: 0.6rem 1.5rem }
+.heading h1 { margin: 0; font-size: clamp(1.4rem, 4vw, 1.9rem) }
+.heading p { max-width: 52rem; margin: 0.2rem 0 0; color: var(--muted-foreground) }
+
+.filters input { flex: 0 1 18rem; width: auto }
+.filters select { width: auto }
+
+/* A card's sheet is on the right, where toasts would cover its buttons. */
+.toasts { --toasts-inset: auto auto 1rem 1rem }

@@ -10,7 +10,8 @@ import ./rules/overview { Summary }
 import ./rules/people { PersonId }
 import ./rules/refusal { Refusal }
 
-data Workspace { board: Board }
+// `order` has the cards as they were last arranged by dragging.
+data Workspace { board: Board, order: List<CardId> = [] }
 Workspace is Json
 
 data Identity { person: PersonId? = none }
@@ -30,7 +31,7 @@ live identity = storage.slot("identity", Identity { person: example.first_person
 pub live board = @store.value.board
 pub live community = @board.community
 pub live glossary = @board.glossary
-pub live summaries = overview.summaries(@board)
+pub live summaries = overview.summaries(@board, @store.value.order)
 pub live can_undo = @history.can_undo()
 pub live can_redo = @history.can_redo()
 
@@ -59,11 +60,11 @@ pub fn act_as(person: PersonId?) { @identity.set(Identity { person }) }
 
 pub fn summary_of(id: CardId) -> Summary? { @summaries.first_where(summary => summary.id == id) }
 
-// Changes the board as one step that can be undone, or says why it couldn't.
-pub fn change(make_change: pure fn(edit Board) fails Refusal) -> ignorable Bool {
+// Makes a change as one step that can be undone, or says why it couldn't.
+fn save(make_change: pure fn(edit Workspace) fails Refusal) -> ignorable Bool {
   before = @store.change(workspace => {
     was = copy workspace
-    make_change(edit workspace.board)
+    make_change(edit workspace)
     was
   }) catch refusal {
     toasts.show(refusal.message, kind: :warning)
@@ -74,7 +75,11 @@ pub fn change(make_change: pure fn(edit Board) fails Refusal) -> ignorable Bool 
   true
 }
 
-// The same, for a change that's made in someone's name.
+pub fn change(make_change: pure fn(edit Board) fails Refusal) -> ignorable Bool {
+  save(workspace => make_change(edit workspace.board))
+}
+
+// This is for a change that's made in someone's name.
 pub fn change_as_me(make_change: pure fn(edit Board, PersonId) fails Refusal) -> ignorable Bool {
   person = @me
   change(board => make_change(edit board, person else fail Refusal.unknown_person))
@@ -82,6 +87,17 @@ pub fn change_as_me(make_change: pure fn(edit Board, PersonId) fails Refusal) ->
 
 pub fn move(id: CardId, to: Stage) -> ignorable Bool {
   change_as_me((board, me) => board.move(me, id, to))
+}
+
+// Puts a dragged card in a column, ahead of another card or else at the end.
+pub fn drop(id: CardId, to: Stage, before: CardId?) {
+  var order = @summaries.map(summary => summary.id).filter(other => other != id)
+  order.insert(order.find_where(other => other == before) else order.size, id)
+  person = @me
+  save(workspace => {
+    workspace.board.move(person else fail Refusal.unknown_person, id, to)
+    workspace.order = order
+  })
 }
 
 pub fn undo() {

@@ -1,7 +1,8 @@
 // Everything that the page shows about the cards, worked out once from a board.
+import text_search
 import ./board { Board, Stage }
 import ./card { Card, CardId }
-import ./description { Description }
+import ./description { Description, Part }
 import ./likeness { Signature }
 import ./people { PersonId, Region }
 import ./tally { Standing }
@@ -30,8 +31,11 @@ pub fn summarize(board: Board, card: Card) -> Summary {
   }
 }
 
-pub fn summaries(board: Board) -> List<Summary> {
-  board.cards.map((_, card) => summarize(board, card))
+// Cards that `order` doesn't name come last.
+pub fn summaries(board: Board, order: [CardId]) -> List<Summary> {
+  board.cards
+    .map((_, card) => summarize(board, card))
+    .sorted_by(summary => order.find(summary.id) else order.size)
 }
 
 pub fn Summary.reported_in(self) -> List<Region> {
@@ -45,3 +49,21 @@ pub fn Summary.title(self) -> Text {
 
 // Whether a card that had been discussed or published has since lost its last region.
 pub fn Summary.is_on_hold(self) -> Bool { @stage == :proposed and @card.progress != :undiscussed }
+
+// Whether each word of a search is somewhere on the card, or in a term that means the same.
+pub fn Summary.matches(self, board: Board, search: Str) -> Bool {
+  if search.is_blank() { return true }
+  if Part.all.any(
+    part => board.glossary.head(part, search) == board.glossary.head(part, @description.words(part))
+  ) {
+    return true
+  }
+
+  text = @card.proposals.map(proposal => searched_text(proposal.description)).join(" ")
+  search.words().list().all(word => text_search.contains(text, word))
+}
+
+fn searched_text(description: Description) -> Text {
+  words = Part.all.map(part => Text(description.words(part))).join(" ")
+  "{words} {description.translation} {description.users}"
+}

@@ -24,4 +24,10 @@
 .hint { margin: 0 0.2rem 0.7rem; font-size: 0.8rem; color: var(--muted-foreground) }
 
 .cards { display: flex; flex: 1; flex-direction: column; gap: 0.7rem; margin: 0; padding: 0; list-style: none }
-.cards > :global(li) { margin: 0; border-radius: var(--radius); background: var(--card); box-shadow: var(--lift) }
+.cards > :global(li) { position: relative; display: block; margin: 0; padding: 0; border-radius: var(--radius) }
+
+/* This is the handle that extra/sortable gives each card. */
+.cards > :global(li > button) { position: absolute; z-index: 1; inset: 0.2rem 0.2rem auto auto }
+
+.nothing { margin: 1.5rem 0.2rem 0; color: var(--muted-foreground); text-align: center }
+.filters [aria-pressed="true"] { background: var(--primary); color: var(--primary-foreground) }
