@@ -33,3 +33,5 @@ h1, h2, h3 { font-family: var(--font-heading) }
 
 /* A card's sheet is on the right, where toasts would cover its buttons. */
 .toasts { --toasts-inset: auto auto 1rem 1rem }
+
+.plain-list { display: grid; gap: 0.6rem; margin: 0; padding: 0; list-style: none }

@@ -27,3 +27,23 @@ test "a card is drawn from its words, even where they aren't the usual ones" {
   expect tab.attribute(css("{card} [data-face]"), "data-face") == "neutral"
   expect tab.count(css("{card} .motion-squeeze")) == 1
 }
+
+test "a card is flagged for what it resembles, and leads to those cards" {
+  tab = open_tab("/")
+  for (title, flag) in [
+    ("macaxeira (NE, CO)", "Likely duplicate"),
+    ("verde (NE)", "Close variant"),
+    ("mãe (S)", "Other variant"),
+    ("laranja (SE, S)", "Look-alike"),
+  ] {
+    expect tab.texts(css(".tile[aria-label='{title}'] .badge")) == [flag]
+  }
+
+  expect tab.texts(css(".tile[aria-label='triste (N, NE)'] .badge"))
+    == ["Look-alike", "1 open question"]
+  expect tab.count(css(".tile[aria-label='pequi (CO)'] .badge")) == 0
+  tab.click("Open laranja (SE, S)")
+  expect tab.texts(css(".relative button")) == ["aprender (CO, SE, S)", "sábado (NE, SE)"]
+  tab.click("sábado (NE, SE)")
+  expect tab.texts(css("dialog h2 [lang]")) == ["sábado"]
+}

@@ -1,5 +1,4 @@
 import test_tabs { css, open_tab }
-import ./app
 import ./helpers { chips, lane, standing, toast }
 
 with test_tabs

@@ -7,6 +7,7 @@ import ./example
 import ./rules/board { Board, Stage }
 import ./rules/card { CardId }
 import ./rules/overview { Summary }
+import ./rules/pairs { Relative }
 import ./rules/people { PersonId }
 import ./rules/refusal { Refusal }
 
@@ -32,6 +33,8 @@ pub live board = @store.value.board
 pub live community = @board.community
 pub live glossary = @board.glossary
 pub live summaries = overview.summaries(@board, @store.value.order)
+pub live similar_pairs = pairs.find(@board, @summaries)
+live relatives = pairs.relatives(@similar_pairs)
 pub live can_undo = @history.can_undo()
 pub live can_redo = @history.can_redo()
 
@@ -59,6 +62,8 @@ pub fn close() { @opened = none }
 pub fn act_as(person: PersonId?) { @identity.set(Identity { person }) }
 
 pub fn summary_of(id: CardId) -> Summary? { @summaries.first_where(summary => summary.id == id) }
+
+pub fn relatives_of(id: CardId) -> List<Relative> { @relatives.get(id) else [] }
 
 // Makes a change as one step that can be undone, or says why it couldn't.
 fn save(make_change: pure fn(edit Workspace) fails Refusal) -> ignorable Bool {

@@ -6,6 +6,7 @@ import ../rules/overview { Summary }
 import ../state
 import ./confirmations { AnswerBox, Confirmations }
 import ./discussion { Discussion, NextStep }
+import ./related { RelativeRow }
 import ./sketch { Sketch }
 
 pub view CardSheet(summary: Summary) {
@@ -39,6 +40,7 @@ pub view CardSheet(summary: Summary) {
       <h3>"Toward publication"</h3>
       <NextStep summary={summary}/>
     </section>
+    if not state.relatives_of(summary.id).is_empty() { <Related summary={summary}/> }
   </dialog.Sheet>
 }
 
@@ -55,4 +57,16 @@ view Overview(summary: Summary) {
       <dt>"Proposed by"</dt><dd>{state.community.name_of(summary.card.proposals[0].proposer)}</dd>
     </div>
   </dl>
+}
+
+view Related(summary: Summary) {
+  <section>
+    <h3>"Related cards"</h3>
+    <ul class="plain-list">
+      for relative in state.relatives_of(summary.id) {
+        other = state.summary_of(relative.id) else continue
+        <RelativeRow summary={other} likeness={relative.likeness} on.open={state.open(value)}/>
+      }
+    </ul>
+  </section>
 }

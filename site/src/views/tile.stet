@@ -3,6 +3,7 @@ import icons { Icon }
 import ../rules/overview { Summary }
 import ../rules/tally { Standing }
 import ../state
+import ./related { Flags }
 import ./sketch { Sketch }
 import ./wording
 
@@ -18,6 +19,7 @@ pub view Tile(summary: Summary) {
     </h3>
     <p class="form">{wording.form(summary.description)}</p>
     <RegionChips standings={summary.standings}/>
+    <Flags summary={summary}/>
     if not summary.awaited.is_empty() {
       <p class="awaited">"Ask {wording.names(summary.awaited, conjunction: "or")}"</p>
     }
