@@ -1,15 +1,40 @@
 import icons { Icon }
+import router
+import widgets/dialog
 import widgets/toasts
 import widgets/tooltips
 import ./state
 import ./views/board_screen { BoardScreen }
 import ./views/card_sheet { CardSheet }
+import ./views/compare_screen { CompareScreen }
 import ./views/who { WhoPicker }
+
+table Screen | label: Str {
+  board      | "Board"
+  compare    | "Compare"
+}
+
+// The screen is in the query and not the path, so that any host of plain files can serve them all.
+live screen = Screen.from_name(router.query("screen") else "") else :board
+live duplicates = state.similar_pairs.count(pair => pair.likeness == :duplicate)
 
 view Page() {
   <div class="shell">
     <header>
       <span class="brand"><Icon name={icons.hand}/>"Sign Entry Board"</span>
+      <nav>
+        for screen in Screen.all {
+          <a href="?screen={screen.name}" aria-current={if screen == @screen { "page" }}>
+            <ScreenIcon screen={screen}/>
+            {screen.label}
+            if screen == :compare and @duplicates > 0 {
+              <span class="badge danger" aria-label={@duplicates.with_noun("likely duplicate")}>
+                "{@duplicates}"
+              </span>
+            }
+          </a>
+        }
+      </nav>
       <div class="row tools">
         <WhoPicker label="You are"/>
         <button
@@ -32,11 +57,24 @@ view Page() {
         </button>
       </div>
     </header>
-    <main class="screen"><BoardScreen/></main>
+    <main class="screen">
+      match @screen {
+        :board => <BoardScreen/>
+        :compare => <CompareScreen/>
+      }
+    </main>
     if state.opened is some(id) and state.summary_of(id) is some(summary) {
       <CardSheet key={Int(id)} summary={summary}/>
     }
+    <dialog.ConfirmDialog/>
     <toasts.ToastList/>
     <tooltips.Tooltips/>
   </div>
+}
+
+view ScreenIcon(screen: Screen) {
+  match screen {
+    :board => <Icon name={icons.square_kanban}/>
+    :compare => <Icon name={icons.git_compare_arrows}/>
+  }
 }

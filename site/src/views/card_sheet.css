@@ -23,3 +23,7 @@
 
 section { display: grid; grid-template-columns: minmax(0, 1fr); gap: 0.8rem; margin-top: 1.1rem; padding-top: 1rem; border-top: 1px solid var(--border) }
 h3 { margin: 0; font-size: 1.15rem }
+
+.merged { display: flex; align-items: center; gap: 1rem }
+.merged p { flex: 1; margin: 0 }
+.merged small { display: block; color: var(--muted-foreground) }

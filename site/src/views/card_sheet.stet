@@ -1,6 +1,8 @@
 // One card in full, in a sheet at the side of the page.
 import icons { Icon }
 import widgets/dialog
+import widgets/toasts
+import ../rules/card { CardId }
 import ../rules/description { form_parts }
 import ../rules/overview { Summary }
 import ../state
@@ -8,6 +10,7 @@ import ./confirmations { AnswerBox, Confirmations }
 import ./discussion { Discussion, NextStep }
 import ./related { RelativeRow }
 import ./sketch { Sketch }
+import ./wording
 
 pub view CardSheet(summary: Summary) {
   <dialog.Sheet
@@ -27,6 +30,7 @@ pub view CardSheet(summary: Summary) {
       </button>
     </div>
     <Overview summary={summary}/>
+    if summary.card.proposals.size > 1 { <Merged summary={summary}/> }
     <section>
       <h3>"Where it's confirmed"</h3>
       <Confirmations summary={summary}/>
@@ -61,7 +65,12 @@ view Overview(summary: Summary) {
 
 view Related(summary: Summary) {
   <section>
-    <h3>"Related cards"</h3>
+    <div class="row">
+      <h3>"Related cards"</h3>
+      if state.relatives_of(summary.id).any(it => it.likeness == :duplicate) {
+        <a class="end" href="?screen=compare" on.click={state.close()}>"Review duplicates"</a>
+      }
+    </div>
     <ul class="plain-list">
       for relative in state.relatives_of(summary.id) {
         other = state.summary_of(relative.id) else continue
@@ -69,4 +78,36 @@ view Related(summary: Summary) {
       }
     </ul>
   </section>
+}
+
+view Merged(summary: Summary) {
+  <section>
+    <h3>"Also described as"</h3>
+    for position, proposal in summary.card.proposals key position {
+      if position == 0 { continue }
+      proposer = state.community.name_of(proposal.proposer)
+      <div class="merged">
+        <p>
+          <strong lang="pt-BR">{proposal.description.meaning}</strong>
+          ": {wording.form(proposal.description)}"
+          <small>
+            "Proposed by {proposer} for {wording.regions(proposal.description.regions)}. {proposal.description.users}"
+          </small>
+        </p>
+        <button
+          class="small"
+          aria-label="Separate {proposer}'s description"
+          on.click={separate(summary.id, position)}
+        >
+          "Separate"
+        </button>
+      </div>
+    }
+  </section>
+}
+
+fn separate(id: CardId, position: Int) {
+  if state.change(board => { _ = board.separate(id, position) }) {
+    toasts.show("It has its own card again, with the answers that it came with.")
+  }
 }

@@ -1,0 +1,68 @@
+import test_tabs { BrowserTab, css, open_tab, role }
+import ../helpers { chips, lane, standing }
+
+with test_tabs
+
+fn shelves(tab: BrowserTab) -> List<Text> { tab.texts(role(:tab)) }
+
+test "pairs are sorted by how they're alike, and their differences are marked" {
+  tab = open_tab("/?screen=compare")
+  expect shelves(tab) == ["Likely duplicates (1)", "Close variants (1)", "Look-alikes (4)"]
+  expect tab.count(css(".differs")) == 0 and tab.is_visible("Merge")
+  tab.click("Close variants (1)")
+  expect tab.texts(css(".differs dd")) == ["Chin", "Chest"]
+  expect not tab.is_visible("Merge")
+  tab.click("Look-alikes (4)")
+  expect tab.texts(css(".verdict p")) == [
+    "They differ in meaning and location.",
+    "They differ in meaning and location.",
+    "They differ in meaning.",
+    "They differ in meaning and facial expression.",
+  ]
+  expect tab.count(css(".verdict button")) == 0
+}
+
+test "a merge does what its preview says, and counts Severino once" {
+  tab = open_tab("/?screen=compare")
+  merged: List<Text> = ["Norte confirmed", "Nordeste 1/2", "Centro-Oeste confirmed"]
+  expect tab.texts(css(".preview .region")) == merged
+  expect tab.is_visible("Severino confirmed both, and will count once.")
+  tab.click("Merge")
+  expect standing(tab, "NE")
+    == ["1 of 2", "Confirmed by Severino.", "Needs 1 more: ask Luzia or Cícero."]
+  expect tab.has_text(css(".merged"), "macaxeira: Cup hand · Neutral space")
+  tab.click("Close")
+  expect tab.is_visible("There are none on the board now.")
+  tab.click("Board")
+  expect chips(tab, "mandioca (N, NE, CO)") == merged
+  expect not lane(tab, "proposed").has("macaxeira")
+}
+
+test "a merged description can be separated again" {
+  tab = open_tab("/?screen=compare")
+  tab.click("Merge")
+  tab.click("Separate Dandara's description")
+  tab.click("Close")
+  expect shelves(tab)[..2] == ["Likely duplicates (0)", "Close variants (2)"]
+  tab.click("Board")
+  expect chips(tab, "macaxeira (NE, CO)") == ["Nordeste 1/2", "Centro-Oeste 1/2"]
+}
+
+test "a merge that would cost a region its confirmation says so, and waits" {
+  tab = open_tab("/")
+  tab.type("You are", "Dandara · Nordeste")
+  tab.click("Open mandioca (N, NE, CO)")
+  tab.click("I sign it this way")
+  tab.click("Review duplicates")
+  expect tab.is_visible("Dandara proposed one, and will no longer count.")
+  expect tab.has_text(css(".preview"), "A region would lose its confirmation")
+  expect tab.is_disabled("Merge")
+}
+
+test "keeping two cards apart can be reconsidered" {
+  tab = open_tab("/?screen=compare")
+  tab.click("Keep apart")
+  tab.click("Close variants (2)")
+  tab.click("Reconsider")
+  expect shelves(tab)[..2] == ["Likely duplicates (1)", "Close variants (1)"]
+}
