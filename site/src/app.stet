@@ -7,11 +7,14 @@ import ./state
 import ./views/board_screen { BoardScreen }
 import ./views/card_sheet { CardSheet }
 import ./views/compare_screen { CompareScreen }
+import ./views/dictionary_screen { DictionaryScreen }
+import ./views/proposing { ProposeDialog }
 import ./views/who { WhoPicker }
 
 table Screen | label: Str {
   board      | "Board"
   compare    | "Compare"
+  dictionary | "Dictionary"
 }
 
 // The screen is in the query and not the path, so that any host of plain files can serve them all.
@@ -61,8 +64,10 @@ view Page() {
       match @screen {
         :board => <BoardScreen/>
         :compare => <CompareScreen/>
+        :dictionary => <DictionaryScreen/>
       }
     </main>
+    <ProposeDialog/>
     if state.opened is some(id) and state.summary_of(id) is some(summary) {
       <CardSheet key={Int(id)} summary={summary}/>
     }
@@ -76,5 +81,6 @@ view ScreenIcon(screen: Screen) {
   match screen {
     :board => <Icon name={icons.square_kanban}/>
     :compare => <Icon name={icons.git_compare_arrows}/>
+    :dictionary => <Icon name={icons.book_open}/>
   }
 }

@@ -1,5 +1,5 @@
 // Steps and questions that the page's tests share.
-import test_tabs { BrowserTab, css }
+import test_tabs { BrowserTab, css, role }
 
 // Returns the meanings in one column, from the top.
 pub fn lane(tab: BrowserTab, stage: Str) -> List<Text> { tab.texts(css(".lane-{stage} .opener")) }
@@ -15,3 +15,19 @@ pub fn standing(tab: BrowserTab, code: Str) -> List<Text> {
 }
 
 pub fn toast(tab: BrowserTab, text: Str) -> Bool { tab.has_text(css(".toasts"), text) }
+
+// Fills in the form for a sign, given its meaning and then its four parts.
+pub fn describe(tab: BrowserTab, words: [Str]) {
+  for at, label in ["Meaning", "Handshape", "Location", "Movement", "Facial expression"] {
+    tab.type(role(:field, label), words[at])
+  }
+
+  // This closes the last field's list of terms.
+  tab.focus("In English (optional)")
+}
+
+pub fn propose_sign(tab: BrowserTab, words: [Str]) {
+  tab.click("Propose a sign")
+  describe(tab, words)
+  tab.click("Add to the board")
+}

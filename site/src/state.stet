@@ -32,6 +32,7 @@ live identity = storage.slot("identity", Identity { person: example.first_person
 pub live board = @store.value.board
 pub live community = @board.community
 pub live glossary = @board.glossary
+pub live vocabulary = overview.vocabulary(@board)
 pub live summaries = overview.summaries(@board, @store.value.order)
 pub live similar_pairs = pairs.find(@board, @summaries)
 live relatives = pairs.relatives(@similar_pairs)

@@ -42,3 +42,16 @@ pub fn Description.words(self, part: Part) -> Str {
 pub fn Description.has_words_of(self, other: Description) -> Bool {
   Part.all.all(part => @words(part) == other.words(part))
 }
+
+pub fn Description.trimmed(self) -> Description {
+  Description {
+    ..self,
+    meaning: @meaning.trim(),
+    handshape: @handshape.trim(),
+    location: @location.trim(),
+    movement: @movement.trim(),
+    expression: @expression.trim(),
+    translation: @translation.trim(),
+    users: @users.trim(),
+  }
+}

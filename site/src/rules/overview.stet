@@ -3,6 +3,7 @@ import text_search
 import ./board { Board, Stage }
 import ./card { Card, CardId }
 import ./description { Description, Part }
+import ./glossary { Glossary }
 import ./likeness { Signature }
 import ./people { PersonId, Region }
 import ./tally { Standing }
@@ -66,4 +67,15 @@ pub fn Summary.matches(self, board: Board, search: Str) -> Bool {
 fn searched_text(description: Description) -> Text {
   words = Part.all.map(part => Text(description.words(part))).join(" ")
   "{words} {description.translation} {description.users}"
+}
+
+// Returns the glossary along with every other word that's on a card. Those aren't saved in it, so a
+// typing mistake is forgotten once it's corrected.
+pub fn vocabulary(board: Board) -> Glossary {
+  var known = copy board.glossary
+  for _, card in board.cards {
+    for part in Part.all { known.learn(part, card.description().words(part)) }
+  }
+
+  known
 }

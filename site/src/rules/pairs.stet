@@ -43,6 +43,15 @@ pub fn relatives(pairs: [Pair]) -> Map<CardId, List<Relative>> {
   found
 }
 
+// Returns the cards that a draft resembles so far, with the closest first.
+pub fn resembling(board: Board, summaries: [Summary], draft: Description) -> List<Relative> {
+  signature = likeness.signature(board.glossary, draft)
+  summaries
+    .map(it => Relative { id: it.id, likeness: likeness.compare(signature, it.signature) })
+    .filter(it => it.likeness != :unrelated)
+    .sorted_by(it => Int(it.likeness))
+}
+
 // Whether a part in which two cards differ could be one thing under two names. Terms that both have
 // drawings are known to differ, and so are meanings that are neither spelled nor translated alike.
 pub fn may_be_wording(

@@ -4,6 +4,7 @@ import ../rules/board { Stage }
 import ../rules/overview { Summary }
 import ../rules/people { Region }
 import ../state
+import ./proposing { ProposeButton }
 import ./region_picker { RegionPicker }
 import ./tile { Tile }
 
@@ -41,6 +42,7 @@ pub view BoardScreen() {
         "A region confirms a sign once {state.community.required.with_noun("person", "people")} from there, besides its proposer, {if state.community.required == 1 { "signs" } else { "sign" }} it that way."
       </p>
     </hgroup>
+    <ProposeButton/>
   </div>
   <div class="row filters">
     <input

@@ -8,6 +8,7 @@ import ../rules/overview { Summary }
 import ../state
 import ./confirmations { AnswerBox, Confirmations }
 import ./discussion { Discussion, NextStep }
+import ./proposing { ProposerButtons }
 import ./related { RelativeRow }
 import ./sketch { Sketch }
 import ./wording
@@ -30,6 +31,7 @@ pub view CardSheet(summary: Summary) {
       </button>
     </div>
     <Overview summary={summary}/>
+    <ProposerButtons summary={summary}/>
     if summary.card.proposals.size > 1 { <Merged summary={summary}/> }
     <section>
       <h3>"Where it's confirmed"</h3>

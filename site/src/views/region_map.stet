@@ -20,7 +20,8 @@ table middle(region: Region) -> (Int, Int) {
   :sul          => (115, 164)
 }
 
-pub view RegionMap(standings: [Standing], has_labels: Bool = true) {
+// A plain map has no labels, and only shows where the sign is confirmed.
+pub view RegionMap(standings: [Standing], is_plain: Bool = false) {
   live confirmed = standings.filter(it => it.is_confirmed()).map(it => it.region)
 
   <svg
@@ -37,9 +38,12 @@ pub view RegionMap(standings: [Standing], has_labels: Bool = true) {
   >
     for standing in standings {
       (x, y) = middle(standing.region)
-      <g class.is-confirmed={standing.is_confirmed()} class.is-waiting={standing.is_waiting()}>
+      <g
+        class.is-confirmed={standing.is_confirmed()}
+        class.is-waiting={standing.is_waiting() and not is_plain}
+      >
         <polygon data-region={standing.region.code} points={outline(standing.region)}/>
-        if has_labels { <text x={x} y={y}>{standing.region.code}</text> }
+        if not is_plain { <text x={x} y={y}>{standing.region.code}</text> }
       </g>
     }
   </svg>

@@ -1,9 +1,12 @@
 // Proposing a sign, and answering someone else's.
 part of board
 
+pub fn blank_parts(description: Description) -> List<Part> {
+  Part.all.filter(part => glossary.spelling(part, description.words(part)).is_empty())
+}
+
 pub fn is_complete(description: Description) -> Bool {
-  has_words = Part.all.all(part => not glossary.spelling(part, description.words(part)).is_empty())
-  has_words and not description.regions.is_empty()
+  blank_parts(description).is_empty() and not description.regions.is_empty()
 }
 
 pub fn Board.propose(edit self, proposer: PersonId, description: Description) -> CardId {

@@ -1,0 +1,49 @@
+// The published signs, gathered by meaning. A meaning has no main sign, and its variants are never
+// ranked by how many people use them.
+import text_search
+import ./glossary { Glossary }
+import ./overview { Summary }
+import ./people { Region }
+
+pub data Entry { key head: Text, name: Text, variants: List<Summary> }
+
+// Whether a sign is in one region's dictionary, or with none, in anyone's.
+pub fn is_listed(summary: Summary, region: Region?) -> Bool {
+  summary.stage == :published
+    and (if region is some(it) { summary.confirmed_in.has(it) } else { true })
+}
+
+// Returns every published sign that has a meaning, with the reader's own region's first.
+fn variants(summaries: [Summary], head: Str, region: Region?) -> List<Summary> {
+  claim every summary in summaries {
+    result.has(summary) == (summary.stage == :published and summary.signature.meaning == head)
+  }
+
+  claim every at in 1..result.size {
+    if is_listed(result[at], region) { is_listed(result[at - 1], region) }
+  }
+
+  summaries
+    .filter(it => it.stage == :published and it.signature.meaning == head)
+    .sorted_by(it => if is_listed(it, region) { 0 } else { 1 })
+}
+
+pub fn entries(glossary: Glossary, summaries: [Summary], region: Region?) -> List<Entry> {
+  // No published sign is left out of a region that confirmed it, whatever else is published.
+  claim every summary in summaries {
+    if is_listed(summary, region) {
+      any entry in result { entry.variants.has(summary) }
+    }
+  }
+
+  var found = List<Entry>()
+  for summary in summaries {
+    head = summary.signature.meaning
+    if is_listed(summary, region) and not found.any(entry => entry.head == head) {
+      name = glossary.usual_name(:meaning, summary.description.meaning)
+      found.push(Entry { head, name, variants: variants(summaries, head, region) })
+    }
+  }
+
+  found.sorted_by(entry => text_search.fold(entry.name))
+}

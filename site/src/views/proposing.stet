@@ -1,0 +1,146 @@
+// Proposing a sign, and correcting or withdrawing one's own.
+import icons { Icon }
+import widgets/dialog
+import widgets/toasts
+import ../rules/card { CardId }
+import ../rules/description { Description }
+import ../rules/overview { Summary }
+import ../rules/pairs
+import ../state
+import ./related { RelativeRow }
+import ./sign_form { SignForm }
+import ./who { WhoPicker }
+
+const most_relatives = 4
+const blank = Description { meaning: "", handshape: "", location: "", movement: "", expression: "" }
+
+var is_proposing = false
+
+// The draft outlasts its dialog, so that a look at another card doesn't lose it.
+var draft = blank
+
+pub view ProposeButton() {
+  <button class="primary" on.click={begin()}>
+    <Icon name={icons.plus}/>
+    if @draft.meaning.is_blank() { "Propose a sign" } else { "Finish your proposal" }
+  </button>
+}
+
+fn begin() {
+  if @draft.regions.is_empty() and state.me is some(me) {
+    @draft.regions = [state.community.people[me].region]
+  }
+
+  @is_proposing = true
+}
+
+pub view ProposeDialog() {
+  if @is_proposing {
+    <dialog.Dialog class="sign-dialog" aria-label="Propose a sign" on.close={@is_proposing = false}>
+      <div class="heading"><h2>"Propose a sign"</h2><WhoPicker label="Proposed by"/></div>
+      <SignForm draft={edit @draft} is_locked={false} on.send={propose()}>
+        view advice() { <Resemblances/> }
+        view buttons() {
+          <button type="button" class="ghost" on.click={(@draft, @is_proposing) = (blank, false)}>
+            "Discard"
+          </button>
+          <button class="primary">"Add to the board"</button>
+        }
+      </SignForm>
+    </dialog.Dialog>
+  }
+}
+
+view Resemblances() {
+  live relatives = pairs.resembling(state.board, state.summaries, @draft)
+
+  if @relatives.is_empty() {
+    <p class="muted">
+      "Pick a term, or type your own words. Cards that resemble this one will show here."
+    </p>
+  } else if @relatives[0].likeness == :duplicate {
+    <p class="alert warning">
+      "This sign seems to be on the board already. You could open it and confirm it instead."
+    </p>
+  }
+  <ul class="plain-list">
+    for relative in @relatives[..min(most_relatives, @relatives.size)] {
+      other = state.summary_of(relative.id) else continue
+      <RelativeRow
+        summary={other}
+        likeness={relative.likeness}
+        on.open={
+          @is_proposing = false
+          state.open(value)
+        }
+      />
+    }
+  </ul>
+}
+
+fn propose() {
+  description = @draft.trimmed()
+  if state.change_as_me((board, me) => { _ = board.propose(me, description) }) {
+    (@draft, @is_proposing) = (blank, false)
+    toasts.show("“{description.meaning}” is on the board.", kind: :success)
+    state.open(state.board.cards.keys().last() else return)
+  }
+}
+
+// These show on a card for the person who proposed it.
+pub view ProposerButtons(summary: Summary) {
+  var is_correcting = false
+
+  if summary.card.proposals[0].proposer == state.me {
+    <div class="row">
+      <button on.click={@is_correcting = true}><Icon name={icons.pencil}/>"Correct"</button>
+      if not summary.card.is_vouched_for() {
+        <button on.click={withdraw(summary.id)}><Icon name={icons.trash_2}/>"Withdraw"</button>
+      }
+    </div>
+  }
+  if @is_correcting {
+    <CorrectDialog summary={summary} on.close={@is_correcting = false}/>
+  }
+}
+
+view CorrectDialog(summary: Summary, on.close) {
+  var correction = summary.description
+
+  live is_locked = summary.card.is_vouched_for()
+
+  fn save() {
+    (id, description) = (summary.id, @correction.trimmed())
+    if state.change_as_me((board, me) => board.correct(me, id, description)) { on.close() }
+  }
+
+  <dialog.AlertDialog class="sign-dialog" aria-label="Correct this card" on.close={on.close()}>
+    <h2>"Correct this card"</h2>
+    <SignForm draft={edit @correction} is_locked={@is_locked} on.send={save()}>
+      view advice() {
+        if @is_locked {
+          <p>
+            "Others have vouched for this sign, so its meaning and four parts stay as they are."
+          </p>
+        }
+      }
+      view buttons() {
+        <button type="button" class="ghost" on.click={on.close()}>"Cancel"</button>
+        <button class="primary">"Save"</button>
+      }
+    </SignForm>
+  </dialog.AlertDialog>
+}
+
+action withdraw(id: CardId) {
+  skip if running
+
+  if await dialog.confirm(
+    "Withdraw this card?",
+    detail: "Its discussion goes with it.",
+    accept: "Withdraw it",
+    is_destructive: true,
+  ) {
+    if state.change_as_me((board, me) => board.withdraw(me, id)) { state.close() }
+  }
+}

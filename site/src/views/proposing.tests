@@ -1,0 +1,91 @@
+import test_tabs { css, open_tab, role }
+import ../helpers { chips, describe, lane, propose_sign, standing }
+
+with test_tabs
+
+test "a proposal goes on the board, and asks the others from its regions" {
+  tab = open_tab("/")
+  tab.click("Propose a sign")
+  describe(tab, [" açaí ", "Claw", "Palm of the other hand", "Circles", "Smile"])
+  tab.click("Norte")
+  tab.type("Who uses it (optional)", "Belém")
+  tab.click("Add to the board")
+  expect tab.texts(css(".facts dd"))
+    == ["Claw", "Palm of the other hand", "Circles", "Smile", "Belém", "Marina"]
+  expect standing(tab, "SE") == ["0 of 2", "Needs 2 more: ask Otávio, Bianca or Kenji."]
+  tab.click("Close")
+  expect chips(tab, "açaí (N, SE)") == ["Norte 0/2", "Sudeste 0/2"]
+  tab.click("Propose a sign")
+  expect tab.value(role(:field, "Meaning")) == ""
+}
+
+test "a half-filled form says what's missing, and is still there after it's closed" {
+  tab = open_tab("/")
+  tab.click("Propose a sign")
+  describe(tab, ["sol", "Claw", "", "Rises", " "])
+  tab.click("Sudeste")
+  tab.click("Add to the board")
+  expect tab.is_visible("Still to fill in: location, facial expression and where it's used.")
+  tab.press("escape")
+  tab.click("Finish your proposal")
+  expect tab.value(role(:field, "Meaning")) == "sol"
+  tab.click("Discard")
+  expect lane(tab, "proposed").size == 5
+}
+
+test "picking a term draws it" {
+  tab = open_tab("/")
+  tab.click("Propose a sign")
+  tab.type(role(:field, "Handshape"), "cup")
+  tab.click(css(".term"))
+  expect tab.value(role(:field, "Handshape")) == "Cup hand"
+  expect tab.attribute(css("aside .picture [data-hand]"), "data-hand") == "curve"
+}
+
+test "a duplicate is spotted while it's typed, and can be confirmed instead" {
+  tab = open_tab("/")
+  tab.click("Propose a sign")
+  describe(tab, ["Verde", "letter v", "chest", "arcs outward", "neutral"])
+  expect tab.texts(css("aside .link, aside .badge"))
+    == ["verde (NE)", "Likely duplicate", "verde (SE)", "Close variant"]
+  tab.click("verde (NE)")
+  tab.click("I sign it this way")
+  tab.click("Close")
+  expect chips(tab, "verde (NE, SE)") == ["Nordeste 1/2", "Sudeste 1/2"]
+}
+
+test "a sign in new words becomes a duplicate once the words are said to mean the same" {
+  tab = open_tab("/")
+  propose_sign(tab, ["chimarrão", "Hang loose", "Mouth", "Rises", "Pursed lips"])
+  tab.click("Close")
+  tab.visit("/?screen=compare")
+  tab.click("Close variants (2)")
+  tab.click("Same handshape, other words")
+  tab.click("They're the same")
+  expect tab.texts(role(:tab))[..2] == ["Likely duplicates (2)", "Close variants (1)"]
+}
+
+test "a proposer can correct a card, and withdraw it" {
+  tab = open_tab("/")
+  propose_sign(tab, ["sool", "Claw", "Temple", "Rises", "Smile"])
+  tab.click("Correct")
+  describe(tab, ["sol", "Claw", "Temple", "Rises", "Smile"])
+  tab.click("Save")
+  expect tab.texts(css("dialog h2 [lang]")) == ["sol"]
+  tab.click("Withdraw")
+  tab.click("Withdraw it")
+  expect tab.count(css("dialog")) == 0 and lane(tab, "proposed").size == 5
+}
+
+test "once it's confirmed, only its details can be corrected, and only by its proposer" {
+  tab = open_tab("/")
+  tab.click("Open desculpa (SE)")
+  expect not tab.is_visible("Correct")
+  tab.type("Answering as", "Kenji · Sudeste")
+  expect not tab.is_visible("Withdraw")
+  tab.click("Correct")
+  expect tab.count(css("input[readonly]")) == 5
+  tab.click("Sul")
+  tab.click("Save")
+  expect standing(tab, "S")[0] == "0 of 2" and standing(tab, "SE")[0] == "1 of 2"
+}
