@@ -8,6 +8,7 @@ import ./views/board_screen { BoardScreen }
 import ./views/card_sheet { CardSheet }
 import ./views/compare_screen { CompareScreen }
 import ./views/dictionary_screen { DictionaryScreen }
+import ./views/people_screen { PeopleScreen }
 import ./views/proposing { ProposeDialog }
 import ./views/who { WhoPicker }
 
@@ -15,6 +16,7 @@ table Screen | label: Str {
   board      | "Board"
   compare    | "Compare"
   dictionary | "Dictionary"
+  people     | "People"
 }
 
 // The screen is in the query and not the path, so that any host of plain files can serve them all.
@@ -65,6 +67,7 @@ view Page() {
         :board => <BoardScreen/>
         :compare => <CompareScreen/>
         :dictionary => <DictionaryScreen/>
+        :people => <PeopleScreen/>
       }
     </main>
     <ProposeDialog/>
@@ -82,5 +85,6 @@ view ScreenIcon(screen: Screen) {
     :board => <Icon name={icons.square_kanban}/>
     :compare => <Icon name={icons.git_compare_arrows}/>
     :dictionary => <Icon name={icons.book_open}/>
+    :people => <Icon name={icons.users}/>
   }
 }

@@ -43,6 +43,10 @@ pub fn Summary.reported_in(self) -> List<Region> {
   @standings.filter(standing => standing.is_reported).map(standing => standing.region)
 }
 
+pub fn Summary.is_waiting_in(self, region: Region) -> Bool {
+  @standings.any(standing => standing.region == region and standing.is_waiting())
+}
+
 // This tells a card from its variants, where it's named in a sentence or to a screen reader.
 pub fn Summary.title(self) -> Text {
   "{@description.meaning} ({@reported_in().map(region => region.code).join(", ")})"

@@ -1,0 +1,61 @@
+import test_tabs { BrowserTab, css, open_tab }
+import ../helpers { chips, lane, toast }
+
+with test_tabs
+
+fn coverage(tab: BrowserTab, code: Str) -> List<Text> { tab.texts(css("[data-region={code}] dd")) }
+
+fn add(tab: BrowserTab, name: Str, region: Str) {
+  tab.type("Name or name sign", name)
+  tab.type("From", region)
+  tab.click("Add contributor")
+}
+
+test "each region and each person has its figures" {
+  tab = open_tab("/?screen=people")
+  expect coverage(tab, "NE") == ["4 people", "3 confirmed, 3 waiting"]
+  expect coverage(tab, "CO")
+    == ["2 people", "1 confirmed, 4 waiting", "Needs 1 more to confirm its own proposals"]
+  expect tab.texts(css("tr:has([data-person=Luzia]) td"))[1..4] == ["Nordeste", "1", "2"]
+  expect tab.texts(css("[data-person=Luzia] button")) == ["mandioca", "macaxeira"]
+}
+
+test "a newcomer is asked about the signs that their region couldn't confirm" {
+  tab = open_tab("/?screen=people")
+  add(tab, "Cora", "Centro-Oeste")
+  expect coverage(tab, "CO").size == 2
+  expect tab.texts(css("[data-person=Cora] button")) == ["mãe", "mandioca", "macaxeira", "pequi"]
+}
+
+test "a name that's taken is refused, and stays in the field" {
+  tab = open_tab("/?screen=people")
+  add(tab, "heitor", "Centro-Oeste")
+  expect toast(tab, "Someone has that name already.")
+  expect tab.value("Name or name sign") == "heitor" and coverage(tab, "CO")[0] == "2 people"
+}
+
+test "someone who has taken part can be renamed but not removed" {
+  tab = open_tab("/?screen=people")
+  tab.click("Change Marina")
+  tab.click("Remove")
+  expect toast(tab, "stays on the list")
+  tab.click("Change Marina")
+  tab.click("Rename")
+  tab.type("New name", "Marina Alves")
+  tab.click("Save")
+  expect tab.texts(css("[data-person='Marina Alves'] button")) == ["desculpa", "laranja"]
+}
+
+test "requiring more warns of what it costs, and requiring fewer brings the cards back" {
+  tab = open_tab("/?screen=people")
+  tab.click("Need more")
+  expect tab.has_text(css("dialog"), "8 cards would lose a confirmed region")
+  tab.click("Require 3")
+  tab.visit("/")
+  expect lane(tab, "proposed").size == 12 and lane(tab, "published") == ["mãe"]
+  expect chips(tab, "mãe (S)") == ["Sul 2/3"]
+  tab.visit("/?screen=people")
+  tab.click("Need fewer")
+  tab.click("Board")
+  expect tab.texts(css(".count")) == ["5", "3", "2", "3"]
+}
