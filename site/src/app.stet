@@ -8,6 +8,7 @@ import ./views/board_screen { BoardScreen }
 import ./views/card_sheet { CardSheet }
 import ./views/compare_screen { CompareScreen }
 import ./views/dictionary_screen { DictionaryScreen }
+import ./views/glossary_screen { GlossaryScreen }
 import ./views/people_screen { PeopleScreen }
 import ./views/proposing { ProposeDialog }
 import ./views/who { WhoPicker }
@@ -17,6 +18,7 @@ table Screen | label: Str {
   compare    | "Compare"
   dictionary | "Dictionary"
   people     | "People"
+  glossary   | "Glossary"
 }
 
 // The screen is in the query and not the path, so that any host of plain files can serve them all.
@@ -68,6 +70,7 @@ view Page() {
         :compare => <CompareScreen/>
         :dictionary => <DictionaryScreen/>
         :people => <PeopleScreen/>
+        :glossary => <GlossaryScreen/>
       }
     </main>
     <ProposeDialog/>
@@ -86,5 +89,6 @@ view ScreenIcon(screen: Screen) {
     :compare => <Icon name={icons.git_compare_arrows}/>
     :dictionary => <Icon name={icons.book_open}/>
     :people => <Icon name={icons.users}/>
+    :glossary => <Icon name={icons.shapes}/>
   }
 }

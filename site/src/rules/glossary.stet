@@ -5,6 +5,7 @@ import text_search
 import unicode
 import ./description { Part, form_parts }
 import ./pictures { Picture }
+import ./refusal { Refusal }
 
 // `head` is the spelling of the first word in this one's group, which may be its own.
 data Term { name: Text, head: Text, picture: Picture? = none }
@@ -63,8 +64,16 @@ fn Glossary.regroup(edit self, part: Part, from: Str, to: Str, picture: Picture?
   }
 }
 
-// Records that `other`, with all of its group, is another way to say `usual`.
+// Records that `other`, with all of its group, is another way to say `usual`. Terms with different
+// drawings are refused, since joining them would make distinct variants look like duplicates.
 pub fn Glossary.link(edit self, part: Part, usual: Str, other: Str) {
+  if spelling(part, other).is_empty() { fail Refusal.blank_name }
+  if @picture(part, usual) is some(first)
+      and @picture(part, other) is some(second)
+      and first != second {
+    fail Refusal.different_drawings
+  }
+
   @learn(part, usual)
   @learn(part, other)
   head = @head(part, usual)
@@ -83,10 +92,10 @@ pub fn Glossary.set_picture(edit self, part: Part, words: Str, picture: Picture?
   @regroup(part, head, head, picture)
 }
 
-// Makes a word stand for itself again. It does nothing to a group's usual word.
+// Takes a word out of its group, so that it stands for itself again. The usual word stays.
 pub fn Glossary.unlink(edit self, part: Part, words: Str) {
   spelled = spelling(part, words)
-  if edit @terms.get((part, spelled)) is some(term) { term.head = spelled }
+  if @head(part, words) != spelled { @terms.retain((key, _) => key != (part, spelled)) }
 }
 
 pub fn Glossary.groups(self, part: Part) -> List<Group> {
@@ -98,4 +107,9 @@ pub fn Glossary.groups(self, part: Part) -> List<Group> {
   }
 
   names.map((head, group) => Group { head, names: group, picture: @picture(part, group[0]) })
+}
+
+pub fn Glossary.group_of(self, part: Part, words: Str) -> Group? {
+  head = @head(part, words)
+  @groups(part).first_where(group => group.head == head)
 }

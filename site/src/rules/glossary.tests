@@ -32,7 +32,8 @@ test "a group shares its drawing, whichever word brought it" {
   var glossary = starter()
   glossary.link(:handshape, "Stone", "Fist")
   expect glossary.picture(:handshape, "stone") == :hand(:fist)
-  glossary.link(:handshape, "Claw", "Stone")
+  expect glossary.link(:handshape, "Claw", "Stone") fails Refusal.different_drawings
+  glossary.set_picture(:handshape, "Stone", :hand(:claw))
   expect glossary.picture(:handshape, "fist") == :hand(:claw)
   expect glossary.picture(:handshape, "unheard of") is none
 }

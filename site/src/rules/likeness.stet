@@ -23,14 +23,18 @@ pub fn signature(glossary: Glossary, description: Description) -> Signature {
   }
 }
 
-pub fn Signature.differs(self, other: Signature, part: Part) -> Bool {
+pub fn Signature.head(self, part: Part) -> Str {
   match part {
-    :meaning => @meaning != other.meaning
-    :handshape => @handshape != other.handshape
-    :location => @location != other.location
-    :movement => @movement != other.movement
-    :expression => @expression != other.expression
+    :meaning => @meaning
+    :handshape => @handshape
+    :location => @location
+    :movement => @movement
+    :expression => @expression
   }
+}
+
+pub fn Signature.differs(self, other: Signature, part: Part) -> Bool {
+  @head(part) != other.head(part)
 }
 
 table classify(is_same_meaning: Bool, parts_that_differ: Int) -> Likeness {

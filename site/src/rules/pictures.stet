@@ -4,23 +4,26 @@ import ./description { Part }
 
 // Each is two SVG paths round the middle of the palm: the fingers that stand out from it, and those
 // that lie in front of it.
-pub table Hand | label: Str             | behind: Str                           | in_front: Str {
-  fist         | "Fist"                 | ""                                    | "M-12-11V0M-4-12V0M4-12V0M12-10V0M-15 16-12 9H2"
-  thumb        | "Thumb out"            | "M-13 12-24 0-26-14"                  | "M-12-11V2M-4-12V3M4-12V3M12-10V2"
+pub table Hand | label: Str             | behind: Str                       | in_front: Str {
+  fist         | "Fist"                 | ""                                | "M-12-11V0M-4-12V0M4-12V0M12-10V0M-15 16-12 9H2"
+  thumb        | "Thumb out"            | "M-13 12-24 0-26-14"              | "M-12-11V2M-4-12V3M4-12V3M12-10V2"
   flat         | "Flat hand"            | "M-12-6V-34M-4-6V-38M4-6V-35M12-6V-28M-13 15-21 4V-8" | ""
   spread       | "Spread hand"          | "M-12-6-21-32M-4-6-6-38M4-6 9-36M12-4 23-26M-13 14-31 0" | ""
-  index        | "Index finger"         | "M-12-6V-36"                          | "M-4-12V0M4-12V0M12-10V0M-15 16-12 9H0"
-  hook         | "Hooked finger"        | "M-12-6V-24Q-14-32-24-27"             | "M-4-12V0M4-12V0M12-10V0M-15 16-12 9H0"
-  two          | "Two fingers together" | "M-12-6V-35M-4-6V-38"                 | "M4-12V0M12-10V0M-15 16-12 9H2"
-  vee          | "Letter V"             | "M-12-6-19-34M-4-6 2-37"              | "M4-12V0M12-10V0M-15 16-12 9H2"
-  three        | "Three fingers"        | "M-12-6-20-33M-4-6V-38M4-6 12-34"     | "M12-10V0M-15 16-10 9H6"
-  ell          | "Letter L"             | "M-12-6V-36M-13 13H-34"               | "M-4-12V2M4-12V2M12-10V2"
-  wye          | "Letter Y"             | "M12-5 24-27M-13 13-32-2"             | "M-12-11V2M-4-12V3M4-12V3"
-  little       | "Little finger"        | "M12-6V-31"                           | "M-12-11V0M-4-12V0M4-12V0M-15 16-12 9H0"
+  index        | "Index finger"         | "M-12-6V-36"                      | "M-4-12V0M4-12V0M12-10V0M-15 16-12 9H0"
+  hook         | "Hooked finger"        | "M-12-6V-24Q-14-32-24-27"         | "M-4-12V0M4-12V0M12-10V0M-15 16-12 9H0"
+  two          | "Two fingers together" | "M-12-6V-35M-4-6V-38"             | "M4-12V0M12-10V0M-15 16-12 9H2"
+  vee          | "Letter V"             | "M-12-6-19-34M-4-6 2-37"          | "M4-12V0M12-10V0M-15 16-12 9H2"
+  three        | "Three fingers"        | "M-12-6-20-33M-4-6V-38M4-6 12-34" | "M12-10V0M-15 16-10 9H6"
+  ell          | "Letter L"             | "M-12-6V-36M-13 13H-34"           | "M-4-12V2M4-12V2M12-10V2"
+  wye          | "Letter Y"             | "M12-5 24-27M-13 13-32-2"         | "M-12-11V2M-4-12V3M4-12V3"
+  little       | "Little finger"        | "M12-6V-31"                       | "M-12-11V0M-4-12V0M4-12V0M-15 16-12 9H0"
   claw         | "Claw"                 | "M-12-6-20-20-15-28M-4-6-7-24-1-31M4-6 6-22 12-28M12-4 19-16 25-19M-13 14-28 5-28-5" | ""
-  curve        | "Letter C"             | "M10-5Q8-34-24-27M-10 15Q-22 16-30 7" | "M-2-6Q-6-25-28-18"
-  ring         | "Letter O"             | "M10-5Q6-34-20-27Q-30-23-31-14M-10 15Q-30 15-32-1" | "M-3-6Q-8-23-22-19Q-29-16-31-9"
+  curve        | "Letter C"             | "M12-6Q10-34-20-29M6-6Q5-28-22-24M0-6Q0-21-24-18M-4 15Q-16 17-26 8" | ""
+  ring         | "Letter O"             | "M12-6Q10-34-14-28Q-24-25-27-14M5-6Q4-27-13-23Q-23-19-26-9M-4 15Q-24 15-26-1" | ""
 }
+
+// These are seen from the side, where the palm is narrow.
+pub fn Hand.is_in_profile(self) -> Bool { self is :curve | :ring }
 
 // These are points on the figure in views/sketch.stet.
 pub table Spot | label: Str             | x: Int | y: Int {

@@ -76,7 +76,11 @@ view Marker(spot: Spot) {
 
 // Each finger is a light stroke on a wider dark one, which gives it an outline.
 view HandShape(hand: Hand) {
-  palm = "M-15-8H15V12Q15 20 9 24V32H-9V24Q-15 20-15 12Z"
+  palm = if hand.is_in_profile() {
+    "M-2-8H14V12Q14 20 10 24V32H-5V22Q2 8-2-8Z"
+  } else {
+    "M-15-8H15V12Q15 20 9 24V32H-9V24Q-15 20-15 12Z"
+  }
 
   <g class="hand" data-hand={hand.name}>
     <path class="finger-edge" d={hand.behind}/>

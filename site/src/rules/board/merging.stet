@@ -79,7 +79,7 @@ pub fn Board.set_apart(edit self, first: CardId, second: CardId, is_apart: Bool)
   if is_apart { @kept_apart.push((first, second)) }
 }
 
-pub fn Board.change_glossary(edit self, change: fn(edit Glossary)) {
+pub fn Board.change_glossary(edit self, change: fn(edit Glossary) fails Refusal) {
   var changed = copy @glossary
   change(edit changed)
   if not @cards.all((_, card) => is_one_sign(changed, card)) { fail Refusal.holds_merge }
