@@ -35,3 +35,5 @@ h1, h2, h3 { font-family: var(--font-heading) }
 .toasts { --toasts-inset: auto auto 1rem 1rem }
 
 .plain-list { display: grid; gap: 0.6rem; margin: 0; padding: 0; list-style: none }
+
+.shell > main { display: block; width: 100%; max-width: none; padding: 0 }

@@ -8,6 +8,7 @@ import ./views/board_screen { BoardScreen }
 import ./views/card_sheet { CardSheet }
 import ./views/compare_screen { CompareScreen }
 import ./views/dictionary_screen { DictionaryScreen }
+import ./views/files { BoardMenu, Notices }
 import ./views/glossary_screen { GlossaryScreen }
 import ./views/people_screen { PeopleScreen }
 import ./views/proposing { ProposeDialog }
@@ -62,16 +63,20 @@ view Page() {
         >
           <Icon name={icons.redo_2}/>
         </button>
+        <BoardMenu/>
       </div>
     </header>
-    <main class="screen">
-      match @screen {
-        :board => <BoardScreen/>
-        :compare => <CompareScreen/>
-        :dictionary => <DictionaryScreen/>
-        :people => <PeopleScreen/>
-        :glossary => <GlossaryScreen/>
-      }
+    <main>
+      <Notices/>
+      <div class="screen">
+        match @screen {
+          :board => <BoardScreen/>
+          :compare => <CompareScreen/>
+          :dictionary => <DictionaryScreen/>
+          :people => <PeopleScreen/>
+          :glossary => <GlossaryScreen/>
+        }
+      </div>
     </main>
     <ProposeDialog/>
     if state.opened is some(id) and state.summary_of(id) is some(summary) {

@@ -12,8 +12,12 @@ import ./rules/people { PersonId }
 import ./rules/refusal { Refusal }
 
 // `order` has the cards as they were last arranged by dragging.
-data Workspace { board: Board, order: List<CardId> = [] }
-Workspace is Json
+pub data Workspace { board: Board, order: List<CardId> = [], is_example: Bool = false }
+pub Workspace is Json
+
+pub fn empty_workspace() -> Workspace { Workspace { board: Board() } }
+
+pub fn example_workspace() -> Workspace { Workspace { board: example.board(), is_example: true } }
 
 data Identity { person: PersonId? = none }
 Identity is Json
@@ -21,19 +25,17 @@ Identity is Json
 var history = undo.History<Workspace>.new(max_steps: 50)
 
 // Undoing past another tab's change would erase that change.
-live store = storage.slot(
-  "workspace",
-  Workspace { board: example.board() },
-  on.outside_change: @history.clear(),
-)
+live store = storage.slot("workspace", example_workspace(), on.outside_change: @history.clear())
 
 live identity = storage.slot("identity", Identity { person: example.first_person })
 
-pub live board = @store.value.board
+pub live workspace = @store.value
+pub live is_unreadable = @store.is_unreadable
+pub live board = @workspace.board
 pub live community = @board.community
 pub live glossary = @board.glossary
 pub live vocabulary = overview.vocabulary(@board)
-pub live summaries = overview.summaries(@board, @store.value.order)
+pub live summaries = overview.summaries(@board, @workspace.order)
 pub live similar_pairs = pairs.find(@board, @summaries)
 live relatives = pairs.relatives(@similar_pairs)
 pub live can_undo = @history.can_undo()
@@ -68,9 +70,9 @@ pub fn relatives_of(id: CardId) -> List<Relative> { @relatives.get(id) else [] }
 
 // Makes a change as one step that can be undone, or says why it couldn't.
 fn save(make_change: pure fn(edit Workspace) fails Refusal) -> ignorable Bool {
-  before = @store.change(workspace => {
-    was = copy workspace
-    make_change(edit workspace)
+  before = @store.change(it => {
+    was = copy it
+    make_change(edit it)
     was
   }) catch refusal {
     toasts.show(refusal.message, kind: :warning)
@@ -82,7 +84,7 @@ fn save(make_change: pure fn(edit Workspace) fails Refusal) -> ignorable Bool {
 }
 
 pub fn change(make_change: pure fn(edit Board) fails Refusal) -> ignorable Bool {
-  save(workspace => make_change(edit workspace.board))
+  save(it => make_change(edit it.board))
 }
 
 // This is for a change that's made in someone's name.
@@ -100,18 +102,25 @@ pub fn drop(id: CardId, to: Stage, before: CardId?) {
   var order = @summaries.map(summary => summary.id).filter(other => other != id)
   order.insert(order.find_where(other => other == before) else order.size, id)
   person = @me
-  save(workspace => {
-    workspace.board.move(person else fail Refusal.unknown_person, id, to)
-    workspace.order = order
+  save(it => {
+    it.board.move(person else fail Refusal.unknown_person, id, to)
+    it.order = order
   })
 }
 
+// On another board the same ids are other people and other cards, so nothing is carried over.
+pub fn replace_workspace(replacement: Workspace) {
+  save(it => it = replacement)
+  act_as(none)
+  @unsent_notes.clear()
+}
+
 pub fn undo() {
-  var workspace = copy @store.value
-  if @history.undo(edit workspace) { @store.set(workspace) }
+  var version = copy @workspace
+  if @history.undo(edit version) { @store.set(version) }
 }
 
 pub fn redo() {
-  var workspace = copy @store.value
-  if @history.redo(edit workspace) { @store.set(workspace) }
+  var version = copy @workspace
+  if @history.redo(edit version) { @store.set(version) }
 }

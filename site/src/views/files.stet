@@ -1,0 +1,97 @@
+// Keeping a board in a file, and starting a new one.
+import browser
+import icons { Icon }
+import json
+import router
+import uploads
+import widgets/dialog
+import widgets/menus
+import widgets/toasts
+import ../example
+import ../state { Workspace }
+
+pub view BoardMenu() {
+  <menus.Popover
+    class="ghost icon"
+    aria-label="Board file"
+    data-tip="Save, open or start a board"
+    popup_label="Board file"
+  >
+    view label() { <Icon name={icons.folder_open}/> }
+    <div class="choices">
+      <p>"This board is kept only in this browser. Download it to back it up or pass it on."</p>
+      <button on.click={download()}><Icon name={icons.download}/>"Download this board"</button>
+      <uploads.FileButton
+        accept=".json,application/json"
+        multiple={false}
+        on.files={for file in value { open_file(file) }}
+      >
+        <Icon name={icons.upload}/>"Open a board file"
+      </uploads.FileButton>
+      <button on.click={start_empty()}><Icon name={icons.file_plus}/>"Start an empty board"</button>
+      <button on.click={start_example()}><Icon name={icons.sparkles}/>"Load the example"</button>
+    </div>
+  </menus.Popover>
+}
+
+pub view Notices() {
+  if state.is_unreadable {
+    <p class="alert danger notice" role="alert">
+      "The board that this browser had saved couldn't be read, so this is the example."
+      <button class="link" on.click={download_unreadable()}>"Download what was saved"</button>
+    </p>
+  } else if state.workspace.is_example {
+    <p class="notice example">
+      "This is an example to try things on. Its people and signs are made up, and aren't a guide to Libras."
+      <button class="link" on.click={start_empty()}>"Start your own board"</button>
+    </p>
+  }
+}
+
+fn download() {
+  menus.close_popover()
+  Files.download(File([json.encode(state.workspace)], "sign-board.json"))
+}
+
+fn download_unreadable() {
+  Files.download(File([Storage.get(:local, "workspace") else return], "sign-board-damaged.json"))
+}
+
+action open_file(file: File) {
+  skip if running
+
+  text = await Files.read_text(file) else ""
+  if json.try_decode<Workspace>(text) is some(workspace) {
+    _ = await ask_to_replace(workspace, "Open the file")
+  } else {
+    toasts.show("That file isn't a sign board, or it's damaged. Nothing was changed.", kind: :error)
+  }
+}
+
+action start_empty() {
+  skip if running
+
+  if await ask_to_replace(state.empty_workspace(), "Start empty") { router.push("?screen=people") }
+}
+
+action start_example() {
+  skip if running
+
+  if await ask_to_replace(state.example_workspace(), "Load it") {
+    state.act_as(example.first_person)
+  }
+}
+
+fn ask_to_replace(workspace: Workspace, accept: Str) -> Bool {
+  menus.close_popover()
+  detail =
+    "Undo can bring it back until this page is closed or reloaded. To keep it, download it first."
+  is_agreed = await dialog.confirm(
+    "Replace the board that's open?",
+    detail: detail,
+    accept: accept,
+    is_destructive: true,
+  )
+  if is_agreed { state.replace_workspace(workspace) }
+  is_agreed
+}

@@ -1,0 +1,79 @@
+import test_tabs { BrowserTab, becomes_true, css, open_tab }
+import ../helpers { lane, propose_sign, standing, toast }
+
+with test_tabs
+
+fn counts(tab: BrowserTab) -> List<Text> { tab.texts(css(".count")) }
+
+fn choose_file(tab: BrowserTab, contents: [u8]) {
+  tab.add_file("board.json", "application/json", contents)
+  tab.click("Board file")
+  tab.type(css("input[type=file]"), "board.json")
+}
+
+test "a new community goes from an empty board to a confirmed sign" {
+  tab = open_tab("/")
+  tab.click("Start your own board")
+  tab.click("Start empty")
+  expect tab.is_visible("Nobody yet. Add yourself first.")
+    and not tab.is_visible("Start your own board")
+  tab.type("From", "Norte")
+  for name in ["Ana", "Bia", "Caio"] {
+    tab.type("Name or name sign", name)
+    tab.click("Add contributor")
+  }
+
+  tab.click("Board")
+  expect tab.texts(css(".nothing")) == List.filled(4, Text("No cards here yet."))
+  propose_sign(tab, ["rio", "Flat hand", "Chest", "Waves", "Neutral"])
+  expect standing(tab, "N") == ["0 of 2", "Needs 2 more: ask Bia and Caio."]
+  for name in ["Bia", "Caio"] {
+    tab.type("Answering as", "{name} · Norte")
+    tab.click("I sign it this way")
+  }
+
+  tab.reload()
+  expect lane(tab, "confirmed") == ["rio"]
+}
+
+test "a downloaded board opens in another browser, where nobody is assumed to be anyone" {
+  tab = open_tab("/")
+  propose_sign(tab, ["rio", "Flat hand", "Chest", "Waves", "Neutral"])
+  tab.click("Close")
+  tab.click("Board file")
+  tab.click("Download this board")
+  other = open_tab("/", browser: "laptop")
+  choose_file(other, tab.downloads()[0].body)
+  other.click("Open the file")
+  expect counts(other) == ["6", "3", "2", "3"]
+  other.click("Open desculpa (SE)")
+  other.click("I sign it this way")
+  expect toast(other, "Choose who you are first.")
+}
+
+test "a file that isn't a board changes nothing" {
+  tab = open_tab("/")
+  choose_file(tab, `{"board":{}}`)
+  expect becomes_true(2s, () => toast(tab, "That file isn't a sign board"))
+  expect counts(tab) == ["5", "3", "2", "3"]
+}
+
+test "replacing the board can be declined, or undone" {
+  tab = open_tab("/")
+  tab.click("Start your own board")
+  tab.press("escape")
+  expect counts(tab) == ["5", "3", "2", "3"]
+  tab.click("Start your own board")
+  tab.click("Start empty")
+  tab.click("Board")
+  tab.click("Undo")
+  expect counts(tab) == ["5", "3", "2", "3"]
+}
+
+test "a saved board that's damaged is reported, and can be rescued" {
+  tab = open_tab("/")
+  tab.store(:local, "workspace", "\{ damaged")
+  tab.reload()
+  tab.click("Download what was saved")
+  expect tab.downloads()[0].body == "\{ damaged".bytes
+}
