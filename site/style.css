@@ -37,3 +37,24 @@ h1, h2, h3 { font-family: var(--font-heading) }
 .plain-list { display: grid; gap: 0.6rem; margin: 0; padding: 0; list-style: none }
 
 .shell > main { display: block; width: 100%; max-width: none; padding: 0 }
+
+.brand { white-space: nowrap }
+.tools { flex-wrap: nowrap; min-width: 0 }
+
+/* The top bar gives up its words, a few at a time, to stay on one line. */
+@media (max-width: 74rem) {
+  .brand > span { display: none }
+}
+
+@media (max-width: 64rem) {
+  .tools .who > span { position: absolute; clip-path: inset(50%) }
+  .tools .who select { max-width: 10.5rem }
+}
+
+@media (48rem < width <= 64rem) {
+  .shell nav svg { display: none }
+}
+
+@media print {
+  .tools { display: none }
+}

@@ -1,5 +1,6 @@
 import icons { Icon }
 import router
+import site
 import widgets/dialog
 import widgets/toasts
 import widgets/tooltips
@@ -13,6 +14,9 @@ import ./views/glossary_screen { GlossaryScreen }
 import ./views/people_screen { PeopleScreen }
 import ./views/proposing { ProposeDialog }
 import ./views/who { WhoPicker }
+
+// The site works from any folder of its host.
+const config = site.Config { base: "./" }
 
 table Screen | label: Str {
   board      | "Board"
@@ -29,7 +33,7 @@ live duplicates = state.similar_pairs.count(pair => pair.likeness == :duplicate)
 view Page() {
   <div class="shell">
     <header>
-      <span class="brand"><Icon name={icons.hand}/>"Sign Entry Board"</span>
+      <span class="brand"><Icon name={icons.hand}/><span>"Sign Entry Board"</span></span>
       <nav>
         for screen in Screen.all {
           <a href="?screen={screen.name}" aria-current={if screen == @screen { "page" }}>

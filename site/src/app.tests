@@ -47,3 +47,22 @@ test "a card is flagged for what it resembles, and leads to those cards" {
   tab.click("sábado (NE, SE)")
   expect tab.texts(css("dialog h2 [lang]")) == ["sábado"]
 }
+
+test "every screen fits the window, and the top bar keeps its buttons" {
+  set_time_limit(120s)
+  width = each(360, 700, 800, 1040, 1200)
+  tab = open_tab("/")
+  tab.resize(width, 800)
+  for screen in Screen.all {
+    tab.visit("/?screen={screen.name}")
+    expect not tab.overflows_horizontally(css("html"))
+    button = tab.bounding_box("Board file")
+    expect button.x + button.width <= F64(width)
+  }
+}
+
+test "no run of random clicks and keys breaks the page" {
+  set_time_limit(120s)
+  name = each("board", "compare", "people", "glossary")
+  open_tab("/?screen={name}").run_random_steps(60)
+}

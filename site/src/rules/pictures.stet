@@ -34,10 +34,10 @@ pub table Spot | label: Str             | x: Int | y: Int {
   nose         | "Nose"                 | 60     | 54
   cheek        | "Cheek"                | 78     | 60
   mouth        | "Mouth"                | 60     | 66
-  chin         | "Chin"                 | 60     | 79
-  neck         | "Neck"                 | 60     | 89
+  chin         | "Chin"                 | 60     | 82
+  neck         | "Neck"                 | 60     | 91
   shoulder     | "Shoulder"             | 95     | 102
-  chest        | "Chest"                | 60     | 108
+  chest        | "Chest"                | 60     | 106
   space        | "In front of the body" | 112    | 88
 }
 

@@ -1,7 +1,7 @@
 .lanes {
   display: grid;
-  grid-template-columns: repeat(4, minmax(15.5rem, 1fr));
-  gap: 1rem;
+  grid-template-columns: repeat(4, minmax(13.5rem, 1fr));
+  gap: clamp(0.5rem, 1.1vw, 1rem);
   overflow-x: auto;
 }
 
@@ -31,3 +31,7 @@
 
 .nothing { margin: 1.5rem 0.2rem 0; color: var(--muted-foreground); text-align: center }
 .filters [aria-pressed="true"] { background: var(--primary); color: var(--primary-foreground) }
+
+@media (max-width: 34rem) {
+  .lanes { grid-template-columns: repeat(4, 76vw) }
+}

@@ -15,3 +15,4 @@
 
 .answer p { margin: 0 }
 .answer [aria-pressed="true"] { background: var(--primary); color: var(--primary-foreground) }
+.answer [aria-pressed="false"] { background: var(--card); box-shadow: inset 0 0 0 1px var(--input) }

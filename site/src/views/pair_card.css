@@ -27,3 +27,7 @@ dd { margin: 0; font-weight: 600 }
 .verdict p { margin: 0 }
 .verdict > p { flex: 1 1 12rem; align-self: center }
 .preview { display: grid; flex: 1 1 18rem; gap: 0.35rem; font-size: 0.85rem }
+
+@media (max-width: 34rem) {
+  dl div { flex-direction: column }
+}

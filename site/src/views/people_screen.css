@@ -7,5 +7,5 @@
 .required { min-width: 1.2rem; font-size: 1.2rem; font-weight: 700; text-align: center }
 
 .add { display: flex; flex-flow: row wrap; align-items: end; gap: 0.6rem; max-width: none }
-.add > * { margin: 0 }
+.add > * { align-self: end; margin: 0 }
 .add label { flex: 0 1 14rem }

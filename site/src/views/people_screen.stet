@@ -20,7 +20,7 @@ pub view PeopleScreen() {
         <dt>{region.label}</dt>
         <dd class="size">{size.with_noun("person", "people")}</dd>
         <dd>
-          "{state.summaries.count(it => it.confirmed_in.has(region))} confirmed, {state.summaries.count(it => it.is_waiting_in(region))} waiting"
+          "{state.summaries.count(it => it.confirmed_in.has(region)).with_noun("sign")} confirmed, {state.summaries.count(it => it.is_waiting_in(region))} waiting"
         </dd>
         if size <= state.community.required {
           <dd class="warning">

@@ -13,9 +13,9 @@ fn add(tab: BrowserTab, name: Str, region: Str) {
 
 test "each region and each person has its figures" {
   tab = open_tab("/?screen=people")
-  expect coverage(tab, "NE") == ["4 people", "3 confirmed, 3 waiting"]
+  expect coverage(tab, "NE") == ["4 people", "3 signs confirmed, 3 waiting"]
   expect coverage(tab, "CO")
-    == ["2 people", "1 confirmed, 4 waiting", "Needs 1 more to confirm its own proposals"]
+    == ["2 people", "1 sign confirmed, 4 waiting", "Needs 1 more to confirm its own proposals"]
   expect tab.texts(css("tr:has([data-person=Luzia]) td"))[1..4] == ["Nordeste", "1", "2"]
   expect tab.texts(css("[data-person=Luzia] button")) == ["mandioca", "macaxeira"]
 }

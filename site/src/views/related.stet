@@ -18,7 +18,7 @@ table label(likeness: Likeness) -> Str {
 pub view LikenessBadge(likeness: Likeness) {
   match likeness {
     :duplicate => <span class="badge danger"><Icon name={icons.files}/>{label(likeness)}</span>
-    :look_alike => <span class="badge hue-5"><Icon name={icons.eye}/>{label(likeness)}</span>
+    :look_alike => <span class="badge"><Icon name={icons.eye}/>{label(likeness)}</span>
     else => <span class="badge primary"><Icon name={icons.git_fork}/>{label(likeness)}</span>
   }
 }

@@ -22,7 +22,7 @@
 .palm-edge { stroke: var(--line); stroke-width: 5.2 }
 .palm { fill: var(--hand); stroke: var(--hand); stroke-width: 2 }
 
-.marker { fill: #ffffff40; stroke: var(--mark); stroke-width: 3 }
+.marker { stroke: #d01c5c; stroke-width: 2.5; filter: drop-shadow(0 0 0.8px #fff) }
 .leader { stroke: var(--mark); stroke-width: 2; stroke-dasharray: 0.1 5 }
 .arrow { stroke: var(--mark); stroke-width: 3 }
 .blank { stroke: var(--input); stroke-width: 2; stroke-dasharray: 3 6 }

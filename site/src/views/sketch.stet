@@ -17,7 +17,7 @@ pub view Sketch(description: Description) {
   <svg class="sketch" viewBox="0 6 250 112" aria-hidden="true">
     <Signer face={@face}/>
     if @spot is some(spot) {
-      <path class="leader" d="M{spot.x + 8} {spot.y}Q118 {spot.y} 134 66"/>
+      <path class="leader" d="M{spot.x + 12} {spot.y}Q118 {spot.y} 134 66"/>
       <Marker spot={spot}/>
     }
     <g transform="translate(168 66)">
@@ -71,7 +71,7 @@ view Head(face: Face?) {
 }
 
 view Marker(spot: Spot) {
-  <circle class="marker" data-spot={spot.name} cx={spot.x} cy={spot.y} r="8"/>
+  <circle class="marker" data-spot={spot.name} cx={spot.x} cy={spot.y} r="9.5"/>
 }
 
 // Each finger is a light stroke on a wider dark one, which gives it an outline.
