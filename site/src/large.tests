@@ -1,0 +1,48 @@
+// A board of the size that a real community might reach.
+import json
+import random
+import test_tabs { css, open_tab }
+import ./rules/board { Board }
+import ./rules/description { Description }
+import ./rules/people { PersonId, Region }
+import ./rules/pictures { Face, Hand, Motion, Spot }
+import ./state { Workspace }
+
+const people_count = 40
+const card_count = 400
+
+fn large_board() -> Board {
+  var board = Board(), rng = random.new(1)
+  for n in 0..people_count { _ = board.add_person("Person {n}", Region.all[n % 5]) }
+  for n in 0..card_count {
+    description = Description {
+      meaning: "sinal {n * 3 / 4}",
+      handshape: Hand.all[rng.below(Hand.all.size)].label,
+      location: Spot.all[rng.below(Spot.all.size)].label,
+      movement: Motion.all[rng.below(Motion.all.size)].label,
+      expression: Face.all[rng.below(2)].label,
+      regions: [Region.all[n % 5]],
+    }
+
+    id = board.propose(PersonId(n % people_count + 1), description)
+
+    // Every fourth card gets two confirmations from its own region, and the rest get one.
+    for step in 1..=(if n % 4 == 0 { 2 } else { 1 }) {
+      board.answer(PersonId((n + 5 * step) % people_count + 1), id, :confirms)
+    }
+  }
+
+  board
+}
+
+test "a board of 400 cards opens, and takes an answer" with test_tabs {
+  set_time_limit(180s)
+  tab = open_tab("/")
+  tab.store(:local, "workspace", json.encode(Workspace { board: large_board() }))
+  tab.reload()
+  expect tab.texts(css(".count")) == ["300", "100", "0", "0"]
+  tab.click("Open sinal 3 (N)")
+  tab.click("I sign it this way")
+  tab.click("Close")
+  expect tab.texts(css(".count")) == ["299", "101", "0", "0"]
+}
