@@ -67,7 +67,11 @@ pub fn Board.separate(edit self, id: CardId, position: Int) -> CardId {
   var card = copy @card(id)
   if not (1 <= position < card.proposals.size) { fail Refusal.not_merged }
   new_id = CardId(@next_id)
-  @cards[new_id] = Card { id: new_id, proposals: [card.proposals.remove(position)] }
+  var alone = Card { id: new_id, proposals: [card.proposals.remove(position)], notes: card.notes }
+
+  // Otherwise a merge and a separation would take a local sign out of the dictionary.
+  if not tally.confirmed_regions(@community, alone).is_empty() { alone.progress = card.progress }
+  @cards[new_id] = alone
   @cards[id] = card
   @next_id += 1
   @kept_apart.push((id, new_id))

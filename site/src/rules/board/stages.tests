@@ -75,3 +75,18 @@ test "a merge keeps both discussions, and a published sign stays published" {
   expect stage_of(board, twin) == :published
   expect board.cards[twin].notes.map(note => note.text) == ["Seen in Belém.", "We agree."]
 }
+
+test "a separated description stays published, if a region confirms it by itself" {
+  var board = six_people()
+  widespread = add_card(edit board, ana, [bia, caio])
+  local = add_card(edit board, davi, [eva, flor])
+  board.set_apart(widespread, local, true)
+  publish(edit board, local)
+  board.set_apart(widespread, local, false)
+  board.merge(widespread, local)
+  board.merge(widespread, add_card(edit board, davi, []))
+  unconfirmed = board.separate(widespread, 2)
+  expect board.cards[unconfirmed].progress == :undiscussed
+  again = board.separate(widespread, 1)
+  expect stage_of(board, again) == :published
+}
