@@ -9,6 +9,7 @@ const page_size = 20
 table Shelf   | likeness: Likeness | label: Str          | about: Str {
   duplicates  | :duplicate         | "Likely duplicates" | "The same meaning and the same four parts, perhaps in other words. Merging pools their confirmations and keeps both descriptions."
   variants    | :close_variant     | "Close variants"    | "The same meaning, signed a little differently. Each keeps its own card and its own regions."
+  others      | :other_variant     | "Other variants"    | "The same meaning, with two or more parts that differ. If those are only new words for known things, say so here."
   look_alikes | :look_alike        | "Look-alikes"       | "Signed alike, but with different meanings. These are worth a note for learners."
 }
 

@@ -1,5 +1,5 @@
 import test_tabs { BrowserTab, css, open_tab, role }
-import ../helpers { chips, lane, standing }
+import ../helpers { chips, lane, propose_sign, standing }
 
 with test_tabs
 
@@ -7,7 +7,8 @@ fn shelves(tab: BrowserTab) -> List<Text> { tab.texts(role(:tab)) }
 
 test "pairs are sorted by how they're alike, and their differences are marked" {
   tab = open_tab("/?screen=compare")
-  expect shelves(tab) == ["Likely duplicates (1)", "Close variants (1)", "Look-alikes (4)"]
+  expect shelves(tab)
+    == ["Likely duplicates (1)", "Close variants (1)", "Other variants (1)", "Look-alikes (4)"]
   expect tab.count(css(".differs")) == 0 and tab.is_visible("Merge")
   tab.click("Close variants (1)")
   expect tab.texts(css(".differs dd")) == ["Chin", "Chest"]
@@ -65,4 +66,17 @@ test "keeping two cards apart can be reconsidered" {
   tab.click("Close variants (2)")
   tab.click("Reconsider")
   expect shelves(tab)[..2] == ["Likely duplicates (1)", "Close variants (1)"]
+}
+
+test "a sign that's described twice in quite different words can be traced to its duplicate" {
+  tab = open_tab("/")
+  propose_sign(tab, ["chimarrão", "Hang loose", "Lips", "Rises", "Pursed lips"])
+  tab.visit("/?screen=compare")
+  tab.click("Other variants (2)")
+  tab.click("Same location, other words")
+  tab.click("They're the same")
+  tab.click("Close variants (2)")
+  tab.click("Same handshape, other words")
+  tab.click("They're the same")
+  expect shelves(tab)[..3] == ["Likely duplicates (2)", "Close variants (1)", "Other variants (1)"]
 }
