@@ -34,7 +34,7 @@ pub fn is_confirmed_in(community: Community, card: Card, region: Region) -> Bool
 
 pub fn confirmed_regions(community: Community, card: Card) -> List<Region> {
   claim every region: Region {
-    result.has(region) == is_confirmed_in(community, card, region)
+    result.has(region) == (supporters(community, card, region).size >= community.required)
   }
 
   Region.all.filter(region => is_confirmed_in(community, card, region))
