@@ -70,3 +70,12 @@ test "a change can be undone and redone, until another tab makes one" {
   expect chips(tab, "laranja (SE, S)") == ["Sudeste 1/2", "Sul 1/2"]
   expect tab.is_disabled("Undo")
 }
+
+test "the map has each region in its place" {
+  tab = open_tab("/")
+  tab.click("Open desculpa (SE)")
+  boxes =
+    ["N", "NE", "CO", "SE", "S"].map(code => tab.bounding_box(css("polygon[data-region={code}]")))
+  for at in 1..boxes.size { expect boxes[at - 1].y < boxes[at].y }
+  expect boxes[0].x < boxes[2].x < boxes[3].x < boxes[1].x
+}

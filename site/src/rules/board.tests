@@ -17,7 +17,9 @@ test "one person can't be entered twice, however the name is typed" {
 
 test "only someone who has taken no part can be removed" {
   var board = six_people()
-  _ = add_card(edit board, ana, [bia])
+  id = add_card(edit board, ana, [bia])
+  board.add_note(davi, id, "Seen in Belém.", false)
+  expect board.remove_person(davi) fails Refusal.person_involved
   expect board.remove_person(ana) fails Refusal.person_involved
   expect board.remove_person(bia) fails Refusal.person_involved
   board.remove_person(caio)

@@ -27,13 +27,14 @@ test "a merge does what its preview says, and counts Severino once" {
   tab = open_tab("/?screen=compare")
   merged: List<Text> = ["Norte confirmed", "Nordeste 1/2", "Centro-Oeste confirmed"]
   expect tab.texts(css(".preview .region")) == merged
+  expect tab.texts(css("nav .badge")) == ["1"]
   expect tab.is_visible("Severino confirmed both, and will count once.")
   tab.click("Merge")
   expect standing(tab, "NE")
     == ["1 of 2", "Confirmed by Severino.", "Needs 1 more: ask Luzia or Cícero."]
   expect tab.has_text(css(".merged"), "macaxeira: Cup hand · Neutral space")
   tab.click("Close")
-  expect tab.is_visible("There are none on the board now.")
+  expect tab.is_visible("There are none on the board now.") and tab.count(css("nav .badge")) == 0
   tab.click("Board")
   expect chips(tab, "mandioca (N, NE, CO)") == merged
   expect not lane(tab, "proposed").has("macaxeira")

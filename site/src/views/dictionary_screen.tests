@@ -37,3 +37,16 @@ test "Sul keeps its variant when the widespread one is confirmed there too" {
   tab.type("Region", "Sul")
   expect tab.texts(css(".variant h3"))[1..] == ["Norte, Nordeste, Sudeste and Sul", "Sul"]
 }
+
+test "a merged sign is published with both descriptions, and is found by either" {
+  tab = open_tab("/?screen=compare")
+  tab.click("Merge")
+  tab.type("Your note", "One sign, two names.")
+  tab.click("Add note")
+  tab.click("Mark as discussed")
+  tab.click("Publish")
+  tab.visit("/?screen=dictionary")
+  tab.type("Search", "farmers")
+  expect tab.texts(css(".entry h2, .variant h3")) == ["mandioca", "Norte and Centro-Oeste"]
+  expect tab.has_text(css(".words"), "Also “macaxeira”: Cup hand")
+}

@@ -59,3 +59,17 @@ test "requiring more warns of what it costs, and requiring fewer brings the card
   tab.click("Board")
   expect tab.texts(css(".count")) == ["5", "3", "2", "3"]
 }
+
+test "a proposer's confirmation of a duplicate leaves their figures when the two are merged" {
+  tab = open_tab("/")
+  tab.type("You are", "Tainá · Norte")
+  tab.click("Open macaxeira (NE, CO)")
+  tab.click("I sign it this way")
+  tab.visit("/?screen=people")
+  row = css("tr:has([data-person='Tainá']) td")
+  expect tab.texts(row)[2..4] == ["1", "2"]
+  tab.visit("/?screen=compare")
+  tab.click("Merge")
+  tab.visit("/?screen=people")
+  expect tab.texts(row)[2..4] == ["1", "1"]
+}
