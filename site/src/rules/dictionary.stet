@@ -36,6 +36,12 @@ pub fn entries(glossary: Glossary, summaries: [Summary], region: Region?) -> Lis
     }
   }
 
+  claim every entry in result {
+    every at in 1..entry.variants.size {
+      if is_listed(entry.variants[at], region) { is_listed(entry.variants[at - 1], region) }
+    }
+  }
+
   var found = List<Entry>()
   for summary in summaries {
     head = summary.signature.meaning
