@@ -58,3 +58,6 @@ h1, h2, h3 { font-family: var(--font-heading) }
 @media print {
   .tools { display: none }
 }
+
+/* On a phone, a tab that's scrolled out of sight would never be found. */
+[role="tablist"] { flex-wrap: wrap; row-gap: 0 }
