@@ -22,6 +22,9 @@ pub type Board {
 }
   claim every id, card in @cards { card.id == id and Int(id) < @next_id }
   claim every id, _ in @community.people { Int(id) < @next_id }
+  // Whoever proposed, answered or commented is a contributor, so no newcomer inherits what they
+  // did.
+  claim every _, card in @cards { names_only_members(@community, card) }
   // Two variants never share a card, so one can never stand in for the other.
   claim every _, card in @cards {
     every at in 1..card.proposals.size {
@@ -37,6 +40,14 @@ pub type Board {
       if @community.people.get(id) is some(now) { now.region == person.region }
     }
   }
+
+fn names_only_members(community: Community, card: Card) -> Bool {
+  card.notes.all(note => community.people.has(note.author)) and card.proposals.all(proposal => {
+    community.people.has(proposal.proposer)
+      and proposal.confirmed_by.all(id => community.people.has(id))
+      and proposal.differs_for.all(id => community.people.has(id))
+  })
+}
 
 fn is_one_sign(glossary: Glossary, card: Card) -> Bool {
   card.proposals[1..].all(merged => {

@@ -77,10 +77,26 @@ pub fn Card.involves(self, person: PersonId) -> Bool {
 
 pub fn Card.open_questions(self) -> Int { @notes.count(note => note.kind == :open_question) }
 
+// Whether a card is as it was, down to each description's answers, apart from one person's.
+pub spec fn changes_only_answer_of(before: Card, after: Card, person: PersonId) -> Bool {
+  after == Card { ..before, proposals: after.proposals }
+    and after.proposals.size == before.proposals.size
+    and (every at, was in before.proposals { is_same_for_others(was, after.proposals[at], person) })
+}
+
+spec fn is_same_for_others(was: Proposal, now: Proposal, person: PersonId) -> Bool {
+  now == Proposal { ..was, confirmed_by: now.confirmed_by, differs_for: now.differs_for }
+    and (every other: PersonId {
+      if other != person {
+        now.confirmed_by.has(other) == was.confirmed_by.has(other)
+          and now.differs_for.has(other) == was.differs_for.has(other)
+      }
+    })
+}
+
 // Replaces a person's answer. None takes it back.
 pub fn Card.set_answer(edit self, person: PersonId, answer: Answer?) {
-  claim @id == old @id and @proposals.size == old @proposals.size
-  claim every at, proposal in old @proposals { @proposals[at].description == proposal.description }
+  claim changes_only_answer_of(old self, self, person)
   claim @answer_of(person) == answer
 
   if @answer_of(person) == answer { return }

@@ -1,5 +1,7 @@
+import json
 import test_tabs { BrowserTab, becomes_true, css, open_tab }
 import ../helpers { lane, propose_sign, standing, toast }
+import ../state
 
 with test_tabs
 
@@ -76,4 +78,22 @@ test "a saved board that's damaged is reported, and can be rescued" {
   tab.reload()
   tab.click("Download what was saved")
   expect tab.downloads()[0].body == "\{ damaged".bytes
+}
+
+test "a board in which nobody's id confirms pequi is refused, as a file and from storage" {
+  saved = json.encode(state.example_workspace())
+  expect saved.contains(`"confirmed_by":[13],`) and saved.contains(`"next_id":30`)
+  edited = saved.replace(`"confirmed_by":[13],`, `"confirmed_by":[13,30],`)
+  tab = open_tab("/")
+  choose_file(tab, edited)
+  expect becomes_true(2s, () => toast(tab, "That file isn't a sign board"))
+  tab.store(:local, "workspace", edited)
+  tab.visit("/?screen=people")
+  tab.reload()
+  expect tab.is_visible("Download what was saved")
+  tab.type("Name or name sign", "Cora")
+  tab.type("From", "Centro-Oeste")
+  tab.click("Add contributor")
+  tab.click("Board")
+  expect lane(tab, "proposed").has("pequi")
 }

@@ -13,6 +13,13 @@ fn Board.check_name(self, name: Str, owner: PersonId) {
 fn name_key(name: Str) -> Text { unicode.words(unicode.name_key(name)).join(" ") }
 
 pub fn Board.add_person(edit self, name: Str, region: Region) -> PersonId {
+  // A newcomer has proposed, answered and written nothing.
+  claim if succeeds {
+    not (old @community.people).has(result)
+      and @community.is_from(result, region)
+      and (every _, card in @cards { not card.involves(result) })
+  }
+
   id = PersonId(@next_id)
   @check_name(name, id)
   @community.people[id] = Person { name: unicode.trim(name), region }

@@ -32,6 +32,7 @@ pub Board is StandIn {
     if names.size != community.people.size { return none }
     if community.people.any((id, _) => Int(id) >= next_id) { return none }
     if cards.any((id, card) => card.id != id or Int(id) >= next_id) { return none }
+    if not cards.all((_, card) => names_only_members(community, card)) { return none }
     if not cards.all((_, card) => is_one_sign(glossary, card)) { return none }
     Board { community, glossary, cards, kept_apart, next_id }
   }

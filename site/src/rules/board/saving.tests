@@ -1,4 +1,4 @@
-import ../fixtures { add_card, ana, bia, davi, mother, six_people }
+import ../fixtures { add_card, ana, bia, caio, davi, eva, mother, six_people }
 
 fn saved_after_a_merge() -> Text {
   var board = six_people()
@@ -26,4 +26,24 @@ test "a file that breaks a rule isn't a board" {
   }
 
   expect json.try_decode<Board>(`{}`) is none
+}
+
+test "a file can't name someone who isn't a contributor, whether or not the id is still to come" {
+  var board = six_people()
+  first = add_card(edit board, ana, [])
+  second = add_card(edit board, davi, [bia])
+  board.answer(caio, second, :differs)
+  board.add_note(eva, second, "Seen in Belém.", false)
+  board.merge(first, second)
+  saved = json.encode(board)
+  nobody = each(0, Int(first), board.next_id)
+  for (from, to) in [
+    (`"proposer":4`, "\"proposer\":{nobody}"),
+    (`"confirmed_by":[2]`, "\"confirmed_by\":[2,{nobody}]"),
+    (`"differs_for":[3]`, "\"differs_for\":[3,{nobody}]"),
+    (`"author":5`, "\"author\":{nobody}"),
+  ] {
+    expect saved.contains(from)
+    expect json.try_decode<Board>(saved.replace(from, to)) is none
+  }
 }
