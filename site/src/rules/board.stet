@@ -22,6 +22,13 @@ pub type Board {
 }
   claim every id, card in @cards { card.id == id and Int(id) < @next_id }
   claim every id, _ in @community.people { Int(id) < @next_id }
+  claim every pair in @kept_apart { Int(pair.0) < @next_id and Int(pair.1) < @next_id }
+  // Nobody is on the list twice under one name.
+  claim every id, person in @community.people {
+    every other_id, other in @community.people {
+      id == other_id or name_key(person.name) != name_key(other.name)
+    }
+  }
   // Whoever proposed, answered or commented is a contributor, so no newcomer inherits what they
   // did.
   claim every _, card in @cards { names_only_members(@community, card) }

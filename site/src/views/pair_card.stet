@@ -97,7 +97,7 @@ fn merge(kept: CardId, folded: CardId) {
 }
 
 fn set_apart(first: CardId, second: CardId, is_apart: Bool) {
-  state.change(board => board.set_apart(first, second, is_apart))
+  if not state.change(board => board.set_apart(first, second, is_apart)) { return }
   toasts.show(
     if is_apart {
       "They're now listed as close variants."

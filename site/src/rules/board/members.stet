@@ -3,7 +3,7 @@ part of board
 
 // Names have to differ, so that one person isn't entered twice by mistake and counted twice.
 fn Board.check_name(self, name: Str, owner: PersonId) {
-  if unicode.trim(name).is_empty() { fail Refusal.blank_name }
+  if name.is_empty() { fail Refusal.blank_name }
   key = name_key(name)
   if @community.people.any((id, person) => id != owner and name_key(person.name) == key) {
     fail Refusal.name_taken
@@ -12,7 +12,7 @@ fn Board.check_name(self, name: Str, owner: PersonId) {
 
 fn name_key(name: Str) -> Text { unicode.words(unicode.name_key(name)).join(" ") }
 
-pub fn Board.add_person(edit self, name: Str, region: Region) -> PersonId {
+pub fn Board.add_person(edit self, typed: Str, region: Region) -> PersonId {
   // A newcomer has proposed, answered and written nothing.
   claim if succeeds {
     not (old @community.people).has(result)
@@ -20,17 +20,18 @@ pub fn Board.add_person(edit self, name: Str, region: Region) -> PersonId {
       and (every _, card in @cards { not card.involves(result) })
   }
 
-  id = PersonId(@next_id)
+  (id, name) = (PersonId(@next_id), unicode.trim(typed))
   @check_name(name, id)
-  @community.people[id] = Person { name: unicode.trim(name), region }
+  @community.people[id] = Person { name, region }
   @next_id += 1
   id
 }
 
-pub fn Board.rename_person(edit self, id: PersonId, name: Str) {
+pub fn Board.rename_person(edit self, id: PersonId, typed: Str) {
+  name = unicode.trim(typed)
   @check_name(name, id)
   edit person = @community.people.get(id) else fail Refusal.unknown_person
-  person.name = unicode.trim(name)
+  person.name = name
 }
 
 pub fn Board.remove_person(edit self, id: PersonId) {

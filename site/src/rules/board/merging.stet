@@ -79,6 +79,7 @@ pub fn Board.separate(edit self, id: CardId, position: Int) -> CardId {
 }
 
 pub fn Board.set_apart(edit self, first: CardId, second: CardId, is_apart: Bool) {
+  if not (@cards.has(first) and @cards.has(second)) { fail Refusal.unknown_card }
   @kept_apart.retain(pair => pair != (first, second) and pair != (second, first))
   if is_apart { @kept_apart.push((first, second)) }
 }

@@ -28,12 +28,40 @@ pub Board is StandIn {
 
   fn from_stand_in(take saved: Saved) -> Board? {
     Saved { community, glossary, cards, kept_apart, next_id } = take saved
-    names = Set.of(community.people.map((_, person) => name_key(person.name)))
-    if names.size != community.people.size { return none }
+    if not has_distinct_names(community) { return none }
     if community.people.any((id, _) => Int(id) >= next_id) { return none }
     if cards.any((id, card) => card.id != id or Int(id) >= next_id) { return none }
+    if kept_apart.any(pair => Int(pair.0) >= next_id or Int(pair.1) >= next_id) { return none }
     if not cards.all((_, card) => names_only_members(community, card)) { return none }
     if not cards.all((_, card) => is_one_sign(glossary, card)) { return none }
     Board { community, glossary, cards, kept_apart, next_id }
   }
+}
+
+fn has_distinct_names(community: Community) -> Bool {
+  claim result == (every id, person in community.people {
+    every other_id, other in community.people {
+      id == other_id or name_key(person.name) != name_key(other.name)
+    }
+  })
+
+  var owners = Map<Text, PersonId>()
+  for id, person in community.people {
+    invariant every key, owner in owners {
+      community.people.get(owner) is some(it) and name_key(it.name) == key
+    }
+
+    invariant every done, it in community.people {
+      _rest.has(done) or owners.has(name_key(it.name))
+    }
+
+    owners[name_key(person.name)] = id
+  }
+
+  community.people.all((id, person) => owners.get(name_key(person.name)) == id)
+}
+
+// Those checks never refuse or alter a board that the page itself made.
+pub proof fn a_saved_board_opens(board: Board) {
+  claim Board.from_stand_in(board.stand_in()) is some(opened) and identical(opened, board)
 }

@@ -47,3 +47,26 @@ test "a file can't name someone who isn't a contributor, whether or not the id i
     expect json.try_decode<Board>(saved.replace(from, to)) is none
   }
 }
+
+test "a file can't keep a card apart from one that's still to come, but may from one that's gone" {
+  var board = six_people()
+  first = add_card(edit board, ana, [])
+  second = add_card(edit board, davi, [])
+  expect board.set_apart(first, CardId(board.next_id), true) fails Refusal.unknown_card
+  board.set_apart(first, second, true)
+  board.withdraw(davi, second)
+  saved = json.encode(board)
+  expect saved.contains(`"kept_apart":[[7,8]]`) and json.try_decode<Board>(saved) == board
+  for pair in ["[[7,9]]", "[[9,7]]"] {
+    expect json.try_decode<Board>(saved.replace("[[7,8]]", pair)) is none
+  }
+}
+
+test "a board opens again, whatever names were typed" (names: List<Text>) {
+  var board = six_people()
+  for name in names {
+    _ = board.add_person(name, :sul) catch _ { continue }
+  }
+
+  expect json.try_decode<Board>(json.encode(board)) == board
+}
