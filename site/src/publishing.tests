@@ -1,5 +1,5 @@
 import test_tabs { css, open_tab }
-import ./helpers { lane, toast }
+import ./helpers { lane, propose_sign, toast }
 
 with test_tabs
 
@@ -53,4 +53,25 @@ test "a published sign that loses its region says that it's on hold" {
   tab.click("Take it back")
   expect tab.texts(css(".steps [aria-current] span")) == ["Proposed"]
   expect tab.has_text(css(".advice"), "on hold")
+}
+
+test "a sign can't be published by merging it with a published one and separating it again" {
+  tab = open_tab("/")
+  tab.type("You are", "Iara · Norte")
+  propose_sign(tab, ["Aprender", "Fist", "Forehead", "Opens and closes", "Neutral"])
+  for name in ["Tainá", "Raimundo"] {
+    tab.type("Answering as", "{name} · Norte")
+    tab.click("I sign it this way")
+  }
+
+  tab.type("Your note", "Is it one hand or two?")
+  tab.click("This is a question to settle")
+  tab.click("Add note")
+  tab.click("Review duplicates")
+  tab.click(css(".pair[aria-label^='aprender'] button", text: "Merge"))
+  tab.click("Separate Iara's description")
+  tab.click("Close")
+  tab.click("Board")
+  expect lane(tab, "published") == ["mãe", "mãe", "aprender"]
+  expect lane(tab, "confirmed") == ["mandioca", "verde", "chimarrão", "Aprender"]
 }

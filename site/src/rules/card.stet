@@ -7,11 +7,16 @@ pub type CardId = distinct Int
 
 pub type Answer = confirms | differs
 
+// How far the editors have taken a description. It only counts while some region confirms the sign.
+pub type Progress = undiscussed | discussed | published
+
 pub data Proposal {
   proposer: PersonId,
   description: Description,
   confirmed_by: List<PersonId> = [],
   differs_for: List<PersonId> = [],
+  // Each description has its own, so that none gains another's by being merged with it.
+  progress: Progress = :undiscussed,
 }
 
 pub Proposal is Json
@@ -29,20 +34,70 @@ pub type Proposals = List<Proposal> where it.size >= 1
 pub type NoteKind = comment | open_question | settled_question
 pub data Note { author: PersonId, text: Text, kind: NoteKind }
 
-// How far the editors have taken a card. It only counts while some region confirms the sign.
-pub type Progress = undiscussed | discussed | published
+pub data Card { key id: CardId, proposals: Proposals, notes: List<Note> = [] }
+pub Card is Json
 
-pub data Card {
-  key id: CardId,
+// Earlier versions of the page kept progress only for a whole card, so a saved card has that too.
+data SavedCard {
+  id: CardId,
   proposals: Proposals,
   notes: List<Note> = [],
   progress: Progress = :undiscussed,
 }
 
-pub Card is Json
+pub SavedCard is Json
+
+pub Card is StandIn {
+  fn stand_in(self) -> SavedCard {
+    SavedCard { id: @id, proposals: @proposals, notes: @notes, progress: @progress() }
+  }
+
+  fn from_stand_in(take saved: SavedCard) -> Card? {
+    SavedCard { id, proposals, notes, progress } = take saved
+    var card = Card { id, proposals, notes }
+    card.set_progress(progress)
+    card
+  }
+}
+
+pub proof fn a_saved_card_opens(card: Card) { claim Card.from_stand_in(card.stand_in()) == card }
 
 // This is the wording that the card shows.
 pub fn Card.description(self) -> read Description { @proposals[0].description }
+
+// A card has come as far as the furthest of its descriptions.
+pub fn Card.progress(self) -> Progress {
+  claim any proposal in @proposals { proposal.progress == result }
+  claim every proposal in @proposals { Int(proposal.progress) <= Int(result) }
+
+  if @proposals.any(proposal => proposal.progress == :published) { return :published }
+  if @proposals.any(proposal => proposal.progress == :discussed) { return :discussed }
+  :undiscussed
+}
+
+// A step forward takes every description along. Any other leaves those that are behind where they
+// are.
+pub fn Card.set_progress(edit self, to: Progress) {
+  claim @progress() == to
+  claim changes_only_progress(old self, self)
+  claim every at, was in old @proposals {
+    is_left_behind = Int(was.progress) <= Int(to) <= Int(old @progress())
+    @proposals[at].progress == if is_left_behind { was.progress } else { to }
+  }
+
+  is_forward = Int(to) > Int(@progress())
+  for edit proposal in @proposals {
+    if is_forward or Int(proposal.progress) > Int(to) { proposal.progress = to }
+  }
+}
+
+pub spec fn changes_only_progress(before: Card, after: Card) -> Bool {
+  after == Card { ..before, proposals: after.proposals }
+    and after.proposals.size == before.proposals.size
+    and (every at, was in before.proposals {
+      after.proposals[at] == Proposal { ..was, progress: after.proposals[at].progress }
+    })
+}
 
 pub fn Card.was_proposed_by(self, person: PersonId) -> Bool {
   @proposals.any(proposal => proposal.proposer == person)
@@ -107,10 +162,5 @@ pub fn Card.set_answer(edit self, person: PersonId, answer: Answer?) {
 
 // Nothing is added up or thrown away in a merge. The proposals are only put on one card.
 pub fn Card.merged_with(self, other: Card) -> Card {
-  Card {
-    id: @id,
-    proposals: @proposals + other.proposals,
-    notes: @notes + other.notes,
-    progress: if Int(other.progress) > Int(@progress) { other.progress } else { @progress },
-  }
+  Card { id: @id, proposals: @proposals + other.proposals, notes: @notes + other.notes }
 }

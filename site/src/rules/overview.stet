@@ -53,7 +53,7 @@ pub fn Summary.title(self) -> Text {
 }
 
 // Whether a card that had been discussed or published has since lost its last region.
-pub fn Summary.is_on_hold(self) -> Bool { @stage == :proposed and @card.progress != :undiscussed }
+pub fn Summary.is_on_hold(self) -> Bool { @stage == :proposed and @card.progress() != :undiscussed }
 
 // Whether each word of a search is somewhere on the card, or in a term that means the same.
 pub fn Summary.matches(self, board: Board, search: Str) -> Bool {

@@ -59,18 +59,15 @@ pub fn Board.merge(edit self, kept: CardId, folded: CardId) {
   })
 }
 
-// Takes a merged proposal off a card, and gives it one of its own, with the answers that it came
-// with.
+// Takes a merged proposal off a card, and gives it one of its own, with its own answers and
+// progress.
 pub fn Board.separate(edit self, id: CardId, position: Int) -> CardId {
   claim keeps_others(old @cards, @cards, id)
 
   var card = copy @card(id)
   if not (1 <= position < card.proposals.size) { fail Refusal.not_merged }
   new_id = CardId(@next_id)
-  var alone = Card { id: new_id, proposals: [card.proposals.remove(position)], notes: card.notes }
-
-  // Otherwise a merge and a separation would take a local sign out of the dictionary.
-  if not tally.confirmed_regions(@community, alone).is_empty() { alone.progress = card.progress }
+  alone = Card { id: new_id, proposals: [card.proposals.remove(position)], notes: card.notes }
   @cards[new_id] = alone
   @cards[id] = card
   @next_id += 1

@@ -39,7 +39,7 @@ pub fn Board.correct(edit self, by: PersonId, id: CardId, description: Descripti
   if not description.has_words_of(card.description()) {
     if card.is_vouched_for() { fail Refusal.vouched_for }
     card.proposals[0].differs_for.clear()
-    card.progress = :undiscussed
+    card.proposals[0].progress = :undiscussed
   }
 
   card.proposals[0].description = description

@@ -70,3 +70,17 @@ test "a board opens again, whatever names were typed" (names: List<Text>) {
 
   expect json.try_decode<Board>(json.encode(board)) == board
 }
+
+test "a board from before descriptions had their own progress keeps each card's" {
+  sign = `{"meaning":"mãe","handshape":"Index","location":"Nose","movement":"Taps","expression":"Neutral"}`
+  saved = """
+    \{"community":\{"people":[[1,\{"name":"Ana","region":"sul"}],[2,\{"name":"Bia","region":"sul"}],
+      [3,\{"name":"Caio","region":"sul"}]],"required":1},"glossary":\{"terms":[]},
+    "cards":[[4,\{"id":4,"proposals":[\{"proposer":1,"description":{sign},"confirmed_by":[3]},
+      \{"proposer":2,"description":{sign},"confirmed_by":[3]}],"notes":[],"progress":"published"}]],
+    "kept_apart":[],"next_id":6}
+    """
+  var board = json.decode<Board>(saved)
+  _ = board.separate(CardId(4), 1)
+  expect board.cards.map((_, card) => board.stage(card)) == [:published, :published]
+}

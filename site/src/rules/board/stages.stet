@@ -19,7 +19,7 @@ pub fn Board.stage(self, card: Card) -> Stage {
     return :proposed
   }
 
-  match card.progress {
+  match card.progress() {
     :undiscussed => :confirmed
     :discussed => :discussed
     :published => :published
@@ -64,18 +64,18 @@ pub fn Board.move(edit self, by: PersonId, id: CardId, to: Stage) {
 
   // Nobody can unpublish a sign that's only confirmed in other regions than their own.
   claim if old @cards.get(id) is some(card) and (old self).stage(card) == :published {
-    @cards[id].progress == :published
+    @cards[id].progress() == :published
       or (old @community.people.get(by) is some(person)
         and tally.is_confirmed_in(old @community, card, person.region))
   }
 
   var card = copy @card(id)
   if @move_obstacle(by, card, to) is some(refusal) { fail refusal }
-  card.progress = match to {
-    :proposed => card.progress
-    :confirmed => :undiscussed
-    :discussed => :discussed
-    :published => :published
+  match to {
+    :proposed => {}
+    :confirmed => card.set_progress(:undiscussed)
+    :discussed => card.set_progress(:discussed)
+    :published => card.set_progress(:published)
   }
 
   @cards[id] = card

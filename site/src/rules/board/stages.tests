@@ -76,7 +76,7 @@ test "a merge keeps both discussions, and a published sign stays published" {
   expect board.cards[twin].notes.map(note => note.text) == ["Seen in Belém.", "We agree."]
 }
 
-test "a separated description stays published, if a region confirms it by itself" {
+test "a published description stays published when it's separated, and an undiscussed one undiscussed" {
   var board = six_people()
   widespread = add_card(edit board, ana, [bia, caio])
   local = add_card(edit board, davi, [eva, flor])
@@ -86,7 +86,63 @@ test "a separated description stays published, if a region confirms it by itself
   board.merge(widespread, local)
   board.merge(widespread, add_card(edit board, davi, []))
   unconfirmed = board.separate(widespread, 2)
-  expect board.cards[unconfirmed].progress == :undiscussed
+  expect board.cards[unconfirmed].progress() == :undiscussed
   again = board.separate(widespread, 1)
+  expect stage_of(board, again) == :published
+}
+
+// Returns a board with a published card and its confirmed twin, whose question is open.
+fn published_and_questioned(is_published_older: Bool) -> (Board, CardId, CardId) {
+  var board = six_people()
+  older = add_card(edit board, ana, [bia, caio])
+  newer = add_card(edit board, davi, [eva, flor])
+  board.set_apart(older, newer, true)
+  publish(edit board, if is_published_older { older } else { newer })
+  board.add_note(eva, if is_published_older { newer } else { older }, "Which hand?", true)
+  board.set_apart(older, newer, false)
+  (board, older, newer)
+}
+
+test "merging and separating gives neither card the other's stage, even by way of a file" {
+  (start, older, newer) = published_and_questioned(each(true, false))
+  var board = copy start
+  board.merge(older, newer)
+  expect stage_of(board, older) == :published
+  if each(true, false) { board = json.decode<Board>(json.encode(board)) }
+  again = board.separate(older, 1)
+  expect stage_of(board, older) == stage_of(start, older)
+  expect stage_of(board, again) == stage_of(start, newer)
+}
+
+test "moving a merged card back, or within its column, takes no description forward" {
+  (start, older, newer) = published_and_questioned(true)
+  var board = copy start
+  board.merge(older, newer)
+  to = each(Stage.published, :discussed, :confirmed)
+  board.move(ana, older, to)
+  again = board.separate(older, 1)
+  expect (stage_of(board, older), stage_of(board, again)) == (to, :confirmed)
+}
+
+test "descriptions that were published together stay published apart" {
+  var board = six_people()
+  id = add_card(edit board, ana, [bia, caio])
+  board.merge(id, add_card(edit board, davi, [eva, flor]))
+  publish(edit board, id)
+  again = board.separate(id, 1)
+  expect (stage_of(board, id), stage_of(board, again)) == (:published, :published)
+}
+
+test "a sign that's on hold keeps its place through a merge and a separation" {
+  var board = six_people()
+  older = add_card(edit board, ana, [])
+  local = add_card(edit board, davi, [eva, flor])
+  board.set_apart(older, local, true)
+  publish(edit board, local)
+  board.set_apart(older, local, false)
+  board.answer(eva, local, none)
+  board.merge(older, local)
+  again = board.separate(older, 1)
+  board.answer(eva, again, :confirms)
   expect stage_of(board, again) == :published
 }
