@@ -2,7 +2,9 @@
 // so the claims below hold whatever the page does.
 import json { Json }
 import unicode
-import ./card { Answer, Card, CardId, Note, NoteKind, Proposal }
+import ./card {
+  Answer, Card, CardId, Note, NoteKind, Proposal, changes_only_answer_of, changes_only_progress,
+}
 import ./description { Description, Part }
 import ./glossary { Glossary }
 import ./likeness
@@ -41,6 +43,20 @@ pub type Board {
   }
   // No description is ever removed or reworded, except by its own proposer.
   claim every pub method except [correct, withdraw] { keeps_descriptions(old @cards, @cards) }
+  // Other changes leave every card its descriptions, with their proposers, answers and progress.
+  // Each of these six claims just what it does to them.
+  claim every pub method except [answer, move, merge, separate, correct, withdraw] {
+    every id, card in old @cards { @cards.get(id)?.proposals == card.proposals }
+  }
+  // No card appears but by a proposal or a separation.
+  claim every pub method except [propose, separate] {
+    every id, _ in @cards { (old @cards).has(id) }
+  }
+  // Nobody is ever shown as confirming words that they didn't confirm themselves.
+  claim every pub method except [answer] { invents_no_confirmation(old @cards, @cards) }
+  claim every pub method {
+    if fails { identical(self, old self) }
+  }
   // Nobody can carry their confirmations to another region.
   claim every pub method {
     every id, person in old @community.people {
@@ -73,6 +89,30 @@ pub spec fn keeps_descriptions(before: Map<CardId, Card>, after: Map<CardId, Car
 
 spec fn holds(card: Card, description: Description) -> Bool {
   any proposal in card.proposals { proposal.description == description }
+}
+
+pub spec fn invents_no_confirmation(before: Map<CardId, Card>, after: Map<CardId, Card>) -> Bool {
+  every _, card in after {
+    every now in card.proposals {
+      now.confirmed_by == [] or (any _, source in before { has_confirmations_of(source, now) })
+    }
+  }
+}
+
+spec fn has_confirmations_of(card: Card, now: Proposal) -> Bool {
+  any was in card.proposals {
+    was.confirmed_by == now.confirmed_by and is_same_wording(was, now)
+  }
+}
+
+// Whether one person proposed both, with the same meaning and the same four parts, word for word.
+spec fn is_same_wording(was: Proposal, now: Proposal) -> Bool {
+  was.proposer == now.proposer
+    and was.description.meaning == now.description.meaning
+    and was.description.handshape == now.description.handshape
+    and was.description.location == now.description.location
+    and was.description.movement == now.description.movement
+    and was.description.expression == now.description.expression
 }
 
 // Whether every card but one is as it was.

@@ -35,9 +35,14 @@ fn loses_region(community: Community, before: Card, after: Card) -> Bool {
 
 pub fn Board.merge(edit self, kept: CardId, folded: CardId) {
   claim every id, card in old @cards { id == kept or id == folded or @cards.get(id) == card }
-  claim if fails { identical(self, old self) }
   claim if succeeds {
     not @cards.has(folded) and @cards[kept] == (old @cards[kept]).merged_with(old @cards[folded])
+  }
+
+  // Every description is kept as it was, with its own answers and progress, and so is every note.
+  claim if succeeds {
+    @cards[kept].proposals == old @cards[kept].proposals + old @cards[folded].proposals
+      and @cards[kept].notes == old @cards[kept].notes + old @cards[folded].notes
   }
 
   // No region ever loses a confirmed sign to a merge.
@@ -63,6 +68,20 @@ pub fn Board.merge(edit self, kept: CardId, folded: CardId) {
 // progress.
 pub fn Board.separate(edit self, id: CardId, position: Int) -> CardId {
   claim keeps_others(old @cards, @cards, id)
+  claim succeeds == (old @cards.get(id) is some(card) and 1 <= position < card.proposals.size)
+  claim if succeeds {
+    not (old @cards).has(result)
+      and (every it, _ in @cards { it == result or (old @cards).has(it) })
+  }
+
+  // The descriptions are shared out as they are, so no answer or stage is lost or invented. Both
+  // cards have the whole discussion.
+  claim if old @cards.get(id) is some(card) and succeeds {
+    @cards[result].proposals == [card.proposals[position]]
+      and @cards[id].proposals == card.proposals[..position] + card.proposals[position + 1..]
+      and @cards[result].notes == card.notes
+      and @cards[id].notes == card.notes
+  }
 
   var card = copy @card(id)
   if not (1 <= position < card.proposals.size) { fail Refusal.not_merged }

@@ -11,6 +11,20 @@ pub fn is_complete(description: Description) -> Bool {
 
 pub fn Board.propose(edit self, proposer: PersonId, description: Description) -> CardId {
   claim every id, card in old @cards { @cards.get(id) == card }
+  claim if succeeds {
+    not (old @cards).has(result)
+      and (every id, _ in @cards { id == result or (old @cards).has(id) })
+      and @cards[result].notes == []
+      and @cards[result].proposals == [
+        Proposal {
+          proposer,
+          description,
+          confirmed_by: [],
+          differs_for: [],
+          progress: :undiscussed,
+        },
+      ]
+  }
 
   @check_member(proposer)
   if not is_complete(description) { fail Refusal.incomplete }
@@ -33,6 +47,18 @@ pub fn Board.correct(edit self, by: PersonId, id: CardId, description: Descripti
     @cards.get(id) is some(now) and now.proposals[1..] == card.proposals[1..]
   }
 
+  // The same sign keeps its answers and progress. Another, which nobody confirms, starts afresh.
+  claim if old @cards.get(id) is some(card) and succeeds {
+    corrected = Proposal { ..card.proposals[0], description }
+    if is_same_wording(card.proposals[0], corrected) {
+      @cards[id].proposals[0] == corrected
+    } else {
+      card.proposals.size == 1
+        and corrected.confirmed_by == []
+        and @cards[id].proposals[0] == Proposal { proposer: by, description }
+    }
+  }
+
   var card = copy @card(id)
   if card.proposals[0].proposer != by { fail Refusal.not_proposer }
   if not is_complete(description) { fail Refusal.incomplete }
@@ -52,6 +78,8 @@ pub fn Board.withdraw(edit self, by: PersonId, id: CardId) {
     every proposal in card.proposals { proposal.proposer == by and proposal.confirmed_by == [] }
   }
 
+  claim if succeeds { not @cards.has(id) }
+
   card = @card(id)
   if card.is_vouched_for() { fail Refusal.vouched_for }
   if not card.was_proposed_by(by) { fail Refusal.not_proposer }
@@ -60,6 +88,17 @@ pub fn Board.withdraw(edit self, by: PersonId, id: CardId) {
 
 pub fn Board.answer(edit self, by: PersonId, id: CardId, answer: Answer?) {
   claim keeps_others(old @cards, @cards, id)
+  claim succeeds
+    == (old @community.people.has(by)
+      and old @cards.get(id) is some(card)
+      and (every proposal in card.proposals { proposal.proposer != by }))
+
+  // The answer is recorded, and nobody else's is touched.
+  claim if succeeds {
+    changes_only_answer_of(old @cards[id], @cards[id], by)
+      and (any it in @cards[id].proposals { it.confirmed_by.has(by) }) == (answer == :confirms)
+      and @cards[id].answer_of(by) == answer
+  }
 
   @check_member(by)
   var card = copy @card(id)

@@ -55,6 +55,7 @@ pub fn Board.move_obstacle(self, by: PersonId, card: Card, to: Stage) -> Refusal
 pub fn Board.move(edit self, by: PersonId, id: CardId, to: Stage) {
   // Publishing one variant does nothing to any other.
   claim keeps_others(old @cards, @cards, id)
+  claim if succeeds { changes_only_progress(old @cards[id], @cards[id]) }
   claim if old @cards.get(id) is some(card) and succeeds {
     if to == :published and (old self).stage(card) != :published {
       (old self).stage(card) == :discussed
