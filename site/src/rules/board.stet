@@ -54,6 +54,16 @@ pub type Board {
   }
   // Nobody is ever shown as confirming words that they didn't confirm themselves.
   claim every pub method except [answer] { invents_no_confirmation(old @cards, @cards) }
+  // Only a move takes a description forward, so there's no way round what a move needs.
+  claim every pub method except [move] { invents_no_progress(old @cards, @cards) }
+  // Nor can an open question be lost on the way. These three claim what they do to a discussion.
+  claim every pub method except [add_note, settle_question, merge] {
+    every id, card in old @cards {
+      if @cards.get(id) is some(now) { now.notes == card.notes }
+    }
+  }
+  claim every pub method except [set_required] { @community.required == old @community.required }
+  // A change that's refused leaves the board as it was.
   claim every pub method {
     if fails { identical(self, old self) }
   }
@@ -103,6 +113,18 @@ spec fn has_confirmations_of(card: Card, now: Proposal) -> Bool {
   any was in card.proposals {
     was.confirmed_by == now.confirmed_by and is_same_wording(was, now)
   }
+}
+
+pub spec fn invents_no_progress(before: Map<CardId, Card>, after: Map<CardId, Card>) -> Bool {
+  every _, card in after {
+    every now in card.proposals {
+      now.progress == :undiscussed or (any _, source in before { has_progress_of(source, now) })
+    }
+  }
+}
+
+spec fn has_progress_of(card: Card, now: Proposal) -> Bool {
+  any was in card.proposals { was.progress == now.progress and is_same_wording(was, now) }
 }
 
 // Whether one person proposed both, with the same meaning and the same four parts, word for word.

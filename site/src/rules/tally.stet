@@ -1,6 +1,6 @@
 // Works out where a sign is confirmed, and whose input is still needed. Nothing here is stored, so
 // no count can go out of date.
-import ./card { Card }
+import ./card { Card, changes_only_progress }
 import ./people { Community, PersonId, Region }
 
 // Returns the contributors whose confirmations count for a region. It goes through the people and
@@ -23,9 +23,11 @@ pub fn supporters(community: Community, card: Card, region: Region) -> List<Pers
     }
   }
 
-  community.people.keys().filter(id => {
-    community.is_from(id, region) and card.was_confirmed_by(id) and not card.was_proposed_by(id)
-  })
+  community.people.keys().filter(id => counts_for(community, card, region, id))
+}
+
+fn counts_for(community: Community, card: Card, region: Region, id: PersonId) -> Bool {
+  community.is_from(id, region) and card.was_confirmed_by(id) and not card.was_proposed_by(id)
 }
 
 pub fn is_confirmed_in(community: Community, card: Card, region: Region) -> Bool {
@@ -102,4 +104,24 @@ pub proof fn merging_counts_nobody_twice(
         and (first.was_confirmed_by(id) or second.was_confirmed_by(id))
         and not (first.was_proposed_by(id) or second.was_proposed_by(id))
     })
+}
+
+// Moving a card from one column to another can't confirm it anywhere, or cost it a region.
+pub proof fn moving_changes_no_count(community: Community, before: Card, after: Card) {
+  require changes_only_progress(before, after)
+  claim every region: Region {
+    supporters(community, after, region) == supporters(community, before, region)
+  }
+
+  prove every id: PersonId { after.was_confirmed_by(id) == before.was_confirmed_by(id) }
+  prove every id: PersonId { after.was_proposed_by(id) == before.was_proposed_by(id) }
+  prove every region: Region {
+    supporters(community, after, region) == supporters(community, before, region)
+  } by {
+    filter_same(
+      community.people.keys(),
+      id => counts_for(community, after, region, id),
+      id => counts_for(community, before, region, id),
+    )
+  }
 }

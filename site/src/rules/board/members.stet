@@ -39,4 +39,8 @@ pub fn Board.remove_person(edit self, id: PersonId) {
   @community.people.retain((other, _) => other != id)
 }
 
-pub fn Board.set_required(edit self, required: Required) { @community.required = required }
+pub fn Board.set_required(edit self, required: Required) {
+  claim @community.required == required
+
+  @community.required = required
+}

@@ -15,6 +15,11 @@ pub fn Board.stage(self, card: Card) -> Stage {
     tally.supporters(@community, card, region).size >= @community.required
   })
 
+  claim if result != :proposed {
+    (result == :published) == (any it in card.proposals { it.progress == :published })
+      and (result == :confirmed) == (every it in card.proposals { it.progress == :undiscussed })
+  }
+
   if not Region.all.any(region => tally.is_confirmed_in(@community, card, region)) {
     return :proposed
   }
@@ -52,14 +57,47 @@ pub fn Board.move_obstacle(self, by: PersonId, card: Card, to: Stage) -> Refusal
   none
 }
 
+spec fn is_ready_to_publish(board: Board, card: Card) -> Bool {
+  board.stage(card) == :discussed
+    and (every note in card.notes { note.kind != :open_question })
+    and (every id, other in board.cards {
+      if id != card.id and board.signature(other) == board.signature(card) {
+        board.are_kept_apart(id, card.id)
+      }
+    })
+}
+
 pub fn Board.move(edit self, by: PersonId, id: CardId, to: Stage) {
   // Publishing one variant does nothing to any other.
   claim keeps_others(old @cards, @cards, id)
   claim if succeeds { changes_only_progress(old @cards[id], @cards[id]) }
-  claim if old @cards.get(id) is some(card) and succeeds {
-    if to == :published and (old self).stage(card) != :published {
-      (old self).stage(card) == :discussed
-        and (every note in card.notes { note.kind != :open_question })
+  claim if succeeds { @stage(@cards[id]) == to }
+
+  // A card is published just when it's ready.
+  claim if old @cards.get(id) is some(card)
+      and to == :published
+      and (old self).stage(card) != :published {
+    succeeds == (old @community.people.has(by) and is_ready_to_publish(old self, card))
+  }
+
+  claim if old @cards.get(id) is some(card)
+      and to == :discussed
+      and (old self).stage(card) == :confirmed {
+    succeeds == (old @community.people.has(by) and card.notes.size > 0)
+  }
+
+  // A description goes forward only with its card's step forward, and not when the card stays in
+  // its column or goes back.
+  claim if old @cards.get(id) is some(card) {
+    every at, was in card.proposals {
+      now = @cards[id].proposals[at].progress
+      if Int(now) > Int(was.progress) {
+        if now == :published {
+          to == :published and is_ready_to_publish(old self, card)
+        } else {
+          to == :discussed and (old self).stage(card) == :confirmed and card.notes.size > 0
+        }
+      }
     }
   }
 
@@ -79,10 +117,19 @@ pub fn Board.move(edit self, by: PersonId, id: CardId, to: Stage) {
     :published => card.set_progress(:published)
   }
 
+  proof tally.moving_changes_no_count(@community, @cards[id], card)
   @cards[id] = card
 }
 
 pub fn Board.add_note(edit self, author: PersonId, id: CardId, text: Str, is_question: Bool) {
+  claim keeps_others(old @cards, @cards, id)
+  claim if succeeds {
+    @cards[id].notes.last() is some(added)
+      and @cards[id].notes == old @cards[id].notes + [added]
+      and added.author == author
+      and (added.kind == :open_question) == is_question
+  }
+
   @check_member(author)
   if unicode.trim(text).is_empty() { fail Refusal.blank_note }
   var card = copy @card(id)
@@ -92,6 +139,15 @@ pub fn Board.add_note(edit self, author: PersonId, id: CardId, text: Str, is_que
 }
 
 pub fn Board.settle_question(edit self, id: CardId, position: Int) {
+  claim keeps_others(old @cards, @cards, id)
+  claim if old @cards.get(id) is some(card) and succeeds {
+    card.notes[position].kind == :open_question
+      and @cards[id].notes == card.notes.with_item_at(position, Note {
+        ..card.notes[position],
+        kind: :settled_question,
+      })
+  }
+
   var card = copy @card(id)
   if card.notes.get(position)?.kind != :open_question { fail Refusal.unknown_note }
   card.notes[position].kind = :settled_question
