@@ -62,6 +62,12 @@ pub type Board {
       if @cards.get(id) is some(now) { now.notes == card.notes }
     }
   }
+  // Two cards stay apart until the editors reconsider.
+  claim every pub method except [set_apart] {
+    every pair in old @kept_apart {
+      if @cards.has(pair.0) and @cards.has(pair.1) { @kept_apart.has(pair) }
+    }
+  }
   claim every pub method except [set_required] { @community.required == old @community.required }
   // A change that's refused leaves the board as it was.
   claim every pub method {

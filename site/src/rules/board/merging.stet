@@ -45,6 +45,33 @@ pub fn Board.merge(edit self, kept: CardId, folded: CardId) {
       and @cards[kept].notes == old @cards[kept].notes + old @cards[folded].notes
   }
 
+  // Two cards are merged just when they read alike, nobody has told them apart, and no region
+  // loses.
+  claim succeeds
+    == (old @cards.get(kept) is some(first)
+      and old @cards.get(folded) is some(second)
+      and kept != folded
+      and (old self).signature(first) == (old self).signature(second)
+      and not (old self).are_kept_apart(kept, folded)
+      and (every person, _ in old @community.people {
+        not (first.is_used_by(person) and second.differs_for(person))
+          and not (second.is_used_by(person) and first.differs_for(person))
+      })
+      and (every region: Region {
+        if tally.is_confirmed_in(old @community, first, region)
+            or tally.is_confirmed_in(old @community, second, region) {
+          tally.is_confirmed_in(old @community, first.merged_with(second), region)
+        }
+      }))
+
+  // What was kept apart from either card is kept apart from the merged one.
+  claim every other, _ in @cards {
+    if succeeds
+        and ((old self).are_kept_apart(kept, other) or (old self).are_kept_apart(folded, other)) {
+      @are_kept_apart(kept, other)
+    }
+  }
+
   // No region ever loses a confirmed sign to a merge.
   claim every id, card in old @cards {
     every region: Region {
@@ -83,18 +110,33 @@ pub fn Board.separate(edit self, id: CardId, position: Int) -> CardId {
       and @cards[id].notes == card.notes
   }
 
+  // Either description may be the one that the editors told from a third card.
+  claim every other, _ in old @cards {
+    if succeeds and (other == id or (old self).are_kept_apart(id, other)) {
+      @are_kept_apart(result, other)
+    }
+  }
+
   var card = copy @card(id)
   if not (1 <= position < card.proposals.size) { fail Refusal.not_merged }
   new_id = CardId(@next_id)
   alone = Card { id: new_id, proposals: [card.proposals.remove(position)], notes: card.notes }
+  apart_from = @cards.keys().filter(other => other == id or @are_kept_apart(id, other))
   @cards[new_id] = alone
   @cards[id] = card
   @next_id += 1
-  @kept_apart.push((id, new_id))
+  @kept_apart += apart_from.map(other => (other, new_id))
   new_id
 }
 
 pub fn Board.set_apart(edit self, first: CardId, second: CardId, is_apart: Bool) {
+  claim if succeeds { @are_kept_apart(first, second) == is_apart }
+  claim every pair: (CardId, CardId) {
+    if pair != (first, second) and pair != (second, first) {
+      @kept_apart.has(pair) == (old @kept_apart).has(pair)
+    }
+  }
+
   if not (@cards.has(first) and @cards.has(second)) { fail Refusal.unknown_card }
   @kept_apart.retain(pair => pair != (first, second) and pair != (second, first))
   if is_apart { @kept_apart.push((first, second)) }

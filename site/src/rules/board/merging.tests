@@ -85,3 +85,19 @@ test "taking back an answer clears it from every merged proposal" {
   board.answer(bia, first, none)
   expect supporters(board, first, :sul) == []
 }
+
+test "a card that's kept apart can't be merged once the other has been merged and separated" {
+  var board = six_people()
+  first = add_card(edit board, ana, [])
+  second = add_card(edit board, bia, [])
+  local = add_card(edit board, davi, [])
+  if each(true, false) {
+    board.set_apart(local, second, true)
+  } else {
+    board.set_apart(second, local, true)
+  }
+
+  board.merge(first, second)
+  again = board.separate(first, 1)
+  expect board.merge(again, local) fails Refusal.kept_apart
+}
