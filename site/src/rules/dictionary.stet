@@ -1,9 +1,12 @@
 // The published signs, gathered by meaning. A meaning has no main sign, and its variants are never
 // ranked by how many people use them.
 import text_search
+import ./board { Board }
+import ./card { Card, CardId }
 import ./glossary { Glossary }
 import ./overview { Summary }
 import ./people { Region }
+import ./tally
 
 pub data Entry { key head: Text, name: Text, variants: List<Summary> }
 
@@ -42,6 +45,16 @@ pub fn entries(glossary: Glossary, summaries: [Summary], region: Region?) -> Lis
     }
   }
 
+  // Nothing unpublished gets in, and each entry is one meaning that the region has a sign for.
+  claim every entry in result {
+    (any variant in entry.variants { is_listed(variant, region) })
+      and (every variant in entry.variants {
+        summaries.has(variant)
+          and variant.stage == :published
+          and variant.signature.meaning == entry.head
+      })
+  }
+
   var found = List<Entry>()
   for summary in summaries {
     head = summary.signature.meaning
@@ -52,4 +65,29 @@ pub fn entries(glossary: Glossary, summaries: [Summary], region: Region?) -> Lis
   }
 
   found.sorted_by(entry => text_search.fold(entry.name))
+}
+
+// This goes all the way from a board to the dictionary that the page makes of it.
+pub proof fn the_dictionary_is_the_published_cards(board: Board, order: [CardId], region: Region?) {
+  spec listed = entries(board.glossary, overview.summaries(board, order), region)
+  claim every _, card in board.cards {
+    if is_published_for(board, card, region) {
+      any entry in listed {
+        any variant in entry.variants { variant.card == card }
+      }
+    }
+  }
+
+  claim every entry in listed {
+    every variant in entry.variants {
+      board.cards.get(variant.id) == variant.card
+        and board.stage(variant.card) == :published
+        and is_listed(variant, region) == is_published_for(board, variant.card, region)
+    }
+  }
+}
+
+spec fn is_published_for(board: Board, card: Card, region: Region?) -> Bool {
+  board.stage(card) == :published
+    and (if region is some(it) { tally.is_confirmed_in(board.community, card, it) })
 }

@@ -19,7 +19,25 @@ pub data Summary {
   awaited: List<PersonId>,
 }
 
+// Whether a summary says of a card just what the board does.
+pub spec fn is_summary_of(summary: Summary, board: Board, card: Card) -> Bool {
+  summary.id == card.id
+    and summary.card == card
+    and summary.description == card.proposals[0].description
+    and summary.signature == board.signature(card)
+    and summary.stage == board.stage(card)
+    and summary.standings == tally.standings(board.community, card)
+    and (every region: Region {
+      summary.confirmed_in.has(region) == tally.is_confirmed_in(board.community, card, region)
+    })
+    and (every id: PersonId {
+      summary.awaited.has(id) == tally.is_needed(board.community, card, id)
+    })
+}
+
 pub fn summarize(board: Board, card: Card) -> Summary {
+  claim is_summary_of(result, board, card)
+
   Summary {
     id: card.id,
     card,
@@ -34,6 +52,16 @@ pub fn summarize(board: Board, card: Card) -> Summary {
 
 // Cards that `order` doesn't name come last.
 pub fn summaries(board: Board, order: [CardId]) -> List<Summary> {
+  // Every card has just one, whatever the order names or leaves out.
+  claim result.size == board.cards.size
+  claim every _, card in board.cards {
+    any summary in result { is_summary_of(summary, board, card) }
+  }
+
+  claim every summary in result {
+    board.cards.get(summary.id) is some(card) and is_summary_of(summary, board, card)
+  }
+
   board.cards
     .map((_, card) => summarize(board, card))
     .sorted_by(summary => order.find(summary.id) else order.size)

@@ -18,7 +18,9 @@ pub fn supporters(community: Community, card: Card, region: Region) -> List<Pers
 
   // Nobody who should count is left out.
   claim every id, person in community.people {
-    if person.region == region and card.was_confirmed_by(id) and not card.was_proposed_by(id) {
+    if person.region == region
+        and (any proposal in card.proposals { proposal.confirmed_by.has(id) })
+        and (every proposal in card.proposals { proposal.proposer != id }) {
       result.has(id)
     }
   }
@@ -55,14 +57,45 @@ pub data Standing {
   missing: Int,
 }
 
+spec fn is_reported_in(community: Community, card: Card, region: Region) -> Bool {
+  supporters(community, card, region).size > 0
+    or (any proposal in card.proposals { proposal.description.regions.has(region) })
+}
+
+spec fn has_no_part_in(card: Card, id: PersonId) -> Bool {
+  every it in card.proposals {
+    it.proposer != id and not it.confirmed_by.has(id) and not it.differs_for.has(id)
+  }
+}
+
+// Whether someone has yet to answer, and is from where the sign is reported but not yet confirmed.
+pub spec fn is_needed(community: Community, card: Card, id: PersonId) -> Bool {
+  community.people.get(id) is some(person)
+    and has_no_part_in(card, id)
+    and is_reported_in(community, card, person.region)
+    and supporters(community, card, person.region).size < community.required
+}
+
 pub fn standing(community: Community, card: Card, region: Region) -> Standing {
   claim (result.missing == 0) == is_confirmed_in(community, card, region)
-  claim every id in result.unasked {
-    community.is_from(id, region) and not card.was_proposed_by(id) and card.answer_of(id) is none
+  claim result.region == region and result.supporters == supporters(community, card, region)
+  claim result.missing == max(community.required - result.supporters.size, 0)
+  claim result.is_reported == is_reported_in(community, card, region)
+  claim every id: PersonId {
+    result.unasked.has(id)
+      == (community.people.get(id)?.region == region and has_no_part_in(card, id))
   }
 
   counted = supporters(community, card, region)
   locals = community.people_from(region).filter(id => not card.was_proposed_by(id))
+  prove every id: PersonId {
+    has_no_part_in(card, id) == (not card.was_proposed_by(id) and card.answer_of(id) is none)
+  }
+
+  prove every id: PersonId {
+    locals.has(id) == (community.is_from(id, region) and not card.was_proposed_by(id))
+  }
+
   is_named = card.proposals.any(proposal => proposal.description.regions.has(region))
   Standing {
     region,
@@ -75,6 +108,9 @@ pub fn standing(community: Community, card: Card, region: Region) -> Standing {
 }
 
 pub fn standings(community: Community, card: Card) -> List<Standing> {
+  claim result.size == Region.all.size
+  claim every region: Region { result[Int(region)] == standing(community, card, region) }
+
   Region.all.map(region => standing(community, card, region))
 }
 
@@ -87,6 +123,8 @@ pub fn Standing.shortfall(self) -> Int { max(@missing - @unasked.size, 0) }
 
 // Returns everyone whose answer could help to confirm the sign where it's still waiting.
 pub fn awaited(community: Community, card: Card) -> List<PersonId> {
+  claim every id: PersonId { result.has(id) == is_needed(community, card, id) }
+
   standings(community, card).filter(it => it.is_waiting()).flat_map(it => it.unasked)
 }
 
