@@ -10,8 +10,35 @@ import ./overview { Summary }
 // `first` is the older card, whose wording a merge would show.
 pub data Pair { first: CardId, second: CardId, likeness: Likeness }
 
+spec fn are_duplicates(board: Board, older: Summary, newer: Summary) -> Bool {
+  Int(older.id) < Int(newer.id)
+    and older.signature == newer.signature
+    and not board.are_kept_apart(older.id, newer.id)
+}
+
 // Two cards that read alike are close variants once the editors have kept them apart.
 pub fn find(board: Board, summaries: [Summary]) -> List<Pair> {
+  // No sign that's described twice goes unnoticed, and nothing else is offered for merging.
+  claim every first in summaries {
+    every second in summaries {
+      if are_duplicates(board, first, second) {
+        result.has(Pair { first: first.id, second: second.id, likeness: :duplicate })
+      }
+    }
+  }
+
+  claim every pair in result {
+    if pair.likeness == :duplicate {
+      any first in summaries {
+        any second in summaries {
+          first.id == pair.first
+            and second.id == pair.second
+            and are_duplicates(board, first, second)
+        }
+      }
+    }
+  }
+
   var pairs = List<Pair>()
   for first in summaries {
     for second in summaries {

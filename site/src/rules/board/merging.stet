@@ -11,6 +11,22 @@ pub fn Board.signature(self, card: Card) -> likeness.Signature {
 
 // Says why two cards can't be merged, or returns none if they can.
 pub fn Board.merge_obstacle(self, kept: Card, folded: Card) -> Refusal? {
+  // They can be just when they read alike, nobody has told them apart, and no region would lose.
+  claim (result is none)
+    == (kept.id != folded.id
+      and @signature(kept) == @signature(folded)
+      and not @are_kept_apart(kept.id, folded.id)
+      and (every person, _ in @community.people {
+        not (kept.is_used_by(person) and folded.differs_for(person))
+          and not (folded.is_used_by(person) and kept.differs_for(person))
+      })
+      and (every region: Region {
+        if tally.is_confirmed_in(@community, kept, region)
+            or tally.is_confirmed_in(@community, folded, region) {
+          tally.is_confirmed_in(@community, kept.merged_with(folded), region)
+        }
+      }))
+
   if kept.id == folded.id or @signature(kept) != @signature(folded) { return :not_duplicates }
   if @are_kept_apart(kept.id, folded.id) { return :kept_apart }
   if @community.people.any((id, _) => tells_apart(id, kept, folded)) { return :told_apart }
@@ -45,24 +61,10 @@ pub fn Board.merge(edit self, kept: CardId, folded: CardId) {
       and @cards[kept].notes == old @cards[kept].notes + old @cards[folded].notes
   }
 
-  // Two cards are merged just when they read alike, nobody has told them apart, and no region
-  // loses.
   claim succeeds
     == (old @cards.get(kept) is some(first)
       and old @cards.get(folded) is some(second)
-      and kept != folded
-      and (old self).signature(first) == (old self).signature(second)
-      and not (old self).are_kept_apart(kept, folded)
-      and (every person, _ in old @community.people {
-        not (first.is_used_by(person) and second.differs_for(person))
-          and not (second.is_used_by(person) and first.differs_for(person))
-      })
-      and (every region: Region {
-        if tally.is_confirmed_in(old @community, first, region)
-            or tally.is_confirmed_in(old @community, second, region) {
-          tally.is_confirmed_in(old @community, first.merged_with(second), region)
-        }
-      }))
+      and (old self).merge_obstacle(first, second) is none)
 
   // What was kept apart from either card is kept apart from the merged one.
   claim every other, _ in @cards {
@@ -84,11 +86,42 @@ pub fn Board.merge(edit self, kept: CardId, folded: CardId) {
   }
 
   if @merge_obstacle(@card(kept), @card(folded)) is some(refusal) { fail refusal }
+  proof duplicates_make_one_sign(@glossary, @cards[kept], @cards[folded])
   @cards[kept] = @card(kept).merged_with(@card(folded))
   @cards.retain((id, _) => id != folded)
+  proof merging_only_carries(old @cards, @cards, kept, folded)
   @kept_apart = @kept_apart.map(((first, second)) => {
     (if first == folded { kept } else { first }, if second == folded { kept } else { second })
   })
+}
+
+// The prover finds these two quickly only when they're away from the rest of a merge's claims.
+proof fn duplicates_make_one_sign(glossary: Glossary, kept: Card, folded: Card) {
+  spec signature = likeness.signature(glossary, kept.proposals[0].description)
+
+  require every it in kept.proposals { likeness.signature(glossary, it.description) == signature }
+  require every it in folded.proposals { likeness.signature(glossary, it.description) == signature }
+
+  claim every it in kept.proposals + folded.proposals {
+    likeness.signature(glossary, it.description) == signature
+  }
+}
+
+proof fn merging_only_carries(
+  before: Map<CardId, Card>,
+  after: Map<CardId, Card>,
+  kept: CardId,
+  folded: CardId,
+) {
+  require before.has(kept) and before.has(folded) and after.has(kept) and not after.has(folded)
+  require after[kept].proposals == before[kept].proposals + before[folded].proposals
+  require every id: CardId {
+    id == kept or id == folded or after.get(id) == before.get(id)
+  }
+
+  claim keeps_descriptions(before, after)
+  claim invents_no_confirmation(before, after)
+  claim invents_no_progress(before, after)
 }
 
 // Takes a merged proposal off a card, and gives it one of its own, with its own answers and
