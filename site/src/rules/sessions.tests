@@ -1,0 +1,258 @@
+// Runs long sessions, with every kind of change to a card, on the board and on a plain model that's
+// written from README.md. Short ones, as in model.tests, seldom get as far as publishing anything.
+import json
+import random
+import ./board { Board, Stage }
+import ./card { Answer, CardId }
+import ./description { Description }
+import ./dictionary
+import ./fixtures { mother, six_people }
+import ./overview
+import ./people { PersonId, Region }
+import ./refusal { Refusal }
+
+const steps_in_a_session = 300
+const most_descriptions = 5
+const everyone: List<Int> = [1, 2, 3, 4, 5, 6]
+
+type Place = nose | chin
+
+data Wording { proposer: Int, answers: Map<Int, Answer> = Map(), reached: Stage = :confirmed }
+
+// A note is true while it's an open question.
+data Sign { id: CardId, place: Place, wordings: List<Wording>, notes: List<Bool> = [] }
+
+fn region_of(who: Int) -> Region {
+  if who <= 3 { :sul } else { :norte }
+}
+
+fn described(place: Place) -> Description { Description { ..mother, location: place.name } }
+
+fn Sign.proposed(self, who: Int) -> Bool { @wordings.any(it => it.proposer == who) }
+
+fn Sign.said(self, who: Int, answer: Answer) -> Bool {
+  @wordings.any(it => it.answers.get(who) == answer)
+}
+
+fn Sign.uses(self, who: Int) -> Bool { @proposed(who) or @said(who, :confirms) }
+
+fn Sign.count(self, region: Region) -> Int {
+  everyone.count(who => region_of(who) == region and @said(who, :confirms) and not @proposed(who))
+}
+
+fn Sign.is_free_for(self, who: Int) -> Bool {
+  @wordings.size == 1 and @proposed(who) and not everyone.any(other => @said(other, :confirms))
+}
+
+data Session {
+  board: Board,
+  signs: List<Sign> = [],
+  apart: Set<(CardId, CardId)> = Set(),
+  required: Int = 1,
+}
+
+fn Session.regions(self, sign: Sign) -> List<Region> {
+  Region.all.filter(region => sign.count(region) >= @required)
+}
+
+fn Session.stage(self, sign: Sign) -> Stage {
+  if @regions(sign).is_empty() { return :proposed }
+  Stage.all.last_where(stage => sign.wordings.any(it => it.reached == stage)) else :confirmed
+}
+
+// Every proposal here names Sul.
+fn Session.needs(self, sign: Sign, who: Int) -> Bool {
+  count = sign.count(region_of(who))
+  (count > 0 or region_of(who) == :sul)
+    and count < @required
+    and not (sign.uses(who) or sign.said(who, :differs))
+}
+
+// Makes a change on the board, which has to accept it just if it's fair.
+fn Session.accepts(edit self, is_fair: Bool, change: fn(edit Board) fails Refusal) -> Bool {
+  change(edit @board) catch _ {
+    expect not is_fair
+    return false
+  }
+
+  expect is_fair
+  true
+}
+
+fn Session.propose(edit self, who: Int, place: Place) {
+  id = @board.propose(PersonId(who), described(place))
+  @signs.push(Sign { id, place, wordings: [Wording { proposer: who }] })
+}
+
+fn Session.answer(edit self, who: Int, at: Int, answer: Answer?) {
+  sign = copy @signs[at]
+  if not @accepts(not sign.proposed(who), it => it.answer(PersonId(who), sign.id, answer)) {
+    return
+  }
+
+  if answer is some(given) and sign.said(who, given) { return }
+  for edit wording in @signs[at].wordings { _ = wording.answers.swap_remove(who) }
+  if answer is some(given) { @signs[at].wordings[0].answers[who] = given }
+}
+
+fn Session.correct(edit self, who: Int, at: Int, place: Place) {
+  sign = copy @signs[at]
+  is_fair = sign.wordings[0].proposer == who and (place == sign.place or sign.is_free_for(who))
+  if @accepts(is_fair, it => it.correct(PersonId(who), sign.id, described(place)))
+      and place != sign.place {
+    @signs[at] = Sign { ..sign, place, wordings: [Wording { proposer: who }] }
+  }
+}
+
+fn Session.withdraw(edit self, who: Int, at: Int) {
+  sign = copy @signs[at]
+  if @accepts(sign.is_free_for(who), it => it.withdraw(PersonId(who), sign.id)) {
+    _ = @signs.remove(at)
+  }
+}
+
+fn Session.add_note(edit self, who: Int, at: Int, is_question: Bool) {
+  @board.add_note(PersonId(who), @signs[at].id, "A note", is_question)
+  @signs[at].notes.push(is_question)
+}
+
+fn Session.settle(edit self, at: Int) {
+  sign = copy @signs[at]
+  position = sign.notes.find(true) else 0
+  if @accepts(sign.notes.has(true), it => it.settle_question(sign.id, position)) {
+    @signs[at].notes[position] = false
+  }
+}
+
+fn Session.move(edit self, who: Int, at: Int, to: Stage) {
+  sign = copy @signs[at]
+  from = @stage(sign)
+  has_twin = @signs.any(
+    it => it.id != sign.id and it.place == sign.place and not @apart.has((it.id, sign.id))
+  )
+  is_fair = from == to or match (from, to) {
+    (:confirmed, :discussed) => not sign.notes.is_empty()
+    (:discussed, :confirmed) => true
+    (:discussed, :published) => not sign.notes.has(true) and not has_twin
+    (:published, :confirmed | :discussed) => @regions(sign).has(region_of(who))
+    else => false
+  }
+
+  if not @accepts(is_fair, it => it.move(PersonId(who), sign.id, to)) or from == to { return }
+  for edit wording in @signs[at].wordings {
+    if Int(to) > Int(from) or Int(wording.reached) > Int(to) { wording.reached = to }
+  }
+}
+
+fn Session.note_apart(edit self, first: CardId, second: CardId, is_apart: Bool) {
+  for pair in [(first, second), (second, first)] {
+    if is_apart { @apart.add(pair) } else { @apart.swap_remove(pair) }
+  }
+}
+
+fn Session.set_apart(edit self, at: Int, other: Int, is_apart: Bool) {
+  if at == other { return }
+  @board.set_apart(@signs[at].id, @signs[other].id, is_apart)
+  @note_apart(@signs[at].id, @signs[other].id, is_apart)
+}
+
+fn Session.pass_on_apart(edit self, from: CardId, to: CardId) {
+  for id in @signs.map(it => it.id) {
+    if @apart.has((from, id)) { @note_apart(to, id, true) }
+  }
+}
+
+fn Session.merge(edit self, at: Int, other: Int) {
+  (kept, folded) = (copy @signs[at], copy @signs[other])
+  merged = Sign {
+    ..kept,
+    wordings: kept.wordings + folded.wordings,
+    notes: kept.notes + folded.notes,
+  }
+
+  is_fair = at != other
+    and kept.place == folded.place
+    and not @apart.has((kept.id, folded.id))
+    and not everyone.any(
+      who => kept.uses(who) and folded.said(who, :differs)
+        or folded.uses(who) and kept.said(who, :differs)
+    )
+    and (@regions(kept) + @regions(folded)).all(region => @regions(merged).has(region))
+  if not @accepts(is_fair, it => it.merge(kept.id, folded.id)) { return }
+  @pass_on_apart(folded.id, kept.id)
+  @signs[at] = merged
+  _ = @signs.remove(other)
+}
+
+fn Session.separate(edit self, at: Int, position: Int) {
+  sign = copy @signs[at]
+  if not @accepts(1 <= position < sign.wordings.size, it => {
+    _ = it.separate(sign.id, position)
+  }) {
+    return
+  }
+
+  id = @board.cards.keys().last() else panic("a separation adds a card")
+  @pass_on_apart(sign.id, id)
+  @note_apart(sign.id, id, true)
+  wording = @signs[at].wordings.remove(position)
+  @signs.push(Sign { ..sign, id, wordings: [wording] })
+}
+
+fn Session.take_step(edit self, edit rng: random.Rng) {
+  (who, place) = (everyone[rng.below(6)], Place.all[rng.below(5) / 4])
+  if @signs.sum(it => it.wordings.size) < most_descriptions { return @propose(who, place) }
+  (at, other) = (rng.below(@signs.size), rng.below(@signs.size))
+  match rng.below(30) {
+    0..=3 => @answer(who, at, :confirms)
+    4 => @answer(who, at, :differs)
+    5..=7 => @answer(who, at, none)
+    8 => @correct(who, at, place)
+    9 => @withdraw(who, at)
+    10 => @add_note(who, at, rng.below(2) == 0)
+    11..=12 => @settle(at)
+    13..=18 => @move(who, at, Stage.all[min(rng.below(6), 3)])
+    19..=22 => @set_apart(at, other, rng.below(2) == 0)
+    23..=25 => @merge(at, other)
+    26..=27 => @separate(at, rng.below(3))
+    28 => {
+      required = if rng.below(3) == 0 { 2 } else { 1 }
+      @board.set_required(required)
+      @required = required
+    }
+    else => @board = json.decode<Board>(json.encode(@board))
+  }
+}
+
+fn Session.compare(self) {
+  summaries = overview.summaries(@board, [])
+  expect summaries.size == @signs.size
+  for sign in @signs {
+    summary = summaries.first_where(it => it.id == sign.id) else panic("a card is missing")
+    expect (summary.stage, summary.confirmed_in) == (@stage(sign), @regions(sign))
+    expect summary.awaited.map(id => Int(id)).sorted() == everyone.filter(who => @needs(sign, who))
+    for who in everyone {
+      expect summary.card.was_confirmed_by(PersonId(who)) == sign.said(who, :confirms)
+      expect summary.card.differs_for(PersonId(who)) == sign.said(who, :differs)
+    }
+  }
+
+  published = @signs.filter(it => @stage(it) == :published)
+  for region in [Region.norte, :sul] {
+    // Every sign here has one meaning, so a region has all the variants or none.
+    has_one = published.any(it => @regions(it).has(region))
+    listed = dictionary.entries(@board.glossary, summaries, region).flat_map(it => it.variants)
+    expect listed.map(it => Int(it.id)).sorted()
+      == published.filter(_ => has_one).map(it => Int(it.id)).sorted()
+  }
+}
+
+test "a long session goes as the model says" {
+  set_time_limit(120s)
+  var session = Session { board: six_people() }, rng = random.new(each(0..100))
+  session.board.set_required(1)
+  for _ in 0..steps_in_a_session {
+    session.take_step(edit rng)
+    session.compare()
+  }
+}
