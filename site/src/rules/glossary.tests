@@ -45,3 +45,47 @@ test "preferring a word renames its group, and keeps it together" {
   expect glossary.usual_name(:handshape, "fist") == "Stone"
   expect glossary.groups(:handshape)[0].names == ["Stone", "Fist"]
 }
+
+type Word = fist | claw | stone | shell | crab
+type Edit = link(Word, Word) | unlink(Word) | prefer(Word)
+
+// Only Fist and Claw start with drawings. The model has each word's usual word.
+test "words mean the same just as a plain model says" (edits: List<Edit>) {
+  var glossary = starter(), usual = Word.all.map(word => word)
+  drawn: List<Word> = [:fist, :claw]
+  var drawing: List<Word?> = Word.all.map(word => if drawn.has(word) { word } else { none })
+  for change in edits {
+    match change {
+      :link(kept, other) => {
+        (first, second) = (drawing[Int(kept)], drawing[Int(other)])
+        is_fair = first is none or second is none or first == second
+        glossary.link(:handshape, kept.name, other.name) catch _ {
+          expect not is_fair
+          continue
+        }
+
+        expect is_fair
+        (to, from) = (usual[Int(kept)], usual[Int(other)])
+        for at in 0..usual.size {
+          if usual[at] == from or usual[at] == to {
+            (usual[at], drawing[at]) = (to, if first is none { second } else { first })
+          }
+        }
+      }
+      :unlink(word) => {
+        glossary.unlink(:handshape, word.name)
+        if usual[Int(word)] != word { (usual[Int(word)], drawing[Int(word)]) = (word, none) }
+      }
+      :prefer(word) => {
+        glossary.prefer(:handshape, word.name)
+        from = usual[Int(word)]
+        usual = usual.map(it => if it == from { word } else { it })
+      }
+    }
+
+    for word in Word.all {
+      expect glossary.head(:handshape, word.name) == usual[Int(word)].name
+      expect glossary.head(:location, word.name) == word.name
+    }
+  }
+}
