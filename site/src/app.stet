@@ -15,6 +15,9 @@ import ./views/people_screen { PeopleScreen }
 import ./views/proposing { ProposeDialog }
 import ./views/who { WhoPicker }
 
+// The rules about changes can't stop a whole board from being replaced, so that always takes a yes.
+claim before state.replace_workspace(_) { dialog.confirm returned true }
+
 // The site works from any folder of its host.
 const config = site.Config { base: "./" }
 

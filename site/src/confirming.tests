@@ -1,5 +1,5 @@
 import test_tabs { css, open_tab }
-import ./helpers { chips, lane, standing, toast }
+import ./helpers { chips, describe, lane, propose_sign, standing, toast }
 
 with test_tabs
 
@@ -78,4 +78,20 @@ test "the map has each region in its place" {
     ["N", "NE", "CO", "SE", "S"].map(code => tab.bounding_box(css("polygon[data-region={code}]")))
   for at in 1..boxes.size { expect boxes[at - 1].y < boxes[at].y }
   expect boxes[0].x < boxes[2].x < boxes[3].x < boxes[1].x
+}
+
+test "a sign can't be reworded by a form that was opened before another tab confirmed it" {
+  tab = open_tab("/")
+  propose_sign(tab, ["rio", "Flat hand", "Chest", "Waves", "Neutral"])
+  tab.click("Correct")
+  describe(tab, ["rio", "Flat hand", "Chin", "Waves", "Neutral"])
+  other = open_tab("/")
+  other.type("You are", "Kenji · Sudeste")
+  other.click("Open rio (SE)")
+  other.click("I sign it this way")
+  other.type("Answering as", "Marina · Sudeste")
+  tab.click("Save")
+  expect toast(tab, "Others have confirmed this description.")
+  expect other.texts(css(".facts dd"))[1] == "Chest"
+  expect standing(other, "SE")[1] == "Confirmed by Kenji."
 }
