@@ -31,8 +31,7 @@ pub type Board {
       id == other_id or name_key(person.name) != name_key(other.name)
     }
   }
-  // Whoever proposed, answered or commented is a contributor, so no newcomer inherits what they
-  // did.
+  // Only contributors have proposed, answered or commented, so a newcomer inherits nothing.
   claim every _, card in @cards { names_only_members(@community, card) }
   // Two variants never share a card, so one can never stand in for the other.
   claim every _, card in @cards {

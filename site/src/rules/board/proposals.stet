@@ -104,5 +104,25 @@ pub fn Board.answer(edit self, by: PersonId, id: CardId, answer: Answer?) {
   var card = copy @card(id)
   if card.was_proposed_by(by) { fail Refusal.own_proposal }
   card.set_answer(by, answer)
+  proof a_members_answer_names_no_stranger(@community, @cards[id], card, by)
   @cards[id] = card
+}
+
+proof fn a_members_answer_names_no_stranger(
+  community: Community,
+  before: Card,
+  after: Card,
+  by: PersonId,
+) {
+  require names_only_members(community, before) and community.people.has(by)
+  require changes_only_answer_of(before, after, by)
+  claim names_only_members(community, after)
+
+  prove every at, now in after.proposals {
+    every id in now.confirmed_by { id == by or before.proposals[at].confirmed_by.has(id) }
+  }
+
+  prove every at, now in after.proposals {
+    every id in now.differs_for { id == by or before.proposals[at].differs_for.has(id) }
+  }
 }
