@@ -151,8 +151,6 @@ pub proof fn moving_changes_no_count(community: Community, before: Card, after: 
     supporters(community, after, region) == supporters(community, before, region)
   }
 
-  prove every id: PersonId { after.was_confirmed_by(id) == before.was_confirmed_by(id) }
-  prove every id: PersonId { after.was_proposed_by(id) == before.was_proposed_by(id) }
   prove every region: Region {
     supporters(community, after, region) == supporters(community, before, region)
   } by {

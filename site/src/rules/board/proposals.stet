@@ -117,12 +117,4 @@ proof fn a_members_answer_names_no_stranger(
   require names_only_members(community, before) and community.people.has(by)
   require changes_only_answer_of(before, after, by)
   claim names_only_members(community, after)
-
-  prove every at, now in after.proposals {
-    every id in now.confirmed_by { id == by or before.proposals[at].confirmed_by.has(id) }
-  }
-
-  prove every at, now in after.proposals {
-    every id in now.differs_for { id == by or before.proposals[at].differs_for.has(id) }
-  }
 }
