@@ -28,7 +28,8 @@ who you say. It refuses a name that's taken, but can't know one person under two
 
 ## The rules, and what's proved
 
-These are proved for every board, in site/src/rules, for calls that return.
+These are proved for every board, in site/src/rules, for calls that return. What's said of "no
+change" covers every method of the board, including any that's added later.
 
 **A sign is confirmed for a region only by the required number of different contributors from there,
 excluding its proposer.**
@@ -36,31 +37,59 @@ excluding its proposer.**
   none of its descriptions, each once.
 - A region is confirmed just when there are enough of them, and a card is out of Proposed just when
   some region is.
-- No change to the board gives a contributor another region.
+- No change gives a contributor another region, and only setting the required number alters it.
+- Only contributors have proposed, answered or commented, so a newcomer inherits nothing. That's
+  checked on every load and whenever someone is removed.
+- Any contributor but a proposer can answer a card. That sets their own answer, and nobody else's.
+- No other change adds a confirmation, or carries one to other words. None loses an answer either,
+  except that "Not this way" goes when the proposer rewords or withdraws a sign that nobody confirms.
 
 **Merging duplicates never counts a contributor twice.**
 - After a merge, a region's count is the number of its people who confirmed either card and proposed
   neither.
-- A merge never costs a region its confirmation. That's checked on every merge, which is refused if
-  it would.
+- Two cards are merged just when they read alike, they aren't kept apart, nobody who uses one has
+  said "Not this way" to the other, and no region would lose its confirmation. That's checked on
+  every merge.
+- Merge and Separate carry each description as it is, with its own answers and progress.
 
 **A widespread variant never removes or replaces a local one.**
 - Descriptions that differ in any part, going by the glossary, are never on one card. That's checked
   on every merge, change to the glossary and load.
 - No change removes or rewords a description, except its proposer's own correction or withdrawal.
   While anyone confirms it, they can't withdraw it, or change its meaning or its four parts.
-- Answering a card or moving it to another column leaves every other card as it was.
+- Answering a card, discussing it or moving it leaves every other card as it was.
 - Only someone from a region that confirms a published sign can move it back to another column.
-- The dictionary's entries for a region have every published sign that they're given for it, and
-  put those ahead of the variants from elsewhere.
+- Cards that are kept apart stay so until the editors reconsider, through merges and separations too.
+- A region's dictionary has every card that's published and confirmed there, ahead of its variants
+  from elsewhere. No dictionary has a card that isn't published.
 
-It's also proved that moving a card into Published needs it to be in Discussed, with no open question.
+**A sign is published only once it's been discussed.**
+- A card is in Published just when a region confirms it and one of its descriptions has been
+  published. No change but a move takes a description forward.
+- A contributor can move a card from Confirmed to Discussed just when it has a note. They can move it
+  into Published just when it's in Discussed, with no open question and no likely duplicate. No other
+  move takes a description forward.
+- A question stays open until it's settled, or its card is withdrawn.
 
-**These are only tested:** that fair changes are accepted, which random sessions compare with a plain
-model; how words are matched and joined in the glossary; where close variants and look-alikes end;
-that the list of whom to ask is complete; that a likely duplicate holds up publication; the code that
-takes the board to the dictionary and the screens; dragging, saving, files and Undo; and all that's
-drawn. Undo and opening a file replace the whole board, so the rules about changes don't cover them.
+**What the screens are given.**
+- Every card on the board has one summary, with its true stage and confirmed regions.
+- The people to ask are just those who have neither proposed nor answered the card, from the regions
+  where it's reported and not yet confirmed.
+- The likely duplicates are just the pairs that read alike and aren't kept apart. Two descriptions
+  are classed as variants or look-alikes just as "Using it" says.
+- A board that the page made passes the checks on loading, unchanged.
+
+**Where the proofs stop.** "Read alike" and "the same name" rest on how words are matched and joined
+in the glossary, which is only tested. Undo, opening a file and another tab replace the whole board,
+so the rules about changes don't cover them. It's proved that opening a file or starting afresh takes
+a yes. A file is refused if it breaks a rule, but one that was edited by hand can still give a real
+contributor an answer, or a card a stage.
+
+**These are also only tested:** that fair proposals, corrections, withdrawals, notes, moves back and
+changes to the people are accepted; that variants and look-alikes are all listed; the JSON itself,
+and reading boards from earlier versions; that the screens pass the right board and person to the
+rules; searching, dragging, saving, files and Undo; and all that's drawn. Random sessions compare the
+cards and the glossary with plain models.
 
 ## Where the brief was silent
 
@@ -72,7 +101,13 @@ drawn. Undo and opening a file replace the whole board, so the rules about chang
 - A card that loses its last region, as when the required number rises, goes back to Proposed "on
   hold". It returns to where it was once it's confirmed again.
 - Both proposers of a merged sign are excluded. The merged card shows the older wording, keeps the
-  other under it, and takes the further stage of the two.
+  other under it, and takes the further stage of the two, counting one that's on hold. So a duplicate
+  of a published sign is in the dictionary with it, even with an open question, while they're merged.
+- On Separate, each side has the stage that it came with, or that the merged card was moved to. Answers
+  given to the merged card stay with the older wording. Both sides keep the whole discussion, and are
+  kept apart from each other and from whatever the merged card was. A card that an earlier version of
+  the page merged has only one stage on record, which both sides get.
+- A question that's asked about a published sign doesn't unpublish it.
 - Two cards can't be merged while someone uses one and says that the other isn't how they sign it.
   Two terms can't be joined while they have different drawings.
 - Accents count in a meaning, since *avó* isn't *avô*, but not in the other parts.
