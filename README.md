@@ -103,10 +103,10 @@ cards and the glossary with plain models.
 - Both proposers of a merged sign are excluded. The merged card shows the older wording, keeps the
   other under it, and takes the further stage of the two, counting one that's on hold. So a duplicate
   of a published sign is in the dictionary with it, even with an open question, while they're merged.
-- On Separate, each side has the stage that it came with, or that the merged card was moved to. Answers
-  given to the merged card stay with the older wording. Both sides keep the whole discussion, and are
-  kept apart from each other and from whatever the merged card was. A card that an earlier version of
-  the page merged has only one stage on record, which both sides get.
+- On Separate, each side has the stage that it came with, or that the merged card was moved to.
+  Answers given to the merged card stay with the older wording. Both sides keep the whole
+  discussion, and are kept apart from each other and from whatever the merged card was. A card that
+  an earlier version of the page merged has only one stage on record, which both sides get.
 - A question that's asked about a published sign doesn't unpublish it.
 - Two cards can't be merged while someone uses one and says that the other isn't how they sign it.
   Two terms can't be joined while they have different drawings.
