@@ -31,3 +31,15 @@ pub fn propose_sign(tab: BrowserTab, words: [Str]) {
   describe(tab, words)
   tab.click("Add to the board")
 }
+
+pub fn add_contributor(tab: BrowserTab, name: Str, region: Str) {
+  tab.type("Name or name sign", name)
+  tab.type("From", region)
+  tab.click("Add contributor")
+}
+
+pub fn choose_file(tab: BrowserTab, contents: [u8]) {
+  tab.add_file("board.json", "application/json", contents)
+  tab.click("Board file")
+  tab.type(css("input[type=file]"), "board.json")
+}

@@ -1,17 +1,11 @@
 import json
 import test_tabs { BrowserTab, becomes_true, css, open_tab }
-import ../helpers { lane, propose_sign, standing, toast }
+import ../helpers { choose_file, lane, propose_sign, standing, toast }
 import ../state
 
 with test_tabs
 
 fn counts(tab: BrowserTab) -> List<Text> { tab.texts(css(".count")) }
-
-fn choose_file(tab: BrowserTab, contents: [u8]) {
-  tab.add_file("board.json", "application/json", contents)
-  tab.click("Board file")
-  tab.type(css("input[type=file]"), "board.json")
-}
 
 test "a new community goes from an empty board to a confirmed sign" {
   tab = open_tab("/")

@@ -1,15 +1,9 @@
 import test_tabs { BrowserTab, css, open_tab }
-import ../helpers { chips, lane, toast }
+import ../helpers { add_contributor, chips, lane, toast }
 
 with test_tabs
 
 fn coverage(tab: BrowserTab, code: Str) -> List<Text> { tab.texts(css("[data-region={code}] dd")) }
-
-fn add(tab: BrowserTab, name: Str, region: Str) {
-  tab.type("Name or name sign", name)
-  tab.type("From", region)
-  tab.click("Add contributor")
-}
 
 test "each region and each person has its figures" {
   tab = open_tab("/?screen=people")
@@ -22,14 +16,14 @@ test "each region and each person has its figures" {
 
 test "a newcomer is asked about the signs that their region couldn't confirm" {
   tab = open_tab("/?screen=people")
-  add(tab, "Cora", "Centro-Oeste")
+  add_contributor(tab, "Cora", "Centro-Oeste")
   expect coverage(tab, "CO").size == 2
   expect tab.texts(css("[data-person=Cora] button")) == ["mãe", "mandioca", "macaxeira", "pequi"]
 }
 
 test "a name that's taken is refused, and stays in the field" {
   tab = open_tab("/?screen=people")
-  add(tab, "heitor", "Centro-Oeste")
+  add_contributor(tab, "heitor", "Centro-Oeste")
   expect toast(tab, "Someone has that name already.")
   expect tab.value("Name or name sign") == "heitor" and coverage(tab, "CO")[0] == "2 people"
 }
