@@ -1,6 +1,7 @@
 // The page remembers who you are, and what you've typed on a card, by ids. Undo and other boards
 // mustn't hand those to another person or another card.
-import test_tabs { css, open_tab }
+import random
+import test_tabs { BrowserTab, css, open_tab }
 import ./helpers { add_contributor, propose_sign, standing, toast }
 
 with test_tabs
@@ -35,4 +36,57 @@ test "a note that was typed on an undone card doesn't turn up on the next one" {
   tab.click("Undo")
   propose_sign(tab, ["sol", "Claw", "Temple", "Rises", "Smile"])
   expect tab.value("Your note") == ""
+}
+
+type Step = join | add_colleague | propose | undo | redo | start_empty | load_example
+
+// Every name and meaning is used once, so each says whose it is, whatever its id.
+data Visit { tab: BrowserTab, chosen: Text = "Marina · Sudeste", count: Int = 0 }
+
+fn Visit.me(self) -> Text? {
+  id = @tab.value("You are")
+  if id == "" { none } else { @tab.texts(css("header option[value='{id}']"))[0] }
+}
+
+fn Visit.take_step(edit self, step: Step) {
+  @count += 1
+  match step {
+    :join | :add_colleague => {
+      @tab.click("People")
+      is_first = @tab.is_visible("Nobody yet. Add yourself first.")
+      add_contributor(@tab, "Person {@count}", "Sul")
+      if step == :join { @tab.type("You are", "Person {@count} · Sul") }
+      if step == :join or is_first {
+        @chosen = "Person {@count} · Sul"
+        expect @me() == @chosen
+      }
+    }
+    :propose => if @me() is not none {
+      @tab.click("Board")
+      propose_sign(@tab, ["sinal {@count}", "Claw", "Chin", "Rises", "Smile"])
+      expect @tab.value("Your note") == ""
+      @tab.type("Your note", "About sinal {@count}")
+      @tab.click("Close")
+    }
+    :undo => if @tab.is_enabled("Undo") { @tab.click("Undo") }
+    :redo => if @tab.is_enabled("Redo") { @tab.click("Redo") }
+    :start_empty => for label in ["Board file", "Start an empty board", "Start empty"] {
+      @tab.click(label)
+    }
+    :load_example => {
+      for label in ["Board file", "Load the example", "Load it"] { @tab.click(label) }
+      @chosen = "Marina · Sudeste"
+      expect @me() == @chosen
+    }
+  }
+}
+
+test "whatever is undone or replaced, you're who you chose or nobody, and a new card has no note" {
+  set_time_limit(120s)
+  var visit = Visit { tab: open_tab("/") }, rng = random.new(each(0..4))
+  steps = Step.all[..] + [Step.join, :propose, :undo, :undo, :undo]
+  for _ in 0..30 {
+    visit.take_step(steps[rng.below(steps.size)])
+    if visit.me() is some(name) { expect name == visit.chosen }
+  }
 }
