@@ -75,7 +75,7 @@ view Page() {
     </header>
     <main>
       <Notices/>
-      <div class="screen">
+      <div class="screen" key={state.workspace.copy_id}>
         match @screen {
           :board => <BoardScreen/>
           :compare => <CompareScreen/>
@@ -86,8 +86,8 @@ view Page() {
       </div>
     </main>
     <ProposeDialog/>
-    if state.opened is some(id) and state.summary_of(id) is some(summary) {
-      <CardSheet key={Int(id)} summary={summary}/>
+    if state.opened is some(summary) {
+      <CardSheet key={Int(summary.id)} summary={summary}/>
     }
     <dialog.ConfirmDialog/>
     <toasts.ToastList/>

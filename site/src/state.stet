@@ -1,5 +1,6 @@
 // The board that's open, which is saved in the browser, and who is working on it.
 import json { Json }
+import page
 import storage
 import extra/undo
 import widgets/toasts
@@ -11,15 +12,23 @@ import ./rules/pairs { Relative }
 import ./rules/people { PersonId }
 import ./rules/refusal { Refusal }
 
-// `order` has the cards as they were last arranged by dragging.
-pub data Workspace { board: Board, order: List<CardId> = [], is_example: Bool = false }
+pub data Workspace {
+  board: Board,
+  // The cards as they were last arranged by dragging.
+  order: List<CardId> = [],
+  is_example: Bool = false,
+  // On another board, or another copy of this one, the same ids are other people and other cards.
+  // So each board that's opened gets a new one of these, which is remembered along with any id.
+  copy_id: Text = "",
+}
+
 pub Workspace is Json
 
 pub fn empty_workspace() -> Workspace { Workspace { board: Board() } }
 
 pub fn example_workspace() -> Workspace { Workspace { board: example.board(), is_example: true } }
 
-data Identity { person: PersonId? = none }
+data Identity { person: PersonId? = none, copy_id: Text = "" }
 Identity is Json
 
 var history = undo.History<Workspace>.new(max_steps: 50)
@@ -42,27 +51,37 @@ pub live can_undo = @history.can_undo()
 pub live can_redo = @history.can_redo()
 
 // The contributor who is at the keyboard, if they're on this board.
-pub live me: PersonId? = if @identity.value.person is some(id) and @community.people.has(id) {
+pub live me: PersonId? = if @identity.value.copy_id == @workspace.copy_id
+    and @identity.value.person is some(id)
+    and @community.people.has(id) {
   id
 } else {
   none
 }
 
+data CardKey { copy_id: Text, id: CardId }
+
+fn key_of(id: CardId) -> CardKey { CardKey { copy_id: @workspace.copy_id, id } }
+
+var opened_key: CardKey? = none
+
 // The card whose sheet is open.
-pub var opened: CardId? = none
+pub live opened = @summaries.first_where(summary => key_of(summary.id) == @opened_key)
 
 // What's been typed on each card is kept here, so that closing its sheet doesn't lose it.
-var unsent_notes = Map<CardId, Text>()
+var unsent_notes = Map<CardKey, Text>()
 
-pub fn unsent_note(id: CardId) -> Text { @unsent_notes.get(id) else "" }
+pub fn unsent_note(id: CardId) -> Text { @unsent_notes.get(key_of(id)) else "" }
 
-pub fn set_unsent_note(id: CardId, text: Str) { @unsent_notes[id] = text }
+pub fn set_unsent_note(id: CardId, text: Str) { @unsent_notes[key_of(id)] = text }
 
-pub fn open(id: CardId) { @opened = id }
+pub fn open(id: CardId) { @opened_key = key_of(id) }
 
-pub fn close() { @opened = none }
+pub fn close() { @opened_key = none }
 
-pub fn act_as(person: PersonId?) { @identity.set(Identity { person }) }
+pub fn act_as(person: PersonId?) {
+  @identity.set(Identity { person, copy_id: @workspace.copy_id })
+}
 
 pub fn summary_of(id: CardId) -> Summary? { @summaries.first_where(summary => summary.id == id) }
 
@@ -108,19 +127,22 @@ pub fn drop(id: CardId, to: Stage, before: CardId?) {
   })
 }
 
-// On another board the same ids are other people and other cards, so nothing is carried over.
 pub fn replace_workspace(replacement: Workspace) {
-  save(it => it = replacement)
-  act_as(none)
-  @unsent_notes.clear()
+  copy_id = page.uuid()
+  save(it => it = Workspace { ..replacement, copy_id })
+}
+
+fn restore(take version: Workspace) {
+  if version.copy_id == @workspace.copy_id { version.board.retire_ids_of(@board) }
+  @store.set(version)
 }
 
 pub fn undo() {
   var version = copy @workspace
-  if @history.undo(edit version) { @store.set(version) }
+  if @history.undo(edit version) { restore(version) }
 }
 
 pub fn redo() {
   var version = copy @workspace
-  if @history.redo(edit version) { @store.set(version) }
+  if @history.redo(edit version) { restore(version) }
 }

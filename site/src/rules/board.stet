@@ -149,6 +149,15 @@ spec fn keeps_others(before: Map<CardId, Card>, after: Map<CardId, Card>, change
 
 pub fn Board.new() -> Board { Board {} }
 
+// A board that's gone back to an earlier version mustn't give out the later one's ids again.
+pub fn Board.retire_ids_of(edit self, later: Board) {
+  claim every id, _ in later.cards { Int(id) < @next_id }
+  claim every id, _ in later.community.people { Int(id) < @next_id }
+  claim identical(self, Board { ..old self, next_id: @next_id }) and @next_id >= old @next_id
+
+  @next_id = max(@next_id, later.next_id)
+}
+
 fn Board.check_member(self, person: PersonId) {
   if not @community.people.has(person) { fail Refusal.unknown_person }
 }

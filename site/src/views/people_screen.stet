@@ -42,7 +42,9 @@ view AddPerson() {
     (typed, from) = (@name, @region else return)
     if not state.change(board => { _ = board.add_person(typed, from) }) { return }
     @name = ""
-    if state.me is none { state.act_as(state.community.people.keys().last()) }
+
+    // Whoever starts a board is asked to add themselves first.
+    if state.community.people.keys() is [founder] { state.act_as(founder) }
   }
 
   <form class="add" on.submit={add()}>
