@@ -59,21 +59,14 @@ pub live me: PersonId? = if @identity.value.copy_id == @workspace.copy_id
   none
 }
 
-data CardKey { copy_id: Text, id: CardId }
+pub data CardKey { copy_id: Text, id: CardId }
 
-fn key_of(id: CardId) -> CardKey { CardKey { copy_id: @workspace.copy_id, id } }
+pub fn key_of(id: CardId) -> CardKey { CardKey { copy_id: @workspace.copy_id, id } }
 
 var opened_key: CardKey? = none
 
 // The card whose sheet is open.
 pub live opened = @summaries.first_where(summary => key_of(summary.id) == @opened_key)
-
-// What's been typed on each card is kept here, so that closing its sheet doesn't lose it.
-var unsent_notes = Map<CardKey, Text>()
-
-pub fn unsent_note(id: CardId) -> Text { @unsent_notes.get(key_of(id)) else "" }
-
-pub fn set_unsent_note(id: CardId, text: Str) { @unsent_notes[key_of(id)] = text }
 
 pub fn open(id: CardId) { @opened_key = key_of(id) }
 

@@ -106,3 +106,18 @@ test "nothing that's typed is lost or misplaced, whatever comes between and in a
     tab.press("escape")
   }
 }
+
+test "two tabs share a proposal until it's sent, and keep their notes on different cards" {
+  (tab, other) = (open_tab("/"), open_tab("/"))
+  tab.click("Propose a sign")
+  describe(tab, ["sol", "Claw", "Temple", "Rises", "Smile"])
+  tab.press("escape")
+  other.click("Finish your proposal")
+  other.click("Add to the board")
+  expect tab.is_visible("Propose a sign")
+  tab.click("Open pequi (CO)")
+  tab.type("Your note", "About pequi")
+  other.type("Your note", "About sol")
+  tab.reload()
+  expect [typed_on(tab, "pequi").0, typed_on(tab, "sol").0] == ["About pequi", "About sol"]
+}

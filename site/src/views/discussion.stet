@@ -5,15 +5,15 @@ import ../rules/card { CardId, Note }
 import ../rules/overview { Summary }
 import ../rules/refusal { Refusal }
 import ../state
+import ../unsent_notes { UnsentNote }
 
 pub view Discussion(summary: Summary) {
-  var is_question = false
+  live typed = unsent_notes.on_card(summary.id)
 
   fn add_note() {
-    (id, text, asks) = (summary.id, state.unsent_note(summary.id), @is_question)
-    if state.change_as_me((board, me) => board.add_note(me, id, text, asks)) {
-      state.set_unsent_note(id, "")
-      @is_question = false
+    (id, note) = (summary.id, @typed)
+    if state.change_as_me((board, me) => board.add_note(me, id, note.text, note.is_question)) {
+      unsent_notes.set(id, UnsentNote {})
     }
   }
 
@@ -27,14 +27,19 @@ pub view Discussion(summary: Summary) {
       aria-label="Your note"
       placeholder="What should the editors know about this sign?"
       maxlength="1000"
-      value={state.unsent_note(summary.id)}
-      on.input={state.set_unsent_note(summary.id, value)}
+      value={@typed.text}
+      on.input={unsent_notes.set(summary.id, UnsentNote { ..@typed, text: value })}
     ></textarea>
     <div class="row">
       <label>
-        <input type="checkbox" checked={edit @is_question}/>"This is a question to settle"
+        <input
+          type="checkbox"
+          checked={@typed.is_question}
+          on.change={unsent_notes.set(summary.id, UnsentNote { ..@typed, is_question: checked })}
+        />
+        "This is a question to settle"
       </label>
-      <button class="end" disabled={state.unsent_note(summary.id).is_blank()}>"Add note"</button>
+      <button class="end" disabled={@typed.text.is_blank()}>"Add note"</button>
     </div>
   </form>
 }

@@ -9,6 +9,7 @@ import ../rules/overview { Summary }
 import ../rules/pairs
 import ../rules/tally
 import ../state
+import ../unsent_notes
 import ./sketch { Sketch }
 import ./tile { RegionChips }
 import ./wording
@@ -91,6 +92,7 @@ view MergeOffer(first: Summary, second: Summary) {
 // pair.
 fn merge(kept: CardId, folded: CardId) {
   if state.change(board => board.merge(kept, folded)) {
+    unsent_notes.merge(kept, folded)
     toasts.show("Merged. Both descriptions are on this card.", kind: :success)
     state.open(kept)
   }

@@ -1,5 +1,6 @@
 // Proposing a sign, and correcting or withdrawing one's own.
 import icons { Icon }
+import storage
 import widgets/dialog
 import widgets/toasts
 import ../rules/card { CardId }
@@ -16,8 +17,19 @@ const blank = Description { meaning: "", handshape: "", location: "", movement: 
 
 var is_proposing = false
 
-// The draft outlasts its dialog, so that a look at another card doesn't lose it.
-var draft = blank
+// The draft outlasts its dialog and the page, so that a look at another card or a reload doesn't
+// lose it. The form edits a var, which is saved as it changes.
+live saved_draft = storage.slot("draft", blank, on.outside_change: take_saved_draft())
+
+var draft: Description = @saved_draft.value
+
+fn take_saved_draft() { @draft = @saved_draft.value }
+
+task save_draft {
+  restart on @draft
+
+  if @draft != @saved_draft.value { @saved_draft.set(@draft) }
+}
 
 pub view ProposeButton() {
   <button class="primary" on.click={begin()}>
@@ -27,7 +39,7 @@ pub view ProposeButton() {
 }
 
 fn begin() {
-  if @draft.regions.is_empty() and state.me is some(me) {
+  if Description { ..@draft, regions: [] } == blank and state.me is some(me) {
     @draft.regions = [state.community.people[me].region]
   }
 
