@@ -1,4 +1,9 @@
-import test_tabs { css, open_tab }
+import json
+import test_tabs { BrowserTab, css, open_tab }
+import ../rules/board { Board, Stage }
+import ../rules/description { Description }
+import ../rules/fixtures { add_card, ana, bia, caio, mother, six_people }
+import ../state { Workspace }
 
 with test_tabs
 
@@ -49,4 +54,39 @@ test "a merged sign is published with both descriptions, and is found by either"
   tab.type("Search", "farmers")
   expect tab.texts(css(".entry h2, .variant h3")) == ["mandioca", "Norte and Centro-Oeste"]
   expect tab.has_text(css(".words"), "Also “macaxeira”: Cup hand")
+}
+
+// Publishes a sign, or merges it into the published one that it duplicates.
+fn publish(edit board: Board, description: Description) {
+  id = add_card(edit board, ana, [bia, caio], description: description)
+  signature = board.signature(board.cards[id])
+  twin = board.cards.keys().first_where(it => board.signature(board.cards[it]) == signature)
+  if twin is some(older) and older != id { return board.merge(older, id) }
+  board.add_note(ana, id, "We agree.", false)
+  for stage in [Stage.discussed, :published] { board.move(ana, id, stage) }
+}
+
+fn open_dictionary(descriptions: [Description]) -> BrowserTab {
+  var board = six_people()
+  board.change_glossary(it => it.link(:meaning, "mandioca", "macaxeira"))
+  for description in descriptions { publish(edit board, description) }
+  tab = open_tab("/?screen=dictionary")
+  tab.store(:local, "workspace", json.encode(Workspace { board }))
+  tab
+}
+
+test "a region's own word for a thing is in the dictionary, under the usual one" {
+  tab = open_dictionary([Description { ..mother, meaning: "macaxeira" }])
+  expect tab.texts(css(".entry h2")) == ["mandioca"]
+  expect tab.texts(css(".words p")) == ["“macaxeira”: Index · Nose · Taps · Neutral"]
+}
+
+test "a sign isn't given the translation of another that shares its word" {
+  mango = Description { ..mother, meaning: "manga", translation: "mango" }
+  tab = open_dictionary([mango, Description { ..mango, translation: "sleeve", location: "Arm" }])
+  expect tab.texts(css(".entry hgroup p")) == ["mango; sleeve"]
+  expect tab.texts(css(".words p")) == [
+    "“manga” (mango): Index · Nose · Taps · Neutral",
+    "“manga” (sleeve): Index · Arm · Taps · Neutral",
+  ]
 }
