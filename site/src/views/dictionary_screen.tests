@@ -1,7 +1,7 @@
 import json
 import test_tabs { BrowserTab, css, open_tab }
 import ../rules/board { Board, Stage }
-import ../rules/description { Description }
+import ../rules/description { Description, form_parts }
 import ../rules/fixtures { add_card, ana, bia, caio, mother, six_people }
 import ../state { Workspace }
 
@@ -89,4 +89,31 @@ test "a sign isn't given the translation of another that shares its word" {
     "“manga” (mango): Index · Nose · Taps · Neutral",
     "“manga” (sleeve): Index · Arm · Taps · Neutral",
   ]
+}
+
+type Word = mandioca | macaxeira
+type Translation = cassava | manioc
+type Place = nose | chin
+
+test "a reader can find all that each description says, whatever shares its entry or its card" (
+  signs: [(Word, Translation?, Place); 3],
+) {
+  descriptions = List.filled_by(signs.size, at => Description {
+    ..mother,
+    meaning: signs[at].0.name,
+    translation: signs[at].1?.name else "",
+    location: signs[at].2.name,
+    users: "School {at}",
+  })
+
+  tab = open_dictionary(descriptions)
+  for it in descriptions {
+    [line] = tab.texts(css(".words p")).filter(text => text.ends_with(it.users)) else {
+      panic("each description has one line")
+    }
+
+    expect line.contains(it.meaning) or tab.texts(css(".entry h2")) == [it.meaning]
+    expect line.contains(it.translation) or tab.texts(css(".entry hgroup p")) == [it.translation]
+    for part in form_parts { expect line.contains(it.words(part)) }
+  }
 }
