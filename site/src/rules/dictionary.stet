@@ -10,6 +10,19 @@ import ./tally
 
 pub data Entry { key head: Text, name: Text, variants: List<Summary> }
 
+// Returns each translation once. One word can have several, as manga is a mango and a sleeve.
+pub fn Entry.translations(self) -> List<Text> {
+  var found = List<Text>()
+  for variant in @variants {
+    for proposal in variant.card.proposals {
+      translation = proposal.description.translation
+      if not translation.is_blank() and not found.has(translation) { found.push(translation) }
+    }
+  }
+
+  found
+}
+
 // Whether a sign is in one region's dictionary, or with none, in anyone's.
 pub fn is_listed(summary: Summary, region: Region?) -> Bool {
   summary.stage == :published

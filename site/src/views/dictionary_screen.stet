@@ -1,6 +1,7 @@
 // The published signs, as a reader would see them.
 import icons { Icon }
-import ../rules/dictionary
+import ../rules/description { Description }
+import ../rules/dictionary { Entry }
 import ../rules/overview { Summary }
 import ../rules/people { Region }
 import ../state
@@ -47,19 +48,23 @@ pub view DictionaryScreen() {
     <section class="entry">
       <hgroup>
         <h2 lang="pt-BR">{entry.name}</h2>
-        <p>{entry.variants[0].description.translation}</p>
+        <p>{entry.translations().join("; ")}</p>
         if entry.variants.size > 1 { <small>"{entry.variants.size} variants"</small> }
       </hgroup>
       <div class="variants">
         for variant in entry.variants {
-          <Variant summary={variant} is_elsewhere={not dictionary.is_listed(variant, @region)}/>
+          <Variant
+            entry={entry}
+            summary={variant}
+            is_elsewhere={not dictionary.is_listed(variant, @region)}
+          />
         }
       </div>
     </section>
   }
 }
 
-view Variant(summary: Summary, is_elsewhere: Bool) {
+view Variant(entry: Entry, summary: Summary, is_elsewhere: Bool) {
   <article class="variant" class.is-elsewhere={is_elsewhere}>
     <button
       class="plain picture"
@@ -76,11 +81,21 @@ view Variant(summary: Summary, is_elsewhere: Bool) {
       </h3>
       for position, proposal in summary.card.proposals key position {
         <p>
-          if position > 0 { "Also “{proposal.description.meaning}”: " }
+          {caption(entry, proposal.description, position > 0)}
           {wording.form(proposal.description)}
           <small>{proposal.description.users}</small>
         </p>
       }
     </div>
   </article>
+}
+
+// Gives a description's own word and translation, wherever its entry's heading doesn't.
+fn caption(entry: Entry, description: Description, is_merged: Bool) -> Text {
+  word = "{if is_merged { "Also " } else { "" }}“{description.meaning}”"
+  if entry.translations().size > 1 and not description.translation.is_blank() {
+    return "{word} ({description.translation}): "
+  }
+
+  if is_merged or description.meaning != entry.name { "{word}: " } else { "" }
 }
