@@ -101,3 +101,15 @@ test "a card that's kept apart can't be merged once the other has been merged an
   again = board.separate(first, 1)
   expect board.merge(again, local) fails Refusal.kept_apart
 }
+
+test "merging a separated card again doesn't repeat the discussion that both sides kept" {
+  var board = six_people()
+  id = add_card(edit board, ana, [])
+  board.merge(id, add_card(edit board, davi, []))
+  board.add_note(bia, id, "One tap or two?", true)
+  again = board.separate(id, 1)
+  board.add_note(eva, again, "Seen in Belém.", false)
+  board.set_apart(id, again, false)
+  board.merge(id, again)
+  expect board.cards[id].notes.map(note => note.text) == ["One tap or two?", "Seen in Belém."]
+}
