@@ -162,5 +162,15 @@ pub fn Card.set_answer(edit self, person: PersonId, answer: Answer?) {
 
 // Nothing is added up or thrown away in a merge. The proposals are only put on one card.
 pub fn Card.merged_with(self, other: Card) -> Card {
+  // No note is lost or invented, and nobody is shown saying something more often than they did.
+  claim every note: Note {
+    result.notes.has(note) == (@notes.has(note) or other.notes.has(note))
+  }
+
+  claim every note: Note {
+    result.notes.count(it => it == note)
+      <= max(@notes.count(it => it == note), other.notes.count(it => it == note))
+  }
+
   Card { id: @id, proposals: @proposals + other.proposals, notes: @notes + other.notes }
 }
