@@ -162,6 +162,8 @@ pub fn Card.set_answer(edit self, person: PersonId, answer: Answer?) {
 
 // Nothing is added up or thrown away in a merge. The proposals are only put on one card.
 pub fn Card.merged_with(self, other: Card) -> Card {
+  claim result.id == @id and result.proposals == @proposals + other.proposals
+
   // No note is lost or invented, and nobody is shown saying something more often than they did.
   claim every note: Note {
     result.notes.has(note) == (@notes.has(note) or other.notes.has(note))
@@ -172,5 +174,7 @@ pub fn Card.merged_with(self, other: Card) -> Card {
       <= max(@notes.count(it => it == note), other.notes.count(it => it == note))
   }
 
-  Card { id: @id, proposals: @proposals + other.proposals, notes: @notes + other.notes }
+  // Two cards that were separated both have the discussion that they'd had.
+  notes = @notes + other.notes.filter(note => not @notes.has(note))
+  Card { id: @id, proposals: @proposals + other.proposals, notes }
 }

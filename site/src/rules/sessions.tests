@@ -19,8 +19,12 @@ type Place = nose | chin
 
 data Wording { proposer: Int, answers: Map<Int, Answer> = Map(), reached: Stage = :confirmed }
 
-// A note is true while it's an open question.
-data Sign { id: CardId, place: Place, wordings: List<Wording>, notes: List<Bool> = [] }
+type Kind = comment | open | settled
+
+// Each note has a number, which is its text.
+data Remark { number: Int, kind: Kind }
+
+data Sign { id: CardId, place: Place, wordings: List<Wording>, notes: List<Remark> = [] }
 
 fn region_of(who: Int) -> Region {
   if who <= 3 { :sul } else { :norte }
@@ -40,6 +44,8 @@ fn Sign.count(self, region: Region) -> Int {
   everyone.count(who => region_of(who) == region and @said(who, :confirms) and not @proposed(who))
 }
 
+fn Sign.has_question(self) -> Bool { @notes.any(it => it.kind == :open) }
+
 fn Sign.is_free_for(self, who: Int) -> Bool {
   @wordings.size == 1 and @proposed(who) and not everyone.any(other => @said(other, :confirms))
 }
@@ -49,6 +55,7 @@ data Session {
   signs: List<Sign> = [],
   apart: Set<(CardId, CardId)> = Set(),
   required: Int = 1,
+  notes_written: Int = 0,
 }
 
 fn Session.regions(self, sign: Sign) -> List<Region> {
@@ -112,15 +119,17 @@ fn Session.withdraw(edit self, who: Int, at: Int) {
 }
 
 fn Session.add_note(edit self, who: Int, at: Int, is_question: Bool) {
-  @board.add_note(PersonId(who), @signs[at].id, "A note", is_question)
-  @signs[at].notes.push(is_question)
+  @notes_written += 1
+  @board.add_note(PersonId(who), @signs[at].id, "{@notes_written}", is_question)
+  kind: Kind = if is_question { :open } else { :comment }
+  @signs[at].notes.push(Remark { number: @notes_written, kind })
 }
 
 fn Session.settle(edit self, at: Int) {
   sign = copy @signs[at]
-  position = sign.notes.find(true) else 0
-  if @accepts(sign.notes.has(true), it => it.settle_question(sign.id, position)) {
-    @signs[at].notes[position] = false
+  position = sign.notes.find_where(it => it.kind == :open) else 0
+  if @accepts(sign.has_question(), it => it.settle_question(sign.id, position)) {
+    @signs[at].notes[position].kind = :settled
   }
 }
 
@@ -133,7 +142,7 @@ fn Session.move(edit self, who: Int, at: Int, to: Stage) {
   is_fair = from == to or match (from, to) {
     (:confirmed, :discussed) => not sign.notes.is_empty()
     (:discussed, :confirmed) => true
-    (:discussed, :published) => not sign.notes.has(true) and not has_twin
+    (:discussed, :published) => not sign.has_question() and not has_twin
     (:published, :confirmed | :discussed) => @regions(sign).has(region_of(who))
     else => false
   }
@@ -167,7 +176,7 @@ fn Session.merge(edit self, at: Int, other: Int) {
   merged = Sign {
     ..kept,
     wordings: kept.wordings + folded.wordings,
-    notes: kept.notes + folded.notes,
+    notes: kept.notes + folded.notes.filter(it => not kept.notes.has(it)),
   }
 
   is_fair = at != other
@@ -231,6 +240,7 @@ fn Session.compare(self) {
     summary = summaries.first_where(it => it.id == sign.id) else panic("a card is missing")
     expect (summary.stage, summary.confirmed_in) == (@stage(sign), @regions(sign))
     expect summary.awaited.map(id => Int(id)).sorted() == everyone.filter(who => @needs(sign, who))
+    expect summary.card.notes.map(it => it.text) == sign.notes.map(it => "{it.number}")
     for who in everyone {
       expect summary.card.was_confirmed_by(PersonId(who)) == sign.said(who, :confirms)
       expect summary.card.differs_for(PersonId(who)) == sign.said(who, :differs)

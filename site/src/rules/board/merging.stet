@@ -55,10 +55,9 @@ pub fn Board.merge(edit self, kept: CardId, folded: CardId) {
     not @cards.has(folded) and @cards[kept] == (old @cards[kept]).merged_with(old @cards[folded])
   }
 
-  // Every description is kept as it was, with its own answers and progress, and so is every note.
+  // Every description is kept as it was, with its own answers and progress.
   claim if succeeds {
     @cards[kept].proposals == old @cards[kept].proposals + old @cards[folded].proposals
-      and @cards[kept].notes == old @cards[kept].notes + old @cards[folded].notes
   }
 
   claim succeeds
