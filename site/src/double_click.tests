@@ -19,6 +19,11 @@ fn open_twins(screen: Str) -> BrowserTab {
 
   id = add_card(edit board, ana, [caio, eva])
   for proposer in [bia, davi] { board.merge(id, add_card(edit board, proposer, [])) }
+  for text in ["Which hand?", "How fast?"] { board.add_note(caio, id, text, true) }
+  board.change_glossary(glossary => {
+    for name in ["Rock", "Lock"] { glossary.link(:handshape, "Fist", name) }
+  })
+
   tab = open_tab("/?screen={screen}")
   tab.resize(800, 1400)
   tab.store(:local, "workspace", json.encode(Workspace { board }))
@@ -30,4 +35,24 @@ test "a double click on Separate takes one description off the card" {
   tab.click("Open mãe (N, S)")
   tab.double_click("Separate Bia's description")
   expect tab.count(css(".merged")) == 1
+}
+
+test "wherever rows have buttons that change the board, a double click makes one change" {
+  set_time_limit(60s)
+  for (screen, opener, button) in [
+    ("compare", "Likely duplicates (2)", css(".pair[aria-label^='um'] button", text: "Keep apart")),
+    ("compare", "Likely duplicates (2)", css(".pair[aria-label^='um'] button", text: "Merge")),
+    ("compare", "Close variants (2)", css(".pair[aria-label^='três'] button", text: "Reconsider")),
+    ("glossary", "Edit Fist", "Remove: Rock"),
+    ("board", "Open mãe (N, S)", css(".notes li:first-child button")),
+    ("board", "Open mãe (N, S)", "Separate Bia's description"),
+  ] {
+    tab = open_twins(screen)
+    tab.click(opener)
+    tab.double_click(button)
+    tab.press("escape")
+    tab.click("Undo")
+    expect tab.is_disabled("Undo")
+    tab.close()
+  }
 }
