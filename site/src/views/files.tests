@@ -91,3 +91,19 @@ test "a board in which nobody's id confirms pequi is refused, as a file and from
   tab.click("Board")
   expect lane(tab, "proposed").has("pequi")
 }
+
+fn rescue(tab: BrowserTab) -> Text {
+  tab.click("Board file")
+  tab.click("Download the board that couldn't be read")
+  (tab.downloads().last() else panic("nothing was downloaded")).text()
+}
+
+test "a damaged board can still be rescued after a change to the example that stood in for it" {
+  tab = open_tab("/")
+  tab.click("Board file")
+  expect not tab.is_visible("Download the board that couldn't be read")
+  tab.store(:local, "workspace", "\{ damaged")
+  tab.reload()
+  for label in ["Open laranja (SE, S)", "I sign it this way", "Close"] { tab.click(label) }
+  expect rescue(tab) == "\{ damaged"
+}
