@@ -107,3 +107,20 @@ test "a damaged board can still be rescued after a change to the example that st
   for label in ["Open laranja (SE, S)", "I sign it this way", "Close"] { tab.click(label) }
   expect rescue(tab) == "\{ damaged"
 }
+
+test "a damaged board can be rescued from any tab, whatever has been saved over it" {
+  set_time_limit(60s)
+  (tab, other) = (open_tab("/"), open_tab("/"))
+  tab.store(:local, "workspace", "\{ damaged")
+  for tab_to_reload in [tab, other] { tab_to_reload.reload() }
+  labels: List<Str> = each(
+    [],
+    ["Open laranja (SE, S)", "Not this way", "Close", "Undo"],
+    ["Board file", "Start an empty board", "Start empty"],
+    ["Board file", "Load the example", "Load it"],
+  )
+  for label in labels { tab.click(label) }
+  expect rescue(other) == "\{ damaged"
+  tab.reload()
+  expect rescue(tab) == "\{ damaged"
+}
