@@ -3,12 +3,18 @@ import browser
 import icons { Icon }
 import json
 import router
+import storage
 import uploads
 import widgets/dialog
 import widgets/menus
 import widgets/toasts
 import ../example
 import ../state { Workspace }
+
+// A slot moves text that it couldn't read to this key, before it saves over it.
+live set_aside = storage.slot("workspace.unread", Text(""), from_text: as_saved)
+
+fn as_saved(text: Str) -> Text? { text }
 
 pub view BoardMenu() {
   <menus.Popover
@@ -21,6 +27,11 @@ pub view BoardMenu() {
     <div class="choices">
       <p>"This board is kept only in this browser. Download it to back it up or pass it on."</p>
       <button on.click={download()}><Icon name={icons.download}/>"Download this board"</button>
+      if state.is_unreadable or not @set_aside.value.is_empty() {
+        <button on.click={download_unreadable()}>
+          <Icon name={icons.download}/>"Download the board that couldn't be read"
+        </button>
+      }
       <uploads.FileButton
         accept=".json,application/json"
         multiple={false}
@@ -54,7 +65,14 @@ fn download() {
 }
 
 fn download_unreadable() {
-  Files.download(File([Storage.get(:local, "workspace") else return], "sign-board-damaged.json"))
+  menus.close_popover()
+  text = if state.is_unreadable {
+    Storage.get(:local, "workspace") else return
+  } else {
+    @set_aside.value
+  }
+
+  Files.download(File([text], "sign-board-damaged.json"))
 }
 
 action open_file(file: File) {
