@@ -124,3 +124,19 @@ test "a damaged board can be rescued from any tab, whatever has been saved over 
   tab.reload()
   expect rescue(tab) == "\{ damaged"
 }
+
+test "the warning before a board is replaced says just when Undo can no longer bring it back" {
+  set_time_limit(120s)
+  tab = open_tab("/")
+  tab.click("Start your own board")
+  warning = tab.texts(css("dialog"))[0]
+  tab.click("Start empty")
+  changes = each(49, 50)
+  for n in 0..changes {
+    tab.click(if n % 2 == 0 { "Need more" } else { "Need fewer" })
+  }
+
+  while tab.is_enabled("Undo") { tab.click("Undo") }
+  expect tab.is_visible("Start your own board") == (changes < 50)
+  for limit in ["50 more changes", "another tab", "reloaded"] { expect warning.contains(limit) }
+}
