@@ -31,7 +31,9 @@ pub fn example_workspace() -> Workspace { Workspace { board: example.board(), is
 data Identity { person: PersonId? = none, copy_id: Text = "" }
 Identity is Json
 
-var history = undo.History<Workspace>.new(max_steps: 50)
+pub const undo_steps = 50
+
+var history = undo.History<Workspace>.new(max_steps: undo_steps)
 
 // Undoing past another tab's change would erase that change.
 live store = storage.slot("workspace", example_workspace(), on.outside_change: @history.clear())

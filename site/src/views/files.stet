@@ -102,8 +102,7 @@ action start_example() {
 
 fn ask_to_replace(workspace: Workspace, accept: Str) -> Bool {
   menus.close_popover()
-  detail =
-    "Undo can bring it back until this page is closed or reloaded. To keep it, download it first."
+  detail = "To keep it, download it first. Undo can't bring it back after {state.undo_steps} more changes, after a change in another tab, or once this page is closed or reloaded."
   is_agreed = await dialog.confirm(
     "Replace the board that's open?",
     detail: detail,
