@@ -140,3 +140,10 @@ test "the warning before a board is replaced says just when Undo can no longer b
   expect tab.is_visible("Start your own board") == (changes < 50)
   for limit in ["50 more changes", "another tab", "reloaded"] { expect warning.contains(limit) }
 }
+
+test "a file that has no ids left to give out is refused" {
+  saved = json.encode(state.example_workspace())
+  tab = open_tab("/")
+  choose_file(tab, saved.replace(`"next_id":30`, "\"next_id\":{Int.max_value()}"))
+  expect becomes_true(2s, () => toast(tab, "That file isn't a sign board"))
+}
