@@ -24,6 +24,9 @@ pub data Workspace {
 
 pub Workspace is Json
 
+// Reads a file, or what the browser has saved.
+pub fn read_workspace(text: Str) -> Workspace? { json.try_decode<Workspace>(text) }
+
 pub fn empty_workspace() -> Workspace { Workspace { board: Board() } }
 
 pub fn example_workspace() -> Workspace { Workspace { board: example.board(), is_example: true } }
@@ -36,7 +39,12 @@ pub const undo_steps = 50
 var history = undo.History<Workspace>.new(max_steps: undo_steps)
 
 // Undoing past another tab's change would erase that change.
-live store = storage.slot("workspace", example_workspace(), on.outside_change: @history.clear())
+live store = storage.slot(
+  "workspace",
+  example_workspace(),
+  from_text: read_workspace,
+  on.outside_change: @history.clear(),
+)
 
 live identity = storage.slot("identity", Identity { person: example.first_person })
 

@@ -79,7 +79,7 @@ action open_file(file: File) {
   skip if running
 
   text = await Files.read_text(file) else ""
-  if json.try_decode<Workspace>(text) is some(workspace) {
+  if state.read_workspace(text) is some(workspace) {
     _ = await ask_to_replace(workspace, "Open the file")
   } else {
     toasts.show("That file isn't a sign board, or it's damaged. Nothing was changed.", kind: :error)
