@@ -25,7 +25,10 @@ pub data Workspace {
 pub Workspace is Json
 
 // Reads a file, or what the browser has saved.
-pub fn read_workspace(text: Str) -> Workspace? { json.try_decode<Workspace>(text) }
+pub fn read_workspace(text: Str) -> Workspace? {
+  found = try json.try_decode<Workspace>(text)
+  if found.board.has_ids_to_spare() { found } else { none }
+}
 
 pub fn empty_workspace() -> Workspace { Workspace { board: Board() } }
 

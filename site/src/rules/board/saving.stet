@@ -38,6 +38,9 @@ pub Board is StandIn {
   }
 }
 
+// No board gets this far by counting, but a file can start anywhere.
+pub fn Board.has_ids_to_spare(self) -> Bool { @next_id <= Int.max_value() / 2 }
+
 fn has_distinct_names(community: Community) -> Bool {
   claim result == (every id, person in community.people {
     every other_id, other in community.people {
