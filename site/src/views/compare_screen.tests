@@ -1,5 +1,9 @@
+import json
 import test_tabs { BrowserTab, css, open_tab, role }
 import ../helpers { chips, lane, propose_sign, standing }
+import ../rules/board { Board }
+import ../rules/fixtures { add_card, ana, bia, davi, six_people }
+import ../state { Workspace }
 
 with test_tabs
 
@@ -80,4 +84,18 @@ test "a sign that's described twice in quite different words can be traced to it
   tab.click("Same handshape, other words")
   tab.click("They're the same")
   expect shelves(tab)[..3] == ["Likely duplicates (2)", "Close variants (1)", "Other variants (1)"]
+}
+
+fn preview_of(board: Board) -> List<Text> {
+  tab = open_tab("/?screen=compare")
+  tab.store(:local, "workspace", json.encode(Workspace { board }))
+  tab.texts(css(".preview p"))
+}
+
+test "the preview doesn't say that a proposer of a merged description will count" {
+  var board = six_people()
+  id = add_card(edit board, ana, [bia])
+  board.merge(id, add_card(edit board, bia, []))
+  _ = add_card(edit board, davi, [bia])
+  expect preview_of(board) == ["Bia proposed one, and will no longer count."]
 }
