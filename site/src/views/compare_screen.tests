@@ -3,6 +3,7 @@ import test_tabs { BrowserTab, css, open_tab, role }
 import ../helpers { chips, lane, propose_sign, standing }
 import ../rules/board { Board }
 import ../rules/fixtures { add_card, ana, bia, davi, six_people }
+import ../rules/tally
 import ../state { Workspace }
 
 with test_tabs
@@ -98,4 +99,19 @@ test "the preview doesn't say that a proposer of a merged description will count
   board.merge(id, add_card(edit board, bia, []))
   _ = add_card(edit board, davi, [bia])
   expect preview_of(board) == ["Bia proposed one, and will no longer count."]
+}
+
+test "the preview says that someone will count once just when they confirmed both and do count" {
+  var board = six_people()
+  cards = List.filled_by(3, _ => {
+    proposer = each(ana, bia)
+    add_card(edit board, proposer, if proposer == ana and each(true, false) { [bia] } else { [] })
+  })
+
+  board.merge(cards[0], cards[1])
+  confirmed_both = [cards[0], cards[2]].all(id => board.cards[id].was_confirmed_by(bia))
+  is_promised = preview_of(board).has("Bia confirmed both, and will count once.")
+  board.merge(cards[0], cards[2])
+  counts = tally.supporters(board.community, board.cards[cards[0]], :sul).has(bia)
+  expect is_promised == (confirmed_both and counts)
 }
