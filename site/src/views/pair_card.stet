@@ -65,15 +65,15 @@ view Side(summary: Summary, differences: [Part]) {
 view MergeOffer(first: Summary, second: Summary) {
   live obstacle = state.board.merge_obstacle(first.card, second.card)
   live merged = first.card.merged_with(second.card)
-  live people = state.community.people.keys()
   live proposers =
-    @people.filter(id => @merged.was_proposed_by(id) and @merged.was_confirmed_by(id))
-  live in_both =
-    @people.filter(id => first.card.was_confirmed_by(id) and second.card.was_confirmed_by(id))
+    state.community.people.keys().filter(id => @merged.was_proposed_by(id) and @merged.was_confirmed_by(id))
+  live standings = tally.standings(state.community, @merged)
+  live in_both = @standings.flat_map(standing => standing.supporters)
+    .filter(id => first.card.was_confirmed_by(id) and second.card.was_confirmed_by(id))
 
   <div class="preview">
     <strong>"After a merge"</strong>
-    <RegionChips standings={tally.standings(state.community, @merged)}/>
+    <RegionChips standings={@standings}/>
     if not @in_both.is_empty() {
       <p>"{wording.names(@in_both)} confirmed both, and will count once."</p>
     }
