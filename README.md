@@ -8,6 +8,25 @@ server. It's written in Stet, whose pages are experimental, and has been tried o
     stet run --watch    # serves it at http://127.0.0.1:8080
     stet release        # writes the site to site/dist, which works from any folder of a host
 
+## Open questions for the owner
+
+The brief doesn't settle these, and each lets something happen that an editor may not want.
+
+1. **Should Merge be able to publish?** A duplicate of a published sign goes into its own region's
+   dictionary with it, undiscussed and even with an open question. That happens when the published
+   one is on hold too, so that neither was in a dictionary. Merge could wait for the questions.
+2. **Should one region be able to unpublish for another?** Anyone from a region that confirms a card
+   can unpublish it everywhere. So by Merge, Unpublish and Separate, someone from Sul can take out a
+   sign that only Norte confirms. Unpublishing could go region by region.
+3. **Which description does an answer to a merged card belong to?** It's the older one. So after
+   Separate, a region can be confirming another region's words and not its own. The card could ask.
+4. **How much may a proposer do alone?** They can write the only note, settle someone else's
+   question and publish. They can change a published sign's translation. Until someone confirms it,
+   they can clear every "Not this way" by retyping a capital, which may let it be merged.
+5. **What makes two meanings the same?** It's the Portuguese word alone. So *manga* the fruit and
+   *manga* the sleeve count as variants, unless they're written as "manga (fruta)". And *d'água*
+   isn't *d’água*, so that duplicate is listed as a look-alike until the two words are joined.
+
 ## Using it
 
 Choose who you are at the top. The first visit opens an example, whose people and signs are made up.
@@ -24,7 +43,12 @@ Choose who you are at the top. The first visit opens an example, whose people an
 
 The board is saved in this browser alone. The folder button downloads it or opens a file, which
 replaces the board and isn't combined with it. There are no accounts, so the page trusts you to be
-who you say. It refuses a name that's taken, but can't know one person under two names.
+who you say. It refuses a name that's taken, but can't know one person under two names. On another
+board you're nobody until you choose, unless you've added its first contributor or it's the example.
+
+A half-written note or proposal is saved too, and shared by the browser's tabs, but a correction
+isn't until you save it. Undo goes back 50 changes, and is cleared by a reload or another tab's
+change. If the saved board can't be read, the folder button goes on offering its text.
 
 ## The rules, and what's proved
 
@@ -51,6 +75,7 @@ excluding its proposer.**
   said "Not this way" to the other, and no region would lose its confirmation. That's checked on
   every merge.
 - Merge and Separate carry each description as it is, with its own answers and progress.
+- A merged card has every note of either card, and none more often than one of them had it.
 
 **A widespread variant never removes or replaces a local one.**
 - Descriptions that differ in any part, going by the glossary, are never on one card. That's checked
@@ -58,7 +83,9 @@ excluding its proposer.**
 - No change removes or rewords a description, except its proposer's own correction or withdrawal.
   While anyone confirms it, they can't withdraw it, or change its meaning or its four parts.
 - Answering a card, discussing it or moving it leaves every other card as it was.
-- Only someone from a region that confirms a published sign can move it back to another column.
+- Only someone from a region that confirms a published card can unpublish it by a move. A merged
+  card's regions count for all of its descriptions. Anyone can still put a card on hold, by raising
+  the required number or by separating descriptions that only confirm it together.
 - Cards that are kept apart stay so until the editors reconsider, through merges and separations too.
 - A region's dictionary has every card that's published and confirmed there, ahead of its variants
   from elsewhere. No dictionary has a card that isn't published.
@@ -77,19 +104,21 @@ excluding its proposer.**
   where it's reported and not yet confirmed.
 - The likely duplicates are just the pairs that read alike and aren't kept apart. Two descriptions
   are classed as variants or look-alikes just as "Using it" says.
-- A board that the page made passes the checks on loading, unchanged.
+- A board that the page made keeps the rules that are checked on loading, and opens unchanged.
 
 **Where the proofs stop.** "Read alike" and "the same name" rest on how words are matched and joined
 in the glossary, which is only tested. Undo, opening a file and another tab replace the whole board,
 so the rules about changes don't cover them. It's proved that opening a file or starting afresh takes
-a yes. A file is refused if it breaks a rule, but one that was edited by hand can still give a real
-contributor an answer, or a card a stage.
+a yes, though new code could replace the board another way. A file is refused if it repeats a name,
+names someone who isn't a contributor, has two variants on one card, or has ids that clash or are
+running out. One that was edited by hand can still give a real contributor an answer, give a card a
+stage, or leave a name or a part blank.
 
 **These are also only tested:** that fair proposals, corrections, withdrawals, notes, moves back and
 changes to the people are accepted; that variants and look-alikes are all listed; the JSON itself,
 and reading boards from earlier versions; that the screens pass the right board and person to the
-rules; searching, dragging, saving, files and Undo; and all that's drawn. Random sessions compare the
-cards and the glossary with plain models.
+rules; searching, dragging, saving, files, unsent text and Undo; and all that's drawn. Random sessions
+compare the cards and the glossary with plain models, and check that you stay who you chose.
 
 ## Where the brief was silent
 
@@ -107,16 +136,21 @@ cards and the glossary with plain models.
   Answers given to the merged card stay with the older wording. Both sides keep the whole
   discussion, and are kept apart from each other and from whatever the merged card was. A card that
   an earlier version of the page merged has only one stage on record, which both sides get.
-- A question that's asked about a published sign doesn't unpublish it.
+- A question that's asked about a published sign doesn't unpublish it. One that's settled on just one
+  of two separated cards is listed both ways if they're merged again, and so is still open.
+- A dictionary entry is headed by the glossary's usual word and all of its translations. A sign gives
+  its own word or translation where the heading leaves that unclear.
 - Two cards can't be merged while someone uses one and says that the other isn't how they sign it.
-  Two terms can't be joined while they have different drawings.
+  Two terms can't be joined while they have different drawings. A name that's taken out of a group
+  leaves the drawing with the group. A comma ends a name there, unless it's in double quotes.
 - Accents count in a meaning, since *avó* isn't *avô*, but not in the other parts.
 - The page's own words are in English. A sketch shows one hand, and is only an aid to memory.
 
 ## The code
 
-site/src/rules has the rules, with no vars or views. state.stet holds the saved board, and views/ has
-the screens. To check it all, run `stet prove --thorough` and `stet test --thorough --scripts`.
+site/src/rules has the rules, with no vars or views. state.stet holds the saved board,
+unsent_notes.stet what's been typed on its cards, and views/ has the screens. To check it all, run
+`stet prove --thorough` and `stet test --thorough --scripts`.
 
 It uses Stet's look, sortable, data_table, undo, icons, avatar, the file button of uploads, and the
 dialog, toasts, tabs, menus, tooltips and combobox widgets. Compare doesn't use data_table, since it

@@ -1,4 +1,3 @@
-import ./rules/description { Description }
 import ./rules/fixtures { add_card, ana, bia, caio, davi, mother, six_people }
 
 test "whichever number in a file is made extreme, the file is refused or its board still works" {

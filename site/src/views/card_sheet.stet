@@ -86,7 +86,8 @@ view Merged(summary: Summary) {
   <section>
     <h3>"Also described as"</h3>
     // The rows are all new once one has gone, or a double click would separate the next one too.
-    for position, proposal in summary.card.proposals key "{position}/{summary.card.proposals.size}" {
+    for position, proposal in summary.card.proposals
+        key "{position}/{summary.card.proposals.size}" {
       if position == 0 { continue }
       proposer = state.community.name_of(proposal.proposer)
       <div class="merged">

@@ -65,10 +65,11 @@ view Side(summary: Summary, differences: [Part]) {
 view MergeOffer(first: Summary, second: Summary) {
   live obstacle = state.board.merge_obstacle(first.card, second.card)
   live merged = first.card.merged_with(second.card)
-  live proposers =
-    state.community.people.keys().filter(id => @merged.was_proposed_by(id) and @merged.was_confirmed_by(id))
+  live proposers = state.community.people.keys()
+    .filter(id => @merged.was_proposed_by(id) and @merged.was_confirmed_by(id))
   live standings = tally.standings(state.community, @merged)
-  live in_both = @standings.flat_map(standing => standing.supporters)
+  live in_both = @standings
+    .flat_map(standing => standing.supporters)
     .filter(id => first.card.was_confirmed_by(id) and second.card.was_confirmed_by(id))
 
   <div class="preview">

@@ -34,8 +34,8 @@ pub fn Board.propose(edit self, proposer: PersonId, description: Description) ->
   id
 }
 
-// The translation and who uses the sign can always be corrected. The sign itself can be only until
-// someone has confirmed it.
+// Only the description that a card shows can be corrected. Its translation and who uses it always
+// can be, and the sign itself until someone has confirmed it.
 pub fn Board.correct(edit self, by: PersonId, id: CardId, description: Description) {
   claim keeps_others(old @cards, @cards, id)
   claim if old @cards.get(id) is some(card) and succeeds {
