@@ -86,6 +86,7 @@ pub fn Board.merge(edit self, kept: CardId, folded: CardId) {
 
   if @merge_obstacle(@card(kept), @card(folded)) is some(refusal) { fail refusal }
   proof duplicates_make_one_sign(@glossary, @cards[kept], @cards[folded])
+  proof merging_names_no_stranger(@community, @cards[kept], @cards[folded])
   @cards[kept] = @card(kept).merged_with(@card(folded))
   @cards.retain((id, _) => id != folded)
   proof merging_only_carries(old @cards, @cards, kept, folded)
@@ -94,7 +95,7 @@ pub fn Board.merge(edit self, kept: CardId, folded: CardId) {
   })
 }
 
-// The prover finds these two quickly only when they're away from the rest of a merge's claims.
+// The prover finds these three quickly only when they're away from the rest of a merge's claims.
 proof fn duplicates_make_one_sign(glossary: Glossary, kept: Card, folded: Card) {
   spec signature = likeness.signature(glossary, kept.proposals[0].description)
 
@@ -104,6 +105,11 @@ proof fn duplicates_make_one_sign(glossary: Glossary, kept: Card, folded: Card) 
   claim every it in kept.proposals + folded.proposals {
     likeness.signature(glossary, it.description) == signature
   }
+}
+
+proof fn merging_names_no_stranger(community: Community, kept: Card, folded: Card) {
+  require names_only_members(community, kept) and names_only_members(community, folded)
+  claim names_only_members(community, kept.merged_with(folded))
 }
 
 proof fn merging_only_carries(
