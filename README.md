@@ -104,7 +104,7 @@ excluding its proposer.**
   where it's reported and not yet confirmed.
 - The likely duplicates are just the pairs that read alike and aren't kept apart. Two descriptions
   are classed as variants or look-alikes just as "Using it" says.
-- A board that the page made keeps the rules that are checked on loading, and opens unchanged.
+- A board that the page made passes the checks on loading, unchanged, while it has ids to spare.
 
 **Where the proofs stop.** "Read alike" and "the same name" rest on how words are matched and joined
 in the glossary, which is only tested. Undo, opening a file and another tab replace the whole board,
