@@ -32,6 +32,24 @@ pub fn propose_sign(tab: BrowserTab, words: [Str]) {
   tab.click("Add to the board")
 }
 
+// Has each of these people confirm the open card, and stays as the last of them.
+pub fn confirm_as(tab: BrowserTab, names: [Str], region: Str) {
+  for name in names {
+    tab.type("Answering as", "{name} · {region}")
+    tab.click("I sign it this way")
+  }
+}
+
+// Goes from the open card to Compare, and merges the pair whose older card has this meaning.
+pub fn merge_with(tab: BrowserTab, meaning: Str) {
+  tab.click("Review duplicates")
+  tab.click(css(".pair[aria-label^='{meaning}'] button", text: "Merge"))
+}
+
+pub fn drag_onto(tab: BrowserTab, title: Str, other: Str) {
+  tab.drag(css(".tile[aria-label='{title}'] .picture"), css(".tile[aria-label='{other}'] .picture"))
+}
+
 pub fn add_contributor(tab: BrowserTab, name: Str, region: Str) {
   tab.type("Name or name sign", name)
   tab.type("From", region)

@@ -1,13 +1,9 @@
 import test_tabs { BrowserTab, css, open_tab }
-import ../helpers { lane, toast }
+import ../helpers { drag_onto, lane, toast }
 
 with test_tabs
 
 fn meanings(tab: BrowserTab) -> List<Text> { tab.texts(css(".opener")) }
-
-fn drag_onto(tab: BrowserTab, title: Str, other: Str) {
-  tab.drag(css(".tile[aria-label='{title}'] .picture"), css(".tile[aria-label='{other}'] .picture"))
-}
 
 test "a search finds meanings, translations and terms, in any of the community's words" {
   tab = open_tab("/")
