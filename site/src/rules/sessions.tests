@@ -67,6 +67,14 @@ fn Session.stage(self, sign: Sign) -> Stage {
   Stage.all.last_where(stage => sign.wordings.any(it => it.reached == stage)) else :confirmed
 }
 
+// Whether a card has a published description that only other regions than this one confirm.
+fn Session.is_held_from(self, sign: Sign, region: Region) -> Bool {
+  sign.wordings.any(wording => {
+    regions = @regions(Sign { ..sign, wordings: [wording] })
+    wording.reached == :published and not regions.is_empty() and not regions.has(region)
+  })
+}
+
 // Every proposal here names Sul.
 fn Session.needs(self, sign: Sign, who: Int) -> Bool {
   count = sign.count(region_of(who))
@@ -143,7 +151,9 @@ fn Session.move(edit self, who: Int, at: Int, to: Stage) {
     (:confirmed, :discussed) => not sign.notes.is_empty()
     (:discussed, :confirmed) => true
     (:discussed, :published) => not sign.has_question() and not has_twin
-    (:published, :confirmed | :discussed) => @regions(sign).has(region_of(who))
+    (:published, :confirmed | :discussed) => {
+      @regions(sign).has(region_of(who)) and not @is_held_from(sign, region_of(who))
+    }
     else => false
   }
 

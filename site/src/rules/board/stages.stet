@@ -67,6 +67,25 @@ spec fn is_ready_to_publish(board: Board, card: Card) -> Bool {
     })
 }
 
+// Whether a description, on a card of its own, would be confirmed somewhere but not in this region.
+spec fn is_only_confirmed_elsewhere(
+  community: Community,
+  id: CardId,
+  proposal: Proposal,
+  region: Region,
+) -> Bool {
+  alone = Card { id, proposals: [proposal] }
+  (any other: Region { tally.is_confirmed_in(community, alone, other) })
+    and not tally.is_confirmed_in(community, alone, region)
+}
+
+spec fn may_unpublish(community: Community, card: Card, region: Region) -> Bool {
+  tally.is_confirmed_in(community, card, region) and (every proposal in card.proposals {
+    proposal.progress != :published
+      or not is_only_confirmed_elsewhere(community, card.id, proposal, region)
+  })
+}
+
 pub fn Board.move(edit self, by: PersonId, id: CardId, to: Stage) {
   // Publishing one variant does nothing to any other.
   claim keeps_others(old @cards, @cards, id)
@@ -106,6 +125,25 @@ pub fn Board.move(edit self, by: PersonId, id: CardId, to: Stage) {
     @cards[id].progress() == :published
       or (old @community.people.get(by) is some(person)
         and tally.is_confirmed_in(old @community, card, person.region))
+  }
+
+  // Nor can they take back a description that only other regions confirm, whatever it's merged with.
+  claim if old @cards.get(id) is some(card) and old @community.people.get(by) is some(person) {
+    every at, was in card.proposals {
+      if was.progress == :published
+          and is_only_confirmed_elsewhere(old @community, id, was, person.region) {
+        @cards[id].proposals[at].progress == :published
+      }
+    }
+  }
+
+  // Nothing else stops a contributor from unpublishing.
+  claim if old @cards.get(id) is some(card)
+      and (old self).stage(card) == :published
+      and to is :confirmed | :discussed {
+    succeeds
+      == (old @community.people.get(by) is some(person)
+        and may_unpublish(old @community, card, person.region))
   }
 
   var card = copy @card(id)
