@@ -15,15 +15,12 @@ The brief doesn't settle these, and each lets something happen that an editor ma
 1. **Should Merge be able to publish?** A duplicate of a published sign goes into its own region's
    dictionary with it, undiscussed and even with an open question. That happens when the published
    one is on hold too, so that neither was in a dictionary. Merge could wait for the questions.
-2. **Should one region be able to unpublish for another?** Anyone from a region that confirms a card
-   can unpublish it everywhere. So by Merge, Unpublish and Separate, someone from Sul can take out a
-   sign that only Norte confirms. Unpublishing could go region by region.
-3. **Which description does an answer to a merged card belong to?** It's the older one. So after
+2. **Which description does an answer to a merged card belong to?** It's the older one. So after
    Separate, a region can be confirming another region's words and not its own. The card could ask.
-4. **How much may a proposer do alone?** They can write the only note, settle someone else's
+3. **How much may a proposer do alone?** They can write the only note, settle someone else's
    question and publish. They can change a published sign's translation. Until someone confirms it,
    they can clear every "Not this way" by retyping a capital, which may let it be merged.
-5. **What makes two meanings the same?** It's the Portuguese word alone. So *manga* the fruit and
+4. **What makes two meanings the same?** It's the Portuguese word alone. So *manga* the fruit and
    *manga* the sleeve count as variants, unless they're written as "manga (fruta)". And *d'água*
    isn't *d’água*, so that duplicate is listed as a look-alike until the two words are joined.
 
@@ -83,9 +80,9 @@ excluding its proposer.**
 - No change removes or rewords a description, except its proposer's own correction or withdrawal.
   While anyone confirms it, they can't withdraw it, or change its meaning or its four parts.
 - Answering a card, discussing it or moving it leaves every other card as it was.
-- Only someone from a region that confirms a published card can unpublish it by a move. A merged
-  card's regions count for all of its descriptions. Anyone can still put a card on hold, by raising
-  the required number or by separating descriptions that only confirm it together.
+- No move takes back a published description that, on a card of its own, would be confirmed only in
+  other regions than the mover's. A contributor can unpublish a card just when it has no such
+  description and their region confirms it.
 - Cards that are kept apart stay so until the editors reconsider, through merges and separations too.
 - A region's dictionary has every card that's published and confirmed there, ahead of its variants
   from elsewhere. No dictionary has a card that isn't published.
@@ -129,6 +126,9 @@ compare the cards and the glossary with plain models, and check that you stay wh
   be settled and every likely duplicate to be merged or kept apart.
 - A card that loses its last region, as when the required number rises, goes back to Proposed "on
   hold". It returns to where it was once it's confirmed again.
+- Anyone from a region that confirms an unmerged card can unpublish it everywhere. A description
+  that's confirmed nowhere by itself doesn't hold a merged card. Anyone can put a card on hold, by
+  raising the required number or by separating descriptions that only confirm it together.
 - Both proposers of a merged sign are excluded. The merged card shows the older wording, keeps the
   other under it, and takes the further stage of the two, counting one that's on hold. So a duplicate
   of a published sign is in the dictionary with it, even with an open question, while they're merged.

@@ -11,6 +11,7 @@ import ./rules/overview { Summary }
 import ./rules/pairs { Relative }
 import ./rules/people { PersonId }
 import ./rules/refusal { Refusal }
+import ./views/wording
 
 pub data Workspace {
   board: Board,
@@ -94,13 +95,22 @@ pub fn summary_of(id: CardId) -> Summary? { @summaries.first_where(summary => su
 pub fn relatives_of(id: CardId) -> List<Relative> { @relatives.get(id) else [] }
 
 // Makes a change as one step that can be undone, or says why it couldn't.
-fn save(make_change: pure fn(edit Workspace) fails Refusal) -> ignorable Bool {
+fn save(
+  make_change: pure fn(edit Workspace) fails Refusal,
+  moved: CardId? = none,
+) -> ignorable Bool {
   before = @store.change(it => {
     was = copy it
     make_change(edit it)
     was
   }) catch refusal {
-    toasts.show(refusal.message, kind: :warning)
+    message: Text = if moved is some(id) {
+      wording.refused_move(refusal, id)
+    } else {
+      refusal.message
+    }
+
+    toasts.show(message, kind: :warning)
     return false
   }
 
@@ -119,7 +129,8 @@ pub fn change_as_me(make_change: pure fn(edit Board, PersonId) fails Refusal) ->
 }
 
 pub fn move(id: CardId, to: Stage) -> ignorable Bool {
-  change_as_me((board, me) => board.move(me, id, to))
+  person = @me
+  save(it => it.board.move(person else fail Refusal.unknown_person, id, to), moved: id)
 }
 
 // Puts a dragged card in a column, ahead of another card or else at the end.
@@ -130,7 +141,7 @@ pub fn drop(id: CardId, to: Stage, before: CardId?) {
   save(it => {
     it.board.move(person else fail Refusal.unknown_person, id, to)
     it.order = order
-  })
+  }, moved: id)
 }
 
 pub fn replace_workspace(replacement: Workspace) {

@@ -6,6 +6,7 @@ import ../rules/overview { Summary }
 import ../rules/refusal { Refusal }
 import ../state
 import ../unsent_notes { UnsentNote }
+import ./wording
 
 pub view Discussion(summary: Summary) {
   live typed = unsent_notes.on_card(summary.id)
@@ -118,6 +119,10 @@ fn advice(summary: Summary) -> Text {
   if summary.stage == :proposed {
     people = state.community.required.with_noun("contributor")
     return "It moves on by itself once it's confirmed by {people} from one region, not counting a proposer."
+  }
+
+  if obstacle(summary, :discussed) == :held_elsewhere {
+    return wording.refused_move(:held_elsewhere, summary.id)
   }
 
   step =

@@ -38,6 +38,43 @@ fn Board.has_duplicate(self, card: Card) -> Bool {
   })
 }
 
+// Whether a description is published, and on a card of its own would be confirmed somewhere, but
+// not in this region.
+spec fn holds_against(
+  community: Community,
+  id: CardId,
+  proposal: Proposal,
+  region: Region,
+) -> Bool {
+  alone = Card { id, proposals: [proposal] }
+  proposal.progress == :published
+    and (any other: Region { tally.is_confirmed_in(community, alone, other) })
+    and not tally.is_confirmed_in(community, alone, region)
+}
+
+// Returns a card's first published description that only other regions than this one confirm, as
+// it would be on a card of its own.
+pub fn Board.holder(self, card: Card, region: Region) -> Card? {
+  claim (result is none) == (every proposal in card.proposals {
+    not holds_against(@community, card.id, proposal, region)
+  })
+
+  claim if result is some(alone) {
+    any proposal in card.proposals {
+      alone.proposals == [proposal] and holds_against(@community, card.id, proposal, region)
+    }
+  }
+
+  for proposal in card.proposals {
+    if proposal.progress != :published { continue }
+    alone = Card { id: card.id, proposals: [proposal] }
+    regions = tally.confirmed_regions(@community, alone)
+    if not regions.is_empty() and not regions.has(region) { return alone }
+  }
+
+  none
+}
+
 // Says why a person can't move a card to a stage, or returns none if they can.
 pub fn Board.move_obstacle(self, by: PersonId, card: Card, to: Stage) -> Refusal? {
   person = @community.people.get(by) else return :unknown_person
@@ -46,7 +83,8 @@ pub fn Board.move_obstacle(self, by: PersonId, card: Card, to: Stage) -> Refusal
   if from == :proposed { return :not_confirmed }
   if to == :proposed { return :still_confirmed }
   if from == :published {
-    return if tally.is_confirmed_in(@community, card, person.region) { none } else { :not_local }
+    if not tally.is_confirmed_in(@community, card, person.region) { return :not_local }
+    return if @holder(card, person.region) is none { none } else { :held_elsewhere }
   }
 
   if to == :discussed and card.notes.is_empty() { return :no_discussion }
@@ -65,25 +103,6 @@ spec fn is_ready_to_publish(board: Board, card: Card) -> Bool {
         board.are_kept_apart(id, card.id)
       }
     })
-}
-
-// Whether a description, on a card of its own, would be confirmed somewhere but not in this region.
-spec fn is_only_confirmed_elsewhere(
-  community: Community,
-  id: CardId,
-  proposal: Proposal,
-  region: Region,
-) -> Bool {
-  alone = Card { id, proposals: [proposal] }
-  (any other: Region { tally.is_confirmed_in(community, alone, other) })
-    and not tally.is_confirmed_in(community, alone, region)
-}
-
-spec fn may_unpublish(community: Community, card: Card, region: Region) -> Bool {
-  tally.is_confirmed_in(community, card, region) and (every proposal in card.proposals {
-    proposal.progress != :published
-      or not is_only_confirmed_elsewhere(community, card.id, proposal, region)
-  })
 }
 
 pub fn Board.move(edit self, by: PersonId, id: CardId, to: Stage) {
@@ -127,11 +146,11 @@ pub fn Board.move(edit self, by: PersonId, id: CardId, to: Stage) {
         and tally.is_confirmed_in(old @community, card, person.region))
   }
 
-  // Nor can they take back a description that only other regions confirm, whatever it's merged with.
+  // Nor can they take back a description that only other regions confirm, whatever it's merged
+  // with.
   claim if old @cards.get(id) is some(card) and old @community.people.get(by) is some(person) {
     every at, was in card.proposals {
-      if was.progress == :published
-          and is_only_confirmed_elsewhere(old @community, id, was, person.region) {
+      if holds_against(old @community, id, was, person.region) {
         @cards[id].proposals[at].progress == :published
       }
     }
@@ -143,7 +162,10 @@ pub fn Board.move(edit self, by: PersonId, id: CardId, to: Stage) {
       and to is :confirmed | :discussed {
     succeeds
       == (old @community.people.get(by) is some(person)
-        and may_unpublish(old @community, card, person.region))
+        and tally.is_confirmed_in(old @community, card, person.region)
+        and (every it in card.proposals {
+          not holds_against(old @community, id, it, person.region)
+        }))
   }
 
   var card = copy @card(id)

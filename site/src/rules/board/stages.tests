@@ -146,3 +146,17 @@ test "a sign that's on hold keeps its place through a merge and a separation" {
   board.answer(eva, again, :confirms)
   expect stage_of(board, again) == :published
 }
+
+test "when two regions' published descriptions share a card, each has to separate it to unpublish" {
+  var board = six_people()
+  id = add_card(edit board, ana, [bia, caio])
+  board.merge(id, add_card(edit board, davi, [eva, flor]))
+  publish(edit board, id)
+  for person in [ana, davi] {
+    expect board.move(person, id, each(Stage.discussed, :confirmed)) fails Refusal.held_elsewhere
+  }
+
+  again = board.separate(id, 1)
+  board.move(davi, again, :discussed)
+  expect (stage_of(board, id), stage_of(board, again)) == (:published, :discussed)
+}
