@@ -40,6 +40,13 @@ pub fn confirm_as(tab: BrowserTab, names: [Str], region: Str) {
   }
 }
 
+// Adds an open question to the open card.
+pub fn ask(tab: BrowserTab, question: Str) {
+  tab.type("Your note", question)
+  tab.click("This is a question to settle")
+  tab.click("Add note")
+}
+
 // Goes from the open card to Compare, and merges the pair whose older card has this meaning.
 pub fn merge_with(tab: BrowserTab, meaning: Str) {
   tab.click("Review duplicates")

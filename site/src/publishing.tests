@@ -1,5 +1,5 @@
-import test_tabs { css, open_tab }
-import ./helpers { lane, propose_sign, toast }
+import test_tabs { BrowserTab, css, open_tab }
+import ./helpers { ask, chips, confirm_as, lane, merge_with, propose_sign, toast }
 
 with test_tabs
 
@@ -74,4 +74,46 @@ test "a sign can't be published by merging it with a published one and separatin
   tab.click("Board")
   expect lane(tab, "published") == ["mãe", "mãe", "aprender"]
   expect lane(tab, "confirmed") == ["mandioca", "verde", "chimarrão", "Aprender"]
+}
+
+// Whether Compare refuses to merge a pair, and says that it's for an open question.
+fn waits_for_question(tab: BrowserTab, meaning: Str) -> Bool {
+  pair = ".pair[aria-label^='{meaning}']"
+  tab.is_disabled(css("{pair} button", text: "Merge"))
+    and tab.texts(css("{pair} .preview .warning")) == [
+      "Only one of these has been published, and a merge would publish the other. Settle the open questions on both first.",
+    ]
+}
+
+test "a duplicate of a published sign is merged only once its question is settled" {
+  tab = open_tab("/")
+  tab.type("You are", "Dandara · Nordeste")
+  propose_sign(tab, ["aprender", "Fist", "Forehead", "Opens and closes", "Neutral"])
+  confirm_as(tab, ["Severino", "Luzia"], "Nordeste")
+  tab.type("Answering as", "Cícero · Nordeste")
+  ask(tab, "Is it one hand or two?")
+  tab.click("Review duplicates")
+  expect waits_for_question(tab, "aprender")
+  tab.click("Open aprender (NE)")
+  tab.click("Settle")
+  merge_with(tab, "aprender")
+  tab.click("Close")
+  tab.click("Board")
+  expect lane(tab, "published") == ["mãe", "mãe", "aprender"]
+  expect tab.count(css(".opener", text: "aprender")) == 1
+  expect chips(tab, "aprender (NE, CO, SE, S)")
+    == ["Nordeste confirmed", "Centro-Oeste confirmed", "Sudeste confirmed", "Sul confirmed"]
+}
+
+test "a published sign that's on hold can't publish a questioned duplicate either" {
+  tab = open_tab("/?screen=people")
+  tab.click("Need more")
+  tab.click("Require 3")
+  tab.click("Board")
+  expect tab.texts(css(".tile[aria-label='mãe (S)'] .badge")).has("On hold")
+  propose_sign(tab, ["mãe", "Thumb out", "Cheek", "Taps twice", "Smile"])
+  confirm_as(tab, ["Otávio", "Bianca", "Kenji"], "Sudeste")
+  ask(tab, "Is the smile part of it?")
+  tab.click("Review duplicates")
+  expect waits_for_question(tab, "mãe")
 }
