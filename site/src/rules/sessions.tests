@@ -46,6 +46,9 @@ fn Sign.count(self, region: Region) -> Int {
 
 fn Sign.has_question(self) -> Bool { @notes.any(it => it.kind == :open) }
 
+// This is true of a sign that's on hold from Published too.
+fn Sign.was_published(self) -> Bool { @wordings.any(it => it.reached == :published) }
+
 fn Sign.is_free_for(self, who: Int) -> Bool {
   @wordings.size == 1 and @proposed(who) and not everyone.any(other => @said(other, :confirms))
 }
@@ -197,6 +200,8 @@ fn Session.merge(edit self, at: Int, other: Int) {
         or folded.uses(who) and kept.said(who, :differs)
     )
     and (@regions(kept) + @regions(folded)).all(region => @regions(merged).has(region))
+    and (kept.was_published() == folded.was_published()
+      or not (kept.has_question() or folded.has_question()))
   if not @accepts(is_fair, it => it.merge(kept.id, folded.id)) { return }
   @pass_on_apart(folded.id, kept.id)
   @signs[at] = merged

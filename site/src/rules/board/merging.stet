@@ -73,6 +73,16 @@ pub fn Board.merge(edit self, kept: CardId, folded: CardId) {
     }
   }
 
+  // A card that hadn't been published doesn't become part of one that has, with a question open.
+  claim every id, card in old @cards {
+    if succeeds
+        and (id == kept or id == folded)
+        and card.progress() != :published
+        and @cards[kept].progress() == :published {
+      every note in @cards[kept].notes { note.kind != :open_question }
+    }
+  }
+
   // No region ever loses a confirmed sign to a merge.
   claim every id, card in old @cards {
     every region: Region {

@@ -160,3 +160,27 @@ test "when two regions' published descriptions share a card, each has to separat
   board.move(davi, again, :discussed)
   expect (stage_of(board, id), stage_of(board, again)) == (:published, :discussed)
 }
+
+test "from any two stages, a merge waits just when it would publish a card past an open question" {
+  var board = six_people()
+  older = add_card(edit board, ana, [bia, caio])
+  newer = add_card(edit board, davi, [eva, flor])
+  board.set_apart(older, newer, true)
+  var published = 0, questions = 0
+  for (id, supporter) in [(older, bia), (newer, eva)] {
+    reached = each(Stage.confirmed, :discussed, :published)
+    publish(edit board, id)
+    board.move(supporter, id, reached)
+    if reached == :published { published += 1 }
+    is_on_hold = each(false, true)
+    if is_on_hold { board.answer(supporter, id, none) }
+    if each(false, true) {
+      board.add_note(supporter, id, "Which hand?", true)
+      questions += 1
+    }
+  }
+
+  board.set_apart(older, newer, false)
+  is_refused = board.merge_obstacle(board.cards[older], board.cards[newer]) is not none
+  expect is_refused == (published == 1 and questions > 0)
+}
