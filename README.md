@@ -12,15 +12,12 @@ server. It's written in Stet, whose pages are experimental, and has been tried o
 
 The brief doesn't settle these, and each lets something happen that an editor may not want.
 
-1. **Should Merge be able to publish?** A duplicate of a published sign goes into its own region's
-   dictionary with it, undiscussed and even with an open question. That happens when the published
-   one is on hold too, so that neither was in a dictionary. Merge could wait for the questions.
-2. **Which description does an answer to a merged card belong to?** It's the older one. So after
+1. **Which description does an answer to a merged card belong to?** It's the older one. So after
    Separate, a region can be confirming another region's words and not its own. The card could ask.
-3. **How much may a proposer do alone?** They can write the only note, settle someone else's
+2. **How much may a proposer do alone?** They can write the only note, settle someone else's
    question and publish. They can change a published sign's translation. Until someone confirms it,
    they can clear every "Not this way" by retyping a capital, which may let it be merged.
-4. **What makes two meanings the same?** It's the Portuguese word alone. So *manga* the fruit and
+3. **What makes two meanings the same?** It's the Portuguese word alone. So *manga* the fruit and
    *manga* the sleeve count as variants, unless they're written as "manga (fruta)". And *d'água*
    isn't *d’água*, so that duplicate is listed as a look-alike until the two words are joined.
 
@@ -69,8 +66,8 @@ excluding its proposer.**
 - After a merge, a region's count is the number of its people who confirmed either card and proposed
   neither.
 - Two cards are merged just when they read alike, they aren't kept apart, nobody who uses one has
-  said "Not this way" to the other, and no region would lose its confirmation. That's checked on
-  every merge.
+  said "Not this way" to the other, no region would lose its confirmation, and no open question is
+  in the way, as below. That's checked on every merge.
 - Merge and Separate carry each description as it is, with its own answers and progress.
 - A merged card has every note of either card, and none more often than one of them had it.
 
@@ -93,6 +90,9 @@ excluding its proposer.**
 - A contributor can move a card from Confirmed to Discussed just when it has a note. They can move it
   into Published just when it's in Discussed, with no open question and no likely duplicate. No other
   move takes a description forward.
+- No move or merge publishes a sign past an open question. When just one of two cards is published,
+  or on hold from Published, they can't be merged while either has one. Returning from on hold
+  doesn't count as publishing.
 - A question stays open until it's settled, or its card is withdrawn.
 
 **What the screens are given.**
@@ -131,7 +131,7 @@ compare the cards and the glossary with plain models, and check that you stay wh
   raising the required number or by separating descriptions that only confirm it together.
 - Both proposers of a merged sign are excluded. The merged card shows the older wording, keeps the
   other under it, and takes the further stage of the two, counting one that's on hold. So a duplicate
-  of a published sign is in the dictionary with it, even with an open question, while they're merged.
+  of a published sign is in the dictionary with it, even if it's undiscussed, while they're merged.
 - On Separate, each side has the stage that it came with, or that the merged card was moved to.
   Answers given to the merged card stay with the older wording. Both sides keep the whole
   discussion, and are kept apart from each other and from whatever the merged card was. A card that

@@ -59,16 +59,9 @@ test "a sign can't be published by merging it with a published one and separatin
   tab = open_tab("/")
   tab.type("You are", "Iara · Norte")
   propose_sign(tab, ["Aprender", "Fist", "Forehead", "Opens and closes", "Neutral"])
-  for name in ["Tainá", "Raimundo"] {
-    tab.type("Answering as", "{name} · Norte")
-    tab.click("I sign it this way")
-  }
-
-  tab.type("Your note", "Is it one hand or two?")
-  tab.click("This is a question to settle")
-  tab.click("Add note")
-  tab.click("Review duplicates")
-  tab.click(css(".pair[aria-label^='aprender'] button", text: "Merge"))
+  confirm_as(tab, ["Tainá", "Raimundo"], "Norte")
+  merge_with(tab, "aprender")
+  ask(tab, "Is it one hand or two?")
   tab.click("Separate Iara's description")
   tab.click("Close")
   tab.click("Board")

@@ -130,7 +130,11 @@ pub fn Card.involves(self, person: PersonId) -> Bool {
   @is_used_by(person) or @differs_for(person) or @notes.any(note => note.author == person)
 }
 
-pub fn Card.open_questions(self) -> Int { @notes.count(note => note.kind == :open_question) }
+pub fn Card.open_questions(self) -> Int {
+  claim result >= 0 and (result == 0) == (every note in @notes { note.kind != :open_question })
+
+  @notes.count(note => note.kind == :open_question)
+}
 
 // Whether a card is as it was, down to each description's answers, apart from one person's.
 pub spec fn changes_only_answer_of(before: Card, after: Card, person: PersonId) -> Bool {

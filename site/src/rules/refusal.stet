@@ -13,6 +13,7 @@ pub table Refusal    | message: Str {
   kept_apart         | "These two were kept apart as different signs."
   told_apart         | "Someone uses one of these and says the other isn't how they sign it."
   loses_region       | "A region would lose its confirmation, since a proposer can't count. Get one more there first."
+  would_publish      | "Only one of these has been published, and a merge would publish the other. Settle the open questions on both first."
   not_merged         | "That description isn't a merged one."
   holds_merge        | "A merged card depends on these words meaning the same. Separate that card first."
   different_drawings | "Those terms have different drawings, so they name different things."

@@ -11,7 +11,8 @@ pub fn Board.signature(self, card: Card) -> likeness.Signature {
 
 // Says why two cards can't be merged, or returns none if they can.
 pub fn Board.merge_obstacle(self, kept: Card, folded: Card) -> Refusal? {
-  // They can be just when they read alike, nobody has told them apart, and no region would lose.
+  // They can be just when they read alike, nobody has told them apart, no region would lose, and
+  // neither would be published with a question open.
   claim (result is none)
     == (kept.id != folded.id
       and @signature(kept) == @signature(folded)
@@ -25,7 +26,9 @@ pub fn Board.merge_obstacle(self, kept: Card, folded: Card) -> Refusal? {
             or tally.is_confirmed_in(@community, folded, region) {
           tally.is_confirmed_in(@community, kept.merged_with(folded), region)
         }
-      }))
+      })
+      and ((kept.progress() == :published) == (folded.progress() == :published)
+        or (kept.open_questions() == 0 and folded.open_questions() == 0)))
 
   if kept.id == folded.id or @signature(kept) != @signature(folded) { return :not_duplicates }
   if @are_kept_apart(kept.id, folded.id) { return :kept_apart }
@@ -35,6 +38,8 @@ pub fn Board.merge_obstacle(self, kept: Card, folded: Card) -> Refusal? {
     return :loses_region
   }
 
+  would_publish = (kept.progress() == :published) != (folded.progress() == :published)
+  if would_publish and kept.open_questions() + folded.open_questions() > 0 { return :would_publish }
   none
 }
 
@@ -97,6 +102,7 @@ pub fn Board.merge(edit self, kept: CardId, folded: CardId) {
   if @merge_obstacle(@card(kept), @card(folded)) is some(refusal) { fail refusal }
   proof duplicates_make_one_sign(@glossary, @cards[kept], @cards[folded])
   proof merging_names_no_stranger(@community, @cards[kept], @cards[folded])
+  proof merging_adds_no_stage_or_question(@cards[kept], @cards[folded])
   @cards[kept] = @card(kept).merged_with(@card(folded))
   @cards.retain((id, _) => id != folded)
   proof merging_only_carries(old @cards, @cards, kept, folded)
@@ -105,7 +111,7 @@ pub fn Board.merge(edit self, kept: CardId, folded: CardId) {
   })
 }
 
-// The prover finds these three quickly only when they're away from the rest of a merge's claims.
+// The prover finds these four quickly only when they're away from the rest of a merge's claims.
 proof fn duplicates_make_one_sign(glossary: Glossary, kept: Card, folded: Card) {
   spec signature = likeness.signature(glossary, kept.proposals[0].description)
 
@@ -120,6 +126,16 @@ proof fn duplicates_make_one_sign(glossary: Glossary, kept: Card, folded: Card) 
 proof fn merging_names_no_stranger(community: Community, kept: Card, folded: Card) {
   require names_only_members(community, kept) and names_only_members(community, folded)
   claim names_only_members(community, kept.merged_with(folded))
+}
+
+proof fn merging_adds_no_stage_or_question(kept: Card, folded: Card) {
+  spec merged = kept.merged_with(folded)
+
+  claim (merged.progress() == :published)
+    == (kept.progress() == :published or folded.progress() == :published)
+  claim if kept.open_questions() == 0 and folded.open_questions() == 0 {
+    every note in merged.notes { note.kind != :open_question }
+  }
 }
 
 proof fn merging_only_carries(

@@ -91,22 +91,22 @@ test "a published description stays published when it's separated, and an undisc
   expect stage_of(board, again) == :published
 }
 
-// Returns a board with a published card and its confirmed twin, whose question is open.
-fn published_and_questioned(is_published_older: Bool) -> (Board, CardId, CardId) {
+// Returns a board with a published card and its confirmed twin.
+fn published_and_confirmed(is_published_older: Bool) -> (Board, CardId, CardId) {
   var board = six_people()
   older = add_card(edit board, ana, [bia, caio])
   newer = add_card(edit board, davi, [eva, flor])
   board.set_apart(older, newer, true)
   publish(edit board, if is_published_older { older } else { newer })
-  board.add_note(eva, if is_published_older { newer } else { older }, "Which hand?", true)
   board.set_apart(older, newer, false)
   (board, older, newer)
 }
 
 test "merging and separating gives neither card the other's stage, even by way of a file" {
-  (start, older, newer) = published_and_questioned(each(true, false))
+  (start, older, newer) = published_and_confirmed(each(true, false))
   var board = copy start
   board.merge(older, newer)
+  board.add_note(eva, older, "Which hand?", true)
   expect stage_of(board, older) == :published
   if each(true, false) { board = json.decode<Board>(json.encode(board)) }
   again = board.separate(older, 1)
@@ -115,9 +115,10 @@ test "merging and separating gives neither card the other's stage, even by way o
 }
 
 test "moving a merged card back, or within its column, takes no description forward" {
-  (start, older, newer) = published_and_questioned(true)
+  (start, older, newer) = published_and_confirmed(true)
   var board = copy start
   board.merge(older, newer)
+  board.add_note(eva, older, "Which hand?", true)
   to = each(Stage.published, :discussed, :confirmed)
   board.move(ana, older, to)
   again = board.separate(older, 1)
