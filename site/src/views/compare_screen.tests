@@ -1,6 +1,6 @@
 import json
 import test_tabs { BrowserTab, css, open_tab, role }
-import ../helpers { chips, lane, propose_sign, standing }
+import ../helpers { chips, confirm_as, lane, propose_sign, standing }
 import ../rules/board { Board }
 import ../rules/fixtures { add_card, ana, bia, davi, six_people }
 import ../rules/tally
@@ -53,6 +53,22 @@ test "a merged description can be separated again" {
   expect shelves(tab)[..2] == ["Likely duplicates (0)", "Close variants (2)"]
   tab.click("Board")
   expect chips(tab, "macaxeira (NE, CO)") == ["Nordeste 1/2", "Centro-Oeste 1/2"]
+}
+
+test "an answer to a merged card goes with its own region's description, or else the one shown" {
+  tab = open_tab("/?screen=compare")
+  tab.click("Merge")
+  confirm_as(tab, ["Luzia"], "Nordeste")
+  confirm_as(tab, ["Marina"], "Sudeste")
+  expect standing(tab, "NE") == ["Confirmed", "Confirmed by Severino and Luzia."]
+  tab.click("Separate Dandara's description")
+  tab.click("Close")
+  tab.click("Board")
+  expect chips(tab, "macaxeira (NE, CO)") == ["Nordeste confirmed", "Centro-Oeste 1/2"]
+  expect chips(tab, "mandioca (N, NE, CO, SE)")
+    == ["Norte confirmed", "Nordeste 1/2", "Centro-Oeste 1/2", "Sudeste 1/2"]
+  tab.click("Open macaxeira (NE, CO)")
+  expect standing(tab, "NE") == ["Confirmed", "Confirmed by Severino and Luzia."]
 }
 
 test "a merge that would cost a region its confirmation says so, and waits" {
