@@ -110,7 +110,8 @@ fn Session.answer(edit self, who: Int, at: Int, answer: Answer?) {
 
   if answer is some(given) and sign.said(who, given) { return }
   for edit wording in @signs[at].wordings { _ = wording.answers.swap_remove(who) }
-  if answer is some(given) { @signs[at].wordings[0].answers[who] = given }
+  own = sign.wordings.find_where(it => region_of(it.proposer) == region_of(who)) else 0
+  if answer is some(given) { @signs[at].wordings[own].answers[who] = given }
 }
 
 fn Session.correct(edit self, who: Int, at: Int, place: Place) {
@@ -256,9 +257,15 @@ fn Session.compare(self) {
     expect (summary.stage, summary.confirmed_in) == (@stage(sign), @regions(sign))
     expect summary.awaited.map(id => Int(id)).sorted() == everyone.filter(who => @needs(sign, who))
     expect summary.card.notes.map(it => it.text) == sign.notes.map(it => "{it.number}")
+    expect summary.card.proposals.size == sign.wordings.size
     for who in everyone {
       expect summary.card.was_confirmed_by(PersonId(who)) == sign.said(who, :confirms)
       expect summary.card.differs_for(PersonId(who)) == sign.said(who, :differs)
+      for at, proposal in summary.card.proposals {
+        given = sign.wordings[at].answers.get(who)
+        expect proposal.confirmed_by.has(PersonId(who)) == (given == :confirms)
+        expect proposal.differs_for.has(PersonId(who)) == (given == :differs)
+      }
     }
   }
 

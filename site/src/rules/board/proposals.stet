@@ -86,6 +86,17 @@ pub fn Board.withdraw(edit self, by: PersonId, id: CardId) {
   @cards.retain((other, _) => other != id)
 }
 
+// Whether a description is the first on its card that someone from a region proposed, or else, if
+// there's none, the one that the card shows.
+spec fn takes_answers_from(community: Community, card: Card, at: Int, region: Region) -> Bool {
+  if any it in card.proposals { community.is_from(it.proposer, region) } {
+    community.is_from(card.proposals[at].proposer, region)
+      and (every earlier in 0..at { not community.is_from(card.proposals[earlier].proposer, region) })
+  } else {
+    at == 0
+  }
+}
+
 pub fn Board.answer(edit self, by: PersonId, id: CardId, answer: Answer?) {
   claim keeps_others(old @cards, @cards, id)
   claim succeeds
@@ -98,6 +109,20 @@ pub fn Board.answer(edit self, by: PersonId, id: CardId, answer: Answer?) {
     changes_only_answer_of(old @cards[id], @cards[id], by)
       and (any it in @cards[id].proposals { it.confirmed_by.has(by) }) == (answer == :confirms)
       and @cards[id].answer_of(by) == answer
+  }
+
+  // A new or changed answer is on just the description that takes its region's. One that's given
+  // again stays where it was.
+  claim if old @cards.get(id) is some(card) and old @community.people.get(by) is some(person) and succeeds {
+    if card.answer_of(by) == answer {
+      @cards[id] == card
+    } else {
+      every at, now in @cards[id].proposals {
+        is_theirs = takes_answers_from(old @community, card, at, person.region)
+        now.confirmed_by.has(by) == (is_theirs and answer == :confirms)
+          and now.differs_for.has(by) == (is_theirs and answer == :differs)
+      }
+    }
   }
 
   @check_member(by)
