@@ -12,12 +12,10 @@ server. It's written in Stet, whose pages are experimental, and has been tried o
 
 The brief doesn't settle these, and each lets something happen that an editor may not want.
 
-1. **Which description does an answer to a merged card belong to?** It's the older one. So after
-   Separate, a region can be confirming another region's words and not its own. The card could ask.
-2. **How much may a proposer do alone?** They can write the only note, settle someone else's
+1. **How much may a proposer do alone?** They can write the only note, settle someone else's
    question and publish. They can change a published sign's translation. Until someone confirms it,
    they can clear every "Not this way" by retyping a capital, which may let it be merged.
-3. **What makes two meanings the same?** It's the Portuguese word alone. So *manga* the fruit and
+2. **What makes two meanings the same?** It's the Portuguese word alone. So *manga* the fruit and
    *manga* the sleeve count as variants, unless they're written as "manga (fruta)". And *d'água*
    isn't *d’água*, so that duplicate is listed as a look-alike until the two words are joined.
 
@@ -59,6 +57,8 @@ excluding its proposer.**
 - Only contributors have proposed, answered or commented, so a newcomer inherits nothing. That's
   checked on every load and whenever someone is removed.
 - Any contributor but a proposer can answer a card. That sets their own answer, and nobody else's.
+- A new or changed answer to a merged card belongs to the first of its descriptions that someone from
+  the answerer's region proposed, or else to the one that the card shows. Other answers stay put.
 - No other change adds a confirmation, or carries one to other words. None loses an answer either,
   except that "Not this way" goes when the proposer rewords or withdraws a sign that nobody confirms.
 
@@ -133,9 +133,9 @@ compare the cards and the glossary with plain models, and check that you stay wh
   other under it, and takes the further stage of the two, counting one that's on hold. So a duplicate
   of a published sign is in the dictionary with it, even if it's undiscussed, while they're merged.
 - On Separate, each side has the stage that it came with, or that the merged card was moved to.
-  Answers given to the merged card stay with the older wording. Both sides keep the whole
-  discussion, and are kept apart from each other and from whatever the merged card was. A card that
-  an earlier version of the page merged has only one stage on record, which both sides get.
+  Both sides keep the whole discussion, and are kept apart from each other and from whatever the
+  merged card was. A card that an earlier version of the page merged has only one stage on record,
+  which both sides get.
 - A question that's asked about a published sign doesn't unpublish it. One that's settled on just one
   of two separated cards is listed both ways if they're merged again, and so is still open.
 - A dictionary entry is headed by the glossary's usual word and all of its translations. A sign gives

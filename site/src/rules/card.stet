@@ -153,15 +153,24 @@ spec fn is_same_for_others(was: Proposal, now: Proposal, person: PersonId) -> Bo
     })
 }
 
-// Replaces a person's answer. None takes it back.
-pub fn Card.set_answer(edit self, person: PersonId, answer: Answer?) {
+// Replaces a person's answer by one to the description at a position. None takes it back.
+pub fn Card.set_answer(edit self, person: PersonId, answer: Answer?, position: Int) {
+  require 0 <= position < @proposals.size
   claim changes_only_answer_of(old self, self, person)
   claim @answer_of(person) == answer
+  claim if old @answer_of(person) == answer {
+    self == old self
+  } else {
+    every at, now in @proposals {
+      now.confirmed_by.has(person) == (at == position and answer == :confirms)
+        and now.differs_for.has(person) == (at == position and answer == :differs)
+    }
+  }
 
   if @answer_of(person) == answer { return }
   @proposals = @proposals.map(proposal => proposal.without(person))
-  if answer == :confirms { @proposals[0].confirmed_by.push(person) }
-  if answer == :differs { @proposals[0].differs_for.push(person) }
+  if answer == :confirms { @proposals[position].confirmed_by.push(person) }
+  if answer == :differs { @proposals[position].differs_for.push(person) }
 }
 
 // Nothing is added up or thrown away in a merge. The proposals are only put on one card.

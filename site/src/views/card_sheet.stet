@@ -112,6 +112,6 @@ view Merged(summary: Summary) {
 
 fn separate(id: CardId, position: Int) {
   if state.change(board => { _ = board.separate(id, position) }) {
-    toasts.show("It has its own card again, with the answers that it came with.")
+    toasts.show("It has its own card again, with the answers that belong to it.")
   }
 }

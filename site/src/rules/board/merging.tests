@@ -113,3 +113,14 @@ test "merging a separated card again doesn't repeat the discussion that both sid
   board.merge(id, again)
   expect board.cards[id].notes.map(note => note.text) == ["One tap or two?", "Seen in Belém."]
 }
+
+test "an answer from before a merge stays where it is, until it's changed" {
+  var board = six_people()
+  id = add_card(edit board, ana, [eva, flor])
+  for proposer in [bia, davi, davi] { board.merge(id, add_card(edit board, proposer, [])) }
+  board.answer(eva, id, :confirms)
+  board.answer(flor, id, :differs)
+  board.answer(caio, id, :confirms)
+  expect board.cards[id].proposals.map(it => it.confirmed_by) == [[eva, caio], [], [], []]
+  expect board.cards[id].proposals.map(it => it.differs_for) == [[], [], [flor], []]
+}

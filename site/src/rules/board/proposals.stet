@@ -91,7 +91,9 @@ pub fn Board.withdraw(edit self, by: PersonId, id: CardId) {
 spec fn takes_answers_from(community: Community, card: Card, at: Int, region: Region) -> Bool {
   if any it in card.proposals { community.is_from(it.proposer, region) } {
     community.is_from(card.proposals[at].proposer, region)
-      and (every earlier in 0..at { not community.is_from(card.proposals[earlier].proposer, region) })
+      and (every earlier in 0..at {
+        not community.is_from(card.proposals[earlier].proposer, region)
+      })
   } else {
     at == 0
   }
@@ -113,7 +115,9 @@ pub fn Board.answer(edit self, by: PersonId, id: CardId, answer: Answer?) {
 
   // A new or changed answer is on just the description that takes its region's. One that's given
   // again stays where it was.
-  claim if old @cards.get(id) is some(card) and old @community.people.get(by) is some(person) and succeeds {
+  claim if old @cards.get(id) is some(card)
+      and old @community.people.get(by) is some(person)
+      and succeeds {
     if card.answer_of(by) == answer {
       @cards[id] == card
     } else {
@@ -128,7 +132,9 @@ pub fn Board.answer(edit self, by: PersonId, id: CardId, answer: Answer?) {
   @check_member(by)
   var card = copy @card(id)
   if card.was_proposed_by(by) { fail Refusal.own_proposal }
-  card.set_answer(by, answer)
+  region = @community.people[by].region
+  position = card.proposals.find_where(it => @community.is_from(it.proposer, region)) else 0
+  card.set_answer(by, answer, position)
   proof a_members_answer_names_no_stranger(@community, @cards[id], card, by)
   @cards[id] = card
 }
