@@ -22,7 +22,7 @@ data Wording { proposer: Int, answers: Map<Int, Answer> = Map(), reached: Stage 
 type Kind = comment | open | settled
 
 // Each note has a number, which is its text.
-data Remark { number: Int, kind: Kind }
+data Remark { number: Int, author: Int, kind: Kind }
 
 data Sign { id: CardId, place: Place, wordings: List<Wording>, notes: List<Remark> = [] }
 
@@ -134,13 +134,14 @@ fn Session.add_note(edit self, who: Int, at: Int, is_question: Bool) {
   @notes_written += 1
   @board.add_note(PersonId(who), @signs[at].id, "{@notes_written}", is_question)
   kind: Kind = if is_question { :open } else { :comment }
-  @signs[at].notes.push(Remark { number: @notes_written, kind })
+  @signs[at].notes.push(Remark { number: @notes_written, author: who, kind })
 }
 
-fn Session.settle(edit self, at: Int) {
+fn Session.settle(edit self, who: Int, at: Int) {
   sign = copy @signs[at]
   position = sign.notes.find_where(it => it.kind == :open) else 0
-  if @accepts(sign.has_question(), it => it.settle_question(sign.id, position)) {
+  is_fair = sign.has_question() and (sign.notes[position].author == who or not sign.proposed(who))
+  if @accepts(is_fair, it => it.settle_question(PersonId(who), sign.id, position)) {
     @signs[at].notes[position].kind = :settled
   }
 }
@@ -235,7 +236,7 @@ fn Session.take_step(edit self, edit rng: random.Rng) {
     8 => @correct(who, at, place)
     9 => @withdraw(who, at)
     10 => @add_note(who, at, rng.below(2) == 0)
-    11..=12 => @settle(at)
+    11..=12 => @settle(who, at)
     13..=18 => @move(who, at, Stage.all[min(rng.below(6), 3)])
     19..=22 => @set_apart(at, other, rng.below(2) == 0)
     23..=25 => @merge(at, other)

@@ -45,7 +45,9 @@ pub view Discussion(summary: Summary) {
   </form>
 }
 
-fn settle(id: CardId, position: Int) { state.change(board => board.settle_question(id, position)) }
+fn settle(id: CardId, position: Int) {
+  state.change_as_me((board, me) => board.settle_question(me, id, position))
+}
 
 view NoteRow(note: Note, on.settle) {
   live author = state.community.name_of(note.author)

@@ -198,8 +198,22 @@ pub fn Board.add_note(edit self, author: PersonId, id: CardId, text: Str, is_que
   @cards[id] = card
 }
 
-pub fn Board.settle_question(edit self, id: CardId, position: Int) {
+pub fn Board.settle_question(edit self, by: PersonId, id: CardId, position: Int) {
   claim keeps_others(old @cards, @cards, id)
+  claim succeeds
+    == (old @community.people.has(by)
+      and old @cards.get(id) is some(card)
+      and card.notes.get(position) is some(note)
+      and note.kind == :open_question
+      and (note.author == by or (every it in card.proposals { it.proposer != by })))
+
+  // Whatever a proposer settles, what others have said about their sign stays as it was.
+  claim every other, card in old @cards {
+    if any it in card.proposals { it.proposer == by } {
+      every at, note in card.notes { note.author == by or @cards[other].notes[at] == note }
+    }
+  }
+
   claim if old @cards.get(id) is some(card) and succeeds {
     card.notes[position].kind == :open_question
       and @cards[id].notes == card.notes.with_item_at(position, Note {

@@ -21,7 +21,7 @@ test "a card passes through every stage in turn" {
   expect board.move(ana, id, :published) fails Refusal.not_discussed
   board.move(ana, id, :discussed)
   expect board.move(ana, id, :published) fails Refusal.open_question
-  board.settle_question(id, 0)
+  board.settle_question(bia, id, 0)
   board.move(ana, id, :published)
   expect stage_of(board, id) == :published
 }
