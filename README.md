@@ -12,8 +12,7 @@ server. It's written in Stet, whose pages are experimental, and has been tried o
 
 The brief doesn't settle these, and each lets something happen that an editor may not want.
 
-1. **How much may a proposer do alone?** They can write the only note, settle someone else's
-   question and publish. They can change a published sign's translation. Until someone confirms it,
+1. **How much may a proposer do alone?** Until someone confirms a sign,
    they can clear every "Not this way" by retyping a capital, which may let it be merged.
 2. **What makes two meanings the same?** It's the Portuguese word alone. So *manga* the fruit and
    *manga* the sleeve count as variants, unless they're written as "manga (fruta)". And *d'água*
@@ -93,7 +92,9 @@ excluding its proposer.**
 - No move or merge publishes a sign past an open question. When just one of two cards is published,
   or on hold from Published, they can't be merged while either has one. Returning from on hold
   doesn't count as publishing.
-- A question stays open until it's settled, or its card is withdrawn.
+- A question stays open until it's settled, or its card is withdrawn. It can be settled just by
+  whoever asked it, or by a contributor who proposed none of the card's descriptions. So a proposer
+  can't settle someone else's question about their own sign.
 
 **What the screens are given.**
 - Every card on the board has one summary, with its true stage and confirmed regions.
@@ -124,6 +125,7 @@ compare the cards and the glossary with plain models, and check that you stay wh
   answers "Not this way" is no longer asked, and doesn't cancel anyone's confirmation.
 - A card becomes Confirmed by itself. Discussed needs a note, and Published needs every question to
   be settled and every likely duplicate to be merged or kept apart.
+- A proposer may write the only note, publish, and correct a translation.
 - A card that loses its last region, as when the required number rises, goes back to Proposed "on
   hold". It returns to where it was once it's confirmed again.
 - Anyone from a region that confirms an unmerged card can unpublish it everywhere. A description

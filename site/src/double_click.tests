@@ -19,7 +19,7 @@ fn open_twins(screen: Str) -> BrowserTab {
 
   id = add_card(edit board, ana, [caio, eva])
   for proposer in [bia, davi] { board.merge(id, add_card(edit board, proposer, [])) }
-  for text in ["Which hand?", "How fast?"] { board.add_note(caio, id, text, true) }
+  for text in ["Which hand?", "How fast?"] { board.add_note(ana, id, text, true) }
   board.change_glossary(glossary => {
     for name in ["Rock", "Lock"] { glossary.link(:handshape, "Fist", name) }
   })

@@ -136,6 +136,10 @@ pub fn Card.open_questions(self) -> Int {
   @notes.count(note => note.kind == :open_question)
 }
 
+pub fn Card.lets_settle(self, person: PersonId, question: Note) -> Bool {
+  question.author == person or not @was_proposed_by(person)
+}
+
 // Whether a card is as it was, down to each description's answers, apart from one person's.
 pub spec fn changes_only_answer_of(before: Card, after: Card, person: PersonId) -> Bool {
   after == Card { ..before, proposals: after.proposals }

@@ -19,6 +19,7 @@ pub table Refusal    | message: Str {
   different_drawings | "Those terms have different drawings, so they name different things."
   blank_note         | "Write something first."
   unknown_note       | "That question is no longer on the card."
+  not_asker          | "Only whoever asked, or a contributor who didn't propose this sign, can settle that question."
   not_confirmed      | "No region has confirmed this sign yet."
   still_confirmed    | "A sign stays confirmed for as long as a region stands behind it."
   no_discussion      | "Add a note to the discussion first."

@@ -1,7 +1,7 @@
 // The notes on a card, and the steps that take it to publication.
 import avatar { Avatar }
 import ../rules/board { Stage }
-import ../rules/card { CardId, Note }
+import ../rules/card { Card, CardId, Note }
 import ../rules/overview { Summary }
 import ../rules/refusal { Refusal }
 import ../state
@@ -20,7 +20,7 @@ pub view Discussion(summary: Summary) {
 
   <ul class="notes" tabindex="-1">
     for position, note in summary.card.notes key position {
-      <NoteRow note={note} on.settle={settle(summary.id, position)}/>
+      <NoteRow card={summary.card} note={note} on.settle={settle(summary.id, position)}/>
     }
   </ul>
   <form on.submit={add_note()}>
@@ -49,8 +49,9 @@ fn settle(id: CardId, position: Int) {
   state.change_as_me((board, me) => board.settle_question(me, id, position))
 }
 
-view NoteRow(note: Note, on.settle) {
+view NoteRow(card: Card, note: Note, on.settle) {
   live author = state.community.name_of(note.author)
+  live is_for_others = state.me is some(me) and not card.lets_settle(me, note)
 
   <li>
     <Avatar name={@author}/>
@@ -62,9 +63,14 @@ view NoteRow(note: Note, on.settle) {
         :settled_question => <span class="badge success">"Settled"</span>
       }
       <p>{note.text}</p>
+      if note.kind == :open_question and @is_for_others {
+        <small class="muted">
+          "You proposed this sign, so only {@author} or a contributor who didn't propose it can settle this."
+        </small>
+      }
     </div>
     if note.kind == :open_question {
-      <button class="small" on.click={on.settle()}>"Settle"</button>
+      <button class="small" disabled={@is_for_others} on.click={on.settle()}>"Settle"</button>
     }
   </li>
 }

@@ -222,8 +222,10 @@ pub fn Board.settle_question(edit self, by: PersonId, id: CardId, position: Int)
       })
   }
 
+  @check_member(by)
   var card = copy @card(id)
   if card.notes.get(position)?.kind != :open_question { fail Refusal.unknown_note }
+  if not card.lets_settle(by, card.notes[position]) { fail Refusal.not_asker }
   card.notes[position].kind = :settled_question
   @cards[id] = card
 }

@@ -185,3 +185,20 @@ test "from any two stages, a merge waits just when it would publish a card past 
   is_refused = board.merge_obstacle(board.cards[older], board.cards[newer]) is not none
   expect is_refused == (published == 1 and questions > 0)
 }
+
+test "neither proposer of a merged card can settle a question, even by way of the other's card" {
+  var board = six_people()
+  id = add_card(edit board, ana, [bia, caio])
+  board.add_note(eva, id, "Which hand?", true)
+  board.merge(id, add_card(edit board, davi, []))
+  for person in [ana, davi] {
+    expect board.settle_question(person, id, 0) fails Refusal.not_asker
+  }
+
+  again = board.separate(id, 1)
+  board.settle_question(ana, again, 0)
+  board.set_apart(id, again, false)
+  (kept, folded) = each((id, again), (again, id))
+  board.merge(kept, folded)
+  expect board.cards[kept].open_questions() == 1
+}
