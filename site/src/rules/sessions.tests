@@ -17,7 +17,12 @@ const everyone: List<Int> = [1, 2, 3, 4, 5, 6]
 
 type Place = nose | chin
 
-data Wording { proposer: Int, answers: Map<Int, Answer> = Map(), reached: Stage = :confirmed }
+data Wording {
+  proposer: Int,
+  is_shouted: Bool = false,
+  answers: Map<Int, Answer> = Map(),
+  reached: Stage = :confirmed,
+}
 
 type Kind = comment | open | settled
 
@@ -30,7 +35,13 @@ fn region_of(who: Int) -> Region {
   if who <= 3 { :sul } else { :norte }
 }
 
-fn described(place: Place) -> Description { Description { ..mother, location: place.name } }
+// A sign that's typed in capitals has other words, but reads alike.
+fn described(place: Place, is_shouted: Bool = false) -> Description {
+  Description {
+    ..mother,
+    location: if is_shouted { place.name.upper_ascii() } else { Text(place.name) },
+  }
+}
 
 fn Sign.proposed(self, who: Int) -> Bool { @wordings.any(it => it.proposer == who) }
 
@@ -114,12 +125,16 @@ fn Session.answer(edit self, who: Int, at: Int, answer: Answer?) {
   if answer is some(given) { @signs[at].wordings[own].answers[who] = given }
 }
 
-fn Session.correct(edit self, who: Int, at: Int, place: Place) {
+fn Session.correct(edit self, who: Int, at: Int, place: Place, is_shouted: Bool) {
   sign = copy @signs[at]
-  is_fair = sign.wordings[0].proposer == who and (place == sign.place or sign.is_free_for(who))
-  if @accepts(is_fair, it => it.correct(PersonId(who), sign.id, described(place)))
-      and place != sign.place {
-    @signs[at] = Sign { ..sign, place, wordings: [Wording { proposer: who }] }
+  shown = sign.wordings[0]
+  is_reworded = place != sign.place or is_shouted != shown.is_shouted
+  is_fair = shown.proposer == who and (not is_reworded or sign.is_free_for(who))
+  description = described(place, is_shouted: is_shouted)
+  if @accepts(is_fair, it => it.correct(PersonId(who), sign.id, description)) and is_reworded {
+    var wording = Wording { proposer: who, is_shouted }
+    if place == sign.place { wording.answers = shown.answers }
+    @signs[at] = Sign { ..sign, place, wordings: [wording] }
   }
 }
 
@@ -233,7 +248,7 @@ fn Session.take_step(edit self, edit rng: random.Rng) {
     0..=3 => @answer(who, at, :confirms)
     4 => @answer(who, at, :differs)
     5..=7 => @answer(who, at, none)
-    8 => @correct(who, at, place)
+    8 => @correct(who, at, place, rng.below(2) == 0)
     9 => @withdraw(who, at)
     10 => @add_note(who, at, rng.below(2) == 0)
     11..=12 => @settle(who, at)

@@ -59,6 +59,11 @@ pub fn Board.correct(edit self, by: PersonId, id: CardId, description: Descripti
     }
   }
 
+  // No objection is lost while the card still describes the sign that it was made to.
+  claim if old @cards.get(id) is some(card) and @signature(@cards[id]) == (old self).signature(card) {
+    every person: PersonId { @cards[id].differs_for(person) == card.differs_for(person) }
+  }
+
   var card = copy @card(id)
   if card.proposals[0].proposer != by { fail Refusal.not_proposer }
   if not is_complete(description) { fail Refusal.incomplete }
