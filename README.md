@@ -12,9 +12,7 @@ server. It's written in Stet, whose pages are experimental, and has been tried o
 
 The brief doesn't settle these, and each lets something happen that an editor may not want.
 
-1. **How much may a proposer do alone?** Until someone confirms a sign,
-   they can clear every "Not this way" by retyping a capital, which may let it be merged.
-2. **What makes two meanings the same?** It's the Portuguese word alone. So *manga* the fruit and
+1. **What makes two meanings the same?** It's the Portuguese word alone. So *manga* the fruit and
    *manga* the sleeve count as variants, unless they're written as "manga (fruta)". And *d'água*
    isn't *d’água*, so that duplicate is listed as a look-alike until the two words are joined.
 
@@ -59,7 +57,8 @@ excluding its proposer.**
 - A new or changed answer to a merged card belongs to the first of its descriptions that someone from
   the answerer's region proposed, or else to the one that the card shows. Other answers stay put.
 - No other change adds a confirmation, or carries one to other words. None loses an answer either,
-  except that "Not this way" goes when the proposer rewords or withdraws a sign that nobody confirms.
+  except that "Not this way" goes when the proposer changes or withdraws a sign that nobody confirms.
+  It stays through a correction after which the sign still reads alike.
 
 **Merging duplicates never counts a contributor twice.**
 - After a merge, a region's count is the number of its people who confirmed either card and proposed

@@ -47,20 +47,27 @@ pub fn Board.correct(edit self, by: PersonId, id: CardId, description: Descripti
     @cards.get(id) is some(now) and now.proposals[1..] == card.proposals[1..]
   }
 
-  // The same sign keeps its answers and progress. Another, which nobody confirms, starts afresh.
+  // The same words keep their answers and progress. Others, which nobody confirms, start afresh,
+  // apart from the objections to a sign that still reads alike.
   claim if old @cards.get(id) is some(card) and succeeds {
     corrected = Proposal { ..card.proposals[0], description }
     if is_same_wording(card.proposals[0], corrected) {
       @cards[id].proposals[0] == corrected
     } else {
+      reads_alike = likeness.signature(@glossary, description) == (old self).signature(card)
       card.proposals.size == 1
         and corrected.confirmed_by == []
-        and @cards[id].proposals[0] == Proposal { proposer: by, description }
+        and @cards[id].proposals[0] == Proposal {
+          proposer: by,
+          description,
+          differs_for: if reads_alike { corrected.differs_for } else { [] },
+        }
     }
   }
 
   // No objection is lost while the card still describes the sign that it was made to.
-  claim if old @cards.get(id) is some(card) and @signature(@cards[id]) == (old self).signature(card) {
+  claim if old @cards.get(id) is some(card)
+      and @signature(@cards[id]) == (old self).signature(card) {
     every person: PersonId { @cards[id].differs_for(person) == card.differs_for(person) }
   }
 
@@ -69,7 +76,10 @@ pub fn Board.correct(edit self, by: PersonId, id: CardId, description: Descripti
   if not is_complete(description) { fail Refusal.incomplete }
   if not description.has_words_of(card.description()) {
     if card.is_vouched_for() { fail Refusal.vouched_for }
-    card.proposals[0].differs_for.clear()
+    if likeness.signature(@glossary, description) != @signature(card) {
+      card.proposals[0].differs_for.clear()
+    }
+
     card.proposals[0].progress = :undiscussed
   }
 
