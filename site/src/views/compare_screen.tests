@@ -103,6 +103,24 @@ test "a sign that's described twice in quite different words can be traced to it
   expect shelves(tab)[..3] == ["Likely duplicates (2)", "Close variants (1)", "Other variants (1)"]
 }
 
+test "a duplicate is spotted whichever apostrophe was typed, and each card keeps its own" {
+  set_time_limit(120s)
+  tab = open_tab("/")
+  for (person, meaning) in [
+    ("Iara · Norte", "caixa d'água"), ("Marina · Sudeste", "caixa d’água"),
+  ] {
+    tab.type("You are", person)
+    propose_sign(tab, [meaning, "Fist", "Chest", "Rises", "Neutral"])
+    expect tab.texts(css("dialog h2 [lang]")) == [meaning]
+    tab.click("Close")
+  }
+
+  tab.visit("/?screen=compare")
+  expect shelves(tab)[0] == "Likely duplicates (2)"
+  tab.click(css(".pair[aria-label^='caixa'] button", text: "Merge"))
+  expect tab.texts(css("dialog h2 [lang], .merged [lang]")) == ["caixa d'água", "caixa d’água"]
+}
+
 fn preview_of(board: Board) -> List<Text> {
   tab = open_tab("/?screen=compare")
   tab.store(:local, "workspace", json.encode(Workspace { board }))
