@@ -1,3 +1,5 @@
+import json
+
 fn are_same(glossary: Glossary, part: Part, first: Str, second: Str) -> Bool {
   glossary.head(part, first) == glossary.head(part, second)
 }
@@ -6,6 +8,17 @@ expect spelling(:handshape, "  Mão   em L. ") == "mao em l"
 expect spelling(:meaning, "Bem-vindo") == spelling(:meaning, "bem vindo")
 expect spelling(:meaning, "avó") != spelling(:meaning, "avô")
 expect spelling(:meaning, "MA\u{303}E") == "mãe"
+expect spelling(:meaning, "d’água") != spelling(:meaning, "d’agua")
+expect spelling(:meaning, "d’ela") != spelling(:meaning, "dela")
+
+test "either apostrophe is the same, anywhere in any part" (
+  part: Part,
+  pieces: List<(Text, Bool)>,
+) {
+  mixed = pieces.map(((piece, is_curly)) => piece + (if is_curly { "’" } else { "'" })).join("")
+  straight = pieces.map(((piece, _)) => piece + "'").join("")
+  expect spelling(part, mixed) == spelling(part, straight)
+}
 
 test "linking joins whole groups, in one part only" {
   var glossary = Glossary()
@@ -88,4 +101,56 @@ test "words mean the same just as a plain model says" (edits: List<Edit>) {
       expect glossary.head(:location, word.name) == word.name
     }
   }
+}
+
+// An earlier version of the page took each of these for a word of its own.
+table Meaning       | text: Str            | word: Int {
+  water             | "d'água"             | 0
+  curly_water       | "d’água"             | 0
+  garlic            | "pau d'alho d'oeste" | 1
+  half_curly_garlic | "pau d’alho d'oeste" | 1
+  curly_garlic      | "pau d’alho d’oeste" | 1
+  tank              | "cisterna"           | 2
+  well              | "poço"               | 3
+  tree              | "árvore"             | 4
+}
+
+// Gives the second item's label, wherever it's used, the first's in its place.
+fn unite(edit labels: List<Int>, kept: Int, other: Int) {
+  (to, from) = (labels[kept], labels[other])
+  labels = labels.map(it => if it == from { to } else { it })
+}
+
+test "a glossary from when the apostrophes differed joins just what it did, and those" (
+  links: List<(Meaning, Meaning)>,
+  is_reversed: Bool,
+) {
+  var heads = Meaning.all.map(it => Int(it)), words = Meaning.all.map(it => it.word)
+  var known = Set<Meaning>()
+  for (usual, other) in links {
+    for it in [usual, other] { known.add(it) }
+    unite(edit heads, Int(usual), Int(other))
+    unite(edit words, Int(usual), Int(other))
+  }
+
+  var terms = Meaning.all.filter(it => known.has(it)).map(it => {
+    head = Meaning.all[heads[Int(it)]].text
+    "[[\"meaning\",\"{it.text}\"],\{\"name\":\"{it.text}\",\"head\":\"{head}\"}]"
+  })
+
+  if is_reversed { terms.reverse() }
+  glossary = json.decode<Glossary>("\{\"terms\":[{terms.join(",")}]}")
+  for first in Meaning.all {
+    for second in Meaning.all {
+      is_joined = words[Int(first)] == words[Int(second)]
+      expect are_same(glossary, :meaning, first.text, second.text) == is_joined
+    }
+  }
+
+  // Each group still starts with its usual word, and lists no word twice.
+  groups = glossary.groups(:meaning)
+  expect groups.all(group => spelling(:meaning, group.names[0]) == group.head)
+  expect groups.sum(group => group.names.size)
+    == Set.of(Meaning.all.filter(it => known.has(it)).map(it => it.word)).size
+  expect json.decode<Glossary>(json.encode(glossary)) == glossary
 }

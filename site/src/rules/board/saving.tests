@@ -84,3 +84,29 @@ test "a board from before descriptions had their own progress keeps each card's"
   _ = board.separate(CardId(4), 1)
   expect board.cards.map((_, card) => board.stage(card)) == [:published, :published]
 }
+
+test "a board from when the apostrophes differed opens, with its merged cards and joined words" {
+  form = `"handshape":"Index","location":"Nose","movement":"Taps","expression":"Neutral"`
+  saved = """
+    \{"community":\{"people":[[1,\{"name":"Ana","region":"sul"}]],"required":2},
+    "glossary":\{"terms":[
+      [["meaning","caixa d’água"],\{"name":"Caixa d’água","head":"caixa d’água"}],
+      [["meaning","reservatório"],\{"name":"reservatório","head":"caixa d’água"}],
+      [["meaning","cisterna"],\{"name":"cisterna","head":"cisterna"}],
+      [["meaning","caixa d'água"],\{"name":"caixa d'água","head":"cisterna"}],
+      [["meaning","nascente"],\{"name":"nascente","head":"olho d’água"}],
+      [["meaning","olho d’água"],\{"name":"Olho d’água","head":"olho d’água"}]]},
+    "cards":[
+      [2,\{"id":2,"proposals":[\{"proposer":1,"description":\{"meaning":"caixa d’água",{form}}},
+        \{"proposer":1,"description":\{"meaning":"reservatório",{form}}}]}],
+      [3,\{"id":3,"proposals":[\{"proposer":1,"description":\{"meaning":"cisterna",{form}}},
+        \{"proposer":1,"description":\{"meaning":"caixa d'água",{form}}}]}]],
+    "kept_apart":[],"next_id":4}
+    """
+  var board = json.decode<Board>(saved)
+  board.merge(CardId(2), CardId(3))
+  expect board.cards[CardId(2)].proposals.map(it => it.description.meaning)
+    == ["caixa d’água", "reservatório", "cisterna", "caixa d'água"]
+  expect board.glossary.groups(:meaning).map(it => it.names)
+    == [["cisterna", "Caixa d’água", "reservatório"], ["Olho d’água", "nascente"]]
+}
