@@ -8,14 +8,6 @@ server. It's written in Stet, whose pages are experimental, and has been tried o
     stet run --watch    # serves it at http://127.0.0.1:8080
     stet release        # writes the site to site/dist, which works from any folder of a host
 
-## Open questions for the owner
-
-The brief doesn't settle these, and each lets something happen that an editor may not want.
-
-1. **What makes two meanings the same?** It's the Portuguese word alone. So *manga* the fruit and
-   *manga* the sleeve count as variants, unless they're written as "manga (fruta)". And *d'água*
-   isn't *d’água*, so that duplicate is listed as a look-alike until the two words are joined.
-
 ## Using it
 
 Choose who you are at the top. The first visit opens an example, whose people and signs are made up.
@@ -144,7 +136,10 @@ compare the cards and the glossary with plain models, and check that you stay wh
 - Two cards can't be merged while someone uses one and says that the other isn't how they sign it.
   Two terms can't be joined while they have different drawings. A name that's taken out of a group
   leaves the drawing with the group. A comma ends a name there, unless it's in double quotes.
-- Accents count in a meaning, since *avó* isn't *avô*, but not in the other parts.
+- A meaning is its Portuguese word alone, so homonyms are written as "manga (fruta)".
+- Accents count in a meaning, since *avó* isn't *avô*, but not in the other parts. The marks ’ and '
+  count as one in all five, and a card shows what was typed. If an older glossary had one word with
+  each mark, it now lists the word once, and their groups become one.
 - The page's own words are in English. A sketch shows one hand, and is only an aid to memory.
 
 ## The code

@@ -10,8 +10,53 @@ import ./refusal { Refusal }
 // `head` is the spelling of the first word in this one's group, which may be its own.
 data Term { name: Text, head: Text, picture: Picture? = none }
 
-pub type Glossary { terms: Map<(Part, Text), Term> = Map() }
+type Terms = Map<(Part, Text), Term>
+
+pub type Glossary { terms: Terms = Map() }
+  claim not has_old_spelling(@terms)
+
 pub Glossary is Json
+
+// Earlier versions of the page told ’ from ' in a meaning, and saved its spelling with either.
+fn has_old_spelling(terms: Terms) -> Bool {
+  terms.any((key, term) => key.0 == :meaning and (is_curly(key.1) or is_curly(term.head)))
+}
+
+data SavedGlossary { terms: Terms = Map() }
+pub SavedGlossary is Json
+
+pub Glossary is StandIn {
+  fn stand_in(self) -> SavedGlossary { SavedGlossary { terms: @terms } }
+
+  fn from_stand_in(take saved: SavedGlossary) -> Glossary? {
+    SavedGlossary { terms } = take saved
+    if has_old_spelling(terms) { respelled(terms) } else { Glossary { terms } }
+  }
+}
+
+pub proof fn a_saved_glossary_opens(glossary: Glossary) {
+  claim Glossary.from_stand_in(glossary.stand_in()) is some(opened) and identical(opened, glossary)
+}
+
+// Files each meaning by itself under today's spelling, and then joins the groups again. Two become
+// one if they prove to share a word.
+fn respelled(terms: Terms) -> Glossary {
+  var glossary = Glossary()
+  for (part, spelled), term in terms {
+    if part == :meaning {
+      word = straightened(spelled)
+      _ = glossary.terms.get_or_insert((part, word), Term { ..term, head: word })
+    } else {
+      glossary.terms[(part, spelled)] = term
+    }
+  }
+
+  for (part, spelled), term in terms {
+    if part == :meaning and spelled != term.head { glossary.join(part, term.head, spelled) }
+  }
+
+  glossary
+}
 
 // Words that mean the same, with the usual one first.
 pub data Group { key head: Text, names: List<Text>, picture: Picture? }
@@ -28,12 +73,26 @@ pub fn starter() -> Glossary {
   glossary
 }
 
+fn is_curly(text: Str) -> Bool { text.chars.any(char => char == '’') }
+
+// Phones type ’ where computers type '. Folding does this too, but drops the accents.
+fn straightened(text: Str) -> Text {
+  claim not is_curly(result)
+
+  var straight = ""
+  for char in text.chars {
+    straight.push_char(if char == '’' { '\'' } else { char })
+  }
+
+  straight
+}
+
 // Reduces words to what matters in comparing them. A meaning keeps its accents, since in Portuguese
 // "avó" is a grandmother and "avô" a grandfather.
 pub fn spelling(part: Part, words: Str) -> Text {
   plain = unicode.name_key(words).replace("-", " ").replace(",", " ").replace(".", " ")
   spaced = unicode.words(plain).join(" ")
-  if part == :meaning { spaced } else { text_search.fold(spaced) }
+  if part == :meaning { straightened(spaced) } else { text_search.fold(spaced) }
 }
 
 // Two wordings mean the same just when they have the same head.
@@ -58,7 +117,11 @@ pub fn Glossary.learn(edit self, part: Part, words: Str) {
 }
 
 fn Glossary.regroup(edit self, part: Part, from: Str, to: Str, picture: Picture?) {
+  proved require part != :meaning or not is_curly(to)
+
   for (term_part, spelled) in @terms.keys() {
+    invariant not has_old_spelling(@terms)
+
     edit term = @terms[(term_part, spelled)]
     if term_part == part and term.head == from { (term.head, term.picture) = (to, picture) }
   }
@@ -74,6 +137,10 @@ pub fn Glossary.link(edit self, part: Part, usual: Str, other: Str) {
     fail Refusal.different_drawings
   }
 
+  @join(part, usual, other)
+}
+
+fn Glossary.join(edit self, part: Part, usual: Str, other: Str) {
   @learn(part, usual)
   @learn(part, other)
   head = @head(part, usual)

@@ -154,3 +154,12 @@ test "a glossary from when the apostrophes differed joins just what it did, and 
     == Set.of(Meaning.all.filter(it => known.has(it)).map(it => it.word)).size
   expect json.decode<Glossary>(json.encode(glossary)) == glossary
 }
+
+test "a saved spelling of a meaning is its own spelling, so it can be joined again" (words: Text) {
+  expect spelling(:meaning, spelling(:meaning, words)) == spelling(:meaning, words)
+}
+
+test "a hand-edited glossary keeps a word joined to a usual one that it doesn't list" {
+  saved = `{"terms":[[["meaning","nascente"],{"name":"nascente","head":"olho d’água"}]]}`
+  expect are_same(json.decode<Glossary>(saved), :meaning, "nascente", "olho d’água")
+}
