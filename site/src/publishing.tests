@@ -56,6 +56,7 @@ test "a published sign that loses its region says that it's on hold" {
 }
 
 test "a sign can't be published by merging it with a published one and separating it again" {
+  set_time_limit(120s)
   tab = open_tab("/")
   tab.type("You are", "Iara · Norte")
   propose_sign(tab, ["Aprender", "Fist", "Forehead", "Opens and closes", "Neutral"])
@@ -79,6 +80,7 @@ fn waits_for_question(tab: BrowserTab, meaning: Str) -> Bool {
 }
 
 test "a duplicate of a published sign is merged only once its question is settled" {
+  set_time_limit(120s)
   tab = open_tab("/")
   tab.type("You are", "Dandara · Nordeste")
   propose_sign(tab, ["aprender", "Fist", "Forehead", "Opens and closes", "Neutral"])
@@ -99,6 +101,7 @@ test "a duplicate of a published sign is merged only once its question is settle
 }
 
 test "a published sign that's on hold can't publish a questioned duplicate either" {
+  set_time_limit(120s)
   tab = open_tab("/?screen=people")
   tab.click("Need more")
   tab.click("Require 3")

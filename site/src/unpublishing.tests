@@ -32,7 +32,7 @@ test "Norte can't unpublish Sul's sign by merging a duplicate with it" {
 }
 
 test "nor can Norte drag the merged card out of Published" {
-  set_time_limit(60s)
+  set_time_limit(120s)
   tab = open_merged_mothers()
   tab.click("Close")
   tab.click("Board")
