@@ -8,6 +8,13 @@ server. It's written in Stet, whose pages are experimental, and has been tried o
     stet run --watch    # serves it at http://127.0.0.1:8080
     stet release        # writes the site to site/dist, which works from any folder of a host
 
+## Open question for the owner
+
+**Should descriptions that a region confirms only together hold a merged card?** Say that two of
+Sul's descriptions have one confirmation each, and were merged and published. Neither is confirmed on
+a card of its own, so someone from Norte can still merge in a confirmed duplicate and unpublish all
+three. Unpublishing could also look at a card's published descriptions together.
+
 ## Using it
 
 Choose who you are at the top. The first visit opens an example, whose people and signs are made up.
@@ -100,14 +107,15 @@ in the glossary, which is only tested. Undo, opening a file and another tab repl
 so the rules about changes don't cover them. It's proved that opening a file or starting afresh takes
 a yes, though new code could replace the board another way. A file is refused if it repeats a name,
 names someone who isn't a contributor, has two variants on one card, or has ids that clash or are
-running out. One that was edited by hand can still give a real contributor an answer, give a card a
-stage, or leave a name or a part blank.
+running out. The page trusts any other, so one that was edited by hand can give a real contributor an
+answer, give a card a stage, or leave a name or a part blank.
 
-**These are also only tested:** that fair proposals, corrections, withdrawals, notes, moves back and
-changes to the people are accepted; that variants and look-alikes are all listed; the JSON itself,
-and reading boards from earlier versions; that the screens pass the right board and person to the
-rules; searching, dragging, saving, files, unsent text and Undo; and all that's drawn. Random sessions
-compare the cards and the glossary with plain models, and check that you stay who you chose.
+**These are also only tested:** that fair proposals, corrections, withdrawals, notes, reopened
+discussions and changes to the people are accepted; that variants and look-alikes are all listed; the
+JSON itself, and reading boards and glossaries from earlier versions; that the screens pass the right
+board and person to the rules; searching, dragging, saving, files, unsent text and Undo; and all
+that's drawn. Random sessions compare the cards and the glossary with plain models, and check that
+you stay who you chose.
 
 ## Where the brief was silent
 
@@ -116,7 +124,9 @@ compare the cards and the glossary with plain models, and check that you stay wh
   answers "Not this way" is no longer asked, and doesn't cancel anyone's confirmation.
 - A card becomes Confirmed by itself. Discussed needs a note, and Published needs every question to
   be settled and every likely duplicate to be merged or kept apart.
-- A proposer may write the only note, publish, and correct a translation.
+- A proposer may write the only note, publish, and correct a translation. A sign that's reworded has
+  to be discussed again, even if it reads alike. Changing it and changing it back clears every
+  "Not this way".
 - A card that loses its last region, as when the required number rises, goes back to Proposed "on
   hold". It returns to where it was once it's confirmed again.
 - Anyone from a region that confirms an unmerged card can unpublish it everywhere. A description
@@ -126,9 +136,9 @@ compare the cards and the glossary with plain models, and check that you stay wh
   other under it, and takes the further stage of the two, counting one that's on hold. So a duplicate
   of a published sign is in the dictionary with it, even if it's undiscussed, while they're merged.
 - On Separate, each side has the stage that it came with, or that the merged card was moved to.
-  Both sides keep the whole discussion, and are kept apart from each other and from whatever the
-  merged card was. A card that an earlier version of the page merged has only one stage on record,
-  which both sides get.
+  A side that's confirmed nowhere by itself may be left on hold. Both sides keep the whole
+  discussion, and are kept apart from each other and from whatever the merged card was. A card that
+  the first version of the page merged has only one stage on record, which both sides get.
 - A question that's asked about a published sign doesn't unpublish it. One that's settled on just one
   of two separated cards is listed both ways if they're merged again, and so is still open.
 - A dictionary entry is headed by the glossary's usual word and all of its translations. A sign gives
@@ -138,8 +148,8 @@ compare the cards and the glossary with plain models, and check that you stay wh
   leaves the drawing with the group. A comma ends a name there, unless it's in double quotes.
 - A meaning is its Portuguese word alone, so homonyms are written as "manga (fruta)".
 - Accents count in a meaning, since *avó* isn't *avô*, but not in the other parts. The marks ’ and '
-  count as one in all five, and a card shows what was typed. If an older glossary had one word with
-  each mark, it now lists the word once, and their groups become one.
+  count as one in all five, and a card shows what was typed. If an older glossary has one word with
+  each mark, it's read as one word, and their groups become one.
 - The page's own words are in English. A sketch shows one hand, and is only an aid to memory.
 
 ## The code

@@ -202,3 +202,15 @@ test "neither proposer of a merged card can settle a question, even by way of th
   board.merge(kept, folded)
   expect board.cards[kept].open_questions() == 1
 }
+
+// README.md asks the owner about this.
+test "descriptions that a region confirms only together don't hold their card" {
+  var board = six_people()
+  gil = board.add_person("Gil", :sul)
+  id = add_card(edit board, ana, [bia])
+  board.merge(id, add_card(edit board, gil, [caio]))
+  publish(edit board, id)
+  board.merge(id, add_card(edit board, davi, [eva, flor]))
+  board.move(davi, id, :discussed)
+  expect stage_of(board, id) == :discussed
+}
