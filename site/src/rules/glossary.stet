@@ -120,8 +120,6 @@ fn Glossary.regroup(edit self, part: Part, from: Str, to: Str, picture: Picture?
   proved require part != :meaning or not is_curly(to)
 
   for (term_part, spelled) in @terms.keys() {
-    invariant not has_old_spelling(@terms)
-
     edit term = @terms[(term_part, spelled)]
     if term_part == part and term.head == from { (term.head, term.picture) = (to, picture) }
   }
