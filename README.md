@@ -8,13 +8,6 @@ server. It's written in Stet, whose pages are experimental, and has been tried o
     stet run --watch    # serves it at http://127.0.0.1:8080
     stet release        # writes the site to site/dist, which works from any folder of a host
 
-## Open question for the owner
-
-**Should descriptions that a region confirms only together hold a merged card?** Say that two of
-Sul's descriptions have one confirmation each, and were merged and published. Neither is confirmed on
-a card of its own, so someone from Norte can still merge in a confirmed duplicate and unpublish all
-three. Unpublishing could also look at a card's published descriptions together.
-
 ## Using it
 
 Choose who you are at the top. The first visit opens an example, whose people and signs are made up.
@@ -29,14 +22,48 @@ Choose who you are at the top. The first visit opens an example, whose people an
 - **People.** Who's from where, what waits for each of them, and how many confirmations are needed.
 - **Glossary.** Which words mean the same, and how each is drawn. Cards are compared through it.
 
-The board is saved in this browser alone. The folder button downloads it or opens a file, which
-replaces the board and isn't combined with it. There are no accounts, so the page trusts you to be
-who you say. It refuses a name that's taken, but can't know one person under two names. On another
-board you're nobody until you choose, unless you've added its first contributor or it's the example.
+The board is saved in this browser alone. The folder button downloads it, opens a file in its place,
+or brings in a file's work, as below. There are no accounts, so the page trusts you to be who you
+say. It refuses a name that's taken, but can't know one person under two names. On another board
+you're nobody until you choose, unless you've added its first contributor or it's the example.
 
 A half-written note or proposal is saved too, and shared by the browser's tabs, but a correction
 isn't until you save it. Undo goes back 50 changes, and is cleared by a reload or another tab's
 change. If the saved board can't be read, the folder button goes on offering its text.
+
+## Bringing in another region's copy
+
+"Bring in a board file" adds a file's work to the board here. A preview first shows what's new, which
+signs become confirmed where, and what's left out and why. Accepting does just that, as one step of
+Undo, and you stay who you are.
+
+**A file doesn't say what was withdrawn.** So an old copy offers again a card that was withdrawn or
+reworded here, or an answer that was taken back, and the page can't tell those from new work. Untick
+them in the preview, each time. A card's answers and notes go with it. People, notes and glossary
+words can't be unticked, and what was withdrawn only in the file stays here.
+
+- **People.** The same name is the same person, and the file is refused if their regions differ.
+  Anyone else is new, unless you pair them with a contributor from their region who is paired with
+  nobody else. That's preselected when just one such name differs only in accents or apostrophes.
+- **Descriptions.** Two are the same when one person proposed both, with the same meaning and four
+  parts, word for word. Several that fit are paired off in order. One that's here keeps its card,
+  progress and other details. A new one gets its own card, even if the file had merged it, and keeps
+  its progress up to Discussed. Cards that the file keeps apart are kept apart if either is new.
+- **Answers** go to the description that they were given to. One is left out if that person had
+  already answered the card here, or proposed any of its descriptions, or if the file would give them
+  opposite answers on it. The required number stays this board's.
+- **Notes** go to each card that has one of their card's descriptions, after its own, unless it
+  already had one with that author and text. A question that's here stays open or settled.
+- **Glossary.** A word that's lacking here joins the group of the first word in its own group that
+  this glossary has, or else its group comes whole, with its drawing. Words that are here keep their
+  groups, usual words and drawings.
+
+These must always hold:
+- Bringing in a file never removes or changes a description, answer or note that's here, or takes a
+  sign out of a region's dictionary.
+- Every answer afterwards was given by that person to those very words, on one of the two boards, and
+  nobody counts twice.
+- Bringing in the board's own download, or the same file again with the same choices, changes nothing.
 
 ## The rules, and what's proved
 
@@ -122,6 +149,8 @@ you stay who you chose.
 - The regions are Brazil's five. Two confirmations are needed at first, and that can be 1 to 9.
 - Anyone can confirm a sign for their own region, even one that its proposer didn't name. Someone who
   answers "Not this way" is no longer asked, and doesn't cancel anyone's confirmation.
+- A tile joins the people to ask with "and" when every one of them is needed, and otherwise with "or".
+  It names any region that has too few people left to confirm the sign.
 - A card becomes Confirmed by itself. Discussed needs a note, and Published needs every question to
   be settled and every likely duplicate to be merged or kept apart.
 - A proposer may write the only note, publish, and correct a translation. A sign that's reworded has
@@ -130,8 +159,10 @@ you stay who you chose.
 - A card that loses its last region, as when the required number rises, goes back to Proposed "on
   hold". It returns to where it was once it's confirmed again.
 - Anyone from a region that confirms an unmerged card can unpublish it everywhere. A description
-  that's confirmed nowhere by itself doesn't hold a merged card. Anyone can put a card on hold, by
-  raising the required number or by separating descriptions that only confirm it together.
+  that's confirmed nowhere by itself doesn't hold a merged card, and nor do several that are confirmed
+  only together. That's a limit: another region can merge in a duplicate and unpublish them all.
+  Anyone can put a card on hold, by raising the required number or by separating descriptions that
+  only confirm it together.
 - Both proposers of a merged sign are excluded. The merged card shows the older wording, keeps the
   other under it, and takes the further stage of the two, counting one that's on hold. So a duplicate
   of a published sign is in the dictionary with it, even if it's undiscussed, while they're merged.
