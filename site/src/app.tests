@@ -1,4 +1,4 @@
-import test_tabs { css, open_tab }
+import test_tabs { BrowserTab, css, open_tab }
 
 with test_tabs
 
@@ -17,6 +17,25 @@ test "a card says how each region stands, and whom to ask" {
   card = `[aria-label="mandioca (N, NE, CO)"]`
   expect tab.texts(css("{card} .region")) == ["Norte confirmed", "Nordeste 1/2", "Centro-Oeste 1/2"]
   expect tab.texts(css("{card} .awaited")) == ["Ask Luzia, Cícero, Dandara or Jurema"]
+}
+
+fn needs(tab: BrowserTab, title: Str) -> List<Text> {
+  tab.texts(css(".tile[aria-label='{title}'] .awaited"))
+}
+
+test "a tile says when everyone is needed, and names a region that has too few left" {
+  tab = open_tab("/")
+  expect needs(tab, "desculpa (SE)") == ["Ask Marina or Otávio"]
+  expect needs(tab, "pequi (CO)") == ["Too few people left to ask in Centro-Oeste"]
+  expect needs(tab, "chimarrão (S)") == []
+  for label in ["People", "Need more", "Require 3", "Board"] { tab.click(label) }
+  expect needs(tab, "desculpa (SE)") == ["Ask Marina and Otávio"]
+  expect needs(tab, "macaxeira (NE, CO)")
+    == ["Ask Luzia, Cícero and Heitor", "Too few people left to ask in Centro-Oeste"]
+  expect needs(tab, "laranja (SE, S)")
+    == ["Ask Marina, Otávio, Bianca, Kenji or Gabi", "Too few people left to ask in Sul"]
+  expect needs(tab, "mandioca (N, NE, CO)")[1]
+    == "Too few people left to ask in Norte and Centro-Oeste"
 }
 
 test "a card is drawn from its words, even where they aren't the usual ones" {

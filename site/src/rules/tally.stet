@@ -118,6 +118,9 @@ pub fn Standing.is_confirmed(self) -> Bool { @missing == 0 }
 
 pub fn Standing.is_waiting(self) -> Bool { @is_reported and @missing > 0 }
 
+// Whether the region can't do without any of those who are left.
+pub fn Standing.needs_everyone(self) -> Bool { @missing >= @unasked.size }
+
 // How many people the region would lack even if all who are left confirmed.
 pub fn Standing.shortfall(self) -> Int { max(@missing - @unasked.size, 0) }
 

@@ -41,7 +41,7 @@ view StandingRow(standing: Standing) {
 
 fn need(standing: Standing) -> Text {
   if standing.shortfall() == 0 {
-    conjunction = if standing.missing == standing.unasked.size { "and" } else { "or" }
+    conjunction = if standing.needs_everyone() { "and" } else { "or" }
     return "Needs {standing.missing} more: ask {wording.names(standing.unasked, conjunction: conjunction)}."
   }
 

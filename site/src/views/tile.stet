@@ -20,10 +20,21 @@ pub view Tile(summary: Summary) {
     <p class="form">{wording.form(summary.description)}</p>
     <RegionChips standings={summary.standings}/>
     <Flags summary={summary}/>
-    if not summary.awaited.is_empty() {
-      <p class="awaited">"Ask {wording.names(summary.awaited, conjunction: "or")}"</p>
-    }
+    <Needs summary={summary}/>
   </article>
+}
+
+view Needs(summary: Summary) {
+  live waiting = summary.standings.filter(standing => standing.is_waiting())
+  live conjunction = if @waiting.all(it => it.needs_everyone()) { "and" } else { "or" }
+  live short = @waiting.filter(it => it.shortfall() > 0).map(it => it.region)
+
+  if not summary.awaited.is_empty() {
+    <p class="awaited">"Ask {wording.names(summary.awaited, conjunction: @conjunction)}"</p>
+  }
+  if not @short.is_empty() {
+    <p class="awaited">"Too few people left to ask in {wording.regions(@short)}"</p>
+  }
 }
 
 pub view RegionChips(standings: [Standing]) {
