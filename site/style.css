@@ -38,6 +38,9 @@ h1, h2, h3 { font-family: var(--font-heading) }
 
 .shell > main { display: block; width: 100%; max-width: none; padding: 0 }
 
+/* On a desktop, the look would show Compare's count as a plain gray number. */
+.shell nav .badge { border-radius: 1rem; background: var(--destructive-fill); color: var(--destructive-foreground); font-weight: 700 }
+
 .brand { white-space: nowrap }
 .tools { flex-wrap: nowrap; min-width: 0 }
 

@@ -1,2 +1,3 @@
 .sign-dialog { width: min(58rem, 100vw - 1rem); max-width: none }
 .sign-dialog h2 { margin: 0; font-size: 1.5rem }
+.proposer-buttons { margin-top: 0.9rem }

@@ -104,7 +104,7 @@ pub view ProposerButtons(summary: Summary) {
   var is_correcting = false
 
   if summary.card.proposals[0].proposer == state.me {
-    <div class="row">
+    <div class="row proposer-buttons">
       <button on.click={@is_correcting = true}><Icon name={icons.pencil}/>"Correct"</button>
       if not summary.card.is_vouched_for() {
         <button on.click={withdraw(summary.id)}><Icon name={icons.trash_2}/>"Withdraw"</button>

@@ -89,3 +89,12 @@ test "once it's confirmed, only its details can be corrected, and only by its pr
   tab.click("Save")
   expect standing(tab, "S")[0] == "0 of 2" and standing(tab, "SE")[0] == "1 of 2"
 }
+
+test "the Correct button stands clear of the text above it" {
+  tab = open_tab("/")
+  tab.resize(each(390, 1360), 900)
+  tab.type("You are", "Kenji · Sudeste")
+  tab.click("Open desculpa (SE)")
+  facts = tab.bounding_box(css(".facts"))
+  expect tab.bounding_box("Correct").y >= facts.y + facts.height + 8.0
+}

@@ -203,7 +203,7 @@ test "neither proposer of a merged card can settle a question, even by way of th
   expect board.cards[kept].open_questions() == 1
 }
 
-// README.md asks the owner about this.
+// The owner keeps this as a limit, which README.md gives.
 test "descriptions that a region confirms only together don't hold their card" {
   var board = six_people()
   gil = board.add_person("Gil", :sul)
