@@ -10,8 +10,6 @@ fn Board.check_name(self, name: Str, owner: PersonId) {
   }
 }
 
-fn name_key(name: Str) -> Text { unicode.words(unicode.name_key(name)).join(" ") }
-
 pub fn Board.add_person(edit self, typed: Str, region: Region) -> PersonId {
   // A newcomer has proposed, answered and written nothing.
   claim if succeeds {
