@@ -8,7 +8,7 @@ import ./card {
 import ./description { Description, Part }
 import ./glossary { Glossary }
 import ./likeness
-import ./people { Community, Person, PersonId, Region, Required, name_key }
+import ./people { Community, Person, PersonId, Region, Required }
 import ./refusal { Refusal }
 import ./tally
 

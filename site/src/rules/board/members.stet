@@ -10,6 +10,11 @@ fn Board.check_name(self, name: Str, owner: PersonId) {
   }
 }
 
+fn name_key(name: Str) -> Text { unicode.words(unicode.name_key(name)).join(" ") }
+
+// This is for other modules. saved/ records name_key, and would take even a `pub` for a change.
+pub fn compared_name(name: Str) -> Text { name_key(name) }
+
 pub fn Board.add_person(edit self, typed: Str, region: Region) -> PersonId {
   // A newcomer has proposed, answered and written nothing.
   claim if succeeds {

@@ -1,6 +1,7 @@
 // Works out who a file's people are on the board that it's brought into.
 import text_search
-import ../people { Community, PersonId, Region, name_key }
+import ../board { compared_name }
+import ../people { Community, PersonId, Region }
 
 // This goes from a person's id in the file to their id here.
 pub type Pairing = Map<PersonId, PersonId>
@@ -8,9 +9,9 @@ pub type Pairing = Map<PersonId, PersonId>
 // Pairs those who have the same name on both boards.
 pub fn namesakes(here: Community, file: Community) -> Pairing {
   var owners = Map<Text, PersonId>(), pairing = Pairing()
-  for id, person in here.people { owners[name_key(person.name)] = id }
+  for id, person in here.people { owners[compared_name(person.name)] = id }
   for id, person in file.people {
-    if owners.get(name_key(person.name)) is some(owner) { pairing[id] = owner }
+    if owners.get(compared_name(person.name)) is some(owner) { pairing[id] = owner }
   }
 
   pairing
@@ -49,7 +50,7 @@ fn loose_key(name: Str) -> Text {
     if not apostrophes.chars.any(mark => mark == char) { bare.push_char(char) }
   }
 
-  text_search.fold(name_key(bare))
+  text_search.fold(compared_name(bare))
 }
 
 // Groups people by their region and their name without accents or apostrophes.
