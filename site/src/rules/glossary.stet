@@ -7,6 +7,8 @@ import ./description { Part, form_parts }
 import ./pictures { Picture }
 import ./refusal { Refusal }
 
+part glossary/bringing_in
+
 // `head` is the spelling of the first word in this one's group, which may be its own.
 data Term { name: Text, head: Text, picture: Picture? = none }
 
