@@ -6,13 +6,15 @@ import ./card {
   Answer, Card, CardId, Note, NoteKind, Proposal, changes_only_answer_of, changes_only_progress,
 }
 import ./description { Description, Part }
-import ./glossary { Glossary }
+import ./glossary { Glossary, NewWord }
+import ./incoming/contributors { Pairing }
+import ./incoming/descriptions { Homes, Place }
 import ./likeness
 import ./people { Community, Person, PersonId, Region, Required }
 import ./refusal { Refusal }
 import ./tally
 
-part board/members, board/merging, board/proposals, board/saving, board/stages
+part board/bringing_in, board/members, board/merging, board/proposals, board/saving, board/stages
 
 pub type Board {
   pub readonly community: Community = Community {},
@@ -47,14 +49,15 @@ pub type Board {
   claim every pub method except [answer, move, merge, separate, correct, withdraw] {
     every id, card in old @cards { @cards.get(id)?.proposals == card.proposals }
   }
-  // No card appears but by a proposal or a separation.
-  claim every pub method except [propose, separate] {
+  // No card appears but by a proposal, a separation or a file that's brought in.
+  claim every pub method except [propose, separate, bring_in] {
     every id, _ in @cards { (old @cards).has(id) }
   }
   // Nobody is ever shown as confirming words that they didn't confirm themselves.
   claim every pub method except [answer] { invents_no_confirmation(old @cards, @cards) }
-  // Only a move takes a description forward, so there's no way round what a move needs.
-  claim every pub method except [move] { invents_no_progress(old @cards, @cards) }
+  // Only a move takes a description forward, so there's no way round what a move needs. One that's
+  // brought in from a file can come as far as Discussed.
+  claim every pub method except [move, bring_in] { invents_no_progress(old @cards, @cards) }
   // Nor can an open question be lost on the way. These three claim what they do to a discussion.
   claim every pub method except [add_note, settle_question, merge] {
     every id, card in old @cards {

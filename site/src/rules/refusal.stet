@@ -27,5 +27,6 @@ pub table Refusal    | message: Str {
   open_question      | "Settle the open questions first."
   has_duplicate      | "This has a likely duplicate. Merge the two, or keep them apart."
   not_local          | "Only someone from a region that confirmed this sign can unpublish it."
+  other_region       | "Someone in this file is from another region here."
   held_elsewhere     | "This card has a published description that only other regions confirm. It can be separated."
 }

@@ -1,0 +1,101 @@
+import ../fixtures { add_card, ana, bia, caio, davi, eva, flor, mother, six_people }
+
+fn brought(here: Board, file: Board, choices: Choices = Choices {}) -> Board {
+  var after = copy here
+  _ = after.bring_in(file, choices)
+  after
+}
+
+fn first_of(id: CardId) -> Place { Place { card: id, position: 0 } }
+
+// Returns each card's descriptions, as their proposers and meanings.
+fn contents(board: Board) -> List<Text> {
+  board.cards.map((_, card) => {
+    card.proposals
+      .map(it => "{board.community.name_of(it.proposer)}'s {it.description.meaning}")
+      .join(" + ")
+  })
+}
+
+fn advance(edit board: Board, id: CardId, stages: [Stage]) {
+  board.add_note(ana, id, "Ready.", false)
+  for stage in stages { board.move(ana, id, stage) }
+}
+
+test "ids that the two copies gave to different people and cards aren't mixed up" {
+  var here = six_people(), file = six_people()
+  _ = add_card(edit here, here.add_person("Paula", :sul), [])
+  _ = add_card(edit file, file.add_person("Moacir", :norte), [])
+  file.set_required(1)
+  after = brought(here, file)
+  expect contents(after) == ["Paula's mãe", "Moacir's mãe"]
+  expect after.community.people.size == 8 and after.community.required == 2
+}
+
+test "a file that has someone in another region is refused" {
+  var here = six_people(), file = six_people()
+  _ = here.add_person("Paula", :sul)
+  _ = file.add_person("paula", :norte)
+  expect brought(here, file) fails Refusal.other_region
+}
+
+test "a description that's here keeps its details, and one in other words is new" {
+  var here = six_people()
+  id = add_card(edit here, ana, [])
+  var file = copy here
+  file.correct(ana, id, Description { ..mother, translation: "mum", regions: [:norte] })
+  expect brought(here, file) == here
+  file.correct(ana, id, Description { ..mother, expression: "NEUTRAL" })
+  expect brought(here, file).cards.size == 2 and brought(here, file).cards[id] == here.cards[id]
+}
+
+test "a paired person's descriptions are the same ones, and an unpaired person's are new" {
+  var here = six_people()
+  _ = add_card(edit here, ana, [])
+  var file = copy here
+  file.rename_person(ana, "Aninha")
+  expect contents(brought(here, file)) == ["Ana's mãe", "Aninha's mãe"]
+  expect brought(here, file, choices: Choices { pairing: Map.of_pairs([(ana, ana)]) }) == here
+}
+
+test "several that fit are paired off in order" {
+  var here = six_people()
+  ours = [add_card(edit here, ana, []), add_card(edit here, ana, [])]
+  var file = six_people()
+  _ = add_card(edit file, bia, [])
+  theirs = List.filled_by(3, _ => add_card(edit file, ana, []))
+  report = here.bring_in(file, Choices {})
+  expect theirs.map(id => report.homes[first_of(id)].card) == [ours[0], ours[1], CardId(10)]
+}
+
+test "an unticked card stays out, even on a second try when its twin has come in" {
+  var file = six_people()
+  unwanted = add_card(edit file, ana, [bia])
+  _ = add_card(edit file, ana, [caio], description: Description { ..mother, users: "Wanted" })
+  choices = Choices { unticked_cards: Set.of([first_of(unwanted)]) }
+  after = brought(six_people(), file, choices: choices)
+  expect after.cards.map((_, card) => card.description().users) == ["Wanted"]
+  expect brought(after, file, choices: choices) == after
+}
+
+test "each new description has its own card, and its own progress up to Discussed" {
+  var file = six_people()
+  id = add_card(edit file, ana, [bia, caio])
+  advance(edit file, id, [:discussed, :published])
+  file.merge(id, add_card(edit file, davi, [eva, flor]))
+  after = brought(six_people(), file)
+  expect contents(after) == ["Ana's mãe", "Davi's mãe"]
+  expect after.cards.map((_, card) => card.progress()) == [:discussed, :undiscussed]
+  expect not after.are_kept_apart(CardId(7), CardId(8))
+}
+
+test "cards that the file keeps apart are kept apart just if either is new" {
+  var here = six_people()
+  (first, second) = (add_card(edit here, ana, []), add_card(edit here, bia, []))
+  var file = copy here
+  file.merge(second, add_card(edit file, caio, []))
+  withdrawn = add_card(edit file, davi, [])
+  for other in [second, withdrawn] { file.set_apart(first, other, true) }
+  file.withdraw(davi, withdrawn)
+  expect brought(here, file).kept_apart == [(first, CardId(9))]
+}
