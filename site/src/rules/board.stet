@@ -7,6 +7,7 @@ import ./card {
 }
 import ./description { Description, Part }
 import ./glossary { Glossary, NewWord }
+import ./incoming/answers { FileAnswer, Verdict }
 import ./incoming/contributors { Pairing }
 import ./incoming/descriptions { Homes, Place }
 import ./likeness
@@ -45,8 +46,8 @@ pub type Board {
   // No description is ever removed or reworded, except by its own proposer.
   claim every pub method except [correct, withdraw] { keeps_descriptions(old @cards, @cards) }
   // Other changes leave every card its descriptions, with their proposers, answers and progress.
-  // Each of these six claims just what it does to them.
-  claim every pub method except [answer, move, merge, separate, correct, withdraw] {
+  // Each of these seven claims just what it does to them.
+  claim every pub method except [answer, move, merge, separate, correct, withdraw, bring_in] {
     every id, card in old @cards { @cards.get(id)?.proposals == card.proposals }
   }
   // No card appears but by a proposal, a separation or a file that's brought in.
@@ -54,7 +55,7 @@ pub type Board {
     every id, _ in @cards { (old @cards).has(id) }
   }
   // Nobody is ever shown as confirming words that they didn't confirm themselves.
-  claim every pub method except [answer] { invents_no_confirmation(old @cards, @cards) }
+  claim every pub method except [answer, bring_in] { invents_no_confirmation(old @cards, @cards) }
   // Only a move takes a description forward, so there's no way round what a move needs. One that's
   // brought in from a file can come as far as Discussed.
   claim every pub method except [move, bring_in] { invents_no_progress(old @cards, @cards) }

@@ -2,7 +2,11 @@
 part of board
 
 // What the editor decided in the preview. People and descriptions are named as the file names them.
-pub data Choices { pairing: Pairing = Map(), unticked_cards: Set<Place> = Set() }
+pub data Choices {
+  pairing: Pairing = Map(),
+  unticked_cards: Set<Place> = Set(),
+  unticked_answers: Set<FileAnswer> = Set(),
+}
 
 // What became of a file's work.
 pub data Report {
@@ -10,6 +14,7 @@ pub data Report {
   homes: Homes,
   // The file's descriptions that weren't here, including any that were unticked.
   new_cards: List<Place>,
+  verdicts: List<Verdict>,
   new_words: List<NewWord>,
 }
 
@@ -25,7 +30,10 @@ pub fn Board.bring_in(edit self, file: Board, choices: Choices) -> Report {
   descriptions.add_cards(edit draft.cards, edit draft.next_id, edit homes, file.cards, who, ticked)
   draft.kept_apart += descriptions.newly_apart(@cards, file.cards, homes, file.kept_apart)
 
+  verdicts = answers.judge(draft.cards, file.cards, who, homes, choices.unticked_answers)
+  answers.add(edit draft.cards, who, homes, verdicts)
+
   new_words = draft.glossary.bring_in(file.glossary)
   self = Board.from_stand_in(draft) else panic("two sound boards made one that breaks a rule")
-  Report { who, homes, new_cards, new_words }
+  Report { who, homes, new_cards, verdicts, new_words }
 }

@@ -99,3 +99,65 @@ test "cards that the file keeps apart are kept apart just if either is new" {
   file.withdraw(davi, withdrawn)
   expect brought(here, file).kept_apart == [(first, CardId(9))]
 }
+
+// Returns who gave each answer that the preview would list, and what becomes of it.
+fn fates(here: Board, file: Board, choices: Choices = Choices {}) -> List<Text> {
+  var after = copy here
+  after.bring_in(file, choices).verdicts
+    .map(it => "{file.community.name_of(it.given.by)} {it.fate.name}")
+}
+
+test "an answer goes to its own description, and not to the one that takes its region's" {
+  var here = six_people()
+  (southern, northern) = (add_card(edit here, ana, []), add_card(edit here, davi, []))
+  var file = copy here
+  here.merge(southern, northern)
+  for id in [southern, northern] { file.answer(eva, id, :confirms) }
+  file.answer(bia, northern, :confirms)
+  file.answer(flor, southern, :differs)
+  proposals = brought(here, file).cards[southern].proposals
+  expect proposals.map(it => (it.confirmed_by, it.differs_for))
+    == [([eva], [flor]), ([eva, bia], [])]
+}
+
+test "an answer is left out if its person had answered the card, proposed it, or gives both" {
+  var here = six_people()
+  (kept, folded) = (add_card(edit here, ana, [bia, caio]), add_card(edit here, davi, []))
+  var file = copy here
+  here.merge(kept, folded)
+  file.answer(bia, folded, :confirms)
+  file.answer(caio, folded, :differs)
+  file.answer(davi, kept, :confirms)
+  file.answer(eva, kept, :confirms)
+  file.answer(eva, folded, :differs)
+  expect fates(here, file)
+    == ["Davi proposed_here", "Eva contradicted", "Caio answered_here", "Eva contradicted"]
+  expect brought(here, file) == here
+}
+
+test "a proposer's answer from before a merge isn't listed while it's here too" {
+  var here = six_people()
+  id = add_card(edit here, ana, [davi])
+  here.merge(id, add_card(edit here, davi, []))
+  expect fates(here, here) == []
+  expect brought(six_people(), here).cards[id].was_confirmed_by(davi)
+}
+
+test "an answer that was taken back here is offered again, and can be unticked" {
+  var file = six_people()
+  id = add_card(edit file, ana, [bia, caio])
+  var here = copy file
+  for person in [bia, caio] { here.answer(person, id, none) }
+  given = FileAnswer { source: first_of(id), by: bia, answer: :confirms }
+  choices = Choices { unticked_answers: Set.of([given]) }
+  expect fates(here, file, choices: choices) == ["Bia unticked", "Caio added"]
+  expect brought(here, file, choices: choices).cards[id].proposals[0].confirmed_by == [caio]
+}
+
+test "an answer that a hand-edited file repeats comes in once" {
+  var file = six_people()
+  id = add_card(edit file, ana, [bia])
+  saved = json.encode(file).replace(`"confirmed_by":[2]`, `"confirmed_by":[2,2]`)
+  edited = json.decode<Board>(saved)
+  expect edited != file and brought(six_people(), edited).cards[id] == file.cards[id]
+}
