@@ -10,6 +10,7 @@ import ./glossary { Glossary, NewWord }
 import ./incoming/answers { FileAnswer, Verdict }
 import ./incoming/contributors { Pairing }
 import ./incoming/descriptions { Homes, Place }
+import ./incoming/notes as file_notes
 import ./likeness
 import ./people { Community, Person, PersonId, Region, Required }
 import ./refusal { Refusal }
@@ -59,8 +60,8 @@ pub type Board {
   // Only a move takes a description forward, so there's no way round what a move needs. One that's
   // brought in from a file can come as far as Discussed.
   claim every pub method except [move, bring_in] { invents_no_progress(old @cards, @cards) }
-  // Nor can an open question be lost on the way. These three claim what they do to a discussion.
-  claim every pub method except [add_note, settle_question, merge] {
+  // Nor can an open question be lost on the way. These four claim what they do to a discussion.
+  claim every pub method except [add_note, settle_question, merge, bring_in] {
     every id, card in old @cards {
       if @cards.get(id) is some(now) { now.notes == card.notes }
     }

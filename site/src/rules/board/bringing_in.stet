@@ -15,6 +15,7 @@ pub data Report {
   // The file's descriptions that weren't here, including any that were unticked.
   new_cards: List<Place>,
   verdicts: List<Verdict>,
+  notes: file_notes.Findings,
   new_words: List<NewWord>,
 }
 
@@ -32,8 +33,10 @@ pub fn Board.bring_in(edit self, file: Board, choices: Choices) -> Report {
 
   verdicts = answers.judge(draft.cards, file.cards, who, homes, choices.unticked_answers)
   answers.add(edit draft.cards, who, homes, verdicts)
+  notes = file_notes.find(draft.cards, file.cards, who, homes)
+  file_notes.add(edit draft.cards, notes.added)
 
   new_words = draft.glossary.bring_in(file.glossary)
   self = Board.from_stand_in(draft) else panic("two sound boards made one that breaks a rule")
-  Report { who, homes, new_cards, verdicts, new_words }
+  Report { who, homes, new_cards, verdicts, notes, new_words }
 }

@@ -161,3 +161,61 @@ test "an answer that a hand-edited file repeats comes in once" {
   edited = json.decode<Board>(saved)
   expect edited != file and brought(six_people(), edited).cards[id] == file.cards[id]
 }
+
+fn texts(board: Board, id: CardId) -> List<Text> { board.cards[id].notes.map(it => it.text) }
+
+test "notes follow a card's own, but for those that it had with the same author and text" {
+  var here = six_people()
+  id = add_card(edit here, ana, [])
+  here.add_note(bia, id, "Shared", false)
+  var file = copy here
+  here.add_note(bia, id, "Yes", false)
+  for (author, text) in [(caio, "Yes"), (bia, "Yes"), (eva, "Again"), (eva, "Again")] {
+    file.add_note(author, id, text, false)
+  }
+
+  after = brought(here, file)
+  expect after.cards[id].notes.map(it => it.author) == [bia, bia, caio, eva, eva]
+  expect brought(after, file) == after
+}
+
+test "a discussion goes to both cards of a merged one, and comes once from two separated ones" {
+  var merged = six_people()
+  id = add_card(edit merged, ana, [])
+  merged.merge(id, add_card(edit merged, davi, []))
+  var separated = copy merged
+  other = separated.separate(id, 1)
+  var talked = copy merged
+  talked.add_note(bia, id, "About both", false)
+  expect [id, other].all(it => texts(brought(separated, talked), it) == ["About both"])
+  talked.add_note(eva, talked.separate(id, 1), "About one", false)
+  expect texts(brought(merged, talked), id) == ["About both", "About one"]
+}
+
+test "a question stays open or settled as it is here, and the file's difference is reported" {
+  var open = six_people()
+  id = add_card(edit open, ana, [])
+  open.add_note(bia, id, "Twice?", true)
+  var settled = copy open
+  settled.settle_question(bia, id, 0)
+  for (here, file) in [(open, settled), (settled, open)] {
+    var after = copy here
+    mismatches = after.bring_in(file, Choices {}).notes.mismatches
+    expect after == here
+    expect mismatches.map(it => (it.here.note, it.in_file))
+      == [(here.cards[id].notes[0], file.cards[id].notes[0].kind)]
+  }
+}
+
+test "a new question that the file has settled on just one of two cards comes in open" {
+  var here = six_people()
+  id = add_card(edit here, ana, [])
+  here.merge(id, add_card(edit here, davi, []))
+  var file = copy here
+  file.add_note(bia, id, "Twice?", true)
+  _ = file.separate(id, 1)
+  file.settle_question(bia, id, 0)
+  var after = brought(here, file)
+  expect after.cards[id].open_questions() == 1
+  expect after.bring_in(copy after, Choices {}).notes.mismatches.is_empty()
+}
