@@ -14,6 +14,7 @@ pub data Report {
   homes: Homes,
   // The file's descriptions that weren't here, including any that were unticked.
   new_cards: List<Place>,
+  newly_apart: List<(CardId, CardId)>,
   verdicts: List<Verdict>,
   notes: file_notes.Findings,
   new_words: List<NewWord>,
@@ -29,7 +30,8 @@ pub fn Board.bring_in(edit self, file: Board, choices: Choices) -> Report {
   new_cards = descriptions.places(file.cards).filter(source => not homes.has(source))
   ticked = new_cards.filter(source => not choices.unticked_cards.has(source))
   descriptions.add_cards(edit draft.cards, edit draft.next_id, edit homes, file.cards, who, ticked)
-  draft.kept_apart += descriptions.newly_apart(@cards, file.cards, homes, file.kept_apart)
+  newly_apart = descriptions.newly_apart(@cards, file.cards, homes, file.kept_apart)
+  draft.kept_apart += newly_apart
 
   verdicts = answers.judge(draft.cards, file.cards, who, homes, choices.unticked_answers)
   answers.add(edit draft.cards, who, homes, verdicts)
@@ -38,5 +40,5 @@ pub fn Board.bring_in(edit self, file: Board, choices: Choices) -> Report {
 
   new_words = draft.glossary.bring_in(file.glossary)
   self = Board.from_stand_in(draft) else panic("two sound boards made one that breaks a rule")
-  Report { who, homes, new_cards, verdicts, notes, new_words }
+  Report { who, homes, new_cards, newly_apart, verdicts, notes, new_words }
 }
