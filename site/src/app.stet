@@ -6,6 +6,7 @@ import widgets/toasts
 import widgets/tooltips
 import ./state
 import ./views/board_screen { BoardScreen }
+import ./views/bringing_in { BringInDialog }
 import ./views/card_sheet { CardSheet }
 import ./views/compare_screen { CompareScreen }
 import ./views/dictionary_screen { DictionaryScreen }
@@ -86,6 +87,7 @@ view Page() {
       </div>
     </main>
     <ProposeDialog/>
+    <BringInDialog/>
     if state.opened is some(summary) {
       <CardSheet key={Int(summary.id)} summary={summary}/>
     }

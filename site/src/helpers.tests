@@ -66,5 +66,12 @@ pub fn add_contributor(tab: BrowserTab, name: Str, region: Str) {
 pub fn choose_file(tab: BrowserTab, contents: [u8]) {
   tab.add_file("board.json", "application/json", contents)
   tab.click("Board file")
-  tab.type(css("input[type=file]"), "board.json")
+  tab.type(css("input[type=file]:first-of-type"), "board.json")
+}
+
+// Opens the preview of bringing in a file.
+pub fn offer_file(tab: BrowserTab, contents: [u8]) {
+  tab.add_file("copy.json", "application/json", contents)
+  tab.click("Board file")
+  tab.type(css("input[type=file]:last-of-type"), "copy.json")
 }

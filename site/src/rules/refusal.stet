@@ -27,6 +27,7 @@ pub table Refusal    | message: Str {
   open_question      | "Settle the open questions first."
   has_duplicate      | "This has a likely duplicate. Merge the two, or keep them apart."
   not_local          | "Only someone from a region that confirmed this sign can unpublish it."
-  other_region       | "Someone in this file is from another region here."
+  other_region       | "This file can't be brought in, since it has someone in another region than this board does."
+  board_changed      | "Another tab has changed the board, so nothing was brought in. Look over the preview again."
   held_elsewhere     | "This card has a published description that only other regions confirm. It can be separated."
 }

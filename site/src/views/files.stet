@@ -1,4 +1,4 @@
-// Keeping a board in a file, and starting a new one.
+// Keeping a board in a file, bringing in another, and starting a new one.
 import browser
 import icons { Icon }
 import json
@@ -10,6 +10,7 @@ import widgets/menus
 import widgets/toasts
 import ../example
 import ../state { Workspace }
+import ./bringing_in
 
 // A slot moves text that it couldn't read to this key, before it saves over it.
 live set_aside = storage.slot("workspace.unread", Text(""), from_text: as_saved)
@@ -38,6 +39,13 @@ pub view BoardMenu() {
         on.files={for file in value { open_file(file) }}
       >
         <Icon name={icons.upload}/>"Open a board file"
+      </uploads.FileButton>
+      <uploads.FileButton
+        accept=".json,application/json"
+        multiple={false}
+        on.files={for file in value { bring_in_file(file) }}
+      >
+        <Icon name={icons.file_input}/>"Bring in a board file"
       </uploads.FileButton>
       <button on.click={start_empty()}><Icon name={icons.file_plus}/>"Start an empty board"</button>
       <button on.click={start_example()}><Icon name={icons.sparkles}/>"Load the example"</button>
@@ -75,15 +83,28 @@ fn download_unreadable() {
   Files.download(File([text], "sign-board-damaged.json"))
 }
 
+fn read_file(file: File) -> Workspace? {
+  found = state.read_workspace(await Files.read_text(file) else "")
+  if found is none {
+    toasts.show("That file isn't a sign board, or it's damaged. Nothing was changed.", kind: :error)
+  }
+
+  found
+}
+
 action open_file(file: File) {
   skip if running
 
-  text = await Files.read_text(file) else ""
-  if state.read_workspace(text) is some(workspace) {
-    _ = await ask_to_replace(workspace, "Open the file")
-  } else {
-    toasts.show("That file isn't a sign board, or it's damaged. Nothing was changed.", kind: :error)
-  }
+  workspace = await read_file(file) else return
+  _ = await ask_to_replace(workspace, "Open the file")
+}
+
+action bring_in_file(file: File) {
+  skip if running
+
+  workspace = await read_file(file) else return
+  menus.close_popover()
+  bringing_in.offer(workspace.board)
 }
 
 action start_empty() {
