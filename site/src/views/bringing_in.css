@@ -30,4 +30,8 @@ select { width: auto; max-width: 100% }
 .words small { display: block; color: var(--muted-foreground); font-size: 0.85rem }
 
 footer { display: flex; flex-wrap: wrap; align-items: center; justify-content: end; gap: 0.5rem }
-.summary { flex: 1 1 16rem; font-weight: 600 }
+.summary { flex: 1; font-weight: 600 }
+
+@media (max-width: 34rem) {
+  .summary { flex-basis: 100% }
+}

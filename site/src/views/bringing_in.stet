@@ -101,8 +101,9 @@ view Section(topic: Topic, shown: Incoming, seen: Preview) {
   var wanted_page = 1
 
   live lines = preview_lines.lines(topic, shown.here, shown.file, seen)
+  live words = @search.words().list().map(word => Text(word))
   live found = @lines.filter(it => {
-    @search.is_blank() or text_search.contains("{it.text} {it.detail}", @search)
+    @words.all(word => text_search.contains("{it.text} {it.detail}", word))
   })
 
   live page_count = max(@found.size.ceil_div(page_size), 1)
@@ -120,12 +121,6 @@ view Section(topic: Topic, shown: Incoming, seen: Preview) {
           value={edit @search}
         />
       }
-      <ul class="plain-list">
-        for at in (@page - 1) * page_size..min(@page * page_size, @found.size) {
-          <Row line={@found[at]} shown={shown} seen={seen}/>
-        }
-      </ul>
-      if @found.is_empty() { <p class="muted">"None match."</p> }
       if @page_count > 1 {
         <Pagination
           page={@page}
@@ -134,6 +129,12 @@ view Section(topic: Topic, shown: Incoming, seen: Preview) {
           on.change={@wanted_page = value}
         />
       }
+      <ul class="plain-list">
+        for at in (@page - 1) * page_size..min(@page * page_size, @found.size) {
+          <Row line={@found[at]} shown={shown} seen={seen}/>
+        }
+      </ul>
+      if @found.is_empty() { <p class="muted">"None match."</p> }
     </section>
   }
 }

@@ -108,3 +108,271 @@ test "Cancel and Escape change nothing" {
     and is_stored(tab, example.board())
     and tab.is_disabled("Undo")
 }
+
+fn with_otavio_renamed() -> (Board, Board) {
+  var here = example.board(), file = example.board()
+  file.rename_person(named(file, "Otávio"), "Otavio")
+  for meaning in ["laranja", "desculpa"] { say(edit file, "Otavio", meaning) }
+  say(edit here, "Otávio", "laranja")
+  (here, file)
+}
+
+test "a name that lost its accent is paired, and its person counts once" {
+  (here, file) = with_otavio_renamed()
+  tab = previewing(here, file)
+  expect tab.value("Who Otavio is") == "{Int(named(here, "Otávio"))}"
+  expect summary(tab) == "This adds 1 answer."
+  tab.click("Bring it in")
+  expect people(tab) == 16 and chips(tab, "laranja (SE, S)") == ["Sudeste 1/2", "Sul 1/2"]
+  tab.click("Open desculpa (SE)")
+  expect standing(tab, "SE") == ["Confirmed", "Confirmed by Otávio and Bianca."]
+}
+
+test "the editor can undo a pairing, and make one with anyone from that region who is free" {
+  (here, renamed) = with_otavio_renamed()
+  var file = copy renamed
+  file.rename_person(named(file, "Kenji"), "Ken")
+  file.rename_person(named(file, "Gabi"), "Gabriela")
+  tab = previewing(here, file)
+  kens = css("[aria-label='Who Ken is'] option")
+  expect tab.texts(kens) == ["A new person", "The same as Kenji"]
+  tab.type("Who Gabriela is", "The same as Gabi")
+  tab.type("Who Otavio is", "A new person")
+  expect tab.texts(kens) == ["A new person", "The same as Otávio", "The same as Kenji"]
+  tab.type("Who Ken is", "The same as Kenji")
+  expect listed(tab, "cards") == ["Otavio's sábado"]
+  tab.click("Bring it in")
+  expect people(tab) == 17
+}
+
+test "a file that has someone in another region is refused, with their name" {
+  (ours, theirs) = with_otavio_renamed()
+  var here = copy ours, file = copy theirs
+  _ = here.add_person("Paula", :sul)
+  _ = file.add_person("Paula", :norte)
+  tab = previewing(here, file)
+  expect tab.texts(css(".clashes li")) == ["Paula is from Sul here, and from Norte in the file."]
+  expect tab.texts(css("dialog button")) == ["Close"]
+  tab.click("Close")
+  expect is_stored(tab, here)
+}
+
+test "an answer here outlasts the file's, and so does one that the file took back" {
+  var here = example.board(), file = example.board()
+  say(edit here, "Marina", "desculpa", answer: :differs)
+  say(edit file, "Marina", "desculpa")
+  say(edit file, "Luzia", "verde", answer: none)
+  tab = previewing(here, file)
+  expect summary(tab) == "Nothing in this file is new."
+  expect listed(tab, "left_out") == ["Marina confirms Kenji's desculpa"]
+  expect details(tab, "left_out") == ["They've already given this card the opposite answer here."]
+  tab.click("Bring it in")
+  expect chips(tab, "verde (NE)") == ["Nordeste 1/2"] and is_stored(tab, here)
+  tab.click("Open desculpa (SE)")
+  expect standing(tab, "SE")[..3]
+    == ["1 of 2", "Confirmed by Bianca.", "Signed differently by Marina."]
+}
+
+test "answers to two cards that are merged here count once, and stay with their own words" {
+  var here = example.board(), file = example.board()
+  here.merge(card_of(here, "mandioca"), card_of(here, "macaxeira"))
+  say(edit file, "Luzia Dandara", "mandioca")
+  say(edit file, "Luzia Cícero", "macaxeira")
+  say(edit file, "Cícero", "mandioca", answer: :differs)
+  tab = previewing(here, file)
+  expect listed(tab, "left_out") == [
+    "Dandara confirms Tainá's mandioca",
+    "Cícero says “Not this way” to Tainá's mandioca",
+    "Cícero confirms Dandara's macaxeira",
+  ]
+
+  tab.click("Bring it in")
+  tab.click("Open mandioca (N, NE, CO)")
+  expect standing(tab, "NE") == ["Confirmed", "Confirmed by Severino and Luzia."]
+  tab.click("Separate Dandara's description")
+  for title in ["mandioca (N, NE, CO)", "macaxeira (NE, CO)"] {
+    expect chips(tab, title).has("Nordeste confirmed")
+  }
+}
+
+fn stored_board(tab: BrowserTab) -> Board {
+  state.read_workspace(tab.stored(:local, "workspace") else "")?.board
+    else panic("nothing is saved")
+}
+
+test "a description that the file merged into a published card gets a card of its own" {
+  here = example.board()
+  var file = copy here
+  southern = card_of(file, "mãe")
+  northern = propose(edit file, "Iara", "mãe/Thumb out/Cheek/Taps twice/Smile")
+  say(edit file, "Raimundo Tainá", "mãe")
+  file.merge(southern, northern)
+  tab = previewing(here, file)
+  expect listed(tab, "notes") == ["Gabi on Iara's mãe"]
+  tab.click("Bring it in")
+  expect stored_board(tab).cards[southern] == here.cards[southern]
+  expect lane(tab, "confirmed").has("mãe")
+  tab.click("Open mãe (N)")
+  expect tab.texts(css(".notes p")) == ["We understand the sign at the nose, but this is ours."]
+  expect tab.texts(css(".relative .link"))[0] == "mãe (S)"
+  expect tab.texts(css(".relative .badge"))[0] == "Likely duplicate"
+}
+
+test "nothing is published or settled by a file" {
+  var file = example.board()
+  (taina, triste) = (named(file, "Tainá"), card_of(file, "triste"))
+  file.settle_question(taina, triste, 1)
+  file.move(taina, triste, :published)
+  file.add_note(named(file, "Vítor"), card_of(file, "chimarrão"), "With a straw?", true)
+  guri = propose(edit file, "Ingrid", "guri/Flat hand/Forehead/Rises/Smile")
+  say(edit file, "Vítor Gabi", "guri")
+  file.add_note(named(file, "Gabi"), guri, "Ready.", false)
+  for stage in [board.Stage.discussed, :published] { file.move(taina, guri, stage) }
+  tab = previewing(example.board(), file)
+  expect listed(tab, "unpublished") == ["Luzia's triste", "Ingrid's guri"]
+  expect details(tab, "questions") == [
+    "“Does the head tilt too, or is that only emphasis?” is an open question here, and a settled question in the file.",
+  ]
+
+  tab.click("Bring it in")
+  expect lane(tab, "discussed") == ["sábado", "triste", "guri"] and counts(tab)[3] == "3"
+  expect stored_board(tab).cards[triste] == example.board().cards[triste]
+  tab.click("Open chimarrão (S)")
+  expect tab.texts(css(".notes :is(strong, .badge, p)"))
+    == ["Vítor", "Open question", "With a straw?"]
+}
+
+test "a new word joins its group, and the required number stays this board's" {
+  is_apart = each(false, true)
+  var file = example.board()
+  file.set_required(1)
+  file.change_glossary(glossary => glossary.link(:handshape, "Fist", "Punho"))
+  kenjis = card_of(file, "aprender")
+  iaras = propose(edit file, "Iara", "aprender/Punho/Forehead/Opens and closes/Neutral")
+  say(edit file, "Raimundo", "aprender")
+  file.set_apart(kenjis, iaras, is_apart)
+  tab = previewing(example.board(), file)
+  expect listed(tab, "words") == ["Punho"] and listed(tab, "gains") == []
+  expect details(tab, "words") == ["Handshape: another word for Fist"]
+  expect tab.has_text(
+    css("dialog"),
+    "The file requires 1 confirmation, and this board still requires 2.",
+  )
+  expect listed(tab, "apart").has("Kenji's aprender and Iara's aprender") == is_apart
+  tab.click("Bring it in")
+  expect lane(tab, "proposed").has("aprender") and chips(tab, "aprender (N)") == ["Norte 1/2"]
+  tile = ".tile[aria-label='aprender (N)']"
+  expect tab.attribute(css("{tile} [data-hand]"), "data-hand") == "fist"
+  expect tab.texts(css("{tile} .badge"))[0]
+    == if is_apart { "Close variant" } else { "Likely duplicate" }
+}
+
+fn with_chuva() -> (Board, Board) {
+  var here = example.board()
+  id = propose(edit here, "Marina", "chuva/Fist/Chest/Rises/Neutral")
+  var file = copy here
+  here.correct(
+    named(here, "Marina"),
+    id,
+    described(here, "Marina", "chuva/Fist/Chin/Rises/Neutral"),
+  )
+  say(edit file, "Kenji", "chuva")
+  (here, file)
+}
+
+test "a confirmation stays with the words that were corrected here, on a card of their own" {
+  (here, file) = with_chuva()
+  tab = previewing(here, file)
+  tab.click("Bring it in")
+  tiles = ".tile[aria-label='chuva (SE)']"
+  expect tab.texts(css("{tiles} .form"))
+    == ["Fist · Chin · Rises · Neutral", "Fist · Chest · Rises · Neutral"]
+  expect chips(tab, "chuva (SE)") == ["Sudeste 0/2", "Sudeste 1/2"]
+  expect tab.texts(css("{tiles} .badge")) == ["Close variant", "Close variant"]
+}
+
+test "an unticked card takes its answers with it" {
+  (here, file) = with_chuva()
+  tab = previewing(here, file)
+  expect listed(tab, "answers") == ["Kenji confirms Marina's chuva"]
+  tab.click(css("[data-topic=cards] input"))
+  expect listed(tab, "answers") == []
+    and summary(tab) == "Nothing that's new in this file is ticked."
+  tab.click("Bring it in")
+  expect is_stored(tab, here) and tab.is_disabled("Undo")
+}
+
+test "an unticked answer stays out, and the preview follows each tick" {
+  tab = previewing(example.board(), with_rio())
+  for name in ["Moacir confirms Iara's rio", "Raimundo confirms Luzia's triste"] {
+    tab.click(css("[data-topic=answers] .text", text: name))
+  }
+
+  expect summary(tab) == "This adds 1 person, 1 card and 1 answer." and listed(tab, "gains") == []
+  tab.click(css("[data-topic=answers] .text", text: "Raimundo confirms Luzia's triste"))
+  expect listed(tab, "gains") == ["Luzia's triste, in Norte"]
+  tab.click("Bring it in")
+  expect chips(tab, "rio (N)") == ["Norte 1/2"]
+    and chips(tab, "triste (N, NE)")[0] == "Norte confirmed"
+}
+
+test "the preview says where the file's glossary differs" {
+  var file = example.board()
+  file.change_glossary(glossary => glossary.prefer(:handshape, "Letter S"))
+  tab = previewing(example.board(), file)
+  expect details(tab, "glossary") == [
+    "The file has “Letter S” (or Fist), drawn as Fist. This board has “Fist” (or Letter S), drawn as Fist.",
+  ]
+}
+
+test "once another tab has changed the board, the preview has to be seen again" {
+  tab = previewing(example.board(), with_rio())
+  other = open_tab("/")
+  other.type("You are", "Raimundo · Norte")
+  for label in ["Open triste (N, NE)", "Not this way"] { other.click(label) }
+  tab.click("Bring it in")
+  expect toast(tab, "Another tab has changed the board") and people(tab) == 16
+  expect listed(tab, "left_out") == ["Raimundo confirms Luzia's triste"]
+  tab.click("Bring it in")
+  expect people(tab) == 17 and chips(tab, "triste (N, NE)")[0] == "Norte 1/2"
+}
+
+test "a file that isn't a board has no preview" {
+  tab = open_tab("/")
+  offer_file(tab, `{"board":{}}`)
+  expect toast(tab, "That file isn't a sign board") and not tab.is_visible("Bring it in")
+}
+
+test "on a phone, the preview fits and its buttons stay in sight" {
+  var file = with_rio()
+  _ = file.add_person("Maria".repeat(12), :sul)
+  for n in 0..200 {
+    propose(edit file, "Gabi", "{"sinal".repeat(n % 16 + 1)} {n}/Claw/Chin/Rises/Smile")
+  }
+
+  tab = previewing(example.board(), file)
+  tab.resize(360, 640)
+  expect not tab.overflows_horizontally(css(".findings"))
+  for target in [css("dialog"), "Bring it in"] {
+    box = tab.bounding_box(target)
+    expect box.x >= 0.0 and box.x + box.width <= 360.0 and box.y + box.height <= 640.0
+  }
+}
+
+test "a long list comes a page at a time, can be searched, and keeps its ticks" {
+  var file = example.board()
+  for n in 1..=45 {
+    propose(edit file, "Gabi", "sinal {n}/Claw/Chin/Rises/Smile")
+  }
+
+  tab = previewing(example.board(), file)
+  expect listed(tab, "cards").size == 20
+  tab.click(css("[data-topic=cards] nav button", text: "3"))
+  expect listed(tab, "cards") == [41, 42, 43, 44, 45].map(n => "Gabi's sinal {n}")
+  tab.type("Search new cards", "33 gabi")
+  tab.click(css("[data-topic=cards] li input"))
+  tab.type("Search new cards", "34")
+  expect tab.is_checked(css("[data-topic=cards] li input"))
+  tab.click("Bring it in")
+  expect counts(tab)[0] == "49" and not lane(tab, "proposed").has("sinal 33")
+}

@@ -15,7 +15,7 @@ pub type Choice = fixed | person(PersonId) | card(Place) | answer(FileAnswer)
 pub data Line { text: Text, detail: Text, choice: Choice = :fixed }
 
 pub table Topic | title: Str                   | about: Str {
-  people        | "People"                     | "These names aren't here. If one is someone who is, say who."
+  people        | "People"                     | "Pair anyone who is already here under another name."
   cards         | "New cards"                  | "Untick any that was withdrawn here. Its answers and notes go with it."
   answers       | "New answers"                | "Untick any that was taken back here."
   notes         | "New notes"                  | ""
@@ -131,8 +131,8 @@ table kind_words(kind: NoteKind) -> Str {
 
 fn term(group: Group) -> Text {
   others = if group.names.size > 1 { " (or {group.names[1..].join(", ")})" } else { "" }
-  drawing = if group.picture is some(it) { "drawn as {it.label()}" } else { "with no drawing" }
-  "“{group.names[0]}”{others}, {drawing}"
+  drawing = if group.picture is some(it) { ", drawn as {it.label()}" } else { "" }
+  "“{group.names[0]}”{others}{drawing}"
 }
 
 // Counts what accepting would add, or returns none if that's nothing.
