@@ -2,6 +2,7 @@
 import json
 import random
 import test_tabs { css, open_tab }
+import ./helpers { offer_file }
 import ./rules/board { Board }
 import ./rules/description { Description }
 import ./rules/people { PersonId, Region }
@@ -9,14 +10,13 @@ import ./rules/pictures { Face, Hand, Motion, Spot }
 import ./state { Workspace }
 
 const people_count = 40
-const card_count = 400
 
-fn large_board() -> Board {
+fn large_board(card_count: Int = 400, word: Str = "sinal") -> Board {
   var board = Board(), rng = random.new(1)
   for n in 0..people_count { _ = board.add_person("Person {n}", Region.all[n % 5]) }
   for n in 0..card_count {
     description = Description {
-      meaning: "sinal {n * 3 / 4}",
+      meaning: "{word} {n * 3 / 4}",
       handshape: Hand.all[rng.below(Hand.all.size)].label,
       location: Spot.all[rng.below(Spot.all.size)].label,
       movement: Motion.all[rng.below(Motion.all.size)].label,
@@ -45,4 +45,32 @@ test "a board of 400 cards opens, and takes an answer" with test_tabs {
   tab.click("I sign it this way")
   tab.click("Close")
   expect tab.texts(css(".count")) == ["299", "101", "0", "0"]
+}
+
+// Gives every card a note, and one more confirmation from its own region.
+fn worked_on(take board: Board) -> Board {
+  for n, id in board.cards.keys() {
+    person = PersonId((n + 15) % people_count + 1)
+    board.answer(person, id, :confirms)
+    board.add_note(person, id, "Seen in lesson {n}.", false)
+  }
+
+  board
+}
+
+test "a file of 2,000 cards comes into a board of 2,000" with test_tabs {
+  set_time_limit(300s)
+  tab = open_tab("/")
+  tab.resize(390, 800)
+
+  // Asking about layout moves the test to Chromium. The simulated browser is too slow for this
+  // size.
+  expect not tab.overflows_horizontally(css("html"))
+  tab.store(:local, "workspace", json.encode(Workspace { board: large_board(card_count: 2000) }))
+  tab.reload()
+  offer_file(tab, json.encode(Workspace { board: worked_on(large_board(card_count: 2000)) }))
+  expect tab.texts(css(".summary")) == ["This adds 2,000 answers and 2,000 notes."]
+  tab.click(css("[data-topic=answers] li:nth-child(2) input"))
+  tab.click("Bring it in")
+  expect tab.texts(css(".count")) == ["1", "1999", "0", "0"]
 }
