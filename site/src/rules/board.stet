@@ -9,7 +9,7 @@ import ./description { Description, Part }
 import ./glossary { Glossary, NewWord }
 import ./incoming/answers { FileAnswer, Verdict }
 import ./incoming/contributors { Pairing }
-import ./incoming/descriptions { Homes, Place }
+import ./incoming/descriptions { Cards, Homes, Place }
 import ./incoming/notes as file_notes
 import ./likeness
 import ./people { Community, Person, PersonId, Region, Required }

@@ -62,7 +62,7 @@ spec fn is_reported_in(community: Community, card: Card, region: Region) -> Bool
     or (any proposal in card.proposals { proposal.description.regions.has(region) })
 }
 
-spec fn has_no_part_in(card: Card, id: PersonId) -> Bool {
+pub spec fn has_no_part_in(card: Card, id: PersonId) -> Bool {
   every it in card.proposals {
     it.proposer != id and not it.confirmed_by.has(id) and not it.differs_for.has(id)
   }

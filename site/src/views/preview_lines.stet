@@ -103,8 +103,8 @@ fn card_line(file: Board, seen: Preview, source: Place) -> Line {
 }
 
 fn answer_line(seen: Preview, verdict: Verdict) -> Line {
-  proposal = proposal_at(seen.after.cards, seen.report.homes[verdict.given.source])
-  name = seen.after.community.name_of(seen.report.who[verdict.given.by])
+  proposal = proposal_at(seen.after.cards, verdict.home)
+  name = seen.after.community.name_of(verdict.person)
   Line {
     text: "{name} {verb(verdict.given.answer)} {named(seen.after, proposal)}",
     detail: wording.form(proposal.description),

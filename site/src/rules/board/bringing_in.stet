@@ -20,11 +20,122 @@ pub data Report {
   new_words: List<NewWord>,
 }
 
+// Whether a card has all its descriptions and notes as they were, and whoever had proposed or
+// answered it has just the answers that they had.
+spec fn only_adds_to(was: Card, now: Card) -> Bool {
+  file_notes.keeps_notes(was, now)
+    and now.proposals.size == was.proposals.size
+    and (every at, it in was.proposals {
+      now.proposals[at].proposer == it.proposer
+        and now.proposals[at].description == it.description
+        and now.proposals[at].progress == it.progress
+        and (every person: PersonId {
+          every answer: Answer {
+            tally.has_no_part_in(was, person)
+              or answers.says(now.proposals[at], person, answer) == answers.says(it, person, answer)
+          }
+        })
+    })
+}
+
+// Whether the file has a person's answer to a description in just the same words.
+spec fn is_from_file(
+  file: Cards,
+  who: Pairing,
+  ours: Proposal,
+  person: PersonId,
+  answer: Answer,
+) -> Bool {
+  any given: FileAnswer {
+    answers.is_in(file, given)
+      and given.answer == answer
+      and who.get(given.by) == person
+      and descriptions.are_twins(descriptions.proposal_at(file, given.source), ours, who)
+  }
+}
+
+spec fn invents_no_answer(before: Cards, after: Cards, file: Cards, who: Pairing) -> Bool {
+  every id, card in after {
+    every at, now in card.proposals {
+      every person: PersonId {
+        every answer: Answer {
+          if answers.says(now, person, answer) {
+            (before.get(id) is some(was)
+                and was.proposals.get(at) is some(it)
+                and answers.says(it, person, answer))
+              or is_from_file(file, who, now, person, answer)
+          }
+        }
+      }
+    }
+  }
+}
+
+spec fn has_name_elsewhere(here: Community, file: Community) -> Bool {
+  any _, theirs in file.people {
+    any _, ours in here.people {
+      name_key(theirs.name) == name_key(ours.name) and theirs.region != ours.region
+    }
+  }
+}
+
+spec fn follows_names(here: Community, file: Community, chosen: Pairing, who: Pairing) -> Bool {
+  every id, theirs in file.people {
+    every owner, ours in here.people {
+      if name_key(theirs.name) == name_key(ours.name) {
+        who.get(id) == owner
+      } else {
+        who.get(id) != owner or chosen.get(id) == owner
+      }
+    }
+  }
+}
+
 pub fn Board.bring_in(edit self, file: Board, choices: Choices) -> Report {
+  // A file is refused just when it has a name that's from another region here.
+  claim fails == has_name_elsewhere(old @community, file.community)
+
+  // No two of the file's people become one, and each keeps their region. Each is their namesake
+  // here, or else whom the editor chose, or else a newcomer.
+  claim if succeeds {
+    contributors.is_one_to_one(result.who)
+      and contributors.keeps_regions(@community, file.community, result.who)
+  }
+
+  claim if succeeds {
+    follows_names(old @community, file.community, choices.pairing, result.who)
+  }
+
+  // Nothing that's here is removed or changed.
+  claim every id, person in old @community.people { @community.people.get(id) == person }
+  claim every id, card in old @cards { @cards.get(id) is some(now) and only_adds_to(card, now) }
+
+  // No sign leaves a region's dictionary, or its column once it's confirmed.
+  claim every id, card in old @cards {
+    every region: Region {
+      if tally.is_confirmed_in(old @community, card, region) {
+        tally.is_confirmed_in(@community, @cards[id], region)
+          and @stage(@cards[id]) == (old self).stage(card)
+      }
+    }
+  }
+
+  // Each new description has a card of its own, and isn't published.
+  claim every id, card in @cards {
+    (old @cards).has(id) or (card.proposals is [it] and it.progress != :published)
+  }
+
+  // Every answer was given by that person to those very words, here or in the file.
+  claim if succeeds {
+    invents_no_answer(old @cards, @cards, file.cards, result.who)
+  }
+
+  proof namesakes_are_exact(self, file)
   if not contributors.clashes(@community, file.community).is_empty() { fail Refusal.other_region }
   var draft = @stand_in()
   pairing = contributors.pair_up(@community, file.community, choices.pairing)
   who = contributors.admit(edit draft.community, edit draft.next_id, file.community, pairing)
+  prove follows_names(@community, file.community, choices.pairing, who)
 
   var homes = descriptions.pair_off(@cards, file.cards, who, choices.unticked_cards)
   new_cards = descriptions.places(file.cards).filter(source => not homes.has(source))
@@ -33,12 +144,92 @@ pub fn Board.bring_in(edit self, file: Board, choices: Choices) -> Report {
   newly_apart = descriptions.newly_apart(@cards, file.cards, homes, file.kept_apart)
   draft.kept_apart += newly_apart
 
+  spec placed = draft.cards
   verdicts = answers.judge(draft.cards, file.cards, who, homes, choices.unticked_answers)
-  answers.add(edit draft.cards, who, homes, verdicts)
+  answers.add(edit draft.cards, verdicts)
+  spec answered = draft.cards
   notes = file_notes.find(draft.cards, file.cards, who, homes)
   file_notes.add(edit draft.cards, notes.added)
+  proof answering_only_adds(@cards, placed, answered, draft.cards, file.cards, who, homes, verdicts)
+  prove every id, card in @cards {
+    keeps_confirmations(@community, card, draft.community, draft.cards[id])
+  } by {
+    adding_costs_no_region(@community, card, draft.community, draft.cards[id])
+  }
 
   new_words = draft.glossary.bring_in(file.glossary)
   self = Board.from_stand_in(draft) else panic("two sound boards made one that breaks a rule")
   Report { who, homes, new_cards, newly_apart, verdicts, notes, new_words }
+}
+
+proof fn namesakes_are_exact(here: Board, file: Board) {
+  spec same = contributors.namesakes(here.community, file.community)
+
+  claim every id, theirs in file.community.people {
+    every owner, ours in here.community.people {
+      (same.get(id) == owner) == (name_key(theirs.name) == name_key(ours.name))
+    }
+  }
+
+  claim contributors.is_one_to_one(same)
+  claim contributors.keeps_regions(here.community, file.community, same)
+    == not has_name_elsewhere(here.community, file.community)
+}
+
+// The cards are as they were before, and then with the new cards, the answers and the notes.
+proof fn answering_only_adds(
+  before: Cards,
+  placed: Cards,
+  answered: Cards,
+  after: Cards,
+  file: Cards,
+  who: Pairing,
+  homes: Homes,
+  verdicts: [Verdict],
+) {
+  require every id, card in before { placed.get(id) == card }
+  require every id, card in placed { before.has(id) or descriptions.is_fresh(card) }
+  require descriptions.leads_to_twins(homes, placed, file, who)
+  require every it in verdicts { answers.is_sound(it, placed, file, who, homes) }
+  require answers.differ_only_in_answers(placed, answered)
+  require answers.gains_only(placed, answered, verdicts)
+  require every id, _ in after { answered.has(id) }
+  require every id, card in answered {
+    after.get(id) is some(now)
+      and now.proposals == card.proposals
+      and file_notes.keeps_notes(card, now)
+  }
+
+  claim every id, card in before { after.get(id) is some(now) and only_adds_to(card, now) }
+  claim invents_no_answer(before, after, file, who)
+}
+
+spec fn keeps_confirmations(before: Community, was: Card, after: Community, now: Card) -> Bool {
+  now.progress() == was.progress()
+    and (every region: Region {
+      not tally.is_confirmed_in(before, was, region) or tally.is_confirmed_in(after, now, region)
+    })
+}
+
+proof fn adding_costs_no_region(before: Community, was: Card, after: Community, now: Card) {
+  require only_adds_to(was, now) and after.required == before.required
+  require every id, person in before.people { after.people.get(id) == person }
+  claim keeps_confirmations(before, was, after, now)
+
+  prove every region: Region {
+    tally.supporters(before, was, region).size <= tally.supporters(after, now, region).size
+  } by {
+    prove every id in tally.supporters(before, was, region) {
+      any at in 0..was.proposals.size {
+        answers.says(was.proposals[at], id, :confirms)
+          and answers.says(now.proposals[at], id, :confirms)
+      }
+    }
+
+    pigeonhole(
+      tally.supporters(before, was, region),
+      id => id,
+      tally.supporters(after, now, region),
+    )
+  }
 }

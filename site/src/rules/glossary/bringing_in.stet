@@ -14,6 +14,9 @@ fn Glossary.spellings(self) -> Map<(Part, Text), List<Text>> {
 
 // Returns the terms, along with any usual word that a hand-edited glossary names but doesn't list.
 fn Glossary.known_terms(self) -> Terms {
+  claim every key, _ in @terms { result.has(key) }
+  claim not has_old_spelling(result)
+
   var known = copy @terms
   for (part, _), term in @terms { _ = known.get_or_insert((part, term.head), term) }
   known
@@ -23,15 +26,22 @@ pub data NewWord { part: Part, name: Text }
 
 // Adds the words that only the file has, and returns them.
 pub fn Glossary.bring_in(edit self, file: Glossary) -> List<NewWord> {
+  // Words that are here keep their groups, usual words and drawings.
+  claim every key, term in old @terms { @terms.get(key) == term }
+
   (known, groups) = (@known_terms(), file.spellings())
   anchors = Map.of_pairs(groups.map((group, words) => {
-    (group, words.filter_map(word => known.get((group.0, word))).first())
+    (group, words.first_where(word => known.has((group.0, word))))
   }))
 
   var added = List<NewWord>()
   for (part, spelled), term in file.terms {
+    invariant every key, it in old @terms { @terms.get(key) == it }
+
+    invariant not has_old_spelling(@terms)
+
     if known.has((part, spelled)) { continue }
-    anchor = anchors[(part, term.head)] else term
+    anchor = if anchors[(part, term.head)] is some(word) { known[(part, word)] } else { term }
     @terms[(part, spelled)] = Term { ..anchor, name: term.name }
     added.push(NewWord { part, name: term.name })
   }

@@ -6,11 +6,50 @@ import ../people { Community, PersonId, Region }
 // This goes from a person's id in the file to their id here.
 pub type Pairing = Map<PersonId, PersonId>
 
+pub spec fn are_namesakes(here: Community, file: Community, id: PersonId, owner: PersonId) -> Bool {
+  file.people.get(id) is some(theirs)
+    and here.people.get(owner) is some(ours)
+    and compared_name(theirs.name) == compared_name(ours.name)
+}
+
+pub spec fn is_one_to_one(pairing: Pairing) -> Bool {
+  every id, partner in pairing {
+    every other, taken in pairing { id == other or partner != taken }
+  }
+}
+
+pub spec fn keeps_regions(here: Community, file: Community, pairing: Pairing) -> Bool {
+  every id, partner in pairing {
+    file.people.get(id) is some(person) and here.is_from(partner, person.region)
+  }
+}
+
 // Pairs those who have the same name on both boards.
 pub fn namesakes(here: Community, file: Community) -> Pairing {
+  claim every id, owner in result { are_namesakes(here, file, id, owner) }
+  claim every id, _ in file.people {
+    every owner, _ in here.people { not are_namesakes(here, file, id, owner) or result.has(id) }
+  }
+
   var owners = Map<Text, PersonId>(), pairing = Pairing()
-  for id, person in here.people { owners[compared_name(person.name)] = id }
+  for id, person in here.people {
+    invariant every key, owner in owners {
+      here.people.get(owner) is some(it) and compared_name(it.name) == key
+    }
+
+    invariant every done, it in here.people {
+      _rest.has(done) or owners.has(compared_name(it.name))
+    }
+
+    owners[compared_name(person.name)] = id
+  }
+
   for id, person in file.people {
+    invariant every done, owner in pairing { are_namesakes(here, file, done, owner) }
+    invariant every done, it in file.people {
+      _rest.has(done) or pairing.has(done) or not owners.has(compared_name(it.name))
+    }
+
     if owners.get(compared_name(person.name)) is some(owner) { pairing[id] = owner }
   }
 
@@ -19,6 +58,8 @@ pub fn namesakes(here: Community, file: Community) -> Pairing {
 
 // Returns the namesakes whom the two boards put in different regions.
 pub fn clashes(here: Community, file: Community) -> Pairing {
+  claim result.is_empty() == keeps_regions(here, file, namesakes(here, file))
+
   namesakes(here, file).filter((id, owner) => not here.is_from(owner, file.people[id].region))
 }
 
@@ -31,6 +72,13 @@ pub fn unpaired(here: Community, pairing: Pairing, region: Region) -> List<Perso
 // Pairs the namesakes, and then those whom the editor chose. A choice that doesn't fit is passed
 // over, since another tab can change the people while a preview is open.
 pub fn pair_up(here: Community, file: Community, chosen: Pairing) -> Pairing {
+  spec same = namesakes(here, file)
+
+  claim every id, owner in same { result.get(id) == owner }
+  claim every id, partner in result { same.get(id) == partner or chosen.get(id) == partner }
+  claim if is_one_to_one(same) { is_one_to_one(result) }
+  claim if keeps_regions(here, file, same) { keeps_regions(here, file, result) }
+
   var pairing = namesakes(here, file)
   for id, partner in chosen {
     person = file.people.get(id) else continue
@@ -84,8 +132,36 @@ pub fn admit(
   file: Community,
   pairing: Pairing,
 ) -> Pairing {
+  proved require every id, _ in here.people { Int(id) < next_id }
+  proved require is_one_to_one(pairing) and keeps_regions(here, file, pairing)
+  claim here.required == old here.required and next_id >= old next_id
+  claim every id, person in old here.people { here.people.get(id) == person }
+  claim is_one_to_one(result) and keeps_regions(here, file, result)
+  claim every id, person in file.people {
+    result.get(id) is some(now)
+      and if pairing.has(id) {
+        pairing[id] == now
+      } else {
+        not (old here.people).has(now) and here.people.get(now) == person
+      }
+  }
+
   var who = Pairing()
   for id, person in file.people {
+    invariant next_id >= old next_id and (every it, _ in here.people { Int(it) < next_id })
+    invariant every it, was in old here.people { here.people.get(it) == was }
+    invariant every done, _ in file.people { _rest.has(done) or who.has(done) }
+    invariant every done, now in who {
+      file.people.get(done) is some(it)
+        and if pairing.has(done) {
+          pairing[done] == now
+        } else {
+          Int(now) >= old next_id and here.people.get(now) == it
+        }
+    }
+
+    invariant is_one_to_one(who)
+
     if pairing.get(id) is some(partner) {
       who[id] = partner
     } else {

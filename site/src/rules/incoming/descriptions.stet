@@ -16,8 +16,32 @@ pub fn proposal_at(cards: Cards, place: Place) -> read Proposal {
   cards[place.card].proposals[place.position]
 }
 
+pub spec fn is_place(cards: Cards, place: Place) -> Bool {
+  cards.get(place.card) is some(card) and 0 <= place.position < card.proposals.size
+}
+
+// Whether one person proposed both, with the same meaning and the same four parts, word for word.
+pub spec fn are_twins(theirs: Proposal, ours: Proposal, who: Pairing) -> Bool {
+  who.get(theirs.proposer) == ours.proposer
+    and theirs.description.meaning == ours.description.meaning
+    and theirs.description.handshape == ours.description.handshape
+    and theirs.description.location == ours.description.location
+    and theirs.description.movement == ours.description.movement
+    and theirs.description.expression == ours.description.expression
+}
+
+pub spec fn leads_to_twins(homes: Homes, cards: Cards, file: Cards, who: Pairing) -> Bool {
+  every source, home in homes {
+    is_place(file, source)
+      and is_place(cards, home)
+      and are_twins(proposal_at(file, source), proposal_at(cards, home), who)
+  }
+}
+
 // Returns every description's place, in the board's order.
 pub fn places(cards: Cards) -> List<Place> {
+  claim every place in result { is_place(cards, place) }
+
   var found = List<Place>()
   for id, card in cards {
     for position in 0..card.proposals.size { found.push(Place { card: id, position }) }
@@ -47,16 +71,32 @@ fn wording(proposer: PersonId, description: Description) -> Wording {
   }
 }
 
+spec fn is_index(index: Map<Wording, List<Place>>, cards: Cards) -> Bool {
+  every words, fitting in index {
+    every place in fitting {
+      is_place(cards, place)
+        and words
+          == wording(proposal_at(cards, place).proposer, proposal_at(cards, place).description)
+    }
+  }
+}
+
 // Pairs off the descriptions that both boards have, in order. Those that were unticked go last, so
 // that a second try can't take one for its twin that was let in.
 pub fn pair_off(cards: Cards, file: Cards, who: Pairing, unticked: Set<Place>) -> Homes {
+  claim leads_to_twins(result, cards, file, who)
+
   var unpaired = Map<Wording, List<Place>>(), homes = Homes()
   for place in places(cards).reversed() {
+    invariant is_index(unpaired, cards)
+
     proposal = proposal_at(cards, place)
     unpaired.get_or_insert(wording(proposal.proposer, proposal.description), []).push(place)
   }
 
   for source in places(file).sorted_by(it => unticked.has(it)) {
+    invariant is_index(unpaired, cards) and leads_to_twins(homes, cards, file, who)
+
     proposal = proposal_at(file, source)
     if edit unpaired.get(wording(who[proposal.proposer], proposal.description)) is some(fitting)
         and fitting.pop() is some(home) {
@@ -65,6 +105,13 @@ pub fn pair_off(cards: Cards, file: Cards, who: Pairing, unticked: Set<Place>) -
   }
 
   homes
+}
+
+pub spec fn is_fresh(card: Card) -> Bool {
+  card.proposals is [it]
+    and it.progress != :published
+    and it.confirmed_by == []
+    and it.differs_for == []
 }
 
 // Gives each of these descriptions a card of its own, which has no answers or notes yet.
@@ -76,7 +123,16 @@ pub fn add_cards(
   who: Pairing,
   sources: [Place],
 ) {
+  proved require every id, _ in cards { Int(id) < next_id }
+  proved require leads_to_twins(homes, cards, file, who)
+  claim leads_to_twins(homes, cards, file, who)
+  claim every id, card in old cards { cards.get(id) == card }
+  claim every id, card in cards { (old cards).has(id) or is_fresh(card) }
+
   for source in sources {
+    invariant every id, _ in cards { Int(id) < next_id }
+    invariant leads_to_twins(homes, cards, file, who)
+
     (id, theirs) = (CardId(next_id), proposal_at(file, source))
     progress: Progress = if theirs.progress == :published { :discussed } else { theirs.progress }
     proposal = Proposal {

@@ -1,5 +1,5 @@
 // Takes a file's notes to each card here that has one of their card's descriptions.
-import ../card { CardId, Note, NoteKind }
+import ../card { Card, CardId, Note, NoteKind }
 import ./contributors { Pairing }
 import ./descriptions { Cards, Homes, homes_of }
 
@@ -45,6 +45,15 @@ pub fn find(cards: Cards, file: Cards, who: Pairing, homes: Homes) -> Findings {
   found
 }
 
+pub spec fn keeps_notes(was: Card, now: Card) -> Bool {
+  now.notes.size >= was.notes.size and (every at, note in was.notes { now.notes[at] == note })
+}
+
 pub fn add(edit cards: Cards, added: [CardNote]) {
+  claim every id, _ in cards { (old cards).has(id) }
+  claim every id, card in old cards {
+    cards.get(id) is some(now) and now.proposals == card.proposals and keeps_notes(card, now)
+  }
+
   for it in added { cards[it.card].notes.push(it.note) }
 }
