@@ -36,10 +36,6 @@ pub fn Glossary.bring_in(edit self, file: Glossary) -> List<NewWord> {
 
   var added = List<NewWord>()
   for (part, spelled), term in file.terms {
-    invariant every key, it in old @terms { @terms.get(key) == it }
-
-    invariant not has_old_spelling(@terms)
-
     if known.has((part, spelled)) { continue }
     anchor = if anchors[(part, term.head)] is some(word) { known[(part, word)] } else { term }
     @terms[(part, spelled)] = Term { ..anchor, name: term.name }

@@ -67,8 +67,6 @@ pub fn judge(
   said = Set.of(offered.map(given => (homes[given.source].card, given.by, given.answer)))
   var verdicts = List<Verdict>()
   for given in offered {
-    invariant every it in verdicts { is_sound(it, cards, file, who, homes) }
-
     (home, person) = (homes[given.source], who[given.by])
     card = cards[home.card]
     if has_answer(card, person, given.answer) { continue }

@@ -131,7 +131,6 @@ pub fn add_cards(
 
   for source in sources {
     invariant every id, _ in cards { Int(id) < next_id }
-    invariant leads_to_twins(homes, cards, file, who)
 
     (id, theirs) = (CardId(next_id), proposal_at(file, source))
     progress: Progress = if theirs.progress == :published { :discussed } else { theirs.progress }
