@@ -8,6 +8,14 @@ server. It's written in Stet, whose pages are experimental, and has been tried o
     stet run --watch    # serves it at http://127.0.0.1:8080
     stet release        # writes the site to site/dist, which works from any folder of a host
 
+## Open question for the owner
+
+**What should a second try do after one of two identical descriptions was unticked?** Say that a file
+has Iara's rio twice, word for word, and you untick the first and bring in the second. Next time
+they're paired off in order, so the preview offers the second as new, and offers the first one's
+answers and notes for the card here. The first can't be unticked again, and nor can its notes.
+Avoiding that would mean saving what was unticked.
+
 ## Using it
 
 Choose who you are at the top. The first visit opens an example, whose people and signs are made up.
@@ -35,12 +43,15 @@ change. If the saved board can't be read, the folder button goes on offering its
 
 "Bring in a board file" adds a file's work to the board here. A preview first shows what's new, which
 signs become confirmed where, and what's left out and why. Accepting does just that, as one step of
-Undo, and you stay who you are.
+Undo, and you stay who you are. If another tab has changed the board meanwhile, nothing is brought in
+until you've seen the preview again. With 2,000 cards on each side, the preview took about 2 seconds
+on a desktop, and accepting about 5, most of it to draw the board.
 
 **A file doesn't say what was withdrawn.** So an old copy offers again a card that was withdrawn or
 reworded here, or an answer that was taken back, and the page can't tell those from new work. Untick
 them in the preview, each time. A card's answers and notes go with it. People, notes and glossary
-words can't be unticked, and what was withdrawn only in the file stays here.
+words can't be unticked, and what was withdrawn only in the file stays here. Pairings aren't
+remembered either.
 
 - **People.** The same name is the same person, and the file is refused if their regions differ.
   Anyone else is new, unless you pair them with a contributor from their region who is paired with
@@ -58,12 +69,7 @@ words can't be unticked, and what was withdrawn only in the file stays here.
   this glossary has, or else its group comes whole, with its drawing. Words that are here keep their
   groups, usual words and drawings.
 
-These must always hold:
-- Bringing in a file never removes or changes a description, answer or note that's here, or takes a
-  sign out of a region's dictionary.
-- Every answer afterwards was given by that person to those very words, on one of the two boards, and
-  nobody counts twice.
-- Bringing in the board's own download, or the same file again with the same choices, changes nothing.
+Bringing in the board's own download, or the same file again with the same choices, changes nothing.
 
 ## The rules, and what's proved
 
@@ -78,13 +84,14 @@ excluding its proposer.**
   some region is.
 - No change gives a contributor another region, and only setting the required number alters it.
 - Only contributors have proposed, answered or commented, so a newcomer inherits nothing. That's
-  checked on every load and whenever someone is removed.
+  checked on every load, on bringing in a file and whenever someone is removed.
 - Any contributor but a proposer can answer a card. That sets their own answer, and nobody else's.
 - A new or changed answer to a merged card belongs to the first of its descriptions that someone from
   the answerer's region proposed, or else to the one that the card shows. Other answers stay put.
-- No other change adds a confirmation, or carries one to other words. None loses an answer either,
-  except that "Not this way" goes when the proposer changes or withdraws a sign that nobody confirms.
-  It stays through a correction after which the sign still reads alike.
+- No other change adds a confirmation, but for bringing in a file, and none carries one to other
+  words. None loses an answer either, except that "Not this way" goes when the proposer changes or
+  withdraws a sign that nobody confirms. It stays through a correction after which the sign still
+  reads alike.
 
 **Merging duplicates never counts a contributor twice.**
 - After a merge, a region's count is the number of its people who confirmed either card and proposed
@@ -97,7 +104,7 @@ excluding its proposer.**
 
 **A widespread variant never removes or replaces a local one.**
 - Descriptions that differ in any part, going by the glossary, are never on one card. That's checked
-  on every merge, change to the glossary and load.
+  on every merge, change to the glossary, file that's brought in and load.
 - No change removes or rewords a description, except its proposer's own correction or withdrawal.
   While anyone confirms it, they can't withdraw it, or change its meaning or its four parts.
 - Answering a card, discussing it or moving it leaves every other card as it was.
@@ -110,7 +117,8 @@ excluding its proposer.**
 
 **A sign is published only once it's been discussed.**
 - A card is in Published just when a region confirms it and one of its descriptions has been
-  published. No change but a move takes a description forward.
+  published. No change but a move takes a description forward, though a new one from a file can
+  arrive as discussed.
 - A contributor can move a card from Confirmed to Discussed just when it has a note. They can move it
   into Published just when it's in Discussed, with no open question and no likely duplicate. No other
   move takes a description forward.
@@ -120,6 +128,20 @@ excluding its proposer.**
 - A question stays open until it's settled, or its card is withdrawn. It can be settled just by
   whoever asked it, or by a contributor who proposed none of the card's descriptions. So a proposer
   can't settle someone else's question about their own sign.
+
+**Bringing in a file only adds to the board, and invents no answer.**
+- It never removes or changes a contributor, description, answer or note that's here. Whoever had
+  answered or proposed a card has just the answers on it that they had.
+- A card stays confirmed wherever it was, and if it was confirmed anywhere it stays in its column. So
+  no sign leaves a region's dictionary. A new card has one description, which isn't published.
+- Every answer afterwards was given by that person to those very words, here or in the file.
+- No two of the file's people become one, and each keeps their region. Each is their namesake here,
+  or else whom the editor chose, or else a newcomer. They're then counted once, like anyone else.
+- A board is refused just when it has a name that's from another region here.
+- These say what can't happen. Only tested are that all of the file's new work does come in, and
+  only what's ticked; how notes, the glossary and keeping apart carry over; that a second try changes
+  nothing; and what the preview lists and preselects. Random copies that have drifted apart are
+  compared with a plain model.
 
 **What the screens are given.**
 - Every card on the board has one summary, with its true stage and confirmed regions.
@@ -177,6 +199,10 @@ you stay who you chose.
 - Two cards can't be merged while someone uses one and says that the other isn't how they sign it.
   Two terms can't be joined while they have different drawings. A name that's taken out of a group
   leaves the drawing with the group. A comma ends a name there, unless it's in double quotes.
+- In bringing in a file, a word that's only on a card counts as lacking from the glossary, so it can
+  join a group. No pairing is preselected if two of the file's names fit one here. A description is
+  listed as published only in the file if it was published itself, and not if it was only merged into
+  a card that was. Two of the file's cards that share a discussion bring it once, as in a merge.
 - A meaning is its Portuguese word alone, so homonyms are written as "manga (fruta)".
 - Accents count in a meaning, since *avó* isn't *avô*, but not in the other parts. The marks ’ and '
   count as one in all five, and a card shows what was typed. If an older glossary has one word with
@@ -185,10 +211,13 @@ you stay who you chose.
 
 ## The code
 
-site/src/rules has the rules, with no vars or views. state.stet holds the saved board,
-unsent_notes.stet what's been typed on its cards, and views/ has the screens. To check it all, run
-`stet prove --thorough` and `stet test --thorough --scripts`.
+site/src/rules has the rules, with no vars or views, and those for bringing in a file are in its
+incoming/. state.stet holds the saved board, unsent_notes.stet what's been typed on its cards, and
+views/ has the screens. To check it all, run `stet prove --thorough` and
+`stet test --thorough --scripts`.
 
 It uses Stet's look, sortable, data_table, undo, icons, avatar, the file button of uploads, and the
 dialog, toasts, tabs, menus, tooltips and combobox widgets. Compare doesn't use data_table, since it
-shows two cards and has no rows to sort, or diff_view, which compares documents and code.
+shows two cards and has no rows to sort, or diff_view, which compares documents and code. The
+preview of a file leaves diff_view for that reason too. It uses only data_table's pagination, since
+its lists are sentences with no columns, and a table would make each a tall card on a phone.
