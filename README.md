@@ -8,14 +8,6 @@ server. It's written in Stet, whose pages are experimental, and has been tried o
     stet run --watch    # serves it at http://127.0.0.1:8080
     stet release        # writes the site to site/dist, which works from any folder of a host
 
-## Open question for the owner
-
-**What should a second try do after one of two identical descriptions was unticked?** Say that a file
-has Iara's rio twice, word for word, and you untick the first and bring in the second. Next time
-they're paired off in order, so the preview offers the second as new, and offers the first one's
-answers and notes for the card here. The first can't be unticked again, and nor can its notes.
-Avoiding that would mean saving what was unticked.
-
 ## Using it
 
 Choose who you are at the top. The first visit opens an example, whose people and signs are made up.
@@ -32,8 +24,9 @@ Choose who you are at the top. The first visit opens an example, whose people an
 
 The board is saved in this browser alone. The folder button downloads it, opens a file in its place,
 or brings in a file's work, as below. There are no accounts, so the page trusts you to be who you
-say. It refuses a name that's taken, but can't know one person under two names. On another board
-you're nobody until you choose, unless you've added its first contributor or it's the example.
+say. It refuses a name that's taken, but can't know one person under two names until you join them,
+as below. On another board you're nobody until you choose, unless you've added its first contributor
+or it's the example.
 
 A half-written note or proposal is saved too, and shared by the browser's tabs, but a correction
 isn't until you save it. Undo goes back 50 changes, and is cleared by a reload or another tab's
@@ -70,6 +63,33 @@ remembered either.
   groups, usual words and drawings.
 
 Bringing in the board's own download, or the same file again with the same choices, changes nothing.
+
+**What was unticked isn't saved, which is a limit for identical descriptions.** Say that a file has
+Iara's rio twice, word for word, and you untick the first and bring in the second. Next time they're
+paired off in order, so the preview offers the second as new, and offers the first one's answers and
+notes for the card here. The first can't be unticked again, and nor can its notes.
+
+## Joining two entries for one person
+
+In People, choose "Same person as…" in the menu of the entry that goes, and pick the one that stays,
+which keeps its name, its region and its place. The page says how many proposals, answers and notes
+will move. Joining gives them all to the entry that stays, as one step of Undo. If you were the entry
+that goes, you're now the one that stays, and Undo gives you back the one that you were.
+
+- **One person counts once, and never for their own sign.** So a card that both entries confirmed, or
+  that one proposed and the other confirmed, has one confirmation fewer. It can lose a region that
+  way, and even a published one can go back to Proposed, on hold. The page names those cards first.
+- **A confirmation of what's now your own description** is kept, but does nothing. It doesn't stop you
+  from rewording or withdrawing the description, and goes if you do.
+- **A join is refused if it would take an answer to another region.** Entries from two regions can be
+  joined only while the one that goes has answered nobody else's description.
+- **It's refused if the two disagree,** where one proposed or confirmed a card and the other said "Not
+  this way" to it. The page names the cards, and the join can be made once that's taken back.
+- The numbers count each description of a merged card, and a note on each card that shows it.
+
+**The name that goes is free again, and isn't remembered for bringing in files.** A file that still
+has it offers that person as new, with their work. If the file has both names, they can't both be
+paired with the entry here, so the person is counted twice until you join the two again.
 
 ## The rules, and what's proved
 
