@@ -98,3 +98,13 @@ test "the Correct button stands clear of the text above it" {
   facts = tab.bounding_box(css(".facts"))
   expect tab.bounding_box("Correct").y >= facts.y + facts.height + 8.0
 }
+
+test "the heading “Correct this card” stands clear of the label below it" {
+  tab = open_tab("/")
+  tab.resize(each(360, 1200), 800)
+  tab.type("You are", "Kenji · Sudeste")
+  tab.click("Open desculpa (SE)")
+  tab.click("Correct")
+  heading = tab.bounding_box(css(".sign-dialog h2"))
+  expect tab.bounding_box(css(".sign-dialog form")).y >= heading.y + heading.height + 12.0
+}
