@@ -16,7 +16,8 @@ import ./people { Community, Person, PersonId, Region, Required }
 import ./refusal { Refusal }
 import ./tally
 
-part board/bringing_in, board/members, board/merging, board/proposals, board/saving, board/stages
+part board/bringing_in, board/joining, board/members, board/merging
+part board/proposals, board/saving, board/stages
 
 pub type Board {
   pub readonly community: Community = Community {},

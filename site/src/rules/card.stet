@@ -29,6 +29,11 @@ fn Proposal.without(self, person: PersonId) -> Proposal {
   }
 }
 
+// A proposer has no say on their own description, though a join can leave them confirming it.
+pub fn Proposal.was_answered_by(self, person: PersonId) -> Bool {
+  @proposer != person and (@confirmed_by.has(person) or @differs_for.has(person))
+}
+
 pub type Proposals = List<Proposal> where it.size >= 1
 
 pub type NoteKind = comment | open_question | settled_question
@@ -194,4 +199,28 @@ pub fn Card.merged_with(self, other: Card) -> Card {
   // Two cards that were separated both have the discussion that they'd had.
   notes = @notes + other.notes.filter(note => not @notes.has(note))
   Card { id: @id, proposals: @proposals + other.proposals, notes }
+}
+
+// Returns the card with all that one entry proposed, answered and wrote given to another.
+pub fn Card.handed_over(self, going: PersonId, staying: PersonId) -> Card {
+  Card {
+    id: @id,
+    proposals: @proposals.map(it => Proposal {
+      ..it,
+      proposer: heir(it.proposer, going, staying),
+      confirmed_by: heirs(it.confirmed_by, going, staying),
+      differs_for: heirs(it.differs_for, going, staying),
+    }),
+    notes: @notes.map(it => Note { ..it, author: heir(it.author, going, staying) }),
+  }
+}
+
+fn heir(person: PersonId, going: PersonId, staying: PersonId) -> PersonId {
+  if person == going { staying } else { person }
+}
+
+// An answer that both entries gave becomes one.
+fn heirs(people: [PersonId], going: PersonId, staying: PersonId) -> List<PersonId> {
+  if people.has(staying) { return people.filter(id => id != going) }
+  people.map(id => heir(id, going, staying))
 }

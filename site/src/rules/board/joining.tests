@@ -1,0 +1,93 @@
+import ../fixtures { add_card, ana, bia, caio, davi, eva, mother, six_people }
+
+fn counted(board: Board, id: CardId, region: Region = :sul) -> List<PersonId> {
+  tally.supporters(board.community, board.cards[id], region)
+}
+
+test "all of an entry's work goes to the one that stays, and its name is free again" {
+  var board = six_people()
+  proposed = add_card(edit board, ana, [bia])
+  confirmed = add_card(edit board, bia, [ana, davi])
+  doubted = add_card(edit board, davi, [])
+  board.answer(ana, doubted, :differs)
+  for author in [ana, bia, caio, ana] { board.add_note(author, doubted, "Which hand?", true) }
+  board.settle_question(ana, doubted, 0)
+  board.join_people(ana, caio)
+  expect board.community.people.values().map(it => it.name)
+    == ["Bia", "Caio", "Davi", "Eva", "Flor"]
+  expect board.cards[proposed].proposals
+    == [Proposal { proposer: caio, description: mother, confirmed_by: [bia] }]
+  expect board.cards[confirmed].proposals[0].confirmed_by == [caio, davi]
+  expect board.cards[doubted].proposals[0].differs_for == [caio]
+  expect board.cards[doubted].notes.map(it => (it.author, it.kind)) == [
+    (caio, :settled_question),
+    (bia, :open_question),
+    (caio, :open_question),
+    (caio, :open_question),
+  ]
+  expect board.add_person("Ana", :sul) != ana
+  expect json.decode<Board>(json.encode(board)) == board
+}
+
+test "a sign that both entries confirmed counts them once, even if that puts it on hold" {
+  var board = six_people()
+  id = add_card(edit board, ana, [bia, caio])
+  board.add_note(ana, id, "Ready.", false)
+  for stage in [Stage.discussed, :published] { board.move(ana, id, stage) }
+  board.join_people(caio, bia)
+  expect board.cards[id].proposals[0].confirmed_by == [bia]
+  expect board.stage(board.cards[id]) == :proposed
+  board.answer(board.add_person("Gabi", :sul), id, :confirms)
+  expect board.stage(board.cards[id]) == :published
+}
+
+test "nobody counts for their own sign, whichever entry proposed it" {
+  var board = six_people()
+  id = add_card(edit board, ana, [bia, caio])
+  (going, staying) = each((ana, bia), (bia, ana))
+  board.join_people(going, staying)
+  expect counted(board, id) == [caio] and board.stage(board.cards[id]) == :proposed
+}
+
+test "answers to two merged descriptions count once, and each stays with its own" {
+  var board = six_people()
+  id = add_card(edit board, davi, [bia])
+  board.merge(id, add_card(edit board, eva, [caio]))
+  board.join_people(caio, bia)
+  expect counted(board, id) == [bia]
+  alone = board.separate(id, 1)
+  expect counted(board, id) == [bia] and counted(board, alone) == [bia]
+}
+
+test "no answer goes to another region, though proposals and notes can" {
+  var board = six_people()
+  own = add_card(edit board, ana, [bia, caio])
+  board.add_note(ana, own, "From my grandmother.", false)
+  other = add_card(edit board, eva, [davi])
+  board.answer(ana, other, each(Answer.confirms, :differs))
+  expect board.join_people(ana, davi) fails Refusal.answered_elsewhere
+  board.answer(ana, other, none)
+  board.join_people(ana, davi)
+  expect board.community.is_from(davi, :norte) and board.cards[own].was_proposed_by(davi)
+  expect counted(board, own) == [bia, caio] and counted(board, other, region: :norte) == [davi]
+}
+
+test "entries that disagree about a card can't be joined until the objection is taken back" {
+  var board = six_people()
+  _ = add_card(edit board, davi, [ana, bia])
+  id = add_card(edit board, each(ana, davi), [])
+  if not board.cards[id].was_proposed_by(ana) { board.answer(ana, id, :confirms) }
+  board.answer(bia, id, :differs)
+  (going, staying) = each((ana, bia), (bia, ana))
+  expect board.disputed_cards(going, staying) == [id]
+  expect board.join_people(going, staying) fails Refusal.opposite_answers
+  board.answer(bia, id, none)
+  board.join_people(going, staying)
+}
+
+test "a join needs two entries that are on the list" {
+  var board = six_people()
+  board.remove_person(bia)
+  (going, staying) = each((ana, ana), (ana, bia), (bia, ana))
+  expect board.join_people(going, staying) fails Refusal.not_two_entries
+}
