@@ -109,9 +109,9 @@ excluding its proposer.**
 - A new or changed answer to a merged card belongs to the first of its descriptions that someone from
   the answerer's region proposed, or else to the one that the card shows. Other answers stay put.
 - No other change adds a confirmation, but for bringing in a file, and none carries one to other
-  words. None loses an answer either, except that "Not this way" goes when the proposer changes or
-  withdraws a sign that nobody confirms. It stays through a correction after which the sign still
-  reads alike.
+  words. None loses an answer either, except when the proposer changes or withdraws a sign that
+  nobody else confirms. "Not this way" stays through a correction after which the sign still reads
+  alike.
 
 **Merging duplicates never counts a contributor twice.**
 - After a merge, a region's count is the number of its people who confirmed either card and proposed
@@ -126,7 +126,7 @@ excluding its proposer.**
 - Descriptions that differ in any part, going by the glossary, are never on one card. That's checked
   on every merge, change to the glossary, file that's brought in and load.
 - No change removes or rewords a description, except its proposer's own correction or withdrawal.
-  While anyone confirms it, they can't withdraw it, or change its meaning or its four parts.
+  While anyone else confirms it, they can't withdraw it, or change its meaning or its four parts.
 - Answering a card, discussing it or moving it leaves every other card as it was.
 - No move takes back a published description that, on a card of its own, would be confirmed only in
   other regions than the mover's. A contributor can unpublish a card just when it has no such

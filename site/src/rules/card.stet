@@ -124,7 +124,7 @@ pub fn Card.answer_of(self, person: PersonId) -> Answer? {
 
 // Once others have vouched for a wording, changing it would put words in their mouths.
 pub fn Card.is_vouched_for(self) -> Bool {
-  @proposals.size > 1 or not @proposals[0].confirmed_by.is_empty()
+  @proposals.size > 1 or @proposals[0].confirmed_by.any(id => id != @proposals[0].proposer)
 }
 
 pub fn Card.is_used_by(self, person: PersonId) -> Bool {

@@ -49,6 +49,19 @@ test "nobody counts for their own sign, whichever entry proposed it" {
   expect counted(board, id) == [caio] and board.stage(board.cards[id]) == :proposed
 }
 
+test "a confirmation that a join makes the proposer's own doesn't lock their card" {
+  var board = six_people()
+  (reworded, withdrawn) = (add_card(edit board, ana, [bia]), add_card(edit board, bia, [ana]))
+  vouched_for = add_card(edit board, ana, [bia, caio])
+  board.join_people(ana, bia)
+  at_the_chin = Description { ..mother, location: "Chin" }
+  board.correct(bia, reworded, at_the_chin)
+  expect board.cards[reworded].proposals == [Proposal { proposer: bia, description: at_the_chin }]
+  board.withdraw(bia, withdrawn)
+  expect board.correct(bia, vouched_for, at_the_chin) fails Refusal.vouched_for
+  expect board.withdraw(bia, vouched_for) fails Refusal.vouched_for
+}
+
 test "answers to two merged descriptions count once, and each stays with its own" {
   var board = six_people()
   id = add_card(edit board, davi, [bia])

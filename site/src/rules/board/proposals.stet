@@ -35,7 +35,7 @@ pub fn Board.propose(edit self, proposer: PersonId, description: Description) ->
 }
 
 // Only the description that a card shows can be corrected. Its translation and who uses it always
-// can be, and the sign itself until someone has confirmed it.
+// can be, and the sign itself until someone else has confirmed it.
 pub fn Board.correct(edit self, by: PersonId, id: CardId, description: Description) {
   claim keeps_others(old @cards, @cards, id)
   claim if old @cards.get(id) is some(card) and succeeds {
@@ -47,8 +47,8 @@ pub fn Board.correct(edit self, by: PersonId, id: CardId, description: Descripti
     @cards.get(id) is some(now) and now.proposals[1..] == card.proposals[1..]
   }
 
-  // The same words keep their answers and progress. Others, which nobody confirms, start afresh,
-  // apart from the objections to a sign that still reads alike.
+  // The same words keep their answers and progress. Others, which nobody else confirms, start
+  // afresh, apart from the objections to a sign that still reads alike.
   claim if old @cards.get(id) is some(card) and succeeds {
     corrected = Proposal { ..card.proposals[0], description }
     if is_same_wording(card.proposals[0], corrected) {
@@ -56,7 +56,7 @@ pub fn Board.correct(edit self, by: PersonId, id: CardId, description: Descripti
     } else {
       reads_alike = likeness.signature(@glossary, description) == (old self).signature(card)
       card.proposals.size == 1
-        and corrected.confirmed_by == []
+        and (every person in corrected.confirmed_by { person == by })
         and @cards[id].proposals[0] == Proposal {
           proposer: by,
           description,
@@ -80,6 +80,8 @@ pub fn Board.correct(edit self, by: PersonId, id: CardId, description: Descripti
       card.proposals[0].differs_for.clear()
     }
 
+    // A join can leave the proposer's own confirmation here, which was for the old words.
+    card.proposals[0].confirmed_by.clear()
     card.proposals[0].progress = :undiscussed
   }
 
@@ -90,7 +92,9 @@ pub fn Board.correct(edit self, by: PersonId, id: CardId, description: Descripti
 pub fn Board.withdraw(edit self, by: PersonId, id: CardId) {
   claim keeps_others(old @cards, @cards, id)
   claim if old @cards.get(id) is some(card) and not @cards.has(id) {
-    every proposal in card.proposals { proposal.proposer == by and proposal.confirmed_by == [] }
+    every proposal in card.proposals {
+      proposal.proposer == by and (every person in proposal.confirmed_by { person == by })
+    }
   }
 
   claim if succeeds { not @cards.has(id) }
