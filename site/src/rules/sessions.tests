@@ -61,11 +61,14 @@ fn Sign.has_question(self) -> Bool { @notes.any(it => it.kind == :open) }
 fn Sign.was_published(self) -> Bool { @wordings.any(it => it.reached == :published) }
 
 fn Sign.is_free_for(self, who: Int) -> Bool {
-  @wordings.size == 1 and @proposed(who) and not everyone.any(other => @said(other, :confirms))
+  @wordings.size == 1
+    and @proposed(who)
+    and not everyone.any(other => other != who and @said(other, :confirms))
 }
 
 data Session {
   board: Board,
+  listed: List<Int> = everyone,
   signs: List<Sign> = [],
   apart: Set<(CardId, CardId)> = Set(),
   required: Int = 1,
@@ -134,6 +137,7 @@ fn Session.correct(edit self, who: Int, at: Int, place: Place, is_shouted: Bool)
   if @accepts(is_fair, it => it.correct(PersonId(who), sign.id, description)) and is_reworded {
     var wording = Wording { proposer: who, is_shouted }
     if place == sign.place { wording.answers = shown.answers }
+    _ = wording.answers.swap_remove(who)
     @signs[at] = Sign { ..sign, place, wordings: [wording] }
   }
 }
@@ -240,8 +244,33 @@ fn Session.separate(edit self, at: Int, position: Int) {
   @signs.push(Sign { ..sign, id, wordings: [wording] })
 }
 
+fn Session.join(edit self, going: Int, staying: Int) {
+  has_answered =
+    @signs.any(sign => sign.wordings.any(it => it.proposer != going and it.answers.has(going)))
+  is_fair = going != staying
+    and (region_of(going) == region_of(staying) or not has_answered)
+    and not @signs.any(
+      it => (it.uses(going) or it.uses(staying))
+        and (it.said(going, :differs) or it.said(staying, :differs))
+    )
+  if not @accepts(is_fair, it => it.join_people(PersonId(going), PersonId(staying))) { return }
+  @listed.retain(who => who != going)
+  for edit sign in @signs {
+    for edit wording in sign.wordings {
+      if wording.proposer == going { wording.proposer = staying }
+      if wording.answers.swap_remove(going) is some(answer) { wording.answers[staying] = answer }
+    }
+
+    for edit note in sign.notes {
+      if note.author == going { note.author = staying }
+    }
+  }
+}
+
+fn Session.anyone(self, edit rng: random.Rng) -> Int { @listed[rng.below(@listed.size)] }
+
 fn Session.take_step(edit self, edit rng: random.Rng) {
-  (who, place) = (everyone[rng.below(6)], Place.all[rng.below(5) / 4])
+  (who, place) = (@anyone(edit rng), Place.all[rng.below(5) / 4])
   if @signs.sum(it => it.wordings.size) < most_descriptions { return @propose(who, place) }
   (at, other) = (rng.below(@signs.size), rng.below(@signs.size))
   match rng.below(30) {
@@ -268,12 +297,15 @@ fn Session.take_step(edit self, edit rng: random.Rng) {
 fn Session.compare(self) {
   summaries = overview.summaries(@board, [])
   expect summaries.size == @signs.size
+  expect @board.community.people.keys().map(id => Int(id)) == @listed
   for sign in @signs {
     summary = summaries.first_where(it => it.id == sign.id) else panic("a card is missing")
     expect (summary.stage, summary.confirmed_in) == (@stage(sign), @regions(sign))
-    expect summary.awaited.map(id => Int(id)).sorted() == everyone.filter(who => @needs(sign, who))
-    expect summary.card.notes.map(it => it.text) == sign.notes.map(it => "{it.number}")
-    expect summary.card.proposals.size == sign.wordings.size
+    expect summary.awaited.map(id => Int(id)).sorted() == @listed.filter(who => @needs(sign, who))
+    expect summary.card.notes.map(it => (it.text, Int(it.author), Int(it.kind)))
+      == sign.notes.map(it => ("{it.number}", it.author, Int(it.kind)))
+    expect summary.card.proposals.map(it => Int(it.proposer))
+      == sign.wordings.map(it => it.proposer)
     for who in everyone {
       expect summary.card.was_confirmed_by(PersonId(who)) == sign.said(who, :confirms)
       expect summary.card.differs_for(PersonId(who)) == sign.said(who, :differs)
@@ -302,5 +334,26 @@ test "a long session goes as the model says" {
   for _ in 0..steps_in_a_session {
     session.take_step(edit rng)
     session.compare()
+  }
+}
+
+// The joins are made on copies, so that the session doesn't run out of people.
+test "a session goes on as the model says after any join" {
+  set_time_limit(120s)
+  var session = Session { board: six_people() }, rng = random.new(each(0..40))
+  session.board.set_required(1)
+  for _ in 0..20 {
+    for _ in 0..10 { session.take_step(edit rng) }
+    var joined = copy session
+    for step in 0..20 {
+      if step % 5 == 0 {
+        (going, staying) = (joined.anyone(edit rng), joined.anyone(edit rng))
+        joined.join(going, staying)
+      } else {
+        joined.take_step(edit rng)
+      }
+
+      joined.compare()
+    }
   }
 }
