@@ -63,6 +63,17 @@ pub fn add_contributor(tab: BrowserTab, name: Str, region: Str) {
   tab.click("Add contributor")
 }
 
+// Goes as far as the question. The entry that stays is named with its region, as it's listed.
+pub fn begin_join(tab: BrowserTab, going: Str, staying: Str) {
+  for label in ["People", "Change {going}", "Same person as…"] { tab.click(label) }
+  tab.type("The entry that stays", staying)
+}
+
+pub fn join(tab: BrowserTab, going: Str, staying: Str) {
+  begin_join(tab, going, staying)
+  tab.click("Join them")
+}
+
 pub fn choose_file(tab: BrowserTab, contents: [u8]) {
   tab.add_file("board.json", "application/json", contents)
   tab.click("Board file")

@@ -144,6 +144,13 @@ pub fn drop(id: CardId, to: Stage, before: CardId?) {
   }, moved: id)
 }
 
+pub fn join_people(going: PersonId, staying: PersonId) -> Bool {
+  was_me = @me == going
+  if not change(board => board.join_people(going, staying)) { return false }
+  if was_me { act_as(staying) }
+  true
+}
+
 pub fn replace_workspace(replacement: Workspace) {
   copy_id = page.uuid()
   save(it => it = Workspace { ..replacement, copy_id })

@@ -5,7 +5,7 @@ pub table Refusal    | message: Str {
   blank_name         | "Type a name."
   name_taken         | "Someone has that name already. If this is another person, add a surname."
   person_involved    | "Someone who has proposed, answered or commented stays on the list."
-  not_two_entries    | "Choose two different entries that are on the list."
+  not_two_entries    | "A join needs two different entries that are both still on the list."
   answered_elsewhere | "These two are from different regions, and an answer counts only for the region that it was given in."
   opposite_answers   | "One of these two uses a sign, and the other says that it isn't how they sign it."
   incomplete         | "Describe all four parts, give a meaning and tick a region."

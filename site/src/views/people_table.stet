@@ -7,6 +7,7 @@ import widgets/dialog
 import widgets/menus
 import ../rules/people { PersonId }
 import ../state
+import ./joining { JoinDialog }
 
 const most_links = 6
 
@@ -26,6 +27,7 @@ live rows = state.community.people.map((id, person) => Row {
 
 pub view PeopleTable() {
   var renaming: PersonId? = none
+  var joining: PersonId? = none
 
   live columns = [
     data_table.column("name", "Name"),
@@ -46,6 +48,7 @@ pub view PeopleTable() {
         "actions" => <menus.Menu class="ghost icon" aria-label="Change {row.name}">
           view label() { <Icon name={icons.ellipsis}/> }
           <menus.MenuItem on.click={@renaming = PersonId(row.id)}>"Rename"</menus.MenuItem>
+          <menus.MenuItem on.click={@joining = PersonId(row.id)}>"Same person as…"</menus.MenuItem>
           <menus.MenuItem on.click={remove(PersonId(row.id))}>"Remove"</menus.MenuItem>
         </menus.Menu>
         else => "{@table.cell_text(row, field)}"
@@ -55,6 +58,7 @@ pub view PeopleTable() {
   if @renaming is some(person) {
     <RenameDialog person={person} on.close={@renaming = none}/>
   }
+  if @joining is some(person) { <JoinDialog going={person} on.close={@joining = none}/> }
 }
 
 fn remove(person: PersonId) { state.change(board => board.remove_person(person)) }

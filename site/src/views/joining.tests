@@ -1,0 +1,148 @@
+import test_tabs { BrowserTab, css, open_tab }
+import ../helpers {
+  add_contributor, ask, begin_join, chips, confirm_as, join, lane, merge_with, propose_sign,
+  standing, toast,
+}
+
+with test_tabs
+
+// Opens the example, adds a contributor, and goes to the board as them.
+fn open_as_newcomer(name: Str, region: Str) -> BrowserTab {
+  tab = open_tab("/?screen=people")
+  add_contributor(tab, name, region)
+  tab.type("You are", "{name} · {region}")
+  tab.click("Board")
+  tab
+}
+
+fn open_card(tab: BrowserTab, title: Str) {
+  for label in ["Board", "Open {title}"] { tab.click(label) }
+}
+
+fn answer(tab: BrowserTab, title: Str, button: Str) {
+  open_card(tab, title)
+  for label in [button, "Close"] { tab.click(label) }
+}
+
+fn outcome(tab: BrowserTab) -> List<Text> { tab.texts(css(".outcome p")) }
+
+fn people_count(tab: BrowserTab) -> Int { tab.count(css("[data-person]")) }
+
+// Returns a person's Proposed and Confirmed.
+fn figures(tab: BrowserTab, name: Str) -> List<Text> {
+  tab.texts(css("tr:has([data-person='{name}']) td"))[2..4]
+}
+
+fn needs(tab: BrowserTab, title: Str) -> List<Text> {
+  tab.texts(css(".tile[aria-label='{title}'] .awaited"))
+}
+
+fn me(tab: BrowserTab) -> List<Text> {
+  tab.texts(css("header option[value='{tab.value("You are")}']"))
+}
+
+test "an answer and a note move, and one Undo brings them back" {
+  tab = open_as_newcomer("Tavinho", "Sudeste")
+  open_card(tab, "desculpa (SE)")
+  tab.type("Your note", "My aunt signs it so.")
+  for label in ["Add note", "I sign it this way", "Close"] { tab.click(label) }
+  begin_join(tab, "Tavinho", "Otávio · Sudeste")
+  expect outcome(tab) == [
+    "Join Tavinho to Otávio?",
+    "1 answer and 1 note will move to Otávio, and Tavinho will leave the list.",
+  ]
+  tab.click("Join them")
+  expect people_count(tab) == 16 and figures(tab, "Otávio") == ["1", "3"]
+  open_card(tab, "desculpa (SE)")
+  expect standing(tab, "SE") == ["Confirmed", "Confirmed by Otávio and Bianca."]
+  expect tab.texts(css(".notes strong, .notes p")) == ["Otávio", "My aunt signs it so."]
+  for label in ["Close", "Undo"] { tab.click(label) }
+  open_card(tab, "desculpa (SE)")
+  expect standing(tab, "SE") == ["Confirmed", "Confirmed by Bianca and Tavinho."]
+  expect tab.texts(css(".notes strong, .notes p")) == ["Tavinho", "My aunt signs it so."]
+}
+
+test "a proposal moves, and its new proposer is no longer asked about it" {
+  tab = open_as_newcomer("Iarinha", "Norte")
+  propose_sign(tab, ["rio", "Flat hand", "Chest", "Waves", "Neutral"])
+  confirm_as(tab, ["Raimundo"], "Norte")
+  tab.click("Close")
+  expect needs(tab, "rio (N)") == ["Ask Iara or Tainá"]
+  join(tab, "Iarinha", "Iara · Norte")
+  tab.click("Board")
+  expect me(tab) == ["Raimundo · Norte"]
+  expect chips(tab, "rio (N)") == ["Norte 1/2"] and needs(tab, "rio (N)") == ["Ask Tainá"]
+  tab.type("You are", "Iara · Norte")
+  tab.click("Open rio (N)")
+  expect tab.texts(css(".facts dd")).last() == "Iara"
+  tab.click("Correct")
+  tab.type("In English (optional)", "river")
+  tab.click("Save")
+  expect tab.texts(css(".card-sheet h2 small")) == ["river"]
+}
+
+test "an objection moves, and can be taken back" {
+  tab = open_as_newcomer("Gabriela", "Sul")
+  answer(tab, "laranja (SE, S)", "Not this way")
+  join(tab, "Gabriela", "Gabi · Sul")
+  tab.click("Board")
+  expect chips(tab, "laranja (SE, S)") == ["Sudeste 0/2", "Sul 1/2"]
+  expect needs(tab, "laranja (SE, S)")[1..] == ["Too few people left to ask in Sul"]
+  tab.click("Open laranja (SE, S)")
+  expect standing(tab, "S")[2] == "Signed differently by Gabi."
+  for label in ["Take it back", "Close"] { tab.click(label) }
+  expect needs(tab, "laranja (SE, S)") == ["Ask Marina, Otávio, Bianca, Kenji or Gabi"]
+}
+
+test "you become the entry that stays, and a newcomer with the old name inherits nothing" {
+  tab = open_as_newcomer("Lu", "Nordeste")
+  open_card(tab, "chimarrão (S)")
+  ask(tab, "One hand or two?")
+  tab.click("Close")
+  join(tab, "Lu", "Luzia · Nordeste")
+  expect me(tab) == ["Luzia · Nordeste"]
+  tab.reload()
+  expect me(tab) == ["Luzia · Nordeste"]
+  add_contributor(tab, "Lu", "Nordeste")
+  expect figures(tab, "Lu") == ["0", "0"] and me(tab) == ["Luzia · Nordeste"]
+  begin_join(tab, "Lu", "Luzia · Nordeste")
+  expect outcome(tab)[1]
+    == "No proposals, answers or notes will move to Luzia, and Lu will leave the list."
+  tab.click("Cancel")
+  open_card(tab, "chimarrão (S)")
+  expect tab.texts(css(".notes strong, .notes .badge")) == ["Luzia", "Open question"]
+}
+
+test "Cancel changes nothing, and the entry that stays keeps its place" {
+  tab = open_as_newcomer("Otavio", "Sudeste")
+  saved = tab.stored(:local, "workspace")
+  begin_join(tab, "Otávio", "Otavio · Sudeste")
+  expect outcome(tab)[1]
+    == "1 proposal and 2 answers will move to Otavio, and Otávio will leave the list."
+  tab.click("Cancel")
+  expect people_count(tab) == 17 and tab.stored(:local, "workspace") == saved
+  join(tab, "Otávio", "Otavio · Sudeste")
+  expect people_count(tab) == 16 and tab.texts(css("td .name")).last() == "O Otavio"
+  open_card(tab, "sábado (NE, SE)")
+  expect tab.texts(css(".facts dd")).last() == "Otavio"
+  tab.click("Close")
+  expect tab.texts(css(".count")) == ["5", "3", "2", "3"]
+  tab.click("Open mãe (N, NE, CO, SE)")
+  expect tab.texts(css(".card-sheet .stage")) == ["Published"]
+  expect standing(tab, "SE") == ["Confirmed", "Confirmed by Bianca, Kenji and Otavio."]
+}
+
+test "an answer to a merged card stays with its own description" {
+  tab = open_as_newcomer("Ciço", "Nordeste")
+  open_card(tab, "macaxeira (NE, CO)")
+  tab.click("I sign it this way")
+  merge_with(tab, "mandioca")
+  tab.click("Close")
+  join(tab, "Ciço", "Cícero · Nordeste")
+  open_card(tab, "mandioca (N, NE, CO)")
+  expect standing(tab, "NE") == ["Confirmed", "Confirmed by Severino and Cícero."]
+  for label in ["Separate Dandara's description", "Close"] { tab.click(label) }
+  expect chips(tab, "mandioca (N, NE, CO)")[1] == "Nordeste 1/2"
+  tab.click("Open macaxeira (NE, CO)")
+  expect standing(tab, "NE") == ["Confirmed", "Confirmed by Severino and Cícero."]
+}
