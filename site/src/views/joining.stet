@@ -29,7 +29,9 @@ pub view JoinDialog(going: PersonId, on.close) {
     <label>
       "The entry that stays"
       <select
-        value={if @staying is some(id) { "{Int(id)}" } else { "" }}
+        value={
+          if @staying is some(id) and state.community.people.has(id) { "{Int(id)}" } else { "" }
+        }
         on.change={@staying = value.to_int().map(number => PersonId(number))}
       >
         <option value="">"Choose a name"</option>
@@ -68,7 +70,7 @@ view Question(going: PersonId, staying: PersonId, preview: JoinPreview) {
   }
   if not preview.unconfirmed.is_empty() {
     <p class="alert warning">
-      "{region.label} will no longer confirm {titles(preview.unconfirmed)}. A card that's left with no region goes back to Proposed, and leaves the dictionary until it's confirmed again."
+      "{region.label} will no longer confirm {titles(preview.unconfirmed)}. A card that's left with no region goes back to Proposed, and is in no dictionary until it's confirmed again."
     </p>
   }
 }

@@ -146,3 +146,70 @@ test "an answer to a merged card stays with its own description" {
   tab.click("Open macaxeira (NE, CO)")
   expect standing(tab, "NE") == ["Confirmed", "Confirmed by Severino and Cícero."]
 }
+
+test "the page names the cards that a join costs a confirmation or a region" {
+  tab = open_tab("/")
+  begin_join(tab, "Vítor", "Ingrid · Sul")
+  expect outcome(tab)[1..] == [
+    "1 proposal and 2 answers will move to Ingrid, and Vítor will leave the list.",
+    "One person counts once, and never for their own sign. So 3 cards will have one confirmation fewer: mãe (S), chimarrão (S) and laranja (SE, S).",
+    "Sul will no longer confirm mãe (S) and chimarrão (S). A card that's left with no region goes back to Proposed, and is in no dictionary until it's confirmed again.",
+  ]
+  for label in ["Join them", "Board"] { tab.click(label) }
+  expect lane(tab, "published") == ["mãe", "aprender"]
+  expect chips(tab, "mãe (S)") == ["Sul 1/2"] and chips(tab, "chimarrão (S)") == ["Sul 1/2"]
+  expect chips(tab, "laranja (SE, S)") == ["Sudeste 0/2", "Sul 0/2"]
+  tab.type("You are", "Ingrid · Sul")
+  for label in ["Open laranja (SE, S)", "Withdraw", "Withdraw it"] { tab.click(label) }
+  expect not lane(tab, "proposed").has("laranja")
+}
+
+test "a join that would take answers to another region is refused" {
+  tab = open_tab("/")
+  begin_join(tab, "Gabi", "Kenji · Sudeste")
+  expect outcome(tab) == [
+    "Gabi can't be joined to Kenji. These two are from different regions, and an answer counts only for the region that it was given in.",
+    "Gabi's answers would have to be taken back first.",
+  ]
+  expect tab.is_disabled("Join them")
+  tab.click("Cancel")
+  expect people_count(tab) == 16 and tab.is_disabled("Undo")
+}
+
+test "entries that disagree are refused, until the card that's named is put right" {
+  tab = open_as_newcomer("Gabriela", "Sul")
+  answer(tab, "mãe (N, NE, CO, SE)", "I sign it this way")
+  begin_join(tab, "Gabriela", "Gabi · Sul")
+  expect outcome(tab) == [
+    "Gabriela can't be joined to Gabi. One of these two uses a sign, and the other says that it isn't how they sign it.",
+    "If they are one person, first take back an answer on mãe (N, NE, CO, SE, S).",
+  ]
+  expect tab.is_disabled("Join them")
+  tab.click("Cancel")
+  answer(tab, "mãe (N, NE, CO, SE, S)", "Take it back")
+  join(tab, "Gabriela", "Gabi · Sul")
+  expect people_count(tab) == 16
+}
+
+test "the question follows another tab's changes, and that tab follows the join" {
+  tab = open_as_newcomer("Lu", "Nordeste")
+  other = open_tab("/")
+  begin_join(tab, "Lu", "Luzia · Nordeste")
+  answer(other, "macaxeira (NE, CO)", "I sign it this way")
+  expect outcome(tab)[1] == "1 answer will move to Luzia, and Lu will leave the list."
+  join(other, "Luzia", "Dandara · Nordeste")
+  expect tab.has_text(css(".outcome"), "both still on the list") and tab.is_disabled("Join them")
+  tab.type("The entry that stays", "Cícero · Nordeste")
+  tab.click("Join them")
+  expect people_count(other) == 15 and me(other) == ["Cícero · Nordeste"]
+}
+
+test "the question fits a phone, even with the longest name" {
+  name = "Maria".repeat(12)
+  tab = open_as_newcomer(name, "Sul")
+  tab.resize(360, 640)
+  begin_join(tab, "Vítor", "{name} · Sul")
+  expect not tab.overflows_horizontally(css(".join"))
+  button = tab.bounding_box("Join them")
+  expect button.x + button.width <= 360.0 and button.y + button.height <= 640.0
+}
