@@ -40,7 +40,16 @@ Identity is Json
 
 pub const undo_steps = 50
 
-var history = undo.History<Workspace>.new(max_steps: undo_steps)
+data Join { going: PersonId, staying: PersonId }
+
+// A step of Undo knows the join that made it, if one did, since that can change who you are.
+data Version { workspace: Workspace, made_by: Join? }
+
+var history = undo.History<Version>.new(max_steps: undo_steps)
+var made_by: Join? = none
+
+// The joins that have made you someone else, since you last chose who you are.
+var followed = Set<Join>()
 
 // Undoing past another tab's change would erase that change.
 live store = storage.slot(
@@ -87,6 +96,11 @@ pub fn open(id: CardId) { @opened_key = key_of(id) }
 pub fn close() { @opened_key = none }
 
 pub fn act_as(person: PersonId?) {
+  @followed.clear()
+  set_identity(person)
+}
+
+fn set_identity(person: PersonId?) {
   @identity.set(Identity { person, copy_id: @workspace.copy_id })
 }
 
@@ -114,7 +128,10 @@ fn save(
     return false
   }
 
-  if before != @store.value { @history.record(before) }
+  if before != @store.value {
+    @history.record(Version { workspace: before, made_by: @made_by.take() })
+  }
+
   true
 }
 
@@ -145,10 +162,18 @@ pub fn drop(id: CardId, to: Stage, before: CardId?) {
 }
 
 pub fn join_people(going: PersonId, staying: PersonId) -> Bool {
-  was_me = @me == going
+  was = copy @me
   if not change(board => board.join_people(going, staying)) { return false }
-  if was_me { act_as(staying) }
+  @made_by = Join { going, staying }
+  follow_join(was)
   true
+}
+
+fn follow_join(was: PersonId?) {
+  if @made_by is some(join) and was == join.going {
+    @followed.add(join)
+    set_identity(join.staying)
+  }
 }
 
 pub fn replace_workspace(replacement: Workspace) {
@@ -156,17 +181,29 @@ pub fn replace_workspace(replacement: Workspace) {
   save(it => it = Workspace { ..replacement, copy_id })
 }
 
-fn restore(take version: Workspace) {
-  if version.copy_id == @workspace.copy_id { version.board.retire_ids_of(@board) }
-  @store.set(version)
+fn restore(take version: Version) {
+  if version.workspace.copy_id == @workspace.copy_id {
+    version.workspace.board.retire_ids_of(@board)
+  }
+
+  @store.set(version.workspace)
+  @made_by = version.made_by
 }
 
 pub fn undo() {
-  var version = copy @workspace
-  if @history.undo(edit version) { restore(version) }
+  undone = copy @made_by
+  var version = Version { workspace: @workspace, made_by: @made_by }
+  if not @history.undo(edit version) { return }
+  restore(version)
+  if undone is some(join) and @followed.has(join) and @me == join.staying {
+    set_identity(join.going)
+  }
 }
 
 pub fn redo() {
-  var version = copy @workspace
-  if @history.redo(edit version) { restore(version) }
+  was = copy @me
+  var version = Version { workspace: @workspace, made_by: @made_by }
+  if not @history.redo(edit version) { return }
+  restore(version)
+  follow_join(was)
 }

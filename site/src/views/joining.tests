@@ -213,3 +213,38 @@ test "the question fits a phone, even with the longest name" {
   button = tab.bounding_box("Join them")
   expect button.x + button.width <= 360.0 and button.y + button.height <= 640.0
 }
+
+test "Undo gives you back the entry that you were, and Redo takes you along again" {
+  tab = open_as_newcomer("Lu", "Nordeste")
+  join(tab, "Lu", "Luzia · Nordeste")
+  tab.click("Need fewer")
+  join(tab, "Luzia", "Dandara · Nordeste")
+  for (button, name) in [
+    ("Undo", "Luzia"), ("Undo", "Luzia"), ("Undo", "Lu"), ("Redo", "Luzia"), ("Redo", "Luzia"),
+    ("Redo", "Dandara"),
+  ] {
+    tab.click(button)
+    expect me(tab) == ["{name} · Nordeste"]
+  }
+}
+
+test "if you chose the entry that stays, undoing a join leaves you as you are" {
+  tab = open_as_newcomer("Lu", "Nordeste")
+  join(tab, "Lu", "Luzia · Nordeste")
+  for name in ["Dandara", "Luzia"] { tab.type("You are", "{name} · Nordeste") }
+  tab.click("Undo")
+  expect me(tab) == ["Luzia · Nordeste"]
+  join(tab, "Lu", "Luzia · Nordeste")
+  tab.click("Undo")
+  expect me(tab) == ["Luzia · Nordeste"]
+  tab.type("You are", "Lu · Nordeste")
+  tab.click("Redo")
+  expect me(tab) == ["Luzia · Nordeste"]
+}
+
+test "a join that's been undone isn't followed when the entry is removed" {
+  tab = open_as_newcomer("Lu", "Nordeste")
+  join(tab, "Lu", "Luzia · Nordeste")
+  for label in ["Undo", "Change Lu", "Remove", "Undo", "Redo"] { tab.click(label) }
+  expect tab.value("You are") == ""
+}
