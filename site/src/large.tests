@@ -2,7 +2,7 @@
 import json
 import random
 import test_tabs { css, open_tab }
-import ./helpers { offer_file }
+import ./helpers { begin_join, offer_file }
 import ./rules/board { Board }
 import ./rules/description { Description }
 import ./rules/people { PersonId, Region }
@@ -73,4 +73,19 @@ test "a file of 2,000 cards comes into a board of 2,000" with test_tabs {
   tab.click(css("[data-topic=answers] li:nth-child(2) input"))
   tab.click("Bring it in")
   expect tab.texts(css(".count")) == ["1", "1999", "0", "0"]
+}
+
+// Person 5 confirmed all 50 of Person 0's cards, and each of those has one more confirmation.
+test "two entries are joined on a board of 2,000 cards" with test_tabs {
+  set_time_limit(300s)
+  tab = open_tab("/?screen=people")
+  tab.resize(390, 800)
+  expect not tab.overflows_horizontally(css("html"))
+  tab.store(:local, "workspace", json.encode(Workspace { board: large_board(card_count: 2000) }))
+  tab.reload()
+  begin_join(tab, "Person 5", "Person 0 · Norte")
+  expect tab.has_text(css(".outcome"), "50 proposals and 50 answers will move")
+  expect tab.has_text(css(".outcome .alert"), "sinal 210 (N) and 42 more.")
+  tab.click("Join them")
+  expect tab.texts(css("[data-region=N] dd")) == ["7 people", "50 signs confirmed, 350 waiting"]
 }

@@ -104,3 +104,24 @@ test "a join needs two entries that are on the list" {
   (going, staying) = each((ana, ana), (ana, bia), (bia, ana))
   expect board.join_people(going, staying) fails Refusal.not_two_entries
 }
+
+test "the name that goes isn't remembered, so an old file brings it back until it's joined again" {
+  var board = six_people()
+  id = add_card(edit board, ana, [caio])
+  file = copy board
+  board.join_people(caio, bia)
+  returned = board.bring_in(file, Choices {}).who[caio]
+  expect returned != bia and counted(board, id) == [bia, returned]
+  board.join_people(returned, bia)
+  expect counted(board, id) == [bia]
+}
+
+test "a joined board's own download changes nothing" {
+  var board = six_people()
+  id = add_card(edit board, ana, [bia, caio])
+  for author in [ana, bia] { board.add_note(author, id, "Ready.", false) }
+  board.join_people(ana, bia)
+  file = copy board
+  _ = board.bring_in(file, Choices {})
+  expect board == file and board.cards[id].notes.size == 2
+}
