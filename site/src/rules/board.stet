@@ -4,6 +4,7 @@ import json { Json }
 import unicode
 import ./card {
   Answer, Card, CardId, Note, NoteKind, Proposal, changes_only_answer_of, changes_only_progress,
+  is_handed_over,
 }
 import ./description { Description, Part }
 import ./glossary { Glossary, NewWord }
@@ -48,21 +49,36 @@ pub type Board {
   // No description is ever removed or reworded, except by its own proposer.
   claim every pub method except [correct, withdraw] { keeps_descriptions(old @cards, @cards) }
   // Other changes leave every card its descriptions, with their proposers, answers and progress.
-  // Each of these seven claims just what it does to them.
-  claim every pub method except [answer, move, merge, separate, correct, withdraw, bring_in] {
+  // Each of these eight claims just what it does to them.
+  claim every pub method except [
+    answer,
+    move,
+    merge,
+    separate,
+    correct,
+    withdraw,
+    bring_in,
+    join_people,
+  ] {
     every id, card in old @cards { @cards.get(id)?.proposals == card.proposals }
   }
   // No card appears but by a proposal, a separation or a file that's brought in.
   claim every pub method except [propose, separate, bring_in] {
     every id, _ in @cards { (old @cards).has(id) }
   }
-  // Nobody is ever shown as confirming words that they didn't confirm themselves.
-  claim every pub method except [answer, bring_in] { invents_no_confirmation(old @cards, @cards) }
+  // Nobody is ever shown as confirming words that they didn't confirm themselves, under one
+  // name or another.
+  claim every pub method except [answer, bring_in, join_people] {
+    invents_no_confirmation(old @cards, @cards)
+  }
   // Only a move takes a description forward, so there's no way round what a move needs. One that's
-  // brought in from a file can come as far as Discussed.
-  claim every pub method except [move, bring_in] { invents_no_progress(old @cards, @cards) }
-  // Nor can an open question be lost on the way. These four claim what they do to a discussion.
-  claim every pub method except [add_note, settle_question, merge, bring_in] {
+  // brought in from a file can come as far as Discussed, and one that a join gives another proposer
+  // keeps its progress.
+  claim every pub method except [move, bring_in, join_people] {
+    invents_no_progress(old @cards, @cards)
+  }
+  // Nor can an open question be lost on the way. These five claim what they do to a discussion.
+  claim every pub method except [add_note, settle_question, merge, bring_in, join_people] {
     every id, card in old @cards {
       if @cards.get(id) is some(now) { now.notes == card.notes }
     }

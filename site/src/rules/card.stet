@@ -201,8 +201,36 @@ pub fn Card.merged_with(self, other: Card) -> Card {
   Card { id: @id, proposals: @proposals + other.proposals, notes }
 }
 
-// Returns the card with all that one entry proposed, answered and wrote given to another.
+// Whether a card is as it was, except that all that one entry did on it is now another's.
+pub spec fn is_handed_over(before: Card, after: Card, going: PersonId, staying: PersonId) -> Bool {
+  after.id == before.id
+    and after.proposals.size == before.proposals.size
+    and after.notes.size == before.notes.size
+    and (every at, was in before.proposals {
+      now = after.proposals[at]
+      now.description == was.description
+        and now.progress == was.progress
+        and now.proposer == (if was.proposer == going { staying } else { was.proposer })
+        and is_passed_on(was.confirmed_by, now.confirmed_by, going, staying)
+        and is_passed_on(was.differs_for, now.differs_for, going, staying)
+    })
+    and (every at, was in before.notes {
+      after.notes[at] == if was.author == going { Note { ..was, author: staying } } else { was }
+    })
+}
+
+spec fn is_passed_on(was: [PersonId], now: [PersonId], going: PersonId, staying: PersonId) -> Bool {
+  not now.has(going)
+    and now.has(staying) == (was.has(staying) or was.has(going))
+    and (every other: PersonId {
+      other == going or other == staying or now.has(other) == was.has(other)
+    })
+}
+
 pub fn Card.handed_over(self, going: PersonId, staying: PersonId) -> Card {
+  require going != staying
+  claim is_handed_over(self, result, going, staying)
+
   Card {
     id: @id,
     proposals: @proposals.map(it => Proposal {

@@ -17,6 +17,8 @@ pub data JoinPreview {
 
 // Returns none if the join is refused.
 pub fn of(board: Board, going: PersonId, staying: PersonId) -> JoinPreview? {
+  claim (result is none) == (board.join_obstacle(going, staying) is not none)
+
   var after = copy board
   after.join_people(going, staying) catch _ { return none }
   region = board.community.people[staying].region
