@@ -7,6 +7,7 @@ import ./card { Answer, CardId }
 import ./description { Description }
 import ./dictionary
 import ./fixtures { mother, six_people }
+import ./join_preview
 import ./overview
 import ./people { PersonId, Region }
 import ./refusal { Refusal }
@@ -253,6 +254,8 @@ fn Session.join(edit self, going: Int, staying: Int) {
       it => (it.uses(going) or it.uses(staying))
         and (it.said(going, :differs) or it.said(staying, :differs))
     )
+  (before, foreseen) = (copy @signs, join_preview.of(@board, PersonId(going), PersonId(staying)))
+  expect (foreseen is not none) == is_fair
   if not @accepts(is_fair, it => it.join_people(PersonId(going), PersonId(staying))) { return }
   @listed.retain(who => who != going)
   for edit sign in @signs {
@@ -264,6 +267,13 @@ fn Session.join(edit self, going: Int, staying: Int) {
     for edit note in sign.notes {
       if note.author == going { note.author = staying }
     }
+  }
+
+  preview = foreseen else panic("a fair join has a preview")
+  for at, was in before {
+    now = @signs[at]
+    expect preview.recounted.has(was.id) == Region.all.any(it => was.count(it) != now.count(it))
+    expect preview.unconfirmed.has(was.id) == (@regions(was) != @regions(now))
   }
 }
 
