@@ -78,7 +78,8 @@ that goes, you're now the one that stays, and Undo gives you back the one that y
 
 - **One person counts once, and never for their own sign.** So a card that both entries confirmed, or
   that one proposed and the other confirmed, has one confirmation fewer. It can lose a region that
-  way, and even a published one can go back to Proposed, on hold. The page names those cards first.
+  way, and even a published one can go back to Proposed, on hold. The page says so first, and
+  names up to eight of the cards.
 - **A confirmation of what's now your own description** is kept, but does nothing. It doesn't stop you
   from rewording or withdrawing the description, and goes if you do.
 - **A join is refused if it would take an answer to another region.** Entries from two regions can be
@@ -109,9 +110,9 @@ excluding its proposer.**
 - A new or changed answer to a merged card belongs to the first of its descriptions that someone from
   the answerer's region proposed, or else to the one that the card shows. Other answers stay put.
 - No other change adds a confirmation, but for bringing in a file, and none carries one to other
-  words. None loses an answer either, except when the proposer changes or withdraws a sign that
-  nobody else confirms. "Not this way" stays through a correction after which the sign still reads
-  alike.
+  words. Only a join gives one to another entry, as below. None loses an answer either, except when
+  the proposer changes or withdraws a sign that nobody else confirms. "Not this way" stays through a
+  correction after which the sign still reads alike.
 
 **Merging duplicates never counts a contributor twice.**
 - After a merge, a region's count is the number of its people who confirmed either card and proposed
@@ -163,6 +164,18 @@ excluding its proposer.**
   nothing; and what the preview lists and preselects. Random copies that have drifted apart are
   compared with a plain model.
 
+**A join loses no description or note, rewords none, and changes nobody else's work.**
+- Every description keeps its words, its card and its progress. Every note keeps its text and its
+  place, and a question stays open or settled.
+- What the entry that goes proposed, answered and wrote is then the other's, and an answer that both
+  gave to one description is one answer. Everyone else has just the work that they had.
+- That entry leaves the list, and the rest keep their names, regions and order.
+- No region gains a confirmation. A card can lose one at most, only in the region of the entry that
+  stays, and only if each of the two proposed or confirmed it.
+- Two entries on the list are refused just when they disagree about a card, or an answer would go to
+  another region. A refusal changes nothing.
+- Only tested are the numbers and warnings that the page gives first, and who you are afterwards.
+
 **What the screens are given.**
 - Every card on the board has one summary, with its true stage and confirmed regions.
 - The people to ask are just those who have neither proposed nor answered the card, from the regions
@@ -203,8 +216,8 @@ you stay who you chose.
 - Anyone from a region that confirms an unmerged card can unpublish it everywhere. A description
   that's confirmed nowhere by itself doesn't hold a merged card, and nor do several that are confirmed
   only together. That's a limit: another region can merge in a duplicate and unpublish them all.
-  Anyone can put a card on hold, by raising the required number or by separating descriptions that
-  only confirm it together.
+  Anyone can put a card on hold, by raising the required number, by separating descriptions that
+  only confirm it together, or by joining two entries that it depends on.
 - Both proposers of a merged sign are excluded. The merged card shows the older wording, keeps the
   other under it, and takes the further stage of the two, counting one that's on hold. So a duplicate
   of a published sign is in the dictionary with it, even if it's undiscussed, while they're merged.
@@ -241,3 +254,5 @@ dialog, toasts, tabs, menus, tooltips and combobox widgets. Compare doesn't use 
 shows two cards and has no rows to sort, or diff_view, which compares documents and code. The
 preview of a file leaves diff_view for that reason too. It uses only data_table's pagination, since
 its lists are sentences with no columns, and a table would make each a tall card on a phone.
+"Same person as…" picks from a plain list and not a combobox, as "You are" does, since the entry's
+own region comes first and a phone has a good picker for that.
