@@ -94,8 +94,13 @@ paired with the entry here, so the person is counted twice until you join the tw
 
 ## The rules, and what's proved
 
-These are proved for every board, in site/src/rules, for calls that return. What's said of "no
-change" covers every method of the board, including any that's added later.
+The points under each rule are proved for every board, in site/src/rules, unless they say that
+they're only tested. A *change* is any edit to the board, including a kind that's added later. "Where
+the proofs stop", below, gives the gaps that the rules share.
+
+A *description* is one person's proposal, and a card has several once duplicates are merged. Two
+*read alike* if the glossary gives them the same meaning and four parts. A *move* takes a card to
+another column. A card is *on hold* if it was discussed or published, but no region confirms it now.
 
 **A sign is confirmed for a region only by the required number of different contributors from there,
 excluding its proposer.**
@@ -103,16 +108,16 @@ excluding its proposer.**
   none of its descriptions, each once.
 - A region is confirmed just when there are enough of them, and a card is out of Proposed just when
   some region is.
-- No change gives a contributor another region, and only setting the required number alters it.
-- Only contributors have proposed, answered or commented, so a newcomer inherits nothing. That's
-  checked on every load, on bringing in a file and whenever someone is removed.
+- No change gives a contributor another region. The required number changes only when it's set.
+- Every proposal, answer and note belongs to someone on the list. That's checked on every load, on
+  bringing in a file and whenever someone is removed. Someone who's added in People starts with none.
 - Any contributor but a proposer can answer a card. That sets their own answer, and nobody else's.
 - A new or changed answer to a merged card belongs to the first of its descriptions that someone from
   the answerer's region proposed, or else to the one that the card shows. Other answers stay put.
-- No other change adds a confirmation, but for bringing in a file, and none carries one to other
-  words. Only a join gives one to another entry, as below. None loses an answer either, except when
-  the proposer changes or withdraws a sign that nobody else confirms. "Not this way" stays through a
-  correction after which the sign still reads alike.
+- Only answering or bringing in a file adds a confirmation. It stays with the words that it was given
+  to, and only a join hands it to another entry.
+- An answer goes only if its owner changes it or takes it back, or if the proposer rewords or
+  withdraws a sign that nobody else confirms. "Not this way" stays if the new words read alike.
 
 **Merging duplicates never counts a contributor twice.**
 - After a merge, a region's count is the number of its people who confirmed either card and proposed
@@ -129,23 +134,24 @@ excluding its proposer.**
 - No change removes or rewords a description, except its proposer's own correction or withdrawal.
   While anyone else confirms it, they can't withdraw it, or change its meaning or its four parts.
 - Answering a card, discussing it or moving it leaves every other card as it was.
-- No move takes back a published description that, on a card of its own, would be confirmed only in
-  other regions than the mover's. A contributor can unpublish a card just when it has no such
-  description and their region confirms it.
+- You can unpublish a card just when your region confirms it and it has no protected description. A
+  published description is protected from you if, on a card of its own, another region would confirm
+  it and yours wouldn't. So descriptions that are confirmed only together aren't protected.
 - Cards that are kept apart stay so until the editors reconsider, through merges and separations too.
 - A region's dictionary has every card that's published and confirmed there, ahead of its variants
   from elsewhere. No dictionary has a card that isn't published.
 
 **A sign is published only once it's been discussed.**
 - A card is in Published just when a region confirms it and one of its descriptions has been
-  published. No change but a move takes a description forward, though a new one from a file can
-  arrive as discussed.
+  published. So only one of them need have been discussed: a duplicate that's merged with a published
+  sign enters the dictionary with it, for its own regions too.
+- Only a move takes a description forward, though a new one from a file can arrive as discussed.
 - A contributor can move a card from Confirmed to Discussed just when it has a note. They can move it
   into Published just when it's in Discussed, with no open question and no likely duplicate. No other
   move takes a description forward.
-- No move or merge publishes a sign past an open question. When just one of two cards is published,
-  or on hold from Published, they can't be merged while either has one. Returning from on hold
-  doesn't count as publishing.
+- No move or merge newly publishes a sign that has an open question. So if just one of two cards has
+  been published, even if it's now on hold, they can't be merged while either has one. A card that's
+  on hold can still return to Published with a question open.
 - A question stays open until it's settled, or its card is withdrawn. It can be settled just by
   whoever asked it, or by a contributor who proposed none of the card's descriptions. So a proposer
   can't settle someone else's question about their own sign.
@@ -156,9 +162,9 @@ excluding its proposer.**
 - A card stays confirmed wherever it was, and if it was confirmed anywhere it stays in its column. So
   no sign leaves a region's dictionary. A new card has one description, which isn't published.
 - Every answer afterwards was given by that person to those very words, here or in the file.
-- No two of the file's people become one, and each keeps their region. Each is their namesake here,
-  or else whom the editor chose, or else a newcomer. They're then counted once, like anyone else.
-- A board is refused just when it has a name that's from another region here.
+- No two of the file's people become one, and each keeps their region. Each becomes the contributor
+  here who has their name, or else the one that the editor chose, or else a newcomer.
+- A file that can be read is refused just when one of its names is from another region here.
 - These say what can't happen. Only tested are that all of the file's new work does come in, and
   only what's ticked; how notes, the glossary and keeping apart carry over; that a second try changes
   nothing; and what the preview lists and preselects. Random copies that have drifted apart are
@@ -171,7 +177,8 @@ excluding its proposer.**
   gave to one description is one answer. Everyone else has just the work that they had.
 - That entry leaves the list, and the rest keep their names, regions and order.
 - No region gains a confirmation. A card can lose one at most, only in the region of the entry that
-  stays, and only if each of the two proposed or confirmed it.
+  stays, and only if each of the two proposed or confirmed it. That can be enough to take a published
+  sign out of that region's dictionary.
 - Two entries on the list are refused just when they disagree about a card, or an answer would go to
   another region. A refusal changes nothing.
 - Only tested are the numbers and warnings that the page gives first, and who you are afterwards.
@@ -180,24 +187,30 @@ excluding its proposer.**
 - Every card on the board has one summary, with its true stage and confirmed regions.
 - The people to ask are just those who have neither proposed nor answered the card, from the regions
   where it's reported and not yet confirmed.
-- The likely duplicates are just the pairs that read alike and aren't kept apart. Two descriptions
-  are classed as variants or look-alikes just as "Using it" says.
-- A board that the page made passes the checks on loading, unchanged, while it has ids to spare.
+- The likely duplicates are just the pairs that read alike and aren't kept apart.
+- Comparing two descriptions classes them as variants or look-alikes just as "Using it" says.
+- A board that the page made passes the checks on loading, unchanged, unless its ids are running out.
 
-**Where the proofs stop.** "Read alike" and "the same name" rest on how words are matched and joined
-in the glossary, which is only tested. Undo, opening a file and another tab replace the whole board,
-so the rules about changes don't cover them. It's proved that opening a file or starting afresh takes
-a yes, though new code could replace the board another way. A file is refused if it repeats a name,
-names someone who isn't a contributor, has two variants on one card, or has ids that clash or are
-running out. The page trusts any other, so one that was edited by hand can give a real contributor an
-answer, give a card a stage, or leave a name or a part blank.
+**Where the proofs stop.**
+- They count entries in People, and not human beings. Someone with two entries counts twice, and can
+  confirm their own sign. Bringing in a file can cause that, if only one of the two copies has joined
+  the entries. A file's work also goes to whoever has its author's name here, even a newcomer.
+- They take the glossary as it is, so two words that were joined by mistake read alike. How words and
+  names are matched, and how the glossary is edited, is only tested.
+- Undo, opening a file and another tab replace the whole board, so the rules about changes don't
+  cover them. It's proved that opening a file or starting afresh takes a yes, though new code could
+  replace the board another way.
+- A file is refused if it repeats a name, names someone who isn't a contributor, has two variants on
+  one card, or has ids that clash or are running out. The page trusts any other, so one that was edited
+  by hand can give a real contributor an answer, give a card a stage, or leave a name or a part blank.
+- They say nothing of a change that crashes or never finishes.
 
 **These are also only tested:** that fair proposals, corrections, withdrawals, notes, reopened
-discussions and changes to the people are accepted; that variants and look-alikes are all listed; the
-JSON itself, and reading boards and glossaries from earlier versions; that the screens pass the right
-board and person to the rules; searching, dragging, saving, files, unsent text and Undo; and all
-that's drawn. Random sessions compare the cards and the glossary with plain models, and check that
-you stay who you chose.
+discussions and changes to the people are accepted; that variants and look-alikes are all listed,
+under the right heading; the JSON itself, and reading boards and glossaries from earlier versions;
+that the screens pass the right board, person and words to the rules; searching, dragging, saving,
+files, unsent text and Undo; and all that's drawn. Random sessions compare the cards and the glossary
+with plain models, and check that you stay who you chose.
 
 ## Where the brief was silent
 
