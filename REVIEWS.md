@@ -1,5 +1,68 @@
 # Reviews
 
+## 2027-01-09, a second review, of 3b414d4
+
+I looked where the review below didn't, by driving the built site in Chromium with keys, mouse and
+emulated touch. I tried searching; printing, in dark mode and over 23 pages; dragging by keyboard;
+double clicks; accents typed by composition; Back after another tab's change; a withdrawal that
+another tab overtakes; files that are cut short, doubled or have a byte order mark; pairing in a long
+preview; two folders of one host; killing the browser; 400 people; and 5,000 cards, where an answer
+takes about 2 seconds. No proved rule broke. The cases start from the example board, unless they say
+otherwise.
+
+### Bugs, worst first
+
+**1. The dictionary's search can deny an entry whose heading is being typed.**
+- *Input.* As Luzia, confirm macaxeira, write a note and mark it as discussed. Keep it apart from
+  mandioca, and publish it. The dictionary now has an entry headed *mandioca*. Search it for `man`.
+- *Right answer.* The entry *mandioca*. That's the word that a reader sees it listed under, and other
+  entries are found by part of their heading or without its accents, as *mãe* is by `mã` and `mae`.
+- *What it did.* It said "No published sign matches." for `man` and for `mandioc`, and found the entry
+  once the whole word was typed.
+- *Also seen.* Publish *jerimum*, and make *abóbora* its usual name. Then `abobora` finds nothing,
+  though the entry is headed *abóbora*. So it's the signs that were proposed under a region's own word
+  that seem to be missing.
+
+**2. A refused drag is announced as done.** This one is only wording, for a screen reader or braille.
+- *Input.* Focus the handle of triste, which has an open question. Press Space, Right and Space.
+- *Right answer.* Only the refusal, since the card stays in Discussed.
+- *What it did.* The live region said "Dropped triste (N, NE), 2 of 4 in Published.", beside the toast
+  "Settle the open questions first."
+
+**More on bug 1 of the review below,** which is still there. It needs no typing. In Glossary, under
+Meaning, open *verde*, click the empty field and press Enter: *verde* now means *mandioca*. The list
+of suggestions also covers most of Done, and a click on that button's middle joins *verde* to
+*aprender*.
+
+### For the owner to decide
+
+I saw each of these happen.
+
+1. **A browser that's killed loses minutes of saved work.** On a board of 2,000 cards that had just
+   been loaded, I wrote four notes, waited three minutes and killed Chromium. All four were gone when
+   it reopened. Closing it normally kept them. README.md says only that the board is saved.
+2. **Two folders of one host share one board.** With the site in both /a/ and /b/, "Start your own
+   board" in /b/ empties /a/ too, and the question doesn't mention it. README.md says that the site
+   works from any folder, so someone might give each region a folder.
+3. **A file's corrections and retractions are passed over in silence.** In a copy, Jurema changes
+   pequi's translation and adds Norte, Otávio takes back his confirmation of verde, and mandioca and
+   macaxeira are kept apart. The preview here says "Nothing in this file is new." README.md gives
+   these limits, but nobody is shown that Sudeste's verde now rests on an answer that was taken back.
+4. **Capitals and hyphens don't count in a meaning.** *Peru* (the country) and *peru* (turkey) are
+   listed as variants. *pão-duro* (stingy) and *pão duro* (stale bread), with the same four parts,
+   are likely duplicates. README.md names only accents and apostrophes.
+5. **Giving a word its drawing hides the way to its duplicate.** Propose aprender as Mão fechada,
+   Forehead, Opens and closes, Neutral. Compare offers "Same handshape, other words". Draw Mão fechada
+   as Fist, and that button goes, and the glossary doesn't suggest Fist for it. The two cards stay
+   close variants, with the same sketch.
+6. **A name brings its whole group, but leaves alone.** Add `aipim` to *verde*, and mandioca and
+   macaxeira come too, with no question. Remove aipim again, and *verde* still means *mandioca*.
+7. **A printout doesn't say that it was searched.** Search for `mae` and print. It's headed "The
+   dictionary", with one entry and no sign of the search.
+8. **Changing "Proposed by" keeps the first person's region.** As Marina, open the form and choose
+   Ingrid, from Sul. Sudeste stays ticked, so unless she notices, only Sudeste is asked.
+9. **A pasted note is cut at 1,000 characters,** with no message.
+
 ## 2027-01-09, of 804a564
 
 I read the rules, the claims and the screens, and drove the page by tests that aren't committed,
