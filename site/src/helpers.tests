@@ -1,5 +1,5 @@
 // Steps and questions that the page's tests share.
-import test_tabs { BrowserTab, css, role }
+import test_tabs { BrowserTab, css, open_tab, role }
 
 // Returns the meanings in one column, from the top.
 pub fn lane(tab: BrowserTab, stage: Str) -> List<Text> { tab.texts(css(".lane-{stage} .opener")) }
@@ -61,6 +61,24 @@ pub fn add_contributor(tab: BrowserTab, name: Str, region: Str) {
   tab.type("Name or name sign", name)
   tab.type("From", region)
   tab.click("Add contributor")
+}
+
+// Opens the example, adds a contributor, and goes to the board as them.
+pub fn open_as_newcomer(name: Str, region: Str) -> BrowserTab {
+  tab = open_tab("/?screen=people")
+  add_contributor(tab, name, region)
+  tab.type("You are", "{name} · {region}")
+  tab.click("Board")
+  tab
+}
+
+pub fn open_card(tab: BrowserTab, title: Str) {
+  for label in ["Board", "Open {title}"] { tab.click(label) }
+}
+
+pub fn answer(tab: BrowserTab, title: Str, button: Str) {
+  open_card(tab, title)
+  for label in [button, "Close"] { tab.click(label) }
 }
 
 // Goes as far as the question. The entry that stays is named with its region, as it's listed.

@@ -1,28 +1,10 @@
 import test_tabs { BrowserTab, css, open_tab }
 import ../helpers {
-  add_contributor, ask, begin_join, chips, confirm_as, join, lane, merge_with, propose_sign,
-  standing, toast,
+  add_contributor, answer, ask, begin_join, chips, confirm_as, join, lane, merge_with,
+  open_as_newcomer, open_card, propose_sign, standing, toast,
 }
 
 with test_tabs
-
-// Opens the example, adds a contributor, and goes to the board as them.
-fn open_as_newcomer(name: Str, region: Str) -> BrowserTab {
-  tab = open_tab("/?screen=people")
-  add_contributor(tab, name, region)
-  tab.type("You are", "{name} · {region}")
-  tab.click("Board")
-  tab
-}
-
-fn open_card(tab: BrowserTab, title: Str) {
-  for label in ["Board", "Open {title}"] { tab.click(label) }
-}
-
-fn answer(tab: BrowserTab, title: Str, button: Str) {
-  open_card(tab, title)
-  for label in [button, "Close"] { tab.click(label) }
-}
 
 fn outcome(tab: BrowserTab) -> List<Text> { tab.texts(css(".outcome p")) }
 
