@@ -6,7 +6,7 @@ import ../board { Board, Choices, Stage }
 import ../card { Answer, CardId, NoteKind, Progress }
 import ../description { Description }
 import ../fixtures { mother, six_people }
-import ../people { Region }
+import ../people { Community, PersonId, Region }
 import ../refusal { Refusal }
 import ../tally
 import ./answers { FileAnswer }
@@ -197,4 +197,59 @@ test "two copies that have drifted apart combine as the model says, and only onc
   expect json.encode(after) == saved
   own = after.bring_in(json.decode<Board>(saved), Choices {})
   expect json.encode(after) == saved and own.verdicts == [] and own.notes.mismatches.is_empty()
+}
+
+// Makes up to three joins of the people that two copies share, and returns those that were allowed.
+// Only the last can be from one region to another.
+fn join_some(
+  edit board: Board,
+  shared: Community,
+  edit rng: random.Rng,
+) -> List<(PersonId, PersonId)> {
+  var made = List<(PersonId, PersonId)>()
+  for left in reverse 0..3 {
+    going = pick(edit rng, shared.people.keys())
+    locals = shared.people_from(shared.people[going].region)
+    staying = pick(edit rng, if left == 0 { shared.people.keys() } else { locals })
+    board.join_people(going, staying) catch _ { continue }
+    made.push((going, staying))
+  }
+
+  made
+}
+
+fn with_joins(board: Board, joins: [(PersonId, PersonId)]) -> Board? {
+  var after = copy board
+  for (going, staying) in joins {
+    after.join_people(going, staying) catch _ { return none }
+  }
+
+  after
+}
+
+// Returns none if the file is refused.
+fn combined(here: Board, file: Board) -> (Community, List<Row>)? {
+  var after = copy here
+  _ = after.bring_in(file, Choices {}) catch _ { return none }
+  (after.community, rows(after))
+}
+
+test "whoever is joined in just one of two copies is never counted twice, nor their work doubled" {
+  set_time_limit(120s)
+  var rng = random.new(each(0..400))
+  shared = drifted(six_people(), edit rng)
+  (before, other) = (drifted(shared, edit rng), drifted(shared, edit rng))
+  var joined = copy before
+  joins = join_some(edit joined, shared.community, edit rng)
+  joined = json.decode<Board>(json.encode(joined))
+
+  // A copy from just before the joins has nothing new.
+  expect combined(joined, before) == (joined.community, rows(joined))
+
+  // Any other comes in as it would with the same joins, and is refused if they would be.
+  expected = if with_joins(other, joins) is some(file) { combined(joined, file) } else { none }
+  expect combined(joined, other) == expected
+
+  // The copy that still lists both names takes no file that has joined them.
+  expect (combined(other, joined) is none) == not joins.is_empty()
 }
