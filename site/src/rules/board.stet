@@ -11,6 +11,7 @@ import ./glossary { Glossary, NewWord }
 import ./incoming/answers { FileAnswer, Verdict }
 import ./incoming/contributors { Pairing }
 import ./incoming/descriptions { Cards, Homes, Place }
+import ./incoming/joins
 import ./incoming/notes as file_notes
 import ./likeness
 import ./people { Community, Person, PersonId, Region, Required }
@@ -26,6 +27,8 @@ pub type Board {
   pub readonly cards: Map<CardId, Card> = Map(),
   // Pairs of cards that read alike, but which the editors say are different signs.
   kept_apart: List<(CardId, CardId)> = [],
+  // Each name that was joined away, as names are compared, and the entry that now has its work.
+  pub readonly former_names: Map<Text, PersonId> = Map(),
   next_id: Int = 1,
 }
   claim every id, card in @cards { card.id == id and Int(id) < @next_id }
@@ -36,6 +39,13 @@ pub type Board {
     every other_id, other in @community.people {
       id == other_id or name_key(person.name) != name_key(other.name)
     }
+  }
+  // A name is either on the list or remembered, and its work is with someone who's on the list.
+  claim every _, person in @community.people { not @former_names.has(name_key(person.name)) }
+  claim every _, heir in @former_names { @community.people.has(heir) }
+  // Only these four, which claim just how, make the board remember a name or forget one.
+  claim every pub method except [join_people, add_person, rename_person, remove_person] {
+    @former_names == old @former_names
   }
   // Only contributors have proposed, answered or commented, so a newcomer inherits nothing.
   claim every _, card in @cards { names_only_members(@community, card) }

@@ -31,6 +31,8 @@ pub table Refusal    | message: Str {
   has_duplicate      | "This has a likely duplicate. Merge the two, or keep them apart."
   not_local          | "Only someone from a region that confirmed this sign can unpublish it."
   other_region       | "This file can't be brought in, since it has someone in another region than this board does."
+  joined_in_file     | "This file can't be brought in, since it has joined two entries that are both still listed here."
+  unjoinable_file    | "This file can't be brought in, since a join that was made here would be refused in it."
   board_changed      | "Another tab has changed the board, so nothing was brought in. Look over the preview again."
   held_elsewhere     | "This card has a published description that only other regions confirm. It can be separated."
 }

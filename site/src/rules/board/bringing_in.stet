@@ -79,31 +79,62 @@ spec fn has_name_elsewhere(here: Community, file: Community) -> Bool {
   }
 }
 
-spec fn follows_names(here: Community, file: Community, chosen: Pairing, who: Pairing) -> Bool {
+spec fn follows_names(here: Board, file: Community, chosen: Pairing, who: Pairing) -> Bool {
   every id, theirs in file.people {
-    every owner, ours in here.people {
-      if name_key(theirs.name) == name_key(ours.name) {
-        who.get(id) == owner
-      } else {
-        who.get(id) != owner or chosen.get(id) == owner
+    if here.former_names.get(name_key(theirs.name)) is some(heir) {
+      who.get(id) == heir
+    } else {
+      every owner, ours in here.community.people {
+        if name_key(theirs.name) == name_key(ours.name) {
+          who.get(id) == owner
+        } else {
+          who.get(id) != owner or chosen.get(id) == owner
+        }
       }
     }
   }
 }
 
-pub fn Board.bring_in(edit self, file: Board, choices: Choices) -> Report {
-  // A file is refused just when it has a name that's from another region here.
-  claim fails == has_name_elsewhere(old @community, file.community)
+spec fn was_joined_away(here: Board, person: Person) -> Bool {
+  here.former_names.has(name_key(person.name))
+}
 
-  // No two of the file's people become one, and each keeps their region. Each is their namesake
+spec fn keeps_people_apart(here: Board, file: Community, who: Pairing) -> Bool {
+  every id, person in file.people {
+    every other_id, other in file.people {
+      id == other_id
+        or who.get(id) != who.get(other_id)
+        or was_joined_away(here, person)
+        or was_joined_away(here, other)
+    }
+  }
+}
+
+spec fn keeps_regions(here: Board, file: Community, after: Community, who: Pairing) -> Bool {
+  every id, person in file.people {
+    who.get(id) is some(now)
+      and (after.is_from(now, person.region) or was_joined_away(here, person))
+  }
+}
+
+pub fn Board.bring_in(edit self, file: Board, choices: Choices) -> Report {
+  // A file is refused just when it has a name that's from another region here, when it has joined
+  // two who are both listed here, or when a join that was made here would be refused in it.
+  claim fails
+    == (has_name_elsewhere(old @community, file.community)
+      or joins.has_joined_two_of(file, old self)
+      or joins.is_blocked(old self, file, choices.pairing))
+
+  // A name that was joined away here is the entry that has its work. Anyone else is their namesake
   // here, or else whom the editor chose, or else a newcomer.
   claim if succeeds {
-    contributors.is_one_to_one(result.who)
-      and contributors.keeps_regions(@community, file.community, result.who)
+    follows_names(old self, file.community, choices.pairing, result.who)
   }
 
+  // No two of those others become one, and each keeps their region.
   claim if succeeds {
-    follows_names(old @community, file.community, choices.pairing, result.who)
+    keeps_people_apart(old self, file.community, result.who)
+      and keeps_regions(old self, file.community, @community, result.who)
   }
 
   // Nothing that's here is removed or changed.
@@ -132,10 +163,12 @@ pub fn Board.bring_in(edit self, file: Board, choices: Choices) -> Report {
 
   proof namesakes_are_exact(self, file)
   if not contributors.clashes(@community, file.community).is_empty() { fail Refusal.other_region }
+  if not joins.still_apart(self, file).is_empty() { fail Refusal.joined_in_file }
+  if not joins.obstacles(self, file, choices.pairing).is_empty() { fail Refusal.unjoinable_file }
   var draft = @stand_in()
-  pairing = contributors.pair_up(@community, file.community, choices.pairing)
+  pairing = joins.pair_up(self, file, choices.pairing)
   who = contributors.admit(edit draft.community, edit draft.next_id, file.community, pairing)
-  prove follows_names(@community, file.community, choices.pairing, who)
+  prove follows_names(self, file.community, choices.pairing, who)
 
   var homes = descriptions.pair_off(@cards, file.cards, who, choices.unticked_cards)
   new_cards = descriptions.places(file.cards).filter(source => not homes.has(source))

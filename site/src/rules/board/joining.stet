@@ -6,7 +6,7 @@ spec fn objects_to_use(card: Card, objector: PersonId, user: PersonId) -> Bool {
     and (any it in card.proposals { it.proposer == user or it.confirmed_by.has(user) })
 }
 
-spec fn disagree(card: Card, first: PersonId, second: PersonId) -> Bool {
+pub spec fn disagree(card: Card, first: PersonId, second: PersonId) -> Bool {
   objects_to_use(card, first, second) or objects_to_use(card, second, first)
 }
 
@@ -61,6 +61,15 @@ pub fn Board.join_people(edit self, going: PersonId, staying: PersonId) {
       and (every id, person in @community.people { old @community.people.get(id) == person })
   }
 
+  // The name that goes is remembered, and so are those that had been joined to it.
+  claim every key: Text {
+    if succeeds {
+      was = old @former_names.get(key)
+      is_going = key == name_key((old @community.people)[going].name) or was == going
+      @former_names.get(key) == if is_going { some(staying) } else { was }
+    }
+  }
+
   // No description or note is lost or reworded, and nobody else's work changes.
   claim every id, card in old @cards {
     if succeeds {
@@ -79,6 +88,11 @@ pub fn Board.join_people(edit self, going: PersonId, staying: PersonId) {
 
   if @join_obstacle(going, staying) is some(refusal) { fail refusal }
   for _, edit card in @cards { card = card.handed_over(going, staying) }
+  for _, edit heir in @former_names {
+    if heir == going { heir = staying }
+  }
+
+  @former_names[name_key(@community.people[going].name)] = staying
   @community.people.retain((id, _) => id != going)
   prove every id, card in old @cards { names_only_members(@community, @cards[id]) } by {
     joining_names_no_stranger(old @community, card, @community, @cards[id], going, staying)

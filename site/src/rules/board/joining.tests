@@ -105,15 +105,37 @@ test "a join needs two entries that are on the list" {
   expect board.join_people(going, staying) fails Refusal.not_two_entries
 }
 
-test "the name that goes isn't remembered, so an old file brings it back until it's joined again" {
+test "the name that goes is remembered, through later joins, a new name and saving" {
+  var board = six_people()
+  board.join_people(ana, bia)
+  board.join_people(bia, caio)
+  board.join_people(davi, eva)
+  board.rename_person(caio, "Caio Lima")
+  expect json.decode<Board>(json.encode(board)).former_names.map((name, heir) => (name, heir))
+    == [("ana", caio), ("bia", caio), ("davi", eva)]
+}
+
+test "a name is forgotten once someone takes it, or the entry that it was joined to is removed" {
+  var board = six_people()
+  board.join_people(ana, bia)
+  board.join_people(davi, eva)
+  match each(0..4) {
+    0 => _ = board.add_person(" ANA ", :norte)
+    1 => board.rename_person(caio, "Ana")
+    2 => board.rename_person(bia, "ana")
+    else => board.remove_person(bia)
+  }
+
+  expect board.former_names.keys() == ["davi"]
+}
+
+test "an old file doesn't bring back the name that went" {
   var board = six_people()
   id = add_card(edit board, ana, [caio])
   file = copy board
   board.join_people(caio, bia)
-  returned = board.bring_in(file, Choices {}).who[caio]
-  expect returned != bia and counted(board, id) == [bia, returned]
-  board.join_people(returned, bia)
-  expect counted(board, id) == [bia]
+  expect board.bring_in(file, Choices {}).who[caio] == bia
+  expect counted(board, id) == [bia] and board.community.people.size == 5
 }
 
 test "a joined board's own download changes nothing" {

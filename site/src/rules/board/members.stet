@@ -15,6 +15,13 @@ fn name_key(name: Str) -> Text { unicode.words(unicode.name_key(name)).join(" ")
 // This is for other modules. saved/ records name_key, and would take even a `pub` for a change.
 pub fn compared_name(name: Str) -> Text { name_key(name) }
 
+// Whether just one name has been forgotten, if it was remembered at all.
+spec fn forgets_only(before: Map<Text, PersonId>, after: Map<Text, PersonId>, name: Str) -> Bool {
+  every key: Text {
+    after.get(key) == if key == name_key(name) { none } else { before.get(key) }
+  }
+}
+
 pub fn Board.add_person(edit self, typed: Str, region: Region) -> PersonId {
   // A newcomer has proposed, answered and written nothing.
   claim if succeeds {
@@ -23,23 +30,40 @@ pub fn Board.add_person(edit self, typed: Str, region: Region) -> PersonId {
       and (every _, card in @cards { not card.involves(result) })
   }
 
+  claim if succeeds {
+    forgets_only(old @former_names, @former_names, @community.people[result].name)
+  }
+
   (id, name) = (PersonId(@next_id), unicode.trim(typed))
   @check_name(name, id)
+  _ = @former_names.swap_remove(name_key(name))
   @community.people[id] = Person { name, region }
   @next_id += 1
   id
 }
 
 pub fn Board.rename_person(edit self, id: PersonId, typed: Str) {
+  claim if succeeds {
+    forgets_only(old @former_names, @former_names, @community.people[id].name)
+  }
+
   name = unicode.trim(typed)
   @check_name(name, id)
   edit person = @community.people.get(id) else fail Refusal.unknown_person
   person.name = name
+  _ = @former_names.swap_remove(name_key(name))
 }
 
 pub fn Board.remove_person(edit self, id: PersonId) {
+  // Just the names that were joined to this entry go with it.
+  claim every key: Text {
+    was = old @former_names.get(key)
+    @former_names.get(key) == if succeeds and was == id { none } else { was }
+  }
+
   if @cards.any((_, card) => card.involves(id)) { fail Refusal.person_involved }
   @community.people.retain((other, _) => other != id)
+  @former_names.retain((_, heir) => heir != id)
 }
 
 pub fn Board.set_required(edit self, required: Required) {

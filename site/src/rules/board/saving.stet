@@ -6,6 +6,7 @@ data Saved {
   glossary: Glossary,
   cards: Map<CardId, Card>,
   kept_apart: List<(CardId, CardId)>,
+  former_names: Map<Text, PersonId> = Map(),
   next_id: Int,
 }
 
@@ -20,6 +21,7 @@ pub Board is StandIn {
       glossary: @glossary,
       cards: @cards,
       kept_apart: @kept_apart,
+      former_names: @former_names,
       next_id: @next_id,
     }
   }
@@ -27,14 +29,16 @@ pub Board is StandIn {
   rejection = "must keep the board's rules"
 
   fn from_stand_in(take saved: Saved) -> Board? {
-    Saved { community, glossary, cards, kept_apart, next_id } = take saved
+    Saved { community, glossary, cards, kept_apart, former_names, next_id } = take saved
     if not has_distinct_names(community) { return none }
+    if community.people.any((_, person) => former_names.has(name_key(person.name))) { return none }
+    if former_names.any((_, heir) => not community.people.has(heir)) { return none }
     if community.people.any((id, _) => Int(id) >= next_id) { return none }
     if cards.any((id, card) => card.id != id or Int(id) >= next_id) { return none }
     if kept_apart.any(pair => Int(pair.0) >= next_id or Int(pair.1) >= next_id) { return none }
     if not cards.all((_, card) => names_only_members(community, card)) { return none }
     if not cards.all((_, card) => is_one_sign(glossary, card)) { return none }
-    Board { community, glossary, cards, kept_apart, next_id }
+    Board { community, glossary, cards, kept_apart, former_names, next_id }
   }
 }
 

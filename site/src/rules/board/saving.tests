@@ -62,6 +62,22 @@ test "a file can't keep a card apart from one that's still to come, but may from
   }
 }
 
+test "a file can't remember a name that it lists, or one whose work has gone to nobody" {
+  var board = six_people()
+  board.join_people(ana, bia)
+  saved = json.encode(board)
+  expect saved.contains(`{"ana":2}`) and json.try_decode<Board>(saved) == board
+  for edited in [`{"caio":2}`, `{"ana":1}`] {
+    expect json.try_decode<Board>(saved.replace(`{"ana":2}`, edited)) is none
+  }
+}
+
+test "a board from before joins were remembered opens with all its work, and remembers none" {
+  (saved, field) = (saved_after_a_merge(), `"former_names":{},`)
+  expect saved.contains(field)
+  expect json.encode(json.decode<Board>(saved.replace(field, ""))) == saved
+}
+
 test "a board opens again, whatever names were typed" (names: List<Text>) {
   var board = six_people()
   for name in names {

@@ -64,17 +64,21 @@ pub fn judge(
   claim every it in result { it.fate != :added or not unticked.has(it.given) }
 
   offered = answers_in(file).filter(given => homes.has(given.source))
-  said = Set.of(offered.map(given => (homes[given.source].card, given.by, given.answer)))
-  var verdicts = List<Verdict>()
+  said = Set.of(offered.map(given => (homes[given.source].card, who[given.by], given.answer)))
+  var verdicts = List<Verdict>(), judged = Set<(Place, PersonId, Answer)>()
   for given in offered {
     (home, person) = (homes[given.source], who[given.by])
     card = cards[home.card]
     if has_answer(card, person, given.answer) { continue }
+
+    // An answer that the file has under two of one person's names is one answer.
+    if judged.has((home, person, given.answer)) { continue }
+    judged.add((home, person, given.answer))
     fate: Fate = if card.was_proposed_by(person) {
       :proposed_here
     } else if card.answer_of(person) is not none {
       :answered_here
-    } else if Answer.all.all(answer => said.has((home.card, given.by, answer))) {
+    } else if Answer.all.all(answer => said.has((home.card, person, answer))) {
       :contradicted
     } else if unticked.has(given) {
       :unticked

@@ -125,6 +125,12 @@ pub fn suggested(here: Community, file: Community) -> Pairing {
   pairing
 }
 
+spec fn shares_no_newcomer(who: Pairing, pairing: Pairing) -> Bool {
+  every id, now in who {
+    every other, taken in who { id == other or now != taken or pairing.has(id) }
+  }
+}
+
 // Adds those of a file's people who aren't paired, and returns who every one of them is here.
 pub fn admit(
   edit here: Community,
@@ -133,10 +139,10 @@ pub fn admit(
   pairing: Pairing,
 ) -> Pairing {
   proved require every id, _ in here.people { Int(id) < next_id }
-  proved require is_one_to_one(pairing) and keeps_regions(here, file, pairing)
+  proved require every _, partner in pairing { here.people.has(partner) }
   claim here.required == old here.required and next_id >= old next_id
   claim every id, person in old here.people { here.people.get(id) == person }
-  claim is_one_to_one(result) and keeps_regions(here, file, result)
+  claim shares_no_newcomer(result, pairing)
   claim every id, person in file.people {
     result.get(id) is some(now)
       and if pairing.has(id) {
@@ -160,7 +166,7 @@ pub fn admit(
         }
     }
 
-    invariant is_one_to_one(who)
+    invariant shares_no_newcomer(who, pairing)
 
     if pairing.get(id) is some(partner) {
       who[id] = partner

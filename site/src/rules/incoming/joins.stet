@@ -1,0 +1,134 @@
+// Deals with the joins that just one of two copies has made.
+import ../board { Board, compared_name }
+import ../card { CardId, Proposal }
+import ../people { PersonId }
+import ../refusal { Refusal }
+import ./contributors { Pairing }
+
+// Returns the file's people whose names were joined away here, and who has their work now.
+pub fn heirs(here: Board, file: Board) -> Pairing {
+  claim every id, _ in result { file.community.people.has(id) }
+  claim every id, person in file.community.people {
+    result.get(id) == here.former_names.get(compared_name(person.name))
+  }
+
+  var found = Pairing()
+  for id, person in file.community.people {
+    if here.former_names.get(compared_name(person.name)) is some(heir) { found[id] = heir }
+  }
+
+  found
+}
+
+// Returns who the file's people are here, leaving out the newcomers.
+pub fn pair_up(here: Board, file: Board, chosen: Pairing) -> Pairing {
+  var pairing = contributors.pair_up(here.community, file.community, chosen)
+  for id, heir in heirs(here, file) { pairing[id] = heir }
+  pairing
+}
+
+// Whether a name is an entry's own, or one that was joined to it.
+spec fn goes_by(board: Board, id: PersonId, name: Str) -> Bool {
+  board.former_names.get(compared_name(name)) == id
+    or (board.community.people.get(id) is some(it)
+      and compared_name(it.name) == compared_name(name))
+}
+
+// Whether the file has joined away a name that's listed here, to someone who is another entry here.
+pub spec fn has_joined_two_of(file: Board, here: Board) -> Bool {
+  any first, one in here.community.people {
+    any second, other in here.community.people {
+      first != second
+        and file.former_names.get(compared_name(one.name)) is some(entry)
+        and (goes_by(file, entry, other.name)
+          or goes_by(here, second, file.community.people[entry].name))
+    }
+  }
+}
+
+// Returns the pairs of entries here that the file has as one person, with a name that it has joined
+// away first.
+pub fn still_apart(here: Board, file: Board) -> List<(PersonId, PersonId)> {
+  claim result.is_empty() == not has_joined_two_of(file, here)
+
+  var found = List<(PersonId, PersonId)>()
+  for going, person in here.community.people {
+    entry = file.former_names.get(compared_name(person.name)) else continue
+    file_name = compared_name(file.community.people[entry].name)
+    for staying, other in here.community.people {
+      name = compared_name(other.name)
+      is_same = name == file_name
+        or file.former_names.get(name) == entry
+        or here.former_names.get(file_name) == staying
+      if is_same and going != staying and not found.has((staying, going)) {
+        found.push((going, staying))
+      }
+    }
+  }
+
+  found
+}
+
+// Why one of the file's people can't be joined there to their heir, and the file's cards that are
+// in the way.
+pub data Obstacle { going: PersonId, heir: PersonId, refusal: Refusal, cards: List<CardId> }
+
+// Whether making this board's joins in the file would take an answer to another region, or give one
+// person opposite answers.
+pub spec fn is_blocked(here: Board, file: Board, chosen: Pairing) -> Bool {
+  any going, heir in heirs(here, file) {
+    any _, card in file.cards {
+      (any it in card.proposals { changes_region(here, file, it, going, heir) })
+        or (any other, partner in pair_up(here, file, chosen) {
+          other != going and partner == heir and board.disagree(card, going, other)
+        })
+    }
+  }
+}
+
+spec fn changes_region(
+  here: Board,
+  file: Board,
+  it: Proposal,
+  going: PersonId,
+  heir: PersonId,
+) -> Bool {
+  (it.confirmed_by.has(going) or it.differs_for.has(going))
+    and file.community.people.get(going) is some(person)
+    and not here.community.is_from(heir, person.region)
+    and not (heirs(here, file).get(it.proposer) == heir
+      and file.community.is_from(it.proposer, person.region))
+}
+
+// Returns what would stop this board's joins from being made in the file.
+pub fn obstacles(here: Board, file: Board, chosen: Pairing) -> List<Obstacle> {
+  claim result.is_empty() == not is_blocked(here, file, chosen)
+
+  (joined, pairing) = (heirs(here, file), pair_up(here, file, chosen))
+  var found = List<Obstacle>()
+  for going, heir in joined {
+    answered = answered_elsewhere(here, file, joined, going)
+    disputed = pairing.keys()
+      .filter(other => other != going and pairing[other] == heir)
+      .flat_map(other => file.disputed_cards(going, other))
+    if not answered.is_empty() {
+      found.push(Obstacle { going, heir, refusal: :answered_elsewhere, cards: answered })
+    } else if not disputed.is_empty() {
+      cards = Set.of(disputed).into_list()
+      found.push(Obstacle { going, heir, refusal: :opposite_answers, cards })
+    }
+  }
+
+  found
+}
+
+// Returns the cards on which a join would take an answer to another region. One to a description of
+// their own doesn't count, under whichever of their names from that region they proposed it.
+fn answered_elsewhere(here: Board, file: Board, joined: Pairing, going: PersonId) -> List<CardId> {
+  (heir, region) = (joined[going], file.community.people[going].region)
+  if here.community.is_from(heir, region) { return [] }
+  file.cards.keys().filter(id => file.cards[id].proposals.any(it => {
+    it.was_answered_by(going)
+      and not (joined.get(it.proposer) == heir and file.community.is_from(it.proposer, region))
+  }))
+}
