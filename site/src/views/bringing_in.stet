@@ -5,11 +5,13 @@ import widgets/dialog
 import widgets/toasts
 import ../rules/board { Board, Choices }
 import ../rules/incoming/contributors
+import ../rules/incoming/joins { Obstacle }
 import ../rules/incoming/preview { Preview }
 import ../rules/people { PersonId }
 import ../rules/refusal { Refusal }
 import ../state
 import ./preview_lines { Choice, Line, Topic }
+import ./wording
 
 const page_size = 20
 
@@ -63,23 +65,56 @@ view Offer(shown: Incoming) {
         <button class="primary" on.click={accept(shown, seen)}>"Bring it in"</button>
       </footer>
     } else {
-      <div class="findings"><Clashes shown={shown}/></div>
+      <div class="findings"><Refused shown={shown}/></div>
       <footer><button class="primary" on.click={close()}>"Close"</button></footer>
     }
   </dialog.AlertDialog>
 }
 
-view Clashes(shown: Incoming) {
-  <p class="alert danger" role="alert">"{Refusal.other_region.message} Nothing was changed."</p>
+view Refused(shown: Incoming) {
+  live clashes = contributors.clashes(shown.here.community, shown.file.community)
+  live still_apart = joins.still_apart(shown.here, shown.file)
+
+  if not @clashes.is_empty() {
+    <Reasons refusal={:other_region} lines={@clashes.map((id, owner) => clash(shown, id, owner))}>
+      "If they're different people, rename one of them in People, and try again."
+    </Reasons>
+  } else if not @still_apart.is_empty() {
+    <Reasons refusal={:joined_in_file} lines={@still_apart.map(pair => one_person(shown, pair))}>
+      "Join them here first, with “Same person as…” in People. If they're different people, rename one of them. Then try again."
+    </Reasons>
+  } else {
+    obstacles = joins.obstacles(shown.here, shown.file, @choices.pairing)
+    <Reasons refusal={:unjoinable_file} lines={obstacles.map(it => blocked(shown, it))}>
+      "In the copy that the file came from, take back the answers that are in the way, or rename that entry if it's someone else. Then try again with a new download."
+    </Reasons>
+  }
+}
+
+// The children say what to do about it.
+view Reasons(refusal: Refusal, lines: [Text], children: view()) {
+  <p class="alert danger" role="alert">"{refusal.message} Nothing was changed."</p>
   <ul class="clashes">
-    for id, owner in contributors.clashes(shown.here.community, shown.file.community) key Int(id) {
-      (ours, theirs) = (shown.here.community.people[owner], shown.file.community.people[id])
-      <li>
-        "{ours.name} is from {ours.region.label} here, and from {theirs.region.label} in the file."
-      </li>
-    }
+    for at, line in lines key at { <li>{line}</li> }
   </ul>
-  <p>"If they're different people, rename one of them in People, and try again."</p>
+  <p>children()</p>
+}
+
+fn clash(shown: Incoming, id: PersonId, owner: PersonId) -> Text {
+  (ours, theirs) = (shown.here.community.people[owner], shown.file.community.people[id])
+  "{ours.name} is from {ours.region.label} here, and from {theirs.region.label} in the file."
+}
+
+fn one_person(shown: Incoming, pair: (PersonId, PersonId)) -> Text {
+  here = shown.here.community
+  "{here.name_of(pair.0)} and {here.name_of(pair.1)} are one person in the file."
+}
+
+fn blocked(shown: Incoming, obstacle: Obstacle) -> Text {
+  going = shown.file.community.name_of(obstacle.going)
+  heir = shown.here.community.name_of(obstacle.heir)
+  cards = wording.listed(obstacle.cards.map(id => preview_lines.title(shown.file, id)))
+  "{going} can't be taken as {heir}, because of {cards}. {obstacle.refusal.message}"
 }
 
 view Findings(shown: Incoming, seen: Preview) {
@@ -184,7 +219,10 @@ fn tick(choice: Choice, is_wanted: Bool) {
 view PartnerPicker(id: PersonId, shown: Incoming, seen: Preview) {
   live person = shown.file.community.people[id]
   live partner = seen.report.who[id]
-  live others = seen.report.who.filter((other, _) => other != id)
+
+  // A name that was joined away doesn't use up its heir, who may have been renamed since.
+  live joined = joins.heirs(shown.here, shown.file)
+  live others = seen.report.who.filter((other, _) => other != id and not @joined.has(other))
   live free = contributors.unpaired(shown.here.community, @others, @person.region)
 
   <select

@@ -376,3 +376,35 @@ test "a long list comes a page at a time, can be searched, and keeps its ticks" 
   tab.click("Bring it in")
   expect counts(tab)[0] == "49" and not lane(tab, "proposed").has("sinal 33")
 }
+
+test "a name that was joined away isn't offered as new, and a renamed heir can still be paired" {
+  var file = example.board()
+  _ = file.add_person("Iarinha", :norte)
+  say(edit file, "Iarinha", "pequi")
+  var here = copy file
+  here.join_people(named(here, "Iarinha"), named(here, "Iara"))
+  here.rename_person(named(here, "Iara"), "Iara Silva")
+  tab = previewing(here, file)
+  expect listed(tab, "joined") == ["Iarinha is taken as Iara Silva"]
+  expect listed(tab, "people") == ["Iara"]
+  tab.type("Who Iara is", "The same as Iara Silva")
+  expect summary(tab) == "Nothing in this file is new."
+}
+
+test "a refusal over a join says what to do, and fits a phone" {
+  var before = example.board()
+  going = before.add_person("Maria".repeat(12), :sul)
+  var after = copy before
+  after.join_people(going, named(after, "Iara"))
+  before.answer(going, card_of(before, "pequi"), :confirms)
+  (here, file, reason, advice) = each(
+    (before, after, "Maria and Iara are one person in the file.", "Join them here first"),
+    (after, before, "because of Jurema's pequi. These two are from different regions", "take back"),
+  )
+  tab = previewing(here, file)
+  tab.resize(360, 640)
+  for words in [reason, advice, "rename"] { expect tab.has_text(css(".findings"), words) }
+  expect not tab.overflows_horizontally(css(".findings"))
+  button = tab.bounding_box("Close")
+  expect button.y + button.height <= 640.0
+}

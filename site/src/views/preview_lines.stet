@@ -3,8 +3,8 @@ import ../rules/board { Board }
 import ../rules/card { Answer, CardId, NoteKind, Proposal }
 import ../rules/glossary { Group }
 import ../rules/incoming/answers { Fate, FileAnswer, Verdict }
-import ../rules/incoming/contributors
 import ../rules/incoming/descriptions { Place, proposal_at }
+import ../rules/incoming/joins
 import ../rules/incoming/preview { Preview }
 import ../rules/people { PersonId }
 import ./wording
@@ -15,6 +15,7 @@ pub type Choice = fixed | person(PersonId) | card(Place) | answer(FileAnswer)
 pub data Line { text: Text, detail: Text, choice: Choice = :fixed }
 
 pub table Topic | title: Str                   | about: Str {
+  joined        | "Joined here" | "Their work goes to the entry that they were joined to on this board."
   people        | "People"                     | "Pair anyone who is already here under another name."
   cards         | "New cards"                  | "Untick any that was withdrawn here. Its answers and notes go with it."
   answers       | "New answers"                | "Untick any that was taken back here."
@@ -31,9 +32,13 @@ pub table Topic | title: Str                   | about: Str {
 pub fn lines(topic: Topic, here: Board, file: Board, seen: Preview) -> List<Line> {
   (after, report) = (seen.after, seen.report)
   match topic {
+    :joined => joins.heirs(here, file).map((id, heir) => Line {
+      text: "{file.community.name_of(id)} is taken as {here.community.name_of(heir)}",
+      detail: here.community.people[heir].region.label,
+    })
     :people => {
-      same = contributors.namesakes(here.community, file.community)
-      file.community.people.filter((id, _) => not same.has(id)).map((id, person) => {
+      by_name = joins.pair_up(here, file, Map())
+      file.community.people.filter((id, _) => not by_name.has(id)).map((id, person) => {
         Line { text: person.name, detail: person.region.label, choice: :person(id) }
       })
     }
@@ -82,7 +87,7 @@ fn named(board: Board, proposal: Proposal) -> Text {
   "{board.community.name_of(proposal.proposer)}'s {proposal.description.meaning}"
 }
 
-fn title(board: Board, id: CardId) -> Text { named(board, board.cards[id].proposals[0]) }
+pub fn title(board: Board, id: CardId) -> Text { named(board, board.cards[id].proposals[0]) }
 
 fn outcome(after: Board, id: CardId) -> Text {
   card = after.cards[id]
