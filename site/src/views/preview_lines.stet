@@ -15,7 +15,7 @@ pub type Choice = fixed | person(PersonId) | card(Place) | answer(FileAnswer)
 pub data Line { text: Text, detail: Text, choice: Choice = :fixed }
 
 pub table Topic | title: Str                   | about: Str {
-  joined        | "Joined here" | "Their work goes to the entry that they were joined to on this board."
+  joined        | "Joined here"                | "Their work goes to the entry that they were joined to on this board."
   people        | "People"                     | "Pair anyone who is already here under another name."
   cards         | "New cards"                  | "Untick any that was withdrawn here. Its answers and notes go with it."
   answers       | "New answers"                | "Untick any that was taken back here."

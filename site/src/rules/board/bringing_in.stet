@@ -169,6 +169,8 @@ pub fn Board.bring_in(edit self, file: Board, choices: Choices) -> Report {
   pairing = joins.pair_up(self, file, choices.pairing)
   who = contributors.admit(edit draft.community, edit draft.next_id, file.community, pairing)
   prove follows_names(self, file.community, choices.pairing, who)
+  prove keeps_people_apart(self, file.community, who)
+  prove keeps_regions(self, file.community, draft.community, who)
 
   var homes = descriptions.pair_off(@cards, file.cards, who, choices.unticked_cards)
   new_cards = descriptions.places(file.cards).filter(source => not homes.has(source))

@@ -25,7 +25,7 @@ pub fn Board.disputed_cards(self, going: PersonId, staying: PersonId) -> List<Ca
   @cards.keys().filter(id => is_disputed(@cards[id], going, staying))
 }
 
-fn is_disputed(card: Card, first: PersonId, second: PersonId) -> Bool {
+pub fn is_disputed(card: Card, first: PersonId, second: PersonId) -> Bool {
   (card.is_used_by(first) and card.differs_for(second))
     or (card.is_used_by(second) and card.differs_for(first))
 }

@@ -62,8 +62,22 @@ pub fn Board.remove_person(edit self, id: PersonId) {
   }
 
   if @cards.any((_, card) => card.involves(id)) { fail Refusal.person_involved }
-  @community.people.retain((other, _) => other != id)
   @former_names.retain((_, heir) => heir != id)
+  @community.people.retain((other, _) => other != id)
+  prove every _, card in @cards { names_only_members(@community, card) } by {
+    an_idle_entry_is_not_missed(old @community, @community, card, id)
+  }
+}
+
+proof fn an_idle_entry_is_not_missed(
+  before: Community,
+  after: Community,
+  card: Card,
+  gone: PersonId,
+) {
+  require names_only_members(before, card) and not card.involves(gone)
+  require every id, _ in before.people { id == gone or after.people.has(id) }
+  claim names_only_members(after, card)
 }
 
 pub fn Board.set_required(edit self, required: Required) {

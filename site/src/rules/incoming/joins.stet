@@ -1,6 +1,6 @@
 // Deals with the joins that just one of two copies has made.
 import ../board { Board, compared_name }
-import ../card { CardId, Proposal }
+import ../card { Card, CardId }
 import ../people { PersonId }
 import ../refusal { Refusal }
 import ./contributors { Pairing }
@@ -14,6 +14,11 @@ pub fn heirs(here: Board, file: Board) -> Pairing {
 
   var found = Pairing()
   for id, person in file.community.people {
+    invariant every done, _ in found { file.community.people.has(done) and not _rest.has(done) }
+    invariant every done, it in file.community.people {
+      _rest.has(done) or found.get(done) == here.former_names.get(compared_name(it.name))
+    }
+
     if here.former_names.get(compared_name(person.name)) is some(heir) { found[id] = heir }
   }
 
@@ -22,8 +27,24 @@ pub fn heirs(here: Board, file: Board) -> Pairing {
 
 // Returns who the file's people are here, leaving out the newcomers.
 pub fn pair_up(here: Board, file: Board, chosen: Pairing) -> Pairing {
+  spec named = contributors.pair_up(here.community, file.community, chosen)
+
+  claim every id: PersonId {
+    result.get(id)
+      == if heirs(here, file).get(id) is some(heir) { some(heir) } else { named.get(id) }
+  }
+
+  joined = heirs(here, file)
   var pairing = contributors.pair_up(here.community, file.community, chosen)
-  for id, heir in heirs(here, file) { pairing[id] = heir }
+  for id, heir in joined {
+    invariant every it: PersonId {
+      pairing.get(it)
+        == if joined.has(it) and not _rest.has(it) { joined.get(it) } else { named.get(it) }
+    }
+
+    pairing[id] = heir
+  }
+
   pairing
 }
 
@@ -76,28 +97,33 @@ pub data Obstacle { going: PersonId, heir: PersonId, refusal: Refusal, cards: Li
 // Whether making this board's joins in the file would take an answer to another region, or give one
 // person opposite answers.
 pub spec fn is_blocked(here: Board, file: Board, chosen: Pairing) -> Bool {
-  any going, heir in heirs(here, file) {
-    any _, card in file.cards {
-      (any it in card.proposals { changes_region(here, file, it, going, heir) })
-        or (any other, partner in pair_up(here, file, chosen) {
-          other != going and partner == heir and board.disagree(card, going, other)
-        })
-    }
+  (joined, pairing) = (heirs(here, file), pair_up(here, file, chosen))
+  any going, _ in joined {
+    takes_answer_elsewhere(here, file, joined, going) or disagrees_with_self(file, pairing, going)
   }
 }
 
-spec fn changes_region(
-  here: Board,
-  file: Board,
-  it: Proposal,
-  going: PersonId,
-  heir: PersonId,
-) -> Bool {
-  (it.confirmed_by.has(going) or it.differs_for.has(going))
+// An answer to a description of their own doesn't count, under whichever of their names from that
+// region they proposed it.
+spec fn takes_answer_elsewhere(here: Board, file: Board, joined: Pairing, going: PersonId) -> Bool {
+  joined.get(going) is some(heir)
     and file.community.people.get(going) is some(person)
     and not here.community.is_from(heir, person.region)
-    and not (heirs(here, file).get(it.proposer) == heir
-      and file.community.is_from(it.proposer, person.region))
+    and (any _, card in file.cards {
+      any it in card.proposals {
+        (it.confirmed_by.has(going) or it.differs_for.has(going))
+          and not (joined.get(it.proposer) == heir
+            and file.community.is_from(it.proposer, person.region))
+      }
+    })
+}
+
+spec fn disagrees_with_self(file: Board, pairing: Pairing, going: PersonId) -> Bool {
+  any other, partner in pairing {
+    other != going
+      and pairing.get(going) == partner
+      and (any _, card in file.cards { board.disagree(card, going, other) })
+  }
 }
 
 // Returns what would stop this board's joins from being made in the file.
@@ -107,28 +133,49 @@ pub fn obstacles(here: Board, file: Board, chosen: Pairing) -> List<Obstacle> {
   (joined, pairing) = (heirs(here, file), pair_up(here, file, chosen))
   var found = List<Obstacle>()
   for going, heir in joined {
+    invariant found.is_empty() == (every done, _ in joined {
+      _rest.has(done)
+        or not (takes_answer_elsewhere(here, file, joined, done)
+          or disagrees_with_self(file, pairing, done))
+    })
+
     answered = answered_elsewhere(here, file, joined, going)
-    disputed = pairing.keys()
-      .filter(other => other != going and pairing[other] == heir)
-      .flat_map(other => file.disputed_cards(going, other))
+    disputed = disputed_cards(file, pairing, going)
     if not answered.is_empty() {
       found.push(Obstacle { going, heir, refusal: :answered_elsewhere, cards: answered })
     } else if not disputed.is_empty() {
-      cards = Set.of(disputed).into_list()
-      found.push(Obstacle { going, heir, refusal: :opposite_answers, cards })
+      found.push(Obstacle { going, heir, refusal: :opposite_answers, cards: disputed })
     }
   }
 
   found
 }
 
-// Returns the cards on which a join would take an answer to another region. One to a description of
-// their own doesn't count, under whichever of their names from that region they proposed it.
 fn answered_elsewhere(here: Board, file: Board, joined: Pairing, going: PersonId) -> List<CardId> {
+  claim result.is_empty() == not takes_answer_elsewhere(here, file, joined, going)
+
   (heir, region) = (joined[going], file.community.people[going].region)
   if here.community.is_from(heir, region) { return [] }
   file.cards.keys().filter(id => file.cards[id].proposals.any(it => {
     it.was_answered_by(going)
       and not (joined.get(it.proposer) == heir and file.community.is_from(it.proposer, region))
   }))
+}
+
+fn disputed_cards(file: Board, pairing: Pairing, going: PersonId) -> List<CardId> {
+  claim result.is_empty() == not disagrees_with_self(file, pairing, going)
+
+  other_names = pairing.keys().filter(other => other != going and pairing[other] == pairing[going])
+  prove every other: PersonId {
+    other_names.has(other)
+      == (other != going and pairing.get(other) is some(partner) and pairing.get(going) == partner)
+  }
+
+  file.cards.keys().filter(id => is_disputed_with(file.cards[id], going, other_names))
+}
+
+fn is_disputed_with(card: Card, going: PersonId, others: [PersonId]) -> Bool {
+  claim result == (any other in others { board.disagree(card, going, other) })
+
+  others.any(other => board.is_disputed(card, going, other))
 }
