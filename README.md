@@ -47,8 +47,9 @@ words can't be unticked, and what was withdrawn only in the file stays here. Pai
 remembered either.
 
 - **People.** The same name is the same person, and the file is refused if their regions differ.
-  Anyone else is new, unless you pair them with a contributor from their region who is paired with
-  nobody else. That's preselected when just one such name differs only in accents or apostrophes.
+  A name that was joined away here is the entry that has its work, as below. Anyone else is new,
+  unless you pair them with a contributor from their region who is paired with nobody else. That's
+  preselected when just one such name differs only in accents or apostrophes.
 - **Descriptions.** Two are the same when one person proposed both, with the same meaning and four
   parts, word for word. Several that fit are paired off in order. One that's here keeps its card,
   progress and other details. A new one gets its own card, even if the file had merged it, and keeps
@@ -88,9 +89,30 @@ that goes, you're now the one that stays, and Undo gives you back the one that y
   this way" to it. The page names the cards, and the join can be made once that's taken back.
 - The numbers count each description of a merged card, and a note on each card that shows it.
 
-**The name that goes is free again, and isn't remembered for bringing in files.** A file that still
-has it offers that person as new, with their work. If the file has both names, they can't both be
-paired with the entry here, so the person is counted twice until you join the two again.
+**The board remembers the name that goes,** and the entry that has its work, through later joins,
+reloads and downloads. The name is free again, and is forgotten once someone here takes it, the join
+is undone, or that entry is removed. Say that Iarinha was joined to Iara in just one of two copies.
+
+- **If it was here,** a file's Iarinha is taken as Iara, as if the same join had first been made in
+  the file, and the preview says so. If that join would be refused there, so is the file, and the page
+  names the two and the cards that are in the way.
+- **If it was in the file,** and both names are still listed here, the file is refused. Join them here
+  first, or rename one if they're different people. That goes for any two names that the joins of the
+  two copies make one person.
+
+**Names can't settle the rest, and these are limits.** Each can count someone twice or double their
+work, or give it to the wrong person, so read the preview.
+
+- *A name that's reused.* Once someone here has taken Iarinha, a file's Iarinha is that person. And
+  until then, any file's Iarinha is Iara, even if she's someone else.
+- *A name that's changed.* If either entry was renamed in just one copy, the file's name is offered
+  as a new person, and it's for you to pair them. So is the file's Iara if only Iarinha is listed here.
+  If she's then paired with anyone but Iarinha, or the file has joined Iarinha to one person and this
+  board to another, nothing warns of it.
+- *A join from before the page remembered them* isn't on record. To record it, add the old name in
+  People and join it again. What a file has already doubled stays doubled.
+- *A third copy* doesn't learn of a join by bringing in a file that has made it, as it would by
+  opening that file.
 
 ## The rules, and what's proved
 
@@ -162,13 +184,18 @@ excluding its proposer.**
 - A card stays confirmed wherever it was, and if it was confirmed anywhere it stays in its column. So
   no sign leaves a region's dictionary. A new card has one description, which isn't published.
 - Every answer afterwards was given by that person to those very words, here or in the file.
-- No two of the file's people become one, and each keeps their region. Each becomes the contributor
-  here who has their name, or else the one that the editor chose, or else a newcomer.
-- A file that can be read is refused just when one of its names is from another region here.
+- A name that was joined away here becomes the entry that has its work, and never returns to the
+  list. So what the file has under both names counts as one person's.
+- Each of the file's other people becomes the contributor here who has their name, or else the one
+  that the editor chose, or else a newcomer. No two of them become one, and each keeps their region.
+- A file that can be read is refused just when one of its names is from another region here; when it
+  has joined a name that's listed here to someone who is another entry here; or when making this
+  board's joins in it would take an answer to another region, or join two who disagree about a card.
 - These say what can't happen. Only tested are that all of the file's new work does come in, and
-  only what's ticked; how notes, the glossary and keeping apart carry over; that a second try changes
-  nothing; and what the preview lists and preselects. Random copies that have drifted apart are
-  compared with a plain model.
+  only what's ticked; that a joined person's cards and notes aren't doubled; how notes, the glossary
+  and keeping apart carry over; that a second try changes nothing; and what the preview lists and
+  preselects. Random copies that have drifted apart are compared with a plain model, and those that
+  differ by joins with the same joins made in the file.
 
 **A join loses no description or note, rewords none, and changes nobody else's work.**
 - Every description keeps its words, its card and its progress. Every note keeps its text and its
@@ -176,6 +203,8 @@ excluding its proposer.**
 - What the entry that goes proposed, answered and wrote is then the other's, and an answer that both
   gave to one description is one answer. Everyone else has just the work that they had.
 - That entry leaves the list, and the rest keep their names, regions and order.
+- Its name, and any that had been joined to it, then lead to the entry that stays. No change forgets
+  one, but for giving someone that name or removing that entry, and only a join adds one.
 - No region gains a confirmation. A card can lose one at most, only in the region of the entry that
   stays, and only if each of the two proposed or confirmed it. That can be enough to take a published
   sign out of that region's dictionary.
@@ -193,16 +222,17 @@ excluding its proposer.**
 
 **Where the proofs stop.**
 - They count entries in People, and not human beings. Someone with two entries counts twice, and can
-  confirm their own sign. Bringing in a file can cause that, if only one of the two copies has joined
-  the entries. A file's work also goes to whoever has its author's name here, even a newcomer.
+  confirm their own sign. Bringing in a file can cause that, within the limits on names above. A
+  file's work also goes to whoever has its author's name here, even a newcomer.
 - They take the glossary as it is, so two words that were joined by mistake read alike. How words and
   names are matched, and how the glossary is edited, is only tested.
 - Undo, opening a file and another tab replace the whole board, so the rules about changes don't
   cover them. It's proved that opening a file or starting afresh takes a yes, though new code could
   replace the board another way.
-- A file is refused if it repeats a name, names someone who isn't a contributor, has two variants on
-  one card, or has ids that clash or are running out. The page trusts any other, so one that was edited
-  by hand can give a real contributor an answer, give a card a stage, or leave a name or a part blank.
+- A file is refused if it repeats a name, lists one that it has joined away, names someone who isn't a
+  contributor, has two variants on one card, or has ids that clash or are running out. The page trusts
+  any other, so one that was edited by hand can give a real contributor an answer, give a card a stage,
+  or leave a name or a part blank.
 - They say nothing of a change that crashes or never finishes.
 
 **These are also only tested:** that fair proposals, corrections, withdrawals, notes, reopened
