@@ -58,3 +58,55 @@ test "a name that a merged card rests on can't be taken away" {
   expect toast(tab, "Separate that card first.")
   expect term(tab, "Letter C")[1] == "or Cup hand"
 }
+
+// Proposes signs that differ only in their meanings, and opens the last one's in the glossary.
+fn edit_last_of(meanings: [Str]) -> BrowserTab {
+  tab = open_tab("/")
+  for meaning in meanings {
+    propose_sign(tab, [meaning, "Fist", "Chin", "Taps twice", "Neutral"])
+    tab.click("Close")
+  }
+
+  for target in ["Glossary", role(:tab, "Meaning"), "Edit {meanings[meanings.size - 1]}"] {
+    tab.click(target)
+  }
+
+  tab
+}
+
+test "Enter adds the name that was typed, and not a word that has it inside" {
+  tab = edit_last_of(["país", "papai"])
+  add_name(tab, "pai")
+  tab.click("Done")
+  expect term(tab, "papai") == ["papai", "or pai", "1 card"]
+  expect term(tab, "país") == ["país", "1 card"]
+  tab.click("Board")
+  expect tab.texts(css(".tile[aria-label='papai (SE)'] .badge")) == ["Look-alike"]
+}
+
+test "Enter adds the word that was typed, even if a longer one is suggested first" {
+  tab = edit_last_of(["solteiro", "sol", "astro"])
+  add_name(tab, "sol")
+  tab.click("Done")
+  expect term(tab, "astro") == ["astro", "or sol", "2 cards"]
+  expect term(tab, "solteiro") == ["solteiro", "1 card"]
+}
+
+test "Enter in the empty field and a click on Done add nothing, but the arrows choose a word" {
+  tab = open_tab("/?screen=glossary")
+  (width, height) = each((1200, 800), (360, 640))
+  tab.resize(width, height)
+  for target in [role(:tab, "Meaning"), "Edit verde", "Other names for it"] { tab.click(target) }
+  tab.press("enter")
+  expect tab.is_visible(role(:option, "pequi"))
+  done = tab.bounding_box("Done")
+  tab.point_at("Done", done.width / 2.0, done.height / 2.0)
+  tab.pointer_down()
+  tab.pointer_up()
+  expect tab.count(css("dialog")) == 0 and tab.is_disabled("Undo")
+  expect term(tab, "verde") == ["verde", "2 cards"]
+  tab.click("Edit verde")
+  tab.type("Other names for it", "pequ")
+  for key in ["down", "enter"] { tab.press(key) }
+  expect term(tab, "verde") == ["verde", "or pequi", "3 cards"]
+}
