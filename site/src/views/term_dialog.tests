@@ -1,0 +1,83 @@
+// The glossary gains only the names that someone typed or chose.
+import json
+import random
+import test_tabs { BrowserTab, css, open_tab, role }
+import ../rules/description { Description }
+import ../rules/fixtures { add_card, ana, mother, six_people }
+import ../state { Workspace }
+
+with test_tabs
+
+const field = "Other names for it"
+
+// Opens the glossary of a board that has a card for each word, with that word in every part.
+fn open_glossary(words: [Text], part: Part) -> BrowserTab {
+  var board = six_people()
+  for word in words {
+    description = Description { ..mother, meaning: word, handshape: word, expression: word }
+    _ = add_card(edit board, ana, [], description: description)
+  }
+
+  tab = open_tab("/?screen=glossary")
+  tab.store(:local, "workspace", json.encode(Workspace { board }))
+  tab.click(role(:tab, part.label))
+  tab
+}
+
+fn pick<T: Copy>(edit rng: random.Rng, choices: [T]) -> T { choices[rng.below(choices.size)] }
+
+type Gesture = type_word | press_arrow | pass_over_suggestion
+
+test "after any typing, arrows and pointing, Enter adds what was typed or what the arrows chose" {
+  set_time_limit(120s)
+  tab = open_glossary(["país", "avó", "solteiro", "sol", "verde"], :meaning)
+  var rng = random.new(each(0..3))
+  for _ in 0..15 {
+    for target in ["Edit verde", field] { tab.click(target) }
+    var wanted = List<Text>()
+    for _ in 0..rng.below(4) {
+      suggestions = tab.texts(css("[role=option]"))
+      match pick(edit rng, Gesture.all) {
+        :type_word => {
+          typed: Text = pick(edit rng, ["pai", "pais", "avô", "avo", "sol", "s", "rio"])
+          tab.type(field, typed)
+          wanted = [typed]
+        }
+        :pass_over_suggestion => if not suggestions.is_empty() {
+          tab.hover(role(:option, pick(edit rng, suggestions)))
+        }
+        :press_arrow => {
+          tab.press(pick(edit rng, ["down", "up"]))
+          if not highlighted(tab).is_empty() { wanted = highlighted(tab) }
+        }
+      }
+    }
+
+    tab.press("enter")
+    tab.click("Done")
+    expect tab.texts(css("[aria-label='Edit verde'] .others")) == wanted.map(name => "or {name}")
+    if not wanted.is_empty() { tab.click("Undo") }
+  }
+}
+
+fn highlighted(tab: BrowserTab) -> List<Text> {
+  tab.texts(css("[role=option][aria-selected=true]"))
+}
+
+test "the suggestions never cover Done, whatever the window, the part and the names" {
+  set_time_limit(120s)
+  words = List.filled_by(20, n => "{n} {"longo ".repeat(n % 13)}fim")
+  tab = open_glossary(words, each(Part.meaning, :handshape, :expression))
+  tab.click("Edit {words[0]}")
+  for name in ["um", "dois nomes", "três nomes compridos", "quatro"] {
+    for (width, height) in [(1360, 900), (800, 420), (390, 800), (360, 330), (320, 568)] {
+      tab.resize(width, height)
+      tab.click(field)
+      expect not tab.bounding_box(css(".floating-panel")).overlaps(tab.bounding_box("Done"))
+      tab.press("escape")
+    }
+
+    tab.type(field, name)
+    tab.press("enter")
+  }
+}
