@@ -20,7 +20,8 @@ Choose who you are at the top. The first visit opens an example, whose people an
   kept apart, and a merged card can be separated again.
 - **Dictionary.** The published signs, for all of Brazil or for one region, to read or print.
 - **People.** Who's from where, what waits for each of them, and how many confirmations are needed.
-- **Glossary.** Which words mean the same, and how each is drawn. Cards are compared through it.
+- **Glossary.** Which words mean the same, and how each is drawn. Cards are compared through it. Enter
+  adds just the name that you typed. To add a suggestion, click it, or choose it with the arrows first.
 
 The board is saved in this browser alone. The folder button downloads it, opens a file in its place,
 or brings in a file's work, as below. There are no accounts, so the page trusts you to be who you
@@ -297,5 +298,6 @@ dialog, toasts, tabs, menus, tooltips and combobox widgets. Compare doesn't use 
 shows two cards and has no rows to sort, or diff_view, which compares documents and code. The
 preview of a file leaves diff_view for that reason too. It uses only data_table's pagination, since
 its lists are sentences with no columns, and a table would make each a tall card on a phone.
+The glossary's MultiSelect always has its first option active, so that option is what was typed.
 "Same person as…" picks from a plain list and not a combobox, as "You are" does, since the entry's
 own region comes first and a phone has a good picker for that.

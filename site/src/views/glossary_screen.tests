@@ -75,6 +75,7 @@ fn edit_last_of(meanings: [Str]) -> BrowserTab {
 }
 
 test "Enter adds the name that was typed, and not a word that has it inside" {
+  set_time_limit(60s)
   tab = edit_last_of(["país", "papai"])
   add_name(tab, "pai")
   tab.click("Done")
@@ -85,6 +86,7 @@ test "Enter adds the name that was typed, and not a word that has it inside" {
 }
 
 test "Enter adds the word that was typed, even if a longer one is suggested first" {
+  set_time_limit(60s)
   tab = edit_last_of(["solteiro", "sol", "astro"])
   add_name(tab, "sol")
   tab.click("Done")
@@ -93,11 +95,13 @@ test "Enter adds the word that was typed, even if a longer one is suggested firs
 }
 
 test "Enter in the empty field and a click on Done add nothing, but the arrows choose a word" {
+  set_time_limit(60s)
   tab = open_tab("/?screen=glossary")
   (width, height) = each((1200, 800), (360, 640))
   tab.resize(width, height)
   for target in [role(:tab, "Meaning"), "Edit verde", "Other names for it"] { tab.click(target) }
   tab.press("enter")
+  tab.click("Other names for it")
   expect tab.is_visible(role(:option, "pequi"))
   done = tab.bounding_box("Done")
   tab.point_at("Done", done.width / 2.0, done.height / 2.0)

@@ -20,6 +20,14 @@ pub view TermDialog(part: Part, group: Group, on.rename: Text, on.close) {
     .map(other => Option { value: other.names[0], label: other.names[0] })
     .filter(option => text_search.contains(option.label, @search))
 
+  // A MultiSelect starts with its first option active, and Enter picks that. So the first is what
+  // was typed, and a suggestion takes an arrow or a click.
+  live options = if @offered.is_empty() {
+    []
+  } else {
+    [as_typed(@search.trim())] + @offered[..min(most_options, @offered.size)]
+  }
+
   <dialog.Dialog class="term-dialog" aria-label={group.names[0]} on.close={on.close()}>
     <h2>{group.names[0]}</h2>
     <div class="field">
@@ -30,9 +38,9 @@ pub view TermDialog(part: Part, group: Group, on.rename: Text, on.close) {
         allows_custom={true}
         no_options=""
         chosen={@others}
-        options={@offered[..min(most_options, @offered.size)]}
+        options={@options}
         on.search={@search = value}
-        on.change={set_names(part, group, value.map(option => option.value))}
+        on.change={set_names(part, group, names_in(value))}
       >
         view buttons(option) {
           <button
@@ -74,6 +82,18 @@ pub view TermDialog(part: Part, group: Group, on.rename: Text, on.close) {
     }
     <footer><button class="primary" on.click={on.close()}>"Done"</button></footer>
   </dialog.Dialog>
+}
+
+// The space keeps this option apart from a suggestion or a chip that has the same name.
+fn as_typed(name: Str) -> Option {
+  Option {
+    value: " {name}",
+    label: if name.is_empty() { "Type or choose…" } else { "Add “{name}”" },
+  }
+}
+
+fn names_in(chosen: [Option]) -> List<Text> {
+  chosen.map(option => Text(option.value.trim())).filter(name => not name.is_empty())
 }
 
 fn set_names(part: Part, group: Group, names: [Text]) {

@@ -9,6 +9,7 @@ import ../state { Workspace }
 with test_tabs
 
 const field = "Other names for it"
+const meanings: List<Text> = ["país", "avó", "solteiro", "sol", "verde"]
 
 // Opens the glossary of a board that has a card for each word, with that word in every part.
 fn open_glossary(words: [Text], part: Part) -> BrowserTab {
@@ -30,7 +31,7 @@ type Gesture = type_word | press_arrow | pass_over_suggestion
 
 test "after any typing, arrows and pointing, Enter adds what was typed or what the arrows chose" {
   set_time_limit(120s)
-  tab = open_glossary(["país", "avó", "solteiro", "sol", "verde"], :meaning)
+  tab = open_glossary(meanings, :meaning)
   var rng = random.new(each(0..3))
   for _ in 0..15 {
     for target in ["Edit verde", field] { tab.click(target) }
@@ -48,7 +49,7 @@ test "after any typing, arrows and pointing, Enter adds what was typed or what t
         }
         :press_arrow => {
           tab.press(pick(edit rng, ["down", "up"]))
-          if not highlighted(tab).is_empty() { wanted = highlighted(tab) }
+          wanted = chosen_by_arrows(tab)
         }
       }
     }
@@ -60,8 +61,29 @@ test "after any typing, arrows and pointing, Enter adds what was typed or what t
   }
 }
 
-fn highlighted(tab: BrowserTab) -> List<Text> {
-  tab.texts(css("[role=option][aria-selected=true]"))
+// Returns the suggestion that's highlighted, or else whatever is typed.
+fn chosen_by_arrows(tab: BrowserTab) -> List<Text> {
+  highlighted = tab.texts(css("[role=option][aria-selected=true]")).filter(it => meanings.has(it))
+  if highlighted.is_empty() { [tab.value(field)].filter(it => it != "") } else { highlighted }
+}
+
+test "a name that's left the field doesn't come back at the next Enter" {
+  tab = open_glossary(meanings, :meaning)
+  tab.click("Edit verde")
+  tab.type(field, "so")
+  for key in each("enter", "tab", ",", "enter backspace escape").words() { tab.press(key) }
+  for target in ["Remove: so", field] { tab.click(target) }
+  tab.press("enter")
+  expect tab.count(css(".chip")) == 0
+}
+
+test "a click adds a suggestion, and not the letters that found it" {
+  tab = open_glossary(meanings, :meaning)
+  tab.click("Edit verde")
+  tab.type(field, "so")
+  expect tab.texts(css("[role=option]")) == ["Add “so”", "solteiro", "sol"]
+  for target in [role(:option, "sol"), "Done"] { tab.click(target) }
+  expect tab.texts(css("[aria-label='Edit verde'] .others")) == ["or sol"]
 }
 
 test "the suggestions never cover Done, whatever the window, the part and the names" {
@@ -73,7 +95,7 @@ test "the suggestions never cover Done, whatever the window, the part and the na
     for (width, height) in [(1360, 900), (800, 420), (390, 800), (360, 330), (320, 568)] {
       tab.resize(width, height)
       tab.click(field)
-      expect not tab.bounding_box(css(".floating-panel")).overlaps(tab.bounding_box("Done"))
+      expect not tab.bounding_box(css("[role=listbox]")).overlaps(tab.bounding_box("Done"))
       tab.press("escape")
     }
 
