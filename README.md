@@ -33,6 +33,10 @@ A half-written note or proposal is saved too, and shared by the browser's tabs, 
 isn't until you save it. Undo goes back 50 changes, and is cleared by a reload or another tab's
 change. If the saved board can't be read, the folder button goes on offering its text.
 
+Saving a correction or a new name changes only the fields that differ from when that form was opened,
+so what another tab has saved meanwhile stays. If both edited one field, the later Save stands. "Where
+it's used" is one field.
+
 ## Bringing in another region's copy
 
 "Bring in a board file" adds a file's work to the board here. A preview first shows what's new, which

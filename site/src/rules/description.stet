@@ -55,3 +55,25 @@ pub fn Description.trimmed(self) -> Description {
     users: @users.trim(),
   }
 }
+
+// Returns this with just the fields that were edited in a form, given how the form was opened and
+// how it was saved. Another tab may have changed the rest meanwhile.
+pub fn Description.with_edits(self, opened: Description, saved: Description) -> Description {
+  claim if opened == saved { result == self }
+
+  has_same_regions = Region.all.all(it => opened.regions.has(it) == saved.regions.has(it))
+  Description {
+    meaning: latest(@meaning, opened.meaning, saved.meaning),
+    handshape: latest(@handshape, opened.handshape, saved.handshape),
+    location: latest(@location, opened.location, saved.location),
+    movement: latest(@movement, opened.movement, saved.movement),
+    expression: latest(@expression, opened.expression, saved.expression),
+    translation: latest(@translation, opened.translation, saved.translation),
+    regions: if has_same_regions { @regions } else { saved.regions },
+    users: latest(@users, opened.users, saved.users),
+  }
+}
+
+fn latest(current: Str, opened: Str, saved: Str) -> Text {
+  if saved == opened { current } else { saved }
+}

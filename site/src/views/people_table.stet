@@ -78,11 +78,14 @@ view Waiting(person: PersonId) {
 }
 
 view RenameDialog(person: PersonId, on.close) {
+  var opened = state.community.name_of(person)
   var name = state.community.name_of(person)
 
   fn rename() {
     (id, typed) = (person, @name)
-    if state.change(board => board.rename_person(id, typed)) { on.close() }
+
+    // A name that wasn't edited here may have been changed in another tab.
+    if typed == @opened or state.change(board => board.rename_person(id, typed)) { on.close() }
   }
 
   <dialog.Dialog aria-label="Rename" on.close={on.close()}>

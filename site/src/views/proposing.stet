@@ -7,6 +7,7 @@ import ../rules/card { CardId }
 import ../rules/description { Description }
 import ../rules/overview { Summary }
 import ../rules/pairs
+import ../rules/refusal { Refusal }
 import ../state
 import ./related { RelativeRow }
 import ./sign_form { SignForm }
@@ -117,13 +118,19 @@ pub view ProposerButtons(summary: Summary) {
 }
 
 view CorrectDialog(summary: Summary, on.close) {
+  var opened = summary.description
   var correction = summary.description
 
   live is_locked = summary.card.is_vouched_for()
 
   fn save() {
-    (id, description) = (summary.id, @correction.trimmed())
-    if state.change_as_me((board, me) => board.correct(me, id, description)) { on.close() }
+    (id, before, after) = (summary.id, @opened.trimmed(), @correction.trimmed())
+    is_saved = state.change_as_me((board, me) => {
+      current = board.cards.get(id)?.description() else fail Refusal.unknown_card
+      board.correct(me, id, current.with_edits(before, after))
+    })
+
+    if is_saved { on.close() }
   }
 
   <dialog.AlertDialog class="sign-dialog" aria-label="Correct this card" on.close={on.close()}>
