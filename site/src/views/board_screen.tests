@@ -45,3 +45,13 @@ test "dragging can't stand in for a confirmation" {
   expect toast(tab, "No region has confirmed this sign yet.")
   expect lane(tab, "proposed")[0] == "desculpa" and tab.is_disabled("Undo")
 }
+
+test "part of a glossary name finds the cards that use any word of its group" {
+  tab = open_tab("/")
+  tab.type("Search", "aip")
+  expect meanings(tab) == ["macaxeira", "mandioca"]
+  tab.type("Search", "Fis")
+  expect meanings(tab) == ["laranja", "sábado", "aprender"]
+  tab.type("Search", "orange fis")
+  expect meanings(tab) == ["laranja"]
+}

@@ -1,5 +1,5 @@
 import json
-import test_tabs { BrowserTab, css, open_tab }
+import test_tabs { BrowserTab, css, open_tab, role }
 import ../rules/board { Board, Stage }
 import ../rules/description { Description, form_parts }
 import ../rules/fixtures { add_card, ana, bia, caio, mother, six_people }
@@ -79,6 +79,24 @@ test "a region's own word for a thing is in the dictionary, under the usual one"
   tab = open_dictionary([Description { ..mother, meaning: "macaxeira" }])
   expect tab.texts(css(".entry h2")) == ["mandioca"]
   expect tab.texts(css(".words p")) == ["“macaxeira”: Index · Nose · Taps · Neutral"]
+}
+
+test "an entry is found by part of its heading, though its sign has another word" {
+  tab = open_dictionary([mother, Description { ..mother, meaning: "macaxeira" }])
+  tab.type("Search", "man")
+  expect tab.texts(css(".entry h2")) == ["mandioca"]
+}
+
+test "a new usual name finds its entry, in part and without its accents" {
+  tab = open_tab("/?screen=glossary")
+  for target in [role(:tab, "Meaning"), "Edit mãe"] { tab.click(target) }
+  tab.type("Other names for it", "mamãe")
+  tab.press("enter")
+  for label in ["Make mamãe the usual name", "Done", "Dictionary"] { tab.click(label) }
+  for search in ["mam", "mamae"] {
+    tab.type("Search", search)
+    expect tab.texts(css(".entry h2")) == ["mamãe"] and tab.count(css(".variant")) == 2
+  }
 }
 
 test "a sign isn't given the translation of another that shares its word" {
