@@ -23,6 +23,9 @@ Choose who you are at the top. The first visit opens an example, whose people an
 - **Glossary.** Which words mean the same, and how each is drawn. Cards are compared through it. Enter
   adds just the name that you typed. To add a suggestion, click it, or choose it with the arrows first.
 
+A search on the Board or in the Dictionary finds a card that has each word that you type, or part of
+one, with or without accents. Every glossary name for its meaning and its four parts counts.
+
 The board is saved in this browser alone. The folder button downloads it, opens a file in its place,
 or brings in a file's work, as below. There are no accounts, so the page trusts you to be who you
 say. It refuses a name that's taken, but can't know one person under two names until you join them,

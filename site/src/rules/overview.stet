@@ -1,5 +1,4 @@
 // Everything that the page shows about the cards, worked out once from a board.
-import text_search
 import ./board { Board, Stage }
 import ./card { Card, CardId }
 import ./description { Description, Part }
@@ -82,24 +81,6 @@ pub fn Summary.title(self) -> Text {
 
 // Whether a card that had been discussed or published has since lost its last region.
 pub fn Summary.is_on_hold(self) -> Bool { @stage == :proposed and @card.progress() != :undiscussed }
-
-// Whether each word of a search is somewhere on the card, or in a term that means the same.
-pub fn Summary.matches(self, board: Board, search: Str) -> Bool {
-  if search.is_blank() { return true }
-  if Part.all.any(
-    part => board.glossary.head(part, search) == board.glossary.head(part, @description.words(part))
-  ) {
-    return true
-  }
-
-  text = @card.proposals.map(proposal => searched_text(proposal.description)).join(" ")
-  search.words().list().all(word => text_search.contains(text, word))
-}
-
-fn searched_text(description: Description) -> Text {
-  words = Part.all.map(part => Text(description.words(part))).join(" ")
-  "{words} {description.translation} {description.users}"
-}
 
 // Returns the glossary along with every other word that's on a card. Those aren't saved in it, so a
 // typing mistake is forgotten once it's corrected.

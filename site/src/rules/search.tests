@@ -1,11 +1,7 @@
 // Compares searching with a plain model, on glossaries that are drawn at random.
 import random
-import text_search
-import ./board { Board }
 import ./card { Card, CardId }
-import ./description { Description, Part }
 import ./fixtures { ana, mother, six_people }
-import ./overview
 
 const words: List<Text> = [
   "abóbora", "jerimum", "Mão fechada", "Letra S", "avó", "avô", "pé-de-boi",
@@ -39,7 +35,8 @@ fn drawn_board(edit rng: random.Rng) -> Board {
 }
 
 fn found(board: Board, typed: Str) -> List<CardId> {
-  overview.summaries(board, []).filter(it => it.matches(board, typed)).map(it => it.id)
+  search = Search(board, typed)
+  overview.summaries(board, []).filter(it => search.finds(it)).map(it => it.id)
 }
 
 fn is_name_on(board: Board, card: Card, name: Str) -> Bool {
@@ -64,7 +61,8 @@ test "a search finds just the cards that have each of its words in some name for
     typed = List.filled_by(1 + rng.below(2), _ => any_piece(edit rng)).join(" ")
     expect found(board, typed) == board.cards.keys().filter(id => {
       names = words.filter(name => is_name_on(board, board.cards[id], name))
-      typed.words().list().all(piece => names.any(name => text_search.contains(name, piece)))
+      is_name_on(board, board.cards[id], typed)
+        or typed.words().list().all(piece => names.any(name => text_search.contains(name, piece)))
     })
   }
 }

@@ -3,6 +3,7 @@ import extra/sortable
 import ../rules/board { Stage }
 import ../rules/overview { Summary }
 import ../rules/people { Region }
+import ../rules/search { Search }
 import ../state
 import ./proposing { ProposeButton }
 import ./region_picker { RegionPicker }
@@ -21,8 +22,9 @@ pub view BoardScreen() {
   var only_mine = false
 
   live is_filtered = not @search.is_blank() or @region is not none or @only_mine
+  live sought = Search(state.board, @search)
   live shown = state.summaries.filter(summary => {
-    summary.matches(state.board, @search)
+    @sought.finds(summary)
       and (if @region is some(region) { summary.reported_in().has(region) } else { true })
       and (not @only_mine or awaits_me(summary))
   })

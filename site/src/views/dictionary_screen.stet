@@ -4,6 +4,7 @@ import ../rules/description { Description }
 import ../rules/dictionary { Entry }
 import ../rules/overview { Summary }
 import ../rules/people { Region }
+import ../rules/search { Search }
 import ../state
 import ./region_map { RegionMap }
 import ./region_picker { RegionPicker }
@@ -14,8 +15,9 @@ pub view DictionaryScreen() {
   var search = ""
   var region: Region? = none
 
+  live sought = Search(state.board, @search)
   live entries = dictionary.entries(state.glossary, state.summaries, @region)
-    .filter(entry => entry.variants.any(variant => variant.matches(state.board, @search)))
+    .filter(entry => entry.variants.any(variant => @sought.finds(variant)))
 
   <div class="heading">
     <hgroup>
