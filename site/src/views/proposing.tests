@@ -1,5 +1,6 @@
-import test_tabs { css, open_tab, role }
+import test_tabs { BrowserTab, css, open_tab, role }
 import ../helpers { chips, describe, lane, propose_sign, standing }
+import ../rules/people { Region }
 
 with test_tabs
 
@@ -107,4 +108,31 @@ test "the heading “Correct this card” stands clear of the label below it" {
   tab.click("Correct")
   heading = tab.bounding_box(css(".sign-dialog h2"))
   expect tab.bounding_box(css(".sign-dialog form")).y >= heading.y + heading.height + 12.0
+}
+
+fn ticked(tab: BrowserTab) -> List<Region> { Region.all.filter(it => tab.is_checked(it.label)) }
+
+test "choosing another proposer ticks their region, unless other regions were chosen" {
+  tab = open_tab("/")
+  tab.click("Propose a sign")
+  tab.type("Proposed by", "Ingrid · Sul")
+  expect ticked(tab) == [:sul]
+  describe(tab, ["rio", "Flat hand", "Chest", "Waves", "Neutral"])
+  for label in ["Add to the board", "Close"] { tab.click(label) }
+  expect chips(tab, "rio (S)") == ["Sul 0/2"]
+  expect tab.texts(css(".tile[aria-label='rio (S)'] .awaited")) == ["Ask Vítor and Gabi"]
+  for label in ["Propose a sign", "Norte"] { tab.click(label) }
+  tab.type("Proposed by", "Kenji · Sudeste")
+  expect ticked(tab) == [:norte, :sul]
+}
+
+test "a half-written proposal that someone else takes up goes to their region" {
+  tab = open_tab("/")
+  tab.click("Propose a sign")
+  describe(tab, ["rio", "Flat hand", "", "", ""])
+  tab.press("escape")
+  tab.type("You are", "Ingrid · Sul")
+  if each(false, true) { tab.reload() }
+  tab.click("Finish your proposal")
+  expect ticked(tab) == [:sul]
 }
