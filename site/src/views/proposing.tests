@@ -1,3 +1,4 @@
+import random
 import test_tabs { BrowserTab, css, open_tab, role }
 import ../helpers { chips, describe, lane, propose_sign, standing }
 import ../rules/people { Region }
@@ -135,4 +136,42 @@ test "a half-written proposal that someone else takes up goes to their region" {
   if each(false, true) { tab.reload() }
   tab.click("Finish your proposal")
   expect ticked(tab) == [:sul]
+}
+
+const proposers: List<(Str, Region)> = [
+  ("Marina", :sudeste),
+  ("Kenji", :sudeste),
+  ("Ingrid", :sul),
+  ("Iara", :norte),
+]
+
+test "whatever is ticked, and however the proposer changes, the regions follow the rule" {
+  set_time_limit(120s)
+  var rng = random.new(each(0..3)), proposer = 0, regions: List<Region> = [:sudeste]
+  tab = open_tab("/")
+  tab.click("Propose a sign")
+  describe(tab, ["rio", "Flat hand", "", "", ""])
+  for _ in 0..12 {
+    wanted =
+      Region.all.filter(it => rng.below(10) < if it == proposers[proposer].1 { 6 } else { 1 })
+    for region in Region.all {
+      if wanted.has(region) != regions.has(region) { tab.click(region.label) }
+    }
+
+    next = rng.below(proposers.size)
+    (name, home) = proposers[next]
+    if rng.below(2) == 0 {
+      tab.type("Proposed by", "{name} · {home.label}")
+    } else {
+      // Whoever has the screen in between makes no difference.
+      tab.press("escape")
+      for who in ["Gabi · Sul", "{name} · {home.label}"] { tab.type("You are", who) }
+      tab.click("Finish your proposal")
+    }
+
+    follows = next != proposer and (wanted.is_empty() or wanted == [proposers[proposer].1])
+    regions = if follows { [home] } else { wanted }
+    proposer = next
+    expect ticked(tab) == regions
+  }
 }
