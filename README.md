@@ -14,6 +14,8 @@ Choose who you are at the top. The first visit opens an example, whose people an
 
 - **Board.** Propose a sign in your own words, and it's sketched from them. Open a card to confirm
   it, see its map, discuss it and publish it. A card that's ready can be dragged to the next column.
+  If no region is ticked, or just the previous person's, a change of "Proposed by" ticks just the new
+  person's. So does going back to a half-written proposal as someone else.
 - **Compare.** A *likely duplicate* has the same meaning and the same handshape, location, movement
   and facial expression. A *close variant* differs in one of those four, and an *other variant* in
   more. A *look-alike* means something else, and differs in one at most. Duplicates can be merged or

@@ -1,5 +1,6 @@
 // Proposing a sign, and correcting or withdrawing one's own.
 import icons { Icon }
+import json { Json }
 import storage
 import widgets/dialog
 import widgets/toasts
@@ -7,6 +8,7 @@ import ../rules/card { CardId }
 import ../rules/description { Description }
 import ../rules/overview { Summary }
 import ../rules/pairs
+import ../rules/people { Person }
 import ../rules/refusal { Refusal }
 import ../state
 import ./related { RelativeRow }
@@ -30,6 +32,28 @@ task save_draft {
   restart on @draft
 
   if @draft != @saved_draft.value { @saved_draft.set(@draft) }
+}
+
+// Whom the form last had under "Proposed by". That's whoever you are, so it can also change while
+// the form is closed.
+data Proposer { person: Person? = none }
+Proposer is Json
+
+live last_proposer = storage.slot("draft-proposer", Proposer {})
+live proposer: Person? = if state.me is some(me) { state.community.people[me] } else { none }
+
+// The regions follow the proposer, unless someone has chosen others.
+task follow_proposer {
+  run while @is_proposing
+  restart on @proposer
+
+  previous = @last_proposer.value.person
+  if previous == @proposer { return }
+  if @proposer is some(person) and @draft.regions.all(region => region == previous?.region) {
+    @draft.regions = [person.region]
+  }
+
+  @last_proposer.set(Proposer { person: @proposer })
 }
 
 pub view ProposeButton() {

@@ -147,13 +147,12 @@ const proposers: List<(Str, Region)> = [
 
 test "whatever is ticked, and however the proposer changes, the regions follow the rule" {
   set_time_limit(120s)
-  var rng = random.new(each(0..3)), proposer = 0, regions: List<Region> = [:sudeste]
+  var rng = random.new(each(0..3)), current = 0, regions: List<Region> = [:sudeste]
   tab = open_tab("/")
   tab.click("Propose a sign")
   describe(tab, ["rio", "Flat hand", "", "", ""])
   for _ in 0..12 {
-    wanted =
-      Region.all.filter(it => rng.below(10) < if it == proposers[proposer].1 { 6 } else { 1 })
+    wanted = Region.all.filter(it => rng.below(10) < if it == proposers[current].1 { 6 } else { 1 })
     for region in Region.all {
       if wanted.has(region) != regions.has(region) { tab.click(region.label) }
     }
@@ -169,9 +168,19 @@ test "whatever is ticked, and however the proposer changes, the regions follow t
       tab.click("Finish your proposal")
     }
 
-    follows = next != proposer and (wanted.is_empty() or wanted == [proposers[proposer].1])
+    follows = next != current and (wanted.is_empty() or wanted == [proposers[current].1])
     regions = if follows { [home] } else { wanted }
-    proposer = next
+    current = next
     expect ticked(tab) == regions
   }
+}
+
+test "two tabs that have the form open agree on its regions" {
+  (first, second) = (open_tab("/"), open_tab("/"))
+  for tab in [first, second] { tab.click("Propose a sign") }
+  first.type("Proposed by", "Ingrid · Sul")
+  expect ticked(first) == [:sul] and ticked(second) == [:sul]
+  for label in ["Sudeste", "Sul"] { second.click(label) }
+  second.type("Proposed by", "Iara · Norte")
+  expect ticked(first) == [:sudeste] and ticked(second) == [:sudeste]
 }
