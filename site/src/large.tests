@@ -89,3 +89,22 @@ test "two entries are joined on a board of 2,000 cards" with test_tabs {
   tab.click("Join them")
   expect tab.texts(css("[data-region=N] dd")) == ["7 people", "50 signs confirmed, 350 waiting"]
 }
+
+test "a file of 2,000 cards from before a join has nothing new, and its board can be searched"
+    with test_tabs {
+  set_time_limit(300s)
+  file = large_board(card_count: 2000)
+  var here = copy file
+  here.join_people(PersonId(6), PersonId(1))
+  here.change_glossary(it => it.link(:meaning, "sinal 7", "abóbora"))
+  tab = open_tab("/")
+  tab.resize(390, 800)
+  expect not tab.overflows_horizontally(css("html"))
+  tab.store(:local, "workspace", json.encode(Workspace { board: here }))
+  tab.reload()
+  tab.type("Search", "abob")
+  expect tab.texts(css(".opener")) == ["sinal 7"]
+  offer_file(tab, json.encode(Workspace { board: file }))
+  expect tab.texts(css(".summary")) == ["Nothing in this file is new."]
+  expect tab.texts(css("[data-topic] .text")) == ["Person 5 is taken as Person 0"]
+}
