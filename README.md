@@ -108,7 +108,7 @@ is undone, or that entry is removed. Say that Iarinha was joined to Iara in just
   names the two and the cards that are in the way.
 - **If it was in the file,** and both names are still listed here, the file is refused. Join them here
   first, or rename one if they're different people. That goes for any two names that the joins of the
-  two copies make one person.
+  two copies, or your pairing, make one person.
 
 **Names can't settle the rest, and these are limits.** Each can count someone twice or double their
 work, or give it to the wrong person, so read the preview.
@@ -117,8 +117,7 @@ work, or give it to the wrong person, so read the preview.
   until then, any file's Iarinha is Iara, even if she's someone else.
 - *A name that's changed.* If either entry was renamed in just one copy, the file's name is offered
   as a new person, and it's for you to pair them. So is the file's Iara if only Iarinha is listed here.
-  If she's then paired with anyone but Iarinha, or the file has joined Iarinha to one person and this
-  board to another, nothing warns of it.
+- *A name that each copy has joined to someone different.* Its work goes to both, with no warning.
 - *A join from before the page remembered them* isn't on record. To record it, add the old name in
   People and join it again. What a file has already doubled stays doubled.
 - *A third copy* doesn't learn of a join by bringing in a file that has made it, as it would by
@@ -248,9 +247,10 @@ excluding its proposer.**
 **These are also only tested:** that fair proposals, corrections, withdrawals, notes, reopened
 discussions and changes to the people are accepted; that variants and look-alikes are all listed,
 under the right heading; the JSON itself, and reading boards and glossaries from earlier versions;
-that the screens pass the right board, person and words to the rules; searching, dragging, saving,
-files, unsent text and Undo; and all that's drawn. Random sessions compare the cards and the glossary
-with plain models, and check that you stay who you chose.
+that the screens pass the right board, person and words to the rules; that the glossary gains only
+names that were typed or chosen; that a correction changes only what was edited; a proposal's regions;
+searching, dragging, saving, files, unsent text and Undo; and all that's drawn. Random sessions compare
+the cards, the glossary and searches with plain models, and check that you stay who you chose.
 
 ## Where the brief was silent
 

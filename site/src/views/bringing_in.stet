@@ -73,7 +73,7 @@ view Offer(shown: Incoming) {
 
 view Refused(shown: Incoming) {
   live clashes = contributors.clashes(shown.here.community, shown.file.community)
-  live still_apart = joins.still_apart(shown.here, shown.file)
+  live still_apart = joins.still_apart(shown.here, shown.file, @choices.pairing)
 
   if not @clashes.is_empty() {
     <Reasons refusal={:other_region} lines={@clashes.map((id, owner) => clash(shown, id, owner))}>

@@ -122,7 +122,7 @@ pub fn Board.bring_in(edit self, file: Board, choices: Choices) -> Report {
   // two who are both listed here, or when a join that was made here would be refused in it.
   claim fails
     == (has_name_elsewhere(old @community, file.community)
-      or joins.has_joined_two_of(file, old self)
+      or joins.has_joined_two_of(file, old self, choices.pairing)
       or joins.is_blocked(old self, file, choices.pairing))
 
   // A name that was joined away here is the entry that has its work. Anyone else is their namesake
@@ -163,7 +163,7 @@ pub fn Board.bring_in(edit self, file: Board, choices: Choices) -> Report {
 
   proof namesakes_are_exact(self, file)
   if not contributors.clashes(@community, file.community).is_empty() { fail Refusal.other_region }
-  if not joins.still_apart(self, file).is_empty() { fail Refusal.joined_in_file }
+  if not joins.still_apart(self, file, choices.pairing).is_empty() { fail Refusal.joined_in_file }
   if not joins.obstacles(self, file, choices.pairing).is_empty() { fail Refusal.unjoinable_file }
   var draft = @stand_in()
   pairing = joins.pair_up(self, file, choices.pairing)

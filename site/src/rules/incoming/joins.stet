@@ -56,22 +56,24 @@ spec fn goes_by(board: Board, id: PersonId, name: Str) -> Bool {
 }
 
 // Whether the file has joined away a name that's listed here, to someone who is another entry here.
-pub spec fn has_joined_two_of(file: Board, here: Board) -> Bool {
+pub spec fn has_joined_two_of(file: Board, here: Board, chosen: Pairing) -> Bool {
   any first, one in here.community.people {
     any second, other in here.community.people {
       first != second
         and file.former_names.get(compared_name(one.name)) is some(entry)
         and (goes_by(file, entry, other.name)
-          or goes_by(here, second, file.community.people[entry].name))
+          or goes_by(here, second, file.community.people[entry].name)
+          or pair_up(here, file, chosen).get(entry) == second)
     }
   }
 }
 
 // Returns the pairs of entries here that the file has as one person, with a name that it has joined
 // away first.
-pub fn still_apart(here: Board, file: Board) -> List<(PersonId, PersonId)> {
-  claim result.is_empty() == not has_joined_two_of(file, here)
+pub fn still_apart(here: Board, file: Board, chosen: Pairing) -> List<(PersonId, PersonId)> {
+  claim result.is_empty() == not has_joined_two_of(file, here, chosen)
 
+  pairing = pair_up(here, file, chosen)
   var found = List<(PersonId, PersonId)>()
   for going, person in here.community.people {
     entry = file.former_names.get(compared_name(person.name)) else continue
@@ -81,6 +83,7 @@ pub fn still_apart(here: Board, file: Board) -> List<(PersonId, PersonId)> {
       is_same = name == file_name
         or file.former_names.get(name) == entry
         or here.former_names.get(file_name) == staying
+        or pairing.get(entry) == staying
       if is_same and going != staying and not found.has((staying, going)) {
         found.push((going, staying))
       }

@@ -74,14 +74,26 @@ test "a file is refused if the join would take one of its answers to another reg
 test "two names here are one in the file, even if it has joined both to a third" {
   var here = six_people()
   file = joined(joined(here, ana, bia), bia, caio)
-  expect still_apart(here, file) == [(ana, bia), (ana, caio), (bia, caio)]
+  expect still_apart(here, file, Map()) == [(ana, bia), (ana, caio), (bia, caio)]
   here.remove_person(caio)
   expect brought(here, file) fails Refusal.joined_in_file
 }
 
 test "a join in each copy can add up to two names here that are one person" {
   (here, file) = (joined(six_people(), ana, bia), joined(six_people(), caio, ana))
-  expect still_apart(here, file) == [(caio, bia)]
+  expect still_apart(here, file, Map()) == [(caio, bia)]
+}
+
+test "an entry that the file joined and then renamed can be paired only with the name that went" {
+  var here = six_people()
+  _ = add_card(edit here, davi, [ana])
+  var file = joined(here, ana, bia)
+  file.rename_person(bia, "Beatriz")
+  expect brought(here, file, choices: Choices {
+    pairing: Map.of_pairs([(bia, bia)]),
+  }) fails Refusal.joined_in_file
+
+  expect brought(here, file, choices: Choices { pairing: Map.of_pairs([(bia, ana)]) }) == here
 }
 
 test "renaming either of the two lets the file in, as does having just one of them" {
