@@ -115,8 +115,9 @@ work, or give it to the wrong person, so read the preview.
 
 - *A name that's reused.* Once someone here has taken Iarinha, a file's Iarinha is that person. And
   until then, any file's Iarinha is Iara, even if she's someone else.
-- *A name that's changed.* If either entry was renamed in just one copy, the file's name is offered
-  as a new person, and it's for you to pair them. So is the file's Iara if only Iarinha is listed here.
+- *A name that's changed.* An entry that was renamed in just one copy is taken for someone else. Give
+  it one name in both first, or pair it where the preview lets you. The file's Iara also has to be
+  paired by hand if only Iarinha is listed here.
 - *A name that each copy has joined to someone different.* Its work goes to both, with no warning.
 - *A join from before the page remembered them* isn't on record. To record it, add the old name in
   People and join it again. What a file has already doubled stays doubled.
@@ -193,8 +194,8 @@ excluding its proposer.**
 - A card stays confirmed wherever it was, and if it was confirmed anywhere it stays in its column. So
   no sign leaves a region's dictionary. A new card has one description, which isn't published.
 - Every answer afterwards was given by that person to those very words, here or in the file.
-- A name that was joined away here becomes the entry that has its work, and never returns to the
-  list. So what the file has under both names counts as one person's.
+- A name that was joined away here becomes the entry that has its work, and doesn't return to the
+  list. So an answer that the file has under that name counts only as that entry's.
 - Each of the file's other people becomes the contributor here who has their name, or else the one
   that the editor chose, or else a newcomer. No two of them become one, and each keeps their region.
 - A file that can be read is refused just when one of its names is from another region here; when it

@@ -167,6 +167,12 @@ pub fn Board.bring_in(edit self, file: Board, choices: Choices) -> Report {
   if not joins.obstacles(self, file, choices.pairing).is_empty() { fail Refusal.unjoinable_file }
   var draft = @stand_in()
   pairing = joins.pair_up(self, file, choices.pairing)
+  prove every id, partner in pairing {
+    joins.heirs(self, file).get(id) == partner
+      or contributors.pair_up(@community, file.community, choices.pairing).get(id) == partner
+  }
+
+  prove every _, partner in pairing { @community.people.has(partner) }
   who = contributors.admit(edit draft.community, edit draft.next_id, file.community, pairing)
   prove follows_names(self, file.community, choices.pairing, who)
   prove keeps_people_apart(self, file.community, who)
