@@ -167,12 +167,9 @@ pub fn Board.bring_in(edit self, file: Board, choices: Choices) -> Report {
   if not joins.obstacles(self, file, choices.pairing).is_empty() { fail Refusal.unjoinable_file }
   var draft = @stand_in()
   pairing = joins.pair_up(self, file, choices.pairing)
-  prove every id, partner in pairing {
-    joins.heirs(self, file).get(id) == partner
-      or contributors.pair_up(@community, file.community, choices.pairing).get(id) == partner
-  }
-
-  prove every _, partner in pairing { @community.people.has(partner) }
+  spec joined = joins.heirs(self, file)
+  spec named = contributors.pair_up(@community, file.community, choices.pairing)
+  proof heirs_only_replace(self, file.community, joined, named, pairing)
   who = contributors.admit(edit draft.community, edit draft.next_id, file.community, pairing)
   prove follows_names(self, file.community, choices.pairing, who)
   prove keeps_people_apart(self, file.community, who)
@@ -215,6 +212,27 @@ proof fn namesakes_are_exact(here: Board, file: Board) {
   claim contributors.is_one_to_one(same)
   claim contributors.keeps_regions(here.community, file.community, same)
     == not has_name_elsewhere(here.community, file.community)
+}
+
+// The pairing is the one by names and choices, but for those who were joined away.
+proof fn heirs_only_replace(
+  here: Board,
+  file: Community,
+  joined: Pairing,
+  named: Pairing,
+  pairing: Pairing,
+) {
+  require every id, heir in joined {
+    file.people.get(id) is some(person) and here.former_names.get(name_key(person.name)) == heir
+  }
+
+  require contributors.keeps_regions(here.community, file, named)
+  require every id, partner in pairing { joined.get(id) == partner or named.get(id) == partner }
+  claim every id, partner in pairing {
+    here.community.people.has(partner)
+      and file.people.get(id) is some(person)
+      and (here.community.is_from(partner, person.region) or was_joined_away(here, person))
+  }
 }
 
 // The cards are as they were before, and then with the new cards, the answers and the notes.
