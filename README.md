@@ -296,6 +296,18 @@ the cards, the glossary and searches with plain models, and check that you stay 
   each mark, it's read as one word, and their groups become one.
 - The page's own words are in English. A sketch shows one hand, and is only an aid to memory.
 
+## Limits
+
+- A browser that's killed can lose minutes of work on a large board.
+- Copies of the site in two folders of one host share one board.
+- A note is cut at 1,000 characters, with no message.
+- Capitals and hyphens don't count in a meaning, so *pão-duro* reads like *Pão duro*. "Letra C" reads
+  like "Letra Ç".
+- A name that's added to a glossary group brings its whole group, and leaves alone when it's removed.
+- The preview doesn't show a file's corrected details, or the answers that it took back.
+- A refused drag is announced to a screen reader as dropped.
+- After a join, a merge's preview can warn about someone who already doesn't count.
+
 ## The code
 
 site/src/rules has the rules, with no vars or views, and those for bringing in a file are in its
