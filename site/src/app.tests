@@ -1,4 +1,5 @@
 import test_tabs { BrowserTab, css, open_tab }
+import ./helpers { counts, needs }
 
 with test_tabs
 
@@ -9,7 +10,7 @@ test "the example's cards are in the columns that their confirmations put them i
   expect tab.texts(css(".lane-confirmed h3 [lang]")) == ["mandioca", "verde", "chimarrão"]
   expect tab.texts(css(".lane-discussed h3 [lang]")) == ["sábado", "triste"]
   expect tab.texts(css(".lane-published h3 [lang]")) == ["mãe", "mãe", "aprender"]
-  expect tab.texts(css(".count")) == ["5", "3", "2", "3"]
+  expect counts(tab) == ["5", "3", "2", "3"]
 }
 
 test "a card says how each region stands, and whom to ask" {
@@ -17,10 +18,6 @@ test "a card says how each region stands, and whom to ask" {
   card = `[aria-label="mandioca (N, NE, CO)"]`
   expect tab.texts(css("{card} .region")) == ["Norte confirmed", "Nordeste 1/2", "Centro-Oeste 1/2"]
   expect tab.texts(css("{card} .awaited")) == ["Ask Luzia, Cícero, Dandara or Jurema"]
-}
-
-fn needs(tab: BrowserTab, title: Str) -> List<Text> {
-  tab.texts(css(".tile[aria-label='{title}'] .awaited"))
 }
 
 test "a tile says when everyone is needed, and names a region that has too few left" {

@@ -1,5 +1,5 @@
 import test_tabs { css, open_tab }
-import ./helpers { chips, describe, lane, propose_sign, standing, toast }
+import ./helpers { chips, describe, lane, propose_sign, shown_stage, standing, toast }
 
 with test_tabs
 
@@ -23,7 +23,7 @@ test "taking an answer back returns the card to Proposed" {
   tab.click("Open verde (SE)")
   tab.type("Answering as", "Kenji · Sudeste")
   tab.click("Take it back")
-  expect tab.texts(css("dialog .stage")) == ["Proposed"]
+  expect shown_stage(tab) == ["Proposed"]
   expect standing(tab, "SE")[0] == "1 of 2"
 }
 

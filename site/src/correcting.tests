@@ -1,6 +1,6 @@
 // A form that's left open mustn't undo what another tab has saved meanwhile.
 import test_tabs { BrowserTab, css, open_tab, role }
-import ./helpers { confirm_as, propose_sign, toast }
+import ./helpers { confirm_as, propose_sign, stored_board, toast }
 import ./state
 
 with test_tabs
@@ -63,9 +63,7 @@ const fields: List<(Str, [Str; 3])> = [
 ]
 
 fn saved_fields(tab: BrowserTab) -> List<Text> {
-  saved =
-    state.read_workspace(tab.stored(:local, "workspace") else "") else panic("nothing is saved")
-  it = saved.board.cards.values().last()?.description() else panic("there's no card")
+  it = stored_board(tab).cards.values().last()?.description() else panic("there's no card")
   regions = it.regions.map(region => Text(region.label)).join(" ")
   [
     it.meaning,

@@ -1,6 +1,7 @@
 // Some buttons take their row away, and the next row's button slides under the pointer.
 import json
 import test_tabs { BrowserTab, css, open_tab }
+import ./helpers { open_board }
 import ./rules/description { Description }
 import ./rules/fixtures { add_card, ana, bia, caio, davi, eva, mother, six_people }
 import ./state { Workspace }
@@ -24,9 +25,8 @@ fn open_twins(screen: Str) -> BrowserTab {
     for name in ["Rock", "Lock"] { glossary.link(:handshape, "Fist", name) }
   })
 
-  tab = open_tab("/?screen={screen}")
+  tab = open_board(board, screen)
   tab.resize(800, 1400)
-  tab.store(:local, "workspace", json.encode(Workspace { board }))
   tab
 }
 

@@ -184,7 +184,7 @@ fn sign(meanings: Str, form: Str, regions: [Region], users: Str) -> Description 
   Description { meaning, translation, handshape, location, movement, expression, regions, users }
 }
 
-fn named(board: Board, name: Str) -> PersonId {
+pub fn named(board: Board, name: Str) -> PersonId {
   board.community.people.keys().first_where(id => board.community.name_of(id) == name)
     else panic("nobody has this name")
 }

@@ -1,5 +1,41 @@
 // Steps and questions that the page's tests share.
+import json
 import test_tabs { BrowserTab, css, open_tab, role }
+import ./rules/board { Board }
+import ./state { Workspace }
+
+// Returns a board as a file or the browser's storage has it.
+pub fn saved(board: Board) -> Text { json.encode(Workspace { board }) }
+
+// The page takes this as another tab's change, until it's reloaded.
+pub fn store_board(tab: BrowserTab, board: Board) { tab.store(:local, "workspace", saved(board)) }
+
+pub fn stored_board(tab: BrowserTab) -> Board {
+  state.read_workspace(tab.stored(:local, "workspace") else "")?.board
+    else panic("nothing is saved")
+}
+
+pub fn open_board(board: Board, screen: Str) -> BrowserTab {
+  tab = open_tab("/?screen={screen}")
+  store_board(tab, board)
+  tab
+}
+
+// Returns who you are, with your region, or none if you're nobody.
+pub fn who_you_are(tab: BrowserTab) -> Text? {
+  id = tab.value("You are")
+  if id == "" { none } else { tab.texts(css("header option[value='{id}']"))[0] }
+}
+
+// Counts the contributors under "You are". The table in People has to agree, if that's showing.
+pub fn people_count(tab: BrowserTab) -> Int {
+  listed = tab.count(css(".tools .who option:not([value=''])"))
+  if tab.address().contains("screen=people") { expect tab.count(css("[data-person]")) == listed }
+  listed
+}
+
+// Returns the number of cards in each column.
+pub fn counts(tab: BrowserTab) -> List<Text> { tab.texts(css(".count")) }
 
 // Returns the meanings in one column, from the top.
 pub fn lane(tab: BrowserTab, stage: Str) -> List<Text> { tab.texts(css(".lane-{stage} .opener")) }
@@ -8,6 +44,14 @@ pub fn lane(tab: BrowserTab, stage: Str) -> List<Text> { tab.texts(css(".lane-{s
 pub fn chips(tab: BrowserTab, title: Str) -> List<Text> {
   tab.texts(css(".tile[aria-label='{title}'] .region"))
 }
+
+// Returns what a card of the board says about whom to ask.
+pub fn needs(tab: BrowserTab, title: Str) -> List<Text> {
+  tab.texts(css(".tile[aria-label='{title}'] .awaited"))
+}
+
+// Returns the column that the open card says it's in.
+pub fn shown_stage(tab: BrowserTab) -> List<Text> { tab.texts(css("dialog .stage")) }
 
 // Returns the lines that the open card has for one region.
 pub fn standing(tab: BrowserTab, code: Str) -> List<Text> {
@@ -92,6 +136,11 @@ pub fn join(tab: BrowserTab, going: Str, staying: Str) {
   tab.click("Join them")
 }
 
+pub fn download_board(tab: BrowserTab) -> List<u8> {
+  for label in ["Board file", "Download this board"] { tab.click(label) }
+  tab.downloads().last()?.body else panic("nothing was downloaded")
+}
+
 pub fn choose_file(tab: BrowserTab, contents: [u8]) {
   tab.add_file("board.json", "application/json", contents)
   tab.click("Board file")
@@ -104,3 +153,6 @@ pub fn offer_file(tab: BrowserTab, contents: [u8]) {
   tab.click("Board file")
   tab.type(css("input[type=file]:last-of-type"), "copy.json")
 }
+
+// Returns what the preview says that the file adds.
+pub fn summary(tab: BrowserTab) -> Text { tab.texts(css(".summary")).join("") }

@@ -2,7 +2,7 @@
 // mustn't hand those to another person or another card.
 import random
 import test_tabs { BrowserTab, css, open_tab }
-import ./helpers { add_contributor, propose_sign, standing, toast }
+import ./helpers { add_contributor, propose_sign, standing, toast, who_you_are }
 
 with test_tabs
 
@@ -25,7 +25,7 @@ test "adding a colleague doesn't make you that colleague" {
   tab.type("You are", "Cora · Sul")
   tab.click("Undo")
   add_contributor(tab, "Dora", "Norte")
-  expect tab.value("You are") == ""
+  expect who_you_are(tab) is none
 }
 
 test "a note that was typed on an undone card doesn't turn up on the next one" {
@@ -43,11 +43,6 @@ type Step = join | add_colleague | propose | undo | redo | start_empty | load_ex
 // Every name and meaning is used once, so each says whose it is, whatever its id.
 data Visit { tab: BrowserTab, chosen: Text = "Marina · Sudeste", count: Int = 0 }
 
-fn Visit.me(self) -> Text? {
-  id = @tab.value("You are")
-  if id == "" { none } else { @tab.texts(css("header option[value='{id}']"))[0] }
-}
-
 fn Visit.take_step(edit self, step: Step) {
   @count += 1
   match step {
@@ -58,10 +53,10 @@ fn Visit.take_step(edit self, step: Step) {
       if step == :join { @tab.type("You are", "Person {@count} · Sul") }
       if step == :join or is_first {
         @chosen = "Person {@count} · Sul"
-        expect @me() == @chosen
+        expect who_you_are(@tab) == @chosen
       }
     }
-    :propose => if @me() is not none {
+    :propose => if who_you_are(@tab) is not none {
       @tab.click("Board")
       propose_sign(@tab, ["sinal {@count}", "Claw", "Chin", "Rises", "Smile"])
       expect @tab.value("Your note") == ""
@@ -76,7 +71,7 @@ fn Visit.take_step(edit self, step: Step) {
     :load_example => {
       for label in ["Board file", "Load the example", "Load it"] { @tab.click(label) }
       @chosen = "Marina · Sudeste"
-      expect @me() == @chosen
+      expect who_you_are(@tab) == @chosen
     }
   }
 }
@@ -87,6 +82,6 @@ test "whatever is undone or replaced, you're who you chose or nobody, and a new 
   steps = Step.all[..] + [Step.join, :propose, :undo, :undo, :undo]
   for _ in 0..30 {
     visit.take_step(steps[rng.below(steps.size)])
-    if visit.me() is some(name) { expect name == visit.chosen }
+    if who_you_are(visit.tab) is some(name) { expect name == visit.chosen }
   }
 }

@@ -2,7 +2,7 @@
 import json
 import random
 import test_tabs { css, open_tab }
-import ./helpers { begin_join, offer_file }
+import ./helpers { begin_join, counts, offer_file, saved, store_board, summary }
 import ./rules/board { Board }
 import ./rules/description { Description }
 import ./rules/people { PersonId, Region }
@@ -38,13 +38,13 @@ fn large_board(card_count: Int = 400, word: Str = "sinal") -> Board {
 test "a board of 400 cards opens, and takes an answer" with test_tabs {
   set_time_limit(180s)
   tab = open_tab("/")
-  tab.store(:local, "workspace", json.encode(Workspace { board: large_board() }))
+  store_board(tab, large_board())
   tab.reload()
-  expect tab.texts(css(".count")) == ["300", "100", "0", "0"]
+  expect counts(tab) == ["300", "100", "0", "0"]
   tab.click("Open sinal 3 (N)")
   tab.click("I sign it this way")
   tab.click("Close")
-  expect tab.texts(css(".count")) == ["299", "101", "0", "0"]
+  expect counts(tab) == ["299", "101", "0", "0"]
 }
 
 // Gives every card a note, and one more confirmation from its own region.
@@ -66,13 +66,13 @@ test "a file of 2,000 cards comes into a board of 2,000" with test_tabs {
   // Asking about layout moves the test to Chromium. The simulated browser is too slow for this
   // size.
   expect not tab.overflows_horizontally(css("html"))
-  tab.store(:local, "workspace", json.encode(Workspace { board: large_board(card_count: 2000) }))
+  store_board(tab, large_board(card_count: 2000))
   tab.reload()
-  offer_file(tab, json.encode(Workspace { board: worked_on(large_board(card_count: 2000)) }))
-  expect tab.texts(css(".summary")) == ["This adds 2,000 answers and 2,000 notes."]
+  offer_file(tab, saved(worked_on(large_board(card_count: 2000))))
+  expect summary(tab) == "This adds 2,000 answers and 2,000 notes."
   tab.click(css("[data-topic=answers] li:nth-child(2) input"))
   tab.click("Bring it in")
-  expect tab.texts(css(".count")) == ["1", "1999", "0", "0"]
+  expect counts(tab) == ["1", "1999", "0", "0"]
 }
 
 // Person 5 confirmed all 50 of Person 0's cards, and each of those has one more confirmation.
@@ -81,7 +81,7 @@ test "two entries are joined on a board of 2,000 cards" with test_tabs {
   tab = open_tab("/?screen=people")
   tab.resize(390, 800)
   expect not tab.overflows_horizontally(css("html"))
-  tab.store(:local, "workspace", json.encode(Workspace { board: large_board(card_count: 2000) }))
+  store_board(tab, large_board(card_count: 2000))
   tab.reload()
   begin_join(tab, "Person 5", "Person 0 · Norte")
   expect tab.has_text(css(".outcome"), "50 proposals and 50 answers will move")
@@ -100,11 +100,11 @@ test "a file of 2,000 cards from before a join has nothing new, and its board ca
   tab = open_tab("/")
   tab.resize(390, 800)
   expect not tab.overflows_horizontally(css("html"))
-  tab.store(:local, "workspace", json.encode(Workspace { board: here }))
+  store_board(tab, here)
   tab.reload()
   tab.type("Search", "abob")
   expect tab.texts(css(".opener")) == ["sinal 7"]
-  offer_file(tab, json.encode(Workspace { board: file }))
-  expect tab.texts(css(".summary")) == ["Nothing in this file is new."]
+  offer_file(tab, saved(file))
+  expect summary(tab) == "Nothing in this file is new."
   expect tab.texts(css("[data-topic] .text")) == ["Person 5 is taken as Person 0"]
 }

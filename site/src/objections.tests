@@ -1,6 +1,6 @@
 // A proposer can't wave away what others have said against their sign.
 import test_tabs { BrowserTab, css, open_tab }
-import ./helpers { ask, describe, propose_sign, standing }
+import ./helpers { ask, describe, propose_sign, shown_stage, standing }
 
 with test_tabs
 
@@ -28,7 +28,7 @@ test "whoever asked a question can settle it, and so can anyone who didn't propo
   expect badges(tab) == ["Settled"]
   tab.type("Answering as", "Luzia · Nordeste")
   tab.click("Publish")
-  expect tab.texts(css("dialog .stage")) == ["Published"]
+  expect shown_stage(tab) == ["Published"]
 }
 
 test "a proposer can settle their own question" {

@@ -1,5 +1,5 @@
 import test_tabs { BrowserTab, css, open_tab }
-import ./helpers { ask, chips, confirm_as, lane, merge_with, propose_sign, toast }
+import ./helpers { ask, chips, confirm_as, lane, merge_with, propose_sign, shown_stage, toast }
 
 with test_tabs
 
@@ -40,10 +40,10 @@ test "Sul's sign for mãe can be unpublished only from Sul" {
   tab.click("Open mãe (S)")
   tab.click("Unpublish")
   expect toast(tab, "Only someone from a region that confirmed this sign can unpublish it.")
-  expect tab.texts(css("dialog .stage")) == ["Published"]
+  expect shown_stage(tab) == ["Published"]
   tab.type("Answering as", "Gabi · Sul")
   tab.click("Unpublish")
-  expect tab.texts(css("dialog .stage")) == ["Discussed"]
+  expect shown_stage(tab) == ["Discussed"]
 }
 
 test "a published sign that loses its region says that it's on hold" {

@@ -1,10 +1,10 @@
 // A merged card can hold several regions' signs, and each region keeps its say over its own.
 import test_tabs { BrowserTab, css, open_tab }
-import ./helpers { chips, confirm_as, drag_onto, lane, merge_with, propose_sign, toast }
+import ./helpers {
+  chips, confirm_as, drag_onto, lane, merge_with, propose_sign, shown_stage, toast,
+}
 
 with test_tabs
-
-fn stage(tab: BrowserTab) -> List<Text> { tab.texts(css("dialog .stage")) }
 
 // Iara has the card open on which her duplicate is merged with Sul's published mãe.
 fn open_merged_mothers() -> BrowserTab {
@@ -22,7 +22,7 @@ const held_by_sul = "Ingrid's description, “mãe”, is published and by itsel
 test "Norte can't unpublish Sul's sign by merging a duplicate with it" {
   tab = open_merged_mothers()
   tab.click("Unpublish")
-  expect stage(tab) == ["Published"]
+  expect shown_stage(tab) == ["Published"]
   expect tab.texts(css(".advice")) == [held_by_sul] and toast(tab, held_by_sul)
   tab.click("Separate Iara's description")
   tab.click("Close")
@@ -47,7 +47,7 @@ test "Sul can unpublish it, since Norte's description was never published" {
   tab.type("Answering as", "Ingrid · Sul")
   expect tab.texts(css(".advice")) == ["It's in the dictionary for each region that confirms it."]
   tab.click("Unpublish")
-  expect stage(tab) == ["Discussed"]
+  expect shown_stage(tab) == ["Discussed"]
 }
 
 test "a description holds a merged card only if some region confirms it by itself" {
@@ -60,11 +60,11 @@ test "a description holds a merged card only if some region confirms it by itsel
   tab.click("Open mandioca (N, NE, CO)")
   tab.type("Answering as", "Heitor · Centro-Oeste")
   tab.click("Unpublish")
-  expect stage(tab) == ["Published"]
+  expect shown_stage(tab) == ["Published"]
   expect tab.texts(css(".advice")) == [
     "Tainá's description, “mandioca”, is published and by itself is confirmed only in Norte, so you can't unpublish this card. It can be separated.",
   ]
   tab.type("Answering as", "Iara · Norte")
   tab.click("Unpublish")
-  expect stage(tab) == ["Discussed"]
+  expect shown_stage(tab) == ["Discussed"]
 }

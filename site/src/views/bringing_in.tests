@@ -1,18 +1,14 @@
 // The ticket's cases. In each, "here" and "the copy" both start as the example board.
-import json
 import test_tabs { BrowserTab, css, open_tab }
-import ../example
-import ../helpers { chips, lane, offer_file, standing, toast }
+import ../example { named }
+import ../helpers {
+  chips, counts, lane, offer_file, people_count, saved, standing, store_board, stored_board,
+  summary, toast, who_you_are,
+}
 import ../rules/card { Answer, CardId }
 import ../rules/description { Description }
-import ../state { Workspace }
 
 with test_tabs
-
-fn named(board: Board, name: Str) -> PersonId {
-  board.community.people.keys().first_where(id => board.community.name_of(id) == name)
-    else panic("nobody has this name")
-}
 
 // Returns the last card that has a meaning.
 fn card_of(board: Board, meaning: Str) -> CardId {
@@ -37,18 +33,14 @@ fn say(edit board: Board, names: Str, meaning: Str, answer: Answer? = :confirms)
   }
 }
 
-fn saved(board: Board) -> Text { json.encode(Workspace { board }) }
-
 fn previewing(here: Board, file: Board) -> BrowserTab {
   tab = open_tab("/")
-  tab.store(:local, "workspace", saved(here))
+  store_board(tab, here)
   tab.reload()
   tab.type("You are", "Otávio · Sudeste")
   offer_file(tab, saved(file))
   tab
 }
-
-fn summary(tab: BrowserTab) -> Text { tab.texts(css(".summary")).join("") }
 
 fn listed(tab: BrowserTab, topic: Str) -> List<Text> {
   tab.texts(css("[data-topic={topic}] .text"))
@@ -57,10 +49,6 @@ fn listed(tab: BrowserTab, topic: Str) -> List<Text> {
 fn details(tab: BrowserTab, topic: Str) -> List<Text> {
   tab.texts(css("[data-topic={topic}] .words small"))
 }
-
-fn counts(tab: BrowserTab) -> List<Text> { tab.texts(css(".count")) }
-
-fn people(tab: BrowserTab) -> Int { tab.count(css(".tools .who option")) }
 
 fn is_stored(tab: BrowserTab, board: Board) -> Bool {
   tab.stored(:local, "workspace") == saved(board)
@@ -91,14 +79,15 @@ test "the work of both copies is on the board, once, and is one step of Undo" {
   ]
   expect listed(tab, "gains") == ["Luzia's triste, in Norte", "Iara's rio, in Norte"]
   tab.click("Bring it in")
-  expect people(tab) == 18 and counts(tab) == ["5", "5", "2", "3"]
+  expect people_count(tab) == 18 and counts(tab) == ["5", "5", "2", "3"]
   expect chips(tab, "frio (S)") == ["Sul 0/2"] and chips(tab, "rio (N)") == ["Norte confirmed"]
-  expect tab.value("You are") == "{Int(named(here, "Otávio"))}"
+  expect who_you_are(tab) == "Otávio · Sudeste"
   offer_file(tab, saved(with_rio()))
   expect summary(tab) == "Nothing in this file is new." and tab.count(css("[data-topic]")) == 0
   tab.click("Bring it in")
   tab.click("Undo")
-  expect people(tab) == 17 and counts(tab) == ["5", "4", "2", "3"] and tab.is_disabled("Undo")
+  expect people_count(tab) == 17 and counts(tab) == ["5", "4", "2", "3"] and tab.is_disabled("Undo")
+  expect who_you_are(tab) == "Otávio · Sudeste"
 }
 
 test "Cancel and Escape change nothing" {
@@ -123,7 +112,8 @@ test "a name that lost its accent is paired, and its person counts once" {
   expect tab.value("Who Otavio is") == "{Int(named(here, "Otávio"))}"
   expect summary(tab) == "This adds 1 answer."
   tab.click("Bring it in")
-  expect people(tab) == 16 and chips(tab, "laranja (SE, S)") == ["Sudeste 1/2", "Sul 1/2"]
+  expect people_count(tab) == 16 and chips(tab, "laranja (SE, S)") == ["Sudeste 1/2", "Sul 1/2"]
+  expect who_you_are(tab) == "Otávio · Sudeste"
   tab.click("Open desculpa (SE)")
   expect standing(tab, "SE") == ["Confirmed", "Confirmed by Otávio and Bianca."]
 }
@@ -142,7 +132,7 @@ test "the editor can undo a pairing, and make one with anyone from that region w
   tab.type("Who Ken is", "The same as Kenji")
   expect listed(tab, "cards") == ["Otavio's sábado"]
   tab.click("Bring it in")
-  expect people(tab) == 17
+  expect people_count(tab) == 17 and who_you_are(tab) == "Otávio · Sudeste"
 }
 
 test "a file that has someone in another region is refused, with their name" {
@@ -193,11 +183,6 @@ test "answers to two cards that are merged here count once, and stay with their 
   for title in ["mandioca (N, NE, CO)", "macaxeira (NE, CO)"] {
     expect chips(tab, title).has("Nordeste confirmed")
   }
-}
-
-fn stored_board(tab: BrowserTab) -> Board {
-  state.read_workspace(tab.stored(:local, "workspace") else "")?.board
-    else panic("nothing is saved")
 }
 
 test "a description that the file merged into a published card gets a card of its own" {
@@ -331,10 +316,11 @@ test "once another tab has changed the board, the preview has to be seen again" 
   other.type("You are", "Raimundo · Norte")
   for label in ["Open triste (N, NE)", "Not this way"] { other.click(label) }
   tab.click("Bring it in")
-  expect toast(tab, "Another tab has changed the board") and people(tab) == 16
+  expect toast(tab, "Another tab has changed the board") and people_count(tab) == 16
   expect listed(tab, "left_out") == ["Raimundo confirms Luzia's triste"]
   tab.click("Bring it in")
-  expect people(tab) == 17 and chips(tab, "triste (N, NE)")[0] == "Norte 1/2"
+  expect people_count(tab) == 17 and chips(tab, "triste (N, NE)")[0] == "Norte 1/2"
+  expect who_you_are(tab) == "Raimundo · Norte"
 }
 
 test "a file that isn't a board has no preview" {

@@ -1,10 +1,8 @@
-import json
 import test_tabs { BrowserTab, css, open_tab, role }
-import ../helpers { chips, confirm_as, lane, propose_sign, standing }
+import ../helpers { chips, confirm_as, lane, open_board, propose_sign, standing }
 import ../rules/board { Board }
 import ../rules/fixtures { add_card, ana, bia, davi, six_people }
 import ../rules/tally
-import ../state { Workspace }
 
 with test_tabs
 
@@ -121,11 +119,7 @@ test "a duplicate is spotted whichever apostrophe was typed, and each card keeps
   expect tab.texts(css("dialog h2 [lang], .merged [lang]")) == ["caixa d'água", "caixa d’água"]
 }
 
-fn preview_of(board: Board) -> List<Text> {
-  tab = open_tab("/?screen=compare")
-  tab.store(:local, "workspace", json.encode(Workspace { board }))
-  tab.texts(css(".preview p"))
-}
+fn preview_of(board: Board) -> List<Text> { open_board(board, "compare").texts(css(".preview p")) }
 
 test "the preview doesn't say that a proposer of a merged description will count" {
   var board = six_people()

@@ -1,9 +1,8 @@
-import json
 import test_tabs { BrowserTab, css, open_tab, role }
+import ../helpers { open_board }
 import ../rules/board { Board, Stage }
 import ../rules/description { Description, form_parts }
 import ../rules/fixtures { add_card, ana, bia, caio, mother, six_people }
-import ../state { Workspace }
 
 with test_tabs
 
@@ -70,9 +69,7 @@ fn open_dictionary(descriptions: [Description]) -> BrowserTab {
   var board = six_people()
   board.change_glossary(it => it.link(:meaning, "mandioca", "macaxeira"))
   for description in descriptions { publish(edit board, description) }
-  tab = open_tab("/?screen=dictionary")
-  tab.store(:local, "workspace", json.encode(Workspace { board }))
-  tab
+  open_board(board, "dictionary")
 }
 
 test "a region's own word for a thing is in the dictionary, under the usual one" {

@@ -1,11 +1,11 @@
 import json
 import test_tabs { BrowserTab, becomes_true, css, open_tab }
-import ../helpers { choose_file, lane, propose_sign, standing, toast }
+import ../helpers {
+  add_contributor, choose_file, counts, download_board, lane, propose_sign, standing, toast,
+}
 import ../state
 
 with test_tabs
-
-fn counts(tab: BrowserTab) -> List<Text> { tab.texts(css(".count")) }
 
 test "a new community goes from an empty board to a confirmed sign" {
   tab = open_tab("/")
@@ -36,10 +36,8 @@ test "a downloaded board opens in another browser, where nobody is assumed to be
   tab = open_tab("/")
   propose_sign(tab, ["rio", "Flat hand", "Chest", "Waves", "Neutral"])
   tab.click("Close")
-  tab.click("Board file")
-  tab.click("Download this board")
   other = open_tab("/", browser: "laptop")
-  choose_file(other, tab.downloads()[0].body)
+  choose_file(other, download_board(tab))
   other.click("Open the file")
   expect counts(other) == ["6", "3", "2", "3"]
   other.click("Open desculpa (SE)")
@@ -85,9 +83,7 @@ test "a board in which nobody's id confirms pequi is refused, as a file and from
   tab.visit("/?screen=people")
   tab.reload()
   expect tab.is_visible("Download what was saved")
-  tab.type("Name or name sign", "Cora")
-  tab.type("From", "Centro-Oeste")
-  tab.click("Add contributor")
+  add_contributor(tab, "Cora", "Centro-Oeste")
   tab.click("Board")
   expect lane(tab, "proposed").has("pequi")
 }

@@ -1,26 +1,16 @@
 import test_tabs { BrowserTab, css, open_tab }
 import ../helpers {
-  add_contributor, answer, ask, begin_join, chips, confirm_as, join, lane, merge_with,
-  open_as_newcomer, open_card, propose_sign, standing, toast,
+  add_contributor, answer, ask, begin_join, chips, confirm_as, counts, join, lane, merge_with,
+  needs, open_as_newcomer, open_card, people_count, propose_sign, standing, who_you_are,
 }
 
 with test_tabs
 
 fn outcome(tab: BrowserTab) -> List<Text> { tab.texts(css(".outcome p")) }
 
-fn people_count(tab: BrowserTab) -> Int { tab.count(css("[data-person]")) }
-
 // Returns a person's Proposed and Confirmed.
 fn figures(tab: BrowserTab, name: Str) -> List<Text> {
   tab.texts(css("tr:has([data-person='{name}']) td"))[2..4]
-}
-
-fn needs(tab: BrowserTab, title: Str) -> List<Text> {
-  tab.texts(css(".tile[aria-label='{title}'] .awaited"))
-}
-
-fn me(tab: BrowserTab) -> List<Text> {
-  tab.texts(css("header option[value='{tab.value("You are")}']"))
 }
 
 test "an answer and a note move, and one Undo brings them back" {
@@ -52,7 +42,7 @@ test "a proposal moves, and its new proposer is no longer asked about it" {
   expect needs(tab, "rio (N)") == ["Ask Iara or Tainá"]
   join(tab, "Iarinha", "Iara · Norte")
   tab.click("Board")
-  expect me(tab) == ["Raimundo · Norte"]
+  expect who_you_are(tab) == "Raimundo · Norte"
   expect chips(tab, "rio (N)") == ["Norte 1/2"] and needs(tab, "rio (N)") == ["Ask Tainá"]
   tab.type("You are", "Iara · Norte")
   tab.click("Open rio (N)")
@@ -82,11 +72,11 @@ test "you become the entry that stays, and a newcomer with the old name inherits
   ask(tab, "One hand or two?")
   tab.click("Close")
   join(tab, "Lu", "Luzia · Nordeste")
-  expect me(tab) == ["Luzia · Nordeste"]
+  expect who_you_are(tab) == "Luzia · Nordeste"
   tab.reload()
-  expect me(tab) == ["Luzia · Nordeste"]
+  expect who_you_are(tab) == "Luzia · Nordeste"
   add_contributor(tab, "Lu", "Nordeste")
-  expect figures(tab, "Lu") == ["0", "0"] and me(tab) == ["Luzia · Nordeste"]
+  expect figures(tab, "Lu") == ["0", "0"] and who_you_are(tab) == "Luzia · Nordeste"
   begin_join(tab, "Lu", "Luzia · Nordeste")
   expect outcome(tab)[1]
     == "No proposals, answers or notes will move to Luzia, and Lu will leave the list."
@@ -108,7 +98,7 @@ test "Cancel changes nothing, and the entry that stays keeps its place" {
   open_card(tab, "sábado (NE, SE)")
   expect tab.texts(css(".facts dd")).last() == "Otavio"
   tab.click("Close")
-  expect tab.texts(css(".count")) == ["5", "3", "2", "3"]
+  expect counts(tab) == ["5", "3", "2", "3"]
   tab.click("Open mãe (N, NE, CO, SE)")
   expect tab.texts(css(".card-sheet .stage")) == ["Published"]
   expect standing(tab, "SE") == ["Confirmed", "Confirmed by Bianca, Kenji and Otavio."]
@@ -183,7 +173,7 @@ test "the question follows another tab's changes, and that tab follows the join"
   expect tab.has_text(css(".outcome"), "both still on the list") and tab.is_disabled("Join them")
   tab.type("The entry that stays", "Cícero · Nordeste")
   tab.click("Join them")
-  expect people_count(other) == 15 and me(other) == ["Cícero · Nordeste"]
+  expect people_count(other) == 15 and who_you_are(other) == "Cícero · Nordeste"
 }
 
 test "the question fits a phone, even with the longest name" {
@@ -206,7 +196,7 @@ test "Undo gives you back the entry that you were, and Redo takes you along agai
     ("Redo", "Dandara"),
   ] {
     tab.click(button)
-    expect me(tab) == ["{name} · Nordeste"]
+    expect who_you_are(tab) == "{name} · Nordeste"
   }
 }
 
@@ -215,18 +205,18 @@ test "if you chose the entry that stays, undoing a join leaves you as you are" {
   join(tab, "Lu", "Luzia · Nordeste")
   for name in ["Dandara", "Luzia"] { tab.type("You are", "{name} · Nordeste") }
   tab.click("Undo")
-  expect me(tab) == ["Luzia · Nordeste"]
+  expect who_you_are(tab) == "Luzia · Nordeste"
   join(tab, "Lu", "Luzia · Nordeste")
   tab.click("Undo")
-  expect me(tab) == ["Luzia · Nordeste"]
+  expect who_you_are(tab) == "Luzia · Nordeste"
   tab.type("You are", "Lu · Nordeste")
   tab.click("Redo")
-  expect me(tab) == ["Luzia · Nordeste"]
+  expect who_you_are(tab) == "Luzia · Nordeste"
 }
 
 test "a join that's been undone isn't followed when the entry is removed" {
   tab = open_as_newcomer("Lu", "Nordeste")
   join(tab, "Lu", "Luzia · Nordeste")
   for label in ["Undo", "Change Lu", "Remove", "Undo", "Redo"] { tab.click(label) }
-  expect tab.value("You are") == ""
+  expect who_you_are(tab) is none
 }

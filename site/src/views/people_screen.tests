@@ -1,5 +1,5 @@
 import test_tabs { BrowserTab, css, open_tab }
-import ../helpers { add_contributor, chips, lane, toast }
+import ../helpers { add_contributor, chips, counts, lane, toast }
 
 with test_tabs
 
@@ -51,7 +51,7 @@ test "requiring more warns of what it costs, and requiring fewer brings the card
   tab.visit("/?screen=people")
   tab.click("Need fewer")
   tab.click("Board")
-  expect tab.texts(css(".count")) == ["5", "3", "2", "3"]
+  expect counts(tab) == ["5", "3", "2", "3"]
 }
 
 test "a proposer's confirmation of a duplicate leaves their figures when the two are merged" {

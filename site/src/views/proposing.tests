@@ -1,6 +1,6 @@
 import random
 import test_tabs { BrowserTab, css, open_tab, role }
-import ../helpers { chips, describe, lane, propose_sign, standing }
+import ../helpers { chips, describe, lane, needs, propose_sign, standing }
 import ../rules/people { Region }
 
 with test_tabs
@@ -121,7 +121,7 @@ test "choosing another proposer ticks their region, unless other regions were ch
   describe(tab, ["rio", "Flat hand", "Chest", "Waves", "Neutral"])
   for label in ["Add to the board", "Close"] { tab.click(label) }
   expect chips(tab, "rio (S)") == ["Sul 0/2"]
-  expect tab.texts(css(".tile[aria-label='rio (S)'] .awaited")) == ["Ask Vítor and Gabi"]
+  expect needs(tab, "rio (S)") == ["Ask Vítor and Gabi"]
   for label in ["Propose a sign", "Norte"] { tab.click(label) }
   tab.type("Proposed by", "Kenji · Sudeste")
   expect ticked(tab) == [:norte, :sul]

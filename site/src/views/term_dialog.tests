@@ -1,10 +1,9 @@
 // The glossary gains only the names that someone typed or chose.
-import json
 import random
 import test_tabs { BrowserTab, css, open_tab, role }
+import ../helpers { open_board }
 import ../rules/description { Description }
 import ../rules/fixtures { add_card, ana, mother, six_people }
-import ../state { Workspace }
 
 with test_tabs
 
@@ -19,8 +18,7 @@ fn open_glossary(words: [Text], part: Part) -> BrowserTab {
     _ = add_card(edit board, ana, [], description: description)
   }
 
-  tab = open_tab("/?screen=glossary")
-  tab.store(:local, "workspace", json.encode(Workspace { board }))
+  tab = open_board(board, "glossary")
   tab.click(role(:tab, part.label))
   tab
 }
