@@ -1,7 +1,6 @@
 // A form that's left open mustn't undo what another tab has saved meanwhile.
 import test_tabs { BrowserTab, css, open_tab, role }
 import ./helpers { confirm_as, propose_sign, stored_board, toast }
-import ./state
 
 with test_tabs
 

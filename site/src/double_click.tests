@@ -1,10 +1,8 @@
 // Some buttons take their row away, and the next row's button slides under the pointer.
-import json
 import test_tabs { BrowserTab, css, open_tab }
 import ./helpers { open_board }
 import ./rules/description { Description }
 import ./rules/fixtures { add_card, ana, bia, caio, davi, eva, mother, six_people }
-import ./state { Workspace }
 
 with test_tabs
 

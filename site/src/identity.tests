@@ -3,6 +3,7 @@
 import random
 import test_tabs { BrowserTab, css, open_tab }
 import ./helpers { add_contributor, propose_sign, standing, toast, who_you_are }
+import ./rules/fixtures { pick }
 
 with test_tabs
 
@@ -81,7 +82,7 @@ test "whatever is undone or replaced, you're who you chose or nobody, and a new 
   var visit = Visit { tab: open_tab("/") }, rng = random.new(each(0..4))
   steps = Step.all[..] + [Step.join, :propose, :undo, :undo, :undo]
   for _ in 0..30 {
-    visit.take_step(steps[rng.below(steps.size)])
+    visit.take_step(pick(edit rng, steps))
     if who_you_are(visit.tab) is some(name) { expect name == visit.chosen }
   }
 }

@@ -1,5 +1,4 @@
 // A board of the size that a real community might reach.
-import json
 import random
 import test_tabs { css, open_tab }
 import ./helpers { begin_join, counts, offer_file, saved, store_board, summary }
@@ -7,7 +6,6 @@ import ./rules/board { Board }
 import ./rules/description { Description }
 import ./rules/people { PersonId, Region }
 import ./rules/pictures { Face, Hand, Motion, Spot }
-import ./state { Workspace }
 
 const people_count = 40
 

@@ -1,8 +1,10 @@
-// A small community for the rules' tests to share.
-import ./board { Board }
+// A small community, and the steps on a board that tests share.
+import random
+import ./board { Board, Choices, Stage }
 import ./card { CardId }
 import ./description { Description }
 import ./people { PersonId, Region }
+import ./tally
 
 pub const ana = PersonId(1)
 pub const bia = PersonId(2)
@@ -38,3 +40,28 @@ pub fn add_card(
   for person in confirmers { board.answer(person, id, :confirms) }
   id
 }
+
+pub fn publish(edit board: Board, id: CardId) {
+  board.add_note(ana, id, "We agree.", false)
+  for stage in [Stage.discussed, :published] { board.move(ana, id, stage) }
+}
+
+pub fn supporters(board: Board, id: CardId, region: Region) -> List<PersonId> {
+  tally.supporters(board.community, board.cards[id], region)
+}
+
+// Returns a copy of the board, with the join made.
+pub fn joined(board: Board, going: PersonId, staying: PersonId) -> Board {
+  var after = copy board
+  after.join_people(going, staying)
+  after
+}
+
+// Returns a copy of the board here, with the file brought in.
+pub fn brought(here: Board, file: Board, choices: Choices = Choices {}) -> Board {
+  var after = copy here
+  _ = after.bring_in(file, choices)
+  after
+}
+
+pub fn pick<T: Copy>(edit rng: random.Rng, choices: [T]) -> T { choices[rng.below(choices.size)] }

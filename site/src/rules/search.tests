@@ -1,26 +1,24 @@
 // Compares searching with a plain model, on glossaries that are drawn at random.
 import random
 import ./card { Card, CardId }
-import ./fixtures { ana, mother, six_people }
+import ./fixtures { ana, mother, pick, six_people }
 
 const words: List<Text> = [
   "abóbora", "jerimum", "Mão fechada", "Letra S", "avó", "avô", "pé-de-boi",
 ]
 
-fn any_word(edit rng: random.Rng) -> Text { words[rng.below(words.size)] }
-
 fn drawn_board(edit rng: random.Rng) -> Board {
   var board = six_people()
   for part in Part.all {
     for _ in 0..rng.below(4) {
-      (usual, other) = (any_word(edit rng), any_word(edit rng))
+      (usual, other) = (pick(edit rng, words), pick(edit rng, words))
       board.change_glossary(it => it.link(part, usual, other))
     }
   }
 
   for _ in 0..4 {
     [meaning, handshape, location, movement, expression] =
-      Part.all.map(_ => any_word(edit rng))[..] else panic("a sign has five parts")
+      Part.all.map(_ => pick(edit rng, words))[..] else panic("a sign has five parts")
     _ = board.propose(ana, Description {
       ..mother,
       meaning,
@@ -47,7 +45,7 @@ fn is_name_on(board: Board, card: Card, name: Str) -> Bool {
 
 // Returns a few letters from anywhere in a word, with or without their accents.
 fn any_piece(edit rng: random.Rng) -> Text {
-  word = any_word(edit rng)
+  word = pick(edit rng, words)
   letters = word.chars.list()
   start = rng.below(letters.size)
   piece = letters[start..=start + rng.below(letters.size - start)].map(it => "{it}").join("")

@@ -6,7 +6,7 @@ import ./board { Board, Stage }
 import ./card { Answer, CardId }
 import ./description { Description }
 import ./dictionary
-import ./fixtures { mother, six_people }
+import ./fixtures { mother, pick, six_people }
 import ./join_preview
 import ./overview
 import ./people { PersonId, Region }
@@ -277,7 +277,7 @@ fn Session.join(edit self, going: Int, staying: Int) {
   }
 }
 
-fn Session.anyone(self, edit rng: random.Rng) -> Int { @listed[rng.below(@listed.size)] }
+fn Session.anyone(self, edit rng: random.Rng) -> Int { pick(edit rng, @listed) }
 
 fn Session.take_step(edit self, edit rng: random.Rng) {
   (who, place) = (@anyone(edit rng), Place.all[rng.below(5) / 4])

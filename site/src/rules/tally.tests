@@ -1,42 +1,12 @@
 import ./card { CardId, Proposal }
-import ./description { Description }
-import ./people { Person }
-
-const ana = PersonId(1)
-const bia = PersonId(2)
-const caio = PersonId(3)
-const davi = PersonId(4)
-const eva = PersonId(5)
-
-// Ana, Bia and Caio are from Sul, and Davi and Eva from Norte.
-fn five_people() -> Community {
-  var community = Community {}
-  for id in [ana, bia, caio] {
-    community.people[id] = Person { name: "{Int(id)}", region: :sul }
-  }
-
-  for id in [davi, eva] {
-    community.people[id] = Person { name: "{Int(id)}", region: :norte }
-  }
-
-  community
-}
+import ./fixtures { ana, bia, caio, davi, eva, flor, mother, six_people }
 
 fn proposal(proposer: PersonId, confirmed_by: List<PersonId>) -> Proposal {
-  description = Description {
-    meaning: "mãe",
-    handshape: "index",
-    location: "nose",
-    movement: "tap",
-    expression: "neutral",
-    regions: [:sul],
-  }
-
-  Proposal { proposer, description, confirmed_by }
+  Proposal { proposer, description: mother, confirmed_by }
 }
 
 fn regions_of(proposals: List<Proposal>) -> List<Region> {
-  confirmed_regions(five_people(), Card { id: CardId(1), proposals })
+  confirmed_regions(six_people().community, Card { id: CardId(1), proposals })
 }
 
 expect regions_of([proposal(ana, [bia, caio])]) == [:sul]
@@ -58,11 +28,11 @@ test "someone who confirmed twice counts once" {
 }
 
 test "input is awaited only where the sign is reported and not yet confirmed" {
-  community = five_people()
+  community = six_people().community
   expect awaited(community, Card { id: CardId(1), proposals: [proposal(ana, [])] }) == [bia, caio]
   expect awaited(community, Card { id: CardId(1), proposals: [proposal(ana, [bia, caio])] }) == []
   expect awaited(community, Card { id: CardId(1), proposals: [proposal(ana, [bia, davi])] })
-    == [eva, caio]
+    == [eva, flor, caio]
 }
 
 test "a region runs short of people once someone says that they sign it differently" {
@@ -71,7 +41,7 @@ test "a region runs short of people once someone says that they sign it differen
     proposals: [Proposal { ..proposal(ana, [bia]), differs_for: [caio] }],
   }
 
-  sul = standing(five_people(), card, :sul)
+  sul = standing(six_people().community, card, :sul)
   expect (sul.missing, sul.shortfall()) == (1, 1)
   expect sul.differing == [caio] and sul.unasked.is_empty()
 }

@@ -1,4 +1,4 @@
-// The ticket's cases. In each, "here" and "the copy" both start as the example board.
+// In each test, the board here and the file both start as the example.
 import test_tabs { BrowserTab, css, open_tab }
 import ../example { named }
 import ../helpers {

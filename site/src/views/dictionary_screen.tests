@@ -2,7 +2,7 @@ import test_tabs { BrowserTab, css, open_tab, role }
 import ../helpers { open_board }
 import ../rules/board { Board, Stage }
 import ../rules/description { Description, form_parts }
-import ../rules/fixtures { add_card, ana, bia, caio, mother, six_people }
+import ../rules/fixtures { add_card, ana, bia, caio, mother, publish, six_people }
 
 with test_tabs
 
@@ -56,19 +56,18 @@ test "a merged sign is published with both descriptions, and is found by either"
 }
 
 // Publishes a sign, or merges it into the published one that it duplicates.
-fn publish(edit board: Board, description: Description) {
+fn publish_or_merge(edit board: Board, description: Description) {
   id = add_card(edit board, ana, [bia, caio], description: description)
   signature = board.signature(board.cards[id])
   twin = board.cards.keys().first_where(it => board.signature(board.cards[it]) == signature)
   if twin is some(older) and older != id { return board.merge(older, id) }
-  board.add_note(ana, id, "We agree.", false)
-  for stage in [Stage.discussed, :published] { board.move(ana, id, stage) }
+  publish(edit board, id)
 }
 
 fn open_dictionary(descriptions: [Description]) -> BrowserTab {
   var board = six_people()
   board.change_glossary(it => it.link(:meaning, "mandioca", "macaxeira"))
-  for description in descriptions { publish(edit board, description) }
+  for description in descriptions { publish_or_merge(edit board, description) }
   open_board(board, "dictionary")
 }
 

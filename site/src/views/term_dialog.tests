@@ -3,7 +3,7 @@ import random
 import test_tabs { BrowserTab, css, open_tab, role }
 import ../helpers { open_board }
 import ../rules/description { Description }
-import ../rules/fixtures { add_card, ana, mother, six_people }
+import ../rules/fixtures { add_card, ana, mother, pick, six_people }
 
 with test_tabs
 
@@ -22,8 +22,6 @@ fn open_glossary(words: [Text], part: Part) -> BrowserTab {
   tab.click(role(:tab, part.label))
   tab
 }
-
-fn pick<T: Copy>(edit rng: random.Rng, choices: [T]) -> T { choices[rng.below(choices.size)] }
 
 type Gesture = type_word | press_arrow | pass_over_suggestion
 

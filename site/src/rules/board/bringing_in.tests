@@ -1,9 +1,5 @@
-import ../fixtures { add_card, ana, bia, caio, davi, eva, flor, mother, six_people }
-
-fn brought(here: Board, file: Board, choices: Choices = Choices {}) -> Board {
-  var after = copy here
-  _ = after.bring_in(file, choices)
-  after
+import ../fixtures {
+  add_card, ana, bia, brought, caio, davi, eva, flor, mother, publish, six_people,
 }
 
 fn first_of(id: CardId) -> Place { Place { card: id, position: 0 } }
@@ -15,11 +11,6 @@ fn contents(board: Board) -> List<Text> {
       .map(it => "{board.community.name_of(it.proposer)}'s {it.description.meaning}")
       .join(" + ")
   })
-}
-
-fn advance(edit board: Board, id: CardId, stages: [Stage]) {
-  board.add_note(ana, id, "Ready.", false)
-  for stage in stages { board.move(ana, id, stage) }
 }
 
 test "ids that the two copies gave to different people and cards aren't mixed up" {
@@ -81,7 +72,7 @@ test "an unticked card stays out, even on a second try when its twin has come in
 test "each new description has its own card, and its own progress up to Discussed" {
   var file = six_people()
   id = add_card(edit file, ana, [bia, caio])
-  advance(edit file, id, [:discussed, :published])
+  publish(edit file, id)
   file.merge(id, add_card(edit file, davi, [eva, flor]))
   after = brought(six_people(), file)
   expect contents(after) == ["Ana's mãe", "Davi's mãe"]

@@ -1,8 +1,4 @@
-import ../fixtures { add_card, ana, bia, caio, davi, eva, mother, six_people }
-
-fn counted(board: Board, id: CardId, region: Region = :sul) -> List<PersonId> {
-  tally.supporters(board.community, board.cards[id], region)
-}
+import ../fixtures { add_card, ana, bia, caio, davi, eva, mother, publish, six_people, supporters }
 
 test "all of an entry's work goes to the one that stays, and its name is free again" {
   var board = six_people()
@@ -32,8 +28,7 @@ test "all of an entry's work goes to the one that stays, and its name is free ag
 test "a sign that both entries confirmed counts them once, even if that puts it on hold" {
   var board = six_people()
   id = add_card(edit board, ana, [bia, caio])
-  board.add_note(ana, id, "Ready.", false)
-  for stage in [Stage.discussed, :published] { board.move(ana, id, stage) }
+  publish(edit board, id)
   board.join_people(caio, bia)
   expect board.cards[id].proposals[0].confirmed_by == [bia]
   expect board.stage(board.cards[id]) == :proposed
@@ -46,7 +41,7 @@ test "nobody counts for their own sign, whichever entry proposed it" {
   id = add_card(edit board, ana, [bia, caio])
   (going, staying) = each((ana, bia), (bia, ana))
   board.join_people(going, staying)
-  expect counted(board, id) == [caio] and board.stage(board.cards[id]) == :proposed
+  expect supporters(board, id, :sul) == [caio] and board.stage(board.cards[id]) == :proposed
 }
 
 test "a confirmation that a join makes the proposer's own doesn't lock their card" {
@@ -67,9 +62,9 @@ test "answers to two merged descriptions count once, and each stays with its own
   id = add_card(edit board, davi, [bia])
   board.merge(id, add_card(edit board, eva, [caio]))
   board.join_people(caio, bia)
-  expect counted(board, id) == [bia]
+  expect supporters(board, id, :sul) == [bia]
   alone = board.separate(id, 1)
-  expect counted(board, id) == [bia] and counted(board, alone) == [bia]
+  expect supporters(board, id, :sul) == [bia] and supporters(board, alone, :sul) == [bia]
 }
 
 test "no answer goes to another region, though proposals and notes can" {
@@ -82,7 +77,7 @@ test "no answer goes to another region, though proposals and notes can" {
   board.answer(ana, other, none)
   board.join_people(ana, davi)
   expect board.community.is_from(davi, :norte) and board.cards[own].was_proposed_by(davi)
-  expect counted(board, own) == [bia, caio] and counted(board, other, region: :norte) == [davi]
+  expect supporters(board, own, :sul) == [bia, caio] and supporters(board, other, :norte) == [davi]
 }
 
 test "entries that disagree about a card can't be joined until the objection is taken back" {
@@ -135,7 +130,7 @@ test "an old file doesn't bring back the name that went" {
   file = copy board
   board.join_people(caio, bia)
   expect board.bring_in(file, Choices {}).who[caio] == bia
-  expect counted(board, id) == [bia] and board.community.people.size == 5
+  expect supporters(board, id, :sul) == [bia] and board.community.people.size == 5
 }
 
 test "a joined board's own download changes nothing" {

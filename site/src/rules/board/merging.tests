@@ -1,8 +1,4 @@
-import ../fixtures { add_card, ana, bia, caio, davi, eva, flor, mother, six_people }
-
-fn supporters(board: Board, id: CardId, region: Region) -> List<PersonId> {
-  tally.supporters(board.community, board.cards[id], region)
-}
+import ../fixtures { add_card, ana, bia, caio, davi, eva, flor, mother, six_people, supporters }
 
 test "a merge pools the confirmations, and someone who confirmed both counts once" {
   var board = six_people()

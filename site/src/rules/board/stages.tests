@@ -1,12 +1,6 @@
-import ../fixtures { add_card, ana, bia, caio, davi, eva, flor, mother, six_people }
+import ../fixtures { add_card, ana, bia, caio, davi, eva, flor, mother, publish, six_people }
 
 fn stage_of(board: Board, id: CardId) -> Stage { board.stage(board.cards[id]) }
-
-fn publish(edit board: Board, id: CardId) {
-  board.add_note(ana, id, "We agree.", false)
-  board.move(ana, id, :discussed)
-  board.move(ana, id, :published)
-}
 
 test "a card passes through every stage in turn" {
   var board = six_people()

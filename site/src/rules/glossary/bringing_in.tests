@@ -80,7 +80,7 @@ fn linked(links: [(Name, Name)]) -> Glossary {
   glossary
 }
 
-test "any two glossaries combine as the ticket says, and only once" (
+test "in any two glossaries, a word keeps its group here or follows the file's, and comes once" (
   ours: List<(Name, Name)>,
   theirs: List<(Name, Name)>,
 ) {

@@ -1,18 +1,16 @@
 // Lets two copies of a board drift apart at random, brings one into the other, and compares the
-// outcome with a plain model that's written from the ticket. The model knows people by name.
+// outcome with a plain model that's written from README.md. The model knows people by name.
 import json
 import random
 import ../board { Board, Choices, Stage }
 import ../card { Answer, CardId, NoteKind, Progress }
 import ../description { Description }
-import ../fixtures { mother, six_people }
+import ../fixtures { mother, pick, six_people }
 import ../people { Community, PersonId, Region }
 import ../refusal { Refusal }
 import ../tally
 import ./answers { FileAnswer }
 import ./descriptions { Place }
-
-fn pick<T: Copy>(edit rng: random.Rng, choices: [T]) -> T { choices[rng.below(choices.size)] }
 
 fn take_step(edit board: Board, edit rng: random.Rng) {
   who = pick(edit rng, board.community.people.keys())

@@ -1,17 +1,5 @@
 import ../board { Choices }
-import ../fixtures { add_card, ana, bia, caio, davi, eva, six_people }
-
-fn joined(board: Board, going: PersonId, staying: PersonId) -> Board {
-  var after = copy board
-  after.join_people(going, staying)
-  after
-}
-
-fn brought(here: Board, file: Board, choices: Choices = Choices {}) -> Board {
-  var after = copy here
-  _ = after.bring_in(file, choices)
-  after
-}
+import ../fixtures { add_card, ana, bia, brought, caio, davi, eva, joined, six_people }
 
 test "an answer that the file has under both names comes in once, and is unticked once" {
   var file = six_people()
