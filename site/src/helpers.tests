@@ -76,6 +76,13 @@ pub fn propose_sign(tab: BrowserTab, words: [Str]) {
   tab.click("Add to the board")
 }
 
+// Rewords the open card, as its proposer.
+pub fn correct(tab: BrowserTab, words: [Str]) {
+  tab.click("Correct")
+  describe(tab, words)
+  tab.click("Save")
+}
+
 // Has each of these people confirm the open card, and stays as the last of them.
 pub fn confirm_as(tab: BrowserTab, names: [Str], region: Str) {
   for name in names {

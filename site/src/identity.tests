@@ -2,7 +2,9 @@
 // mustn't hand those to another person or another card.
 import random
 import test_tabs { BrowserTab, css, open_tab }
-import ./helpers { add_contributor, propose_sign, standing, toast, who_you_are }
+import ./helpers {
+  add_contributor, join, open_as_newcomer, propose_sign, standing, toast, who_you_are,
+}
 import ./rules/fixtures { pick }
 
 with test_tabs
@@ -85,4 +87,39 @@ test "whatever is undone or replaced, you're who you chose or nobody, and a new 
     visit.take_step(pick(edit rng, steps))
     if who_you_are(visit.tab) is some(name) { expect name == visit.chosen }
   }
+}
+
+test "Undo gives you back the entry that you were, and Redo takes you along again" {
+  tab = open_as_newcomer("Lu", "Nordeste")
+  join(tab, "Lu", "Luzia · Nordeste")
+  tab.click("Need fewer")
+  join(tab, "Luzia", "Dandara · Nordeste")
+  for (button, name) in [
+    ("Undo", "Luzia"), ("Undo", "Luzia"), ("Undo", "Lu"), ("Redo", "Luzia"), ("Redo", "Luzia"),
+    ("Redo", "Dandara"),
+  ] {
+    tab.click(button)
+    expect who_you_are(tab) == "{name} · Nordeste"
+  }
+}
+
+test "if you chose the entry that stays, undoing a join leaves you as you are" {
+  tab = open_as_newcomer("Lu", "Nordeste")
+  join(tab, "Lu", "Luzia · Nordeste")
+  for name in ["Dandara", "Luzia"] { tab.type("You are", "{name} · Nordeste") }
+  tab.click("Undo")
+  expect who_you_are(tab) == "Luzia · Nordeste"
+  join(tab, "Lu", "Luzia · Nordeste")
+  tab.click("Undo")
+  expect who_you_are(tab) == "Luzia · Nordeste"
+  tab.type("You are", "Lu · Nordeste")
+  tab.click("Redo")
+  expect who_you_are(tab) == "Luzia · Nordeste"
+}
+
+test "a join that's been undone isn't followed when the entry is removed" {
+  tab = open_as_newcomer("Lu", "Nordeste")
+  join(tab, "Lu", "Luzia · Nordeste")
+  for label in ["Undo", "Change Lu", "Remove", "Undo", "Redo"] { tab.click(label) }
+  expect who_you_are(tab) is none
 }

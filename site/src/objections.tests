@@ -1,6 +1,6 @@
 // A proposer can't wave away what others have said against their sign.
 import test_tabs { BrowserTab, css, open_tab }
-import ./helpers { ask, describe, propose_sign, shown_stage, standing }
+import ./helpers { ask, shown_stage }
 
 with test_tabs
 
@@ -36,30 +36,4 @@ test "a proposer can settle their own question" {
   ask(tab, "Should the brows be drawn?")
   tab.click(css(".notes li:last-child button"))
   expect badges(tab) == ["Open question", "Settled"] and tab.is_disabled("Publish")
-}
-
-fn correct(tab: BrowserTab, words: [Str]) {
-  tab.click("Correct")
-  describe(tab, words)
-  tab.click("Save")
-}
-
-test "“Not this way” outlasts a correction that reads alike, and goes when the sign changes" {
-  set_time_limit(120s)
-  tab = open_tab("/")
-  propose_sign(tab, ["chuva", "Fist", "Chest", "Rises", "Neutral"])
-  tab.type("Answering as", "Kenji · Sudeste")
-  tab.click("Not this way")
-  tab.type("Answering as", "Marina · Sudeste")
-  objected: List<Text> = [
-    "0 of 2",
-    "Signed differently by Kenji.",
-    "Needs 2 more: ask Otávio and Bianca.",
-  ]
-  correct(tab, ["Chuva", "Fist", "Chest", "Rises", "Neutral"])
-  expect tab.texts(css("dialog h2 [lang]")) == ["Chuva"] and standing(tab, "SE") == objected
-  correct(tab, ["Chuva", "Letter S", "Chest", "Rises", "Neutral"])
-  expect tab.texts(css(".facts dd"))[0] == "Letter S" and standing(tab, "SE") == objected
-  correct(tab, ["Chuva", "Letter S", "Chin", "Rises", "Neutral"])
-  expect standing(tab, "SE") == ["0 of 2", "Needs 2 more: ask Otávio, Bianca or Kenji."]
 }

@@ -1,8 +1,5 @@
 import test_tabs { BrowserTab, css, open_tab }
-import ../helpers {
-  add_contributor, answer, ask, begin_join, chips, confirm_as, counts, join, lane, merge_with,
-  needs, open_as_newcomer, open_card, people_count, propose_sign, standing, who_you_are,
-}
+import ../helpers { add_contributor, answer, ask, begin_join, chips, confirm_as, counts, join, lane, merge_with, needs, open_as_newcomer, open_card, people_count, propose_sign, standing, who_you_are }
 
 with test_tabs
 
@@ -184,39 +181,4 @@ test "the question fits a phone, even with the longest name" {
   expect not tab.overflows_horizontally(css(".join"))
   button = tab.bounding_box("Join them")
   expect button.x + button.width <= 360.0 and button.y + button.height <= 640.0
-}
-
-test "Undo gives you back the entry that you were, and Redo takes you along again" {
-  tab = open_as_newcomer("Lu", "Nordeste")
-  join(tab, "Lu", "Luzia · Nordeste")
-  tab.click("Need fewer")
-  join(tab, "Luzia", "Dandara · Nordeste")
-  for (button, name) in [
-    ("Undo", "Luzia"), ("Undo", "Luzia"), ("Undo", "Lu"), ("Redo", "Luzia"), ("Redo", "Luzia"),
-    ("Redo", "Dandara"),
-  ] {
-    tab.click(button)
-    expect who_you_are(tab) == "{name} · Nordeste"
-  }
-}
-
-test "if you chose the entry that stays, undoing a join leaves you as you are" {
-  tab = open_as_newcomer("Lu", "Nordeste")
-  join(tab, "Lu", "Luzia · Nordeste")
-  for name in ["Dandara", "Luzia"] { tab.type("You are", "{name} · Nordeste") }
-  tab.click("Undo")
-  expect who_you_are(tab) == "Luzia · Nordeste"
-  join(tab, "Lu", "Luzia · Nordeste")
-  tab.click("Undo")
-  expect who_you_are(tab) == "Luzia · Nordeste"
-  tab.type("You are", "Lu · Nordeste")
-  tab.click("Redo")
-  expect who_you_are(tab) == "Luzia · Nordeste"
-}
-
-test "a join that's been undone isn't followed when the entry is removed" {
-  tab = open_as_newcomer("Lu", "Nordeste")
-  join(tab, "Lu", "Luzia · Nordeste")
-  for label in ["Undo", "Change Lu", "Remove", "Undo", "Redo"] { tab.click(label) }
-  expect who_you_are(tab) is none
 }

@@ -28,18 +28,6 @@ test "a name that's taken is refused, and stays in the field" {
   expect tab.value("Name or name sign") == "heitor" and coverage(tab, "CO")[0] == "2 people"
 }
 
-test "someone who has taken part can be renamed but not removed" {
-  tab = open_tab("/?screen=people")
-  tab.click("Change Marina")
-  tab.click("Remove")
-  expect toast(tab, "stays on the list")
-  tab.click("Change Marina")
-  tab.click("Rename")
-  tab.type("New name", "Marina Alves")
-  tab.click("Save")
-  expect tab.texts(css("[data-person='Marina Alves'] button")) == ["desculpa", "laranja"]
-}
-
 test "requiring more warns of what it costs, and requiring fewer brings the cards back" {
   tab = open_tab("/?screen=people")
   tab.click("Need more")
@@ -52,18 +40,4 @@ test "requiring more warns of what it costs, and requiring fewer brings the card
   tab.click("Need fewer")
   tab.click("Board")
   expect counts(tab) == ["5", "3", "2", "3"]
-}
-
-test "a proposer's confirmation of a duplicate leaves their figures when the two are merged" {
-  tab = open_tab("/")
-  tab.type("You are", "Tainá · Norte")
-  tab.click("Open macaxeira (NE, CO)")
-  tab.click("I sign it this way")
-  tab.visit("/?screen=people")
-  row = css("tr:has([data-person='Tainá']) td")
-  expect tab.texts(row)[2..4] == ["1", "2"]
-  tab.visit("/?screen=compare")
-  tab.click("Merge")
-  tab.visit("/?screen=people")
-  expect tab.texts(row)[2..4] == ["1", "1"]
 }

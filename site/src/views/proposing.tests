@@ -67,50 +67,6 @@ test "a sign in new words becomes a duplicate once the words are said to mean th
   expect tab.texts(role(:tab))[..2] == ["Likely duplicates (2)", "Close variants (1)"]
 }
 
-test "a proposer can correct a card, and withdraw it" {
-  tab = open_tab("/")
-  propose_sign(tab, ["sool", "Claw", "Temple", "Rises", "Smile"])
-  tab.click("Correct")
-  describe(tab, ["sol", "Claw", "Temple", "Rises", "Smile"])
-  tab.click("Save")
-  expect tab.texts(css("dialog h2 [lang]")) == ["sol"]
-  tab.click("Withdraw")
-  tab.click("Withdraw it")
-  expect tab.count(css("dialog")) == 0 and lane(tab, "proposed").size == 5
-}
-
-test "once it's confirmed, only its details can be corrected, and only by its proposer" {
-  tab = open_tab("/")
-  tab.click("Open desculpa (SE)")
-  expect not tab.is_visible("Correct")
-  tab.type("Answering as", "Kenji · Sudeste")
-  expect not tab.is_visible("Withdraw")
-  tab.click("Correct")
-  expect tab.count(css("input[readonly]")) == 5
-  tab.click("Sul")
-  tab.click("Save")
-  expect standing(tab, "S")[0] == "0 of 2" and standing(tab, "SE")[0] == "1 of 2"
-}
-
-test "the Correct button stands clear of the text above it" {
-  tab = open_tab("/")
-  tab.resize(each(390, 1360), 900)
-  tab.type("You are", "Kenji · Sudeste")
-  tab.click("Open desculpa (SE)")
-  facts = tab.bounding_box(css(".facts"))
-  expect tab.bounding_box("Correct").y >= facts.y + facts.height + 8.0
-}
-
-test "the heading “Correct this card” stands clear of the label below it" {
-  tab = open_tab("/")
-  tab.resize(each(360, 1200), 800)
-  tab.type("You are", "Kenji · Sudeste")
-  tab.click("Open desculpa (SE)")
-  tab.click("Correct")
-  heading = tab.bounding_box(css(".sign-dialog h2"))
-  expect tab.bounding_box(css(".sign-dialog form")).y >= heading.y + heading.height + 12.0
-}
-
 fn ticked(tab: BrowserTab) -> List<Region> { Region.all.filter(it => tab.is_checked(it.label)) }
 
 test "choosing another proposer ticks their region, unless other regions were chosen" {

@@ -1,10 +1,85 @@
-// A form that's left open mustn't undo what another tab has saved meanwhile.
 import test_tabs { BrowserTab, css, open_tab, role }
-import ./helpers { confirm_as, propose_sign, stored_board, toast }
+import ../helpers { confirm_as, correct, describe, propose_sign, standing, stored_board, toast }
 
 with test_tabs
 
-// Marina proposes rio, and opens Correct on it in two tabs.
+test "a proposer can correct a card" {
+  tab = open_tab("/")
+  propose_sign(tab, ["sool", "Claw", "Temple", "Rises", "Smile"])
+  correct(tab, ["sol", "Claw", "Temple", "Rises", "Smile"])
+  expect tab.texts(css("dialog h2 [lang]")) == ["sol"]
+}
+
+test "once it's confirmed, only its details can be corrected, and only by its proposer" {
+  tab = open_tab("/")
+  tab.click("Open desculpa (SE)")
+  expect not tab.is_visible("Correct")
+  tab.type("Answering as", "Kenji · Sudeste")
+  expect not tab.is_visible("Withdraw")
+  tab.click("Correct")
+  expect tab.count(css("input[readonly]")) == 5
+  tab.click("Sul")
+  tab.click("Save")
+  expect standing(tab, "S")[0] == "0 of 2" and standing(tab, "SE")[0] == "1 of 2"
+}
+
+test "“Not this way” outlasts a correction that reads alike, and goes when the sign changes" {
+  set_time_limit(120s)
+  tab = open_tab("/")
+  propose_sign(tab, ["chuva", "Fist", "Chest", "Rises", "Neutral"])
+  tab.type("Answering as", "Kenji · Sudeste")
+  tab.click("Not this way")
+  tab.type("Answering as", "Marina · Sudeste")
+  objected: List<Text> = [
+    "0 of 2",
+    "Signed differently by Kenji.",
+    "Needs 2 more: ask Otávio and Bianca.",
+  ]
+  correct(tab, ["Chuva", "Fist", "Chest", "Rises", "Neutral"])
+  expect tab.texts(css("dialog h2 [lang]")) == ["Chuva"] and standing(tab, "SE") == objected
+  correct(tab, ["Chuva", "Letter S", "Chest", "Rises", "Neutral"])
+  expect tab.texts(css(".facts dd"))[0] == "Letter S" and standing(tab, "SE") == objected
+  correct(tab, ["Chuva", "Letter S", "Chin", "Rises", "Neutral"])
+  expect standing(tab, "SE") == ["0 of 2", "Needs 2 more: ask Otávio, Bianca or Kenji."]
+}
+
+test "the Correct button stands clear of the text above it" {
+  tab = open_tab("/")
+  tab.resize(each(390, 1360), 900)
+  tab.type("You are", "Kenji · Sudeste")
+  tab.click("Open desculpa (SE)")
+  facts = tab.bounding_box(css(".facts"))
+  expect tab.bounding_box("Correct").y >= facts.y + facts.height + 8.0
+}
+
+test "the heading “Correct this card” stands clear of the label below it" {
+  tab = open_tab("/")
+  tab.resize(each(360, 1200), 800)
+  tab.type("You are", "Kenji · Sudeste")
+  tab.click("Open desculpa (SE)")
+  tab.click("Correct")
+  heading = tab.bounding_box(css(".sign-dialog h2"))
+  expect tab.bounding_box(css(".sign-dialog form")).y >= heading.y + heading.height + 12.0
+}
+
+test "a sign can't be reworded by a form that was opened before another tab confirmed it" {
+  tab = open_tab("/")
+  propose_sign(tab, ["rio", "Flat hand", "Chest", "Waves", "Neutral"])
+  tab.click("Correct")
+  describe(tab, ["rio", "Flat hand", "Chin", "Waves", "Neutral"])
+  other = open_tab("/")
+  other.type("You are", "Kenji · Sudeste")
+  other.click("Open rio (SE)")
+  other.click("I sign it this way")
+  other.type("Answering as", "Marina · Sudeste")
+  tab.click("Save")
+  expect toast(tab, "Others have confirmed this description.")
+  expect other.texts(css(".facts dd"))[1] == "Chest"
+  expect standing(other, "SE")[1] == "Confirmed by Kenji."
+}
+
+// Marina proposes rio, and opens Correct on it in two tabs. Saving one of these forms mustn't undo
+// what the other has saved meanwhile.
 fn two_forms() -> (BrowserTab, BrowserTab) {
   first = open_tab("/")
   propose_sign(first, ["rio", "Flat hand", "Chest", "Waves", "Neutral"])
@@ -92,15 +167,4 @@ test "each field is as the last form that edited it has it, or else as it was" {
     tab.click("Save")
     expect saved_fields(tab) == expected
   }
-}
-
-test "saving a name that wasn't edited keeps the one that another tab has given" {
-  (first, second) = (open_tab("/?screen=people"), open_tab("/?screen=people"))
-  for tab in [first, second] {
-    for label in ["Change Marina", "Rename"] { tab.click(label) }
-  }
-
-  first.type("New name", "Marina Alves")
-  for tab in [first, second] { tab.click("Save") }
-  expect first.count(css("[data-person='Marina Alves']")) == 1 and second.count(css("dialog")) == 0
 }

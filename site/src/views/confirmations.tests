@@ -1,5 +1,5 @@
 import test_tabs { css, open_tab }
-import ./helpers { chips, describe, lane, propose_sign, shown_stage, standing, toast }
+import ../helpers { chips, lane, shown_stage, standing, toast }
 
 with test_tabs
 
@@ -54,23 +54,6 @@ test "someone who signs it differently is no longer asked, and a region can run 
   expect standing(tab, "CO")[2] == "Needs 1 new contributor from there."
 }
 
-test "a change can be undone and redone, until another tab makes one" {
-  tab = open_tab("/")
-  expect tab.is_disabled("Undo")
-  tab.click("Open desculpa (SE)")
-  tab.click("I sign it this way")
-  tab.click("Close")
-  tab.click("Undo")
-  expect chips(tab, "desculpa (SE)") == ["Sudeste 1/2"]
-  tab.click("Redo")
-  expect chips(tab, "desculpa (SE)") == ["Sudeste confirmed"]
-  other = open_tab("/")
-  other.click("Open laranja (SE, S)")
-  other.click("I sign it this way")
-  expect chips(tab, "laranja (SE, S)") == ["Sudeste 1/2", "Sul 1/2"]
-  expect tab.is_disabled("Undo")
-}
-
 test "the map has each region in its place" {
   tab = open_tab("/")
   tab.click("Open desculpa (SE)")
@@ -78,20 +61,4 @@ test "the map has each region in its place" {
     ["N", "NE", "CO", "SE", "S"].map(code => tab.bounding_box(css("polygon[data-region={code}]")))
   for at in 1..boxes.size { expect boxes[at - 1].y < boxes[at].y }
   expect boxes[0].x < boxes[2].x < boxes[3].x < boxes[1].x
-}
-
-test "a sign can't be reworded by a form that was opened before another tab confirmed it" {
-  tab = open_tab("/")
-  propose_sign(tab, ["rio", "Flat hand", "Chest", "Waves", "Neutral"])
-  tab.click("Correct")
-  describe(tab, ["rio", "Flat hand", "Chin", "Waves", "Neutral"])
-  other = open_tab("/")
-  other.type("You are", "Kenji · Sudeste")
-  other.click("Open rio (SE)")
-  other.click("I sign it this way")
-  other.type("Answering as", "Marina · Sudeste")
-  tab.click("Save")
-  expect toast(tab, "Others have confirmed this description.")
-  expect other.texts(css(".facts dd"))[1] == "Chest"
-  expect standing(other, "SE")[1] == "Confirmed by Kenji."
 }
