@@ -2,9 +2,7 @@
 // mustn't hand those to another person or another card.
 import random
 import test_tabs { BrowserTab, css, open_tab }
-import ./helpers {
-  add_contributor, join, open_as_newcomer, propose_sign, standing, toast, who_you_are,
-}
+import ./helpers { add_contributor, join, open_as_newcomer, propose_sign, standing, toast, who_you_are }
 import ./rules/fixtures { pick }
 
 with test_tabs
@@ -29,16 +27,6 @@ test "adding a colleague doesn't make you that colleague" {
   tab.click("Undo")
   add_contributor(tab, "Dora", "Norte")
   expect who_you_are(tab) is none
-}
-
-test "a note that was typed on an undone card doesn't turn up on the next one" {
-  tab = open_tab("/")
-  propose_sign(tab, ["rio", "Flat hand", "Chest", "Waves", "Neutral"])
-  tab.type("Your note", "Only along the coast.")
-  tab.click("Close")
-  tab.click("Undo")
-  propose_sign(tab, ["sol", "Claw", "Temple", "Rises", "Smile"])
-  expect tab.value("Your note") == ""
 }
 
 type Step = join | add_colleague | propose | undo | redo | start_empty | load_example

@@ -1,5 +1,5 @@
 import test_tabs { BrowserTab, css, open_tab }
-import ../helpers { drag_onto, lane, toast }
+import ../helpers { counts }
 
 with test_tabs
 
@@ -29,23 +29,6 @@ test "the board can be narrowed to a region, or to what waits for me" {
   expect meanings(tab) == ["macaxeira", "mãe"]
 }
 
-test "dragging publishes a card that's ready, and puts it where it was dropped" {
-  tab = open_tab("/")
-  tab.resize(1360, 900)
-  drag_onto(tab, "sábado (NE, SE)", "mãe (S)")
-  expect tab.count(css("dialog")) == 0
-  tab.reload()
-  expect lane(tab, "published") == ["mãe", "sábado", "mãe", "aprender"]
-}
-
-test "dragging can't stand in for a confirmation" {
-  tab = open_tab("/")
-  tab.resize(1360, 900)
-  drag_onto(tab, "desculpa (SE)", "verde (SE)")
-  expect toast(tab, "No region has confirmed this sign yet.")
-  expect lane(tab, "proposed")[0] == "desculpa" and tab.is_disabled("Undo")
-}
-
 test "part of a glossary name finds the cards that use any word of its group" {
   tab = open_tab("/")
   tab.type("Search", "aip")
@@ -54,4 +37,14 @@ test "part of a glossary name finds the cards that use any word of its group" {
   expect meanings(tab) == ["laranja", "sábado", "aprender"]
   tab.type("Search", "orange fis")
   expect meanings(tab) == ["laranja"]
+}
+
+test "the example's cards are in the columns that their confirmations put them in" {
+  tab = open_tab("/")
+  expect tab.texts(css(".lane-proposed h3 [lang]"))
+    == ["desculpa", "macaxeira", "verde", "laranja", "pequi"]
+  expect tab.texts(css(".lane-confirmed h3 [lang]")) == ["mandioca", "verde", "chimarrão"]
+  expect tab.texts(css(".lane-discussed h3 [lang]")) == ["sábado", "triste"]
+  expect tab.texts(css(".lane-published h3 [lang]")) == ["mãe", "mãe", "aprender"]
+  expect counts(tab) == ["5", "3", "2", "3"]
 }

@@ -143,3 +143,14 @@ test "the preview says that someone will count once just when they confirmed bot
   counts = tally.supporters(board.community, board.cards[cards[0]], :sul).has(bia)
   expect is_promised == (confirmed_both and counts)
 }
+
+test "a sign in new words becomes a duplicate once the words are said to mean the same" {
+  tab = open_tab("/")
+  propose_sign(tab, ["chimarrão", "Hang loose", "Mouth", "Rises", "Pursed lips"])
+  tab.click("Close")
+  tab.visit("/?screen=compare")
+  tab.click("Close variants (2)")
+  tab.click("Same handshape, other words")
+  tab.click("They're the same")
+  expect tab.texts(role(:tab))[..2] == ["Likely duplicates (2)", "Close variants (1)"]
+}

@@ -1,6 +1,5 @@
-// A proposer can't wave away what others have said against their sign.
 import test_tabs { BrowserTab, css, open_tab }
-import ./helpers { ask, shown_stage }
+import ../helpers { ask, shown_stage }
 
 with test_tabs
 
