@@ -132,6 +132,17 @@ pub fn answer(tab: BrowserTab, title: Str, button: Str) {
   for label in [button, "Close"] { tab.click(label) }
 }
 
+// Returns what the glossary shows for a term.
+pub fn term(tab: BrowserTab, name: Str) -> List<Text> {
+  tab.texts(css("[aria-label='Edit {name}'] .about > *"))
+}
+
+// Gives the term that's open in the glossary another name.
+pub fn add_name(tab: BrowserTab, name: Str) {
+  tab.type("Other names for it", name)
+  tab.press("enter")
+}
+
 // Goes as far as the question. The entry that stays is named with its region, as it's listed.
 pub fn begin_join(tab: BrowserTab, going: Str, staying: Str) {
   for label in ["People", "Change {going}", "Same person as…"] { tab.click(label) }

@@ -1,5 +1,5 @@
 import test_tabs { BrowserTab, css, open_tab, role }
-import ../helpers { open_board }
+import ../helpers { add_name, open_board }
 import ../rules/board { Board, Stage }
 import ../rules/description { Description, form_parts }
 import ../rules/fixtures { add_card, ana, bia, caio, mother, publish, six_people }
@@ -86,8 +86,7 @@ test "an entry is found by part of its heading, though its sign has another word
 test "a new usual name finds its entry, in part and without its accents" {
   tab = open_tab("/?screen=glossary")
   for target in [role(:tab, "Meaning"), "Edit mãe"] { tab.click(target) }
-  tab.type("Other names for it", "mamãe")
-  tab.press("enter")
+  add_name(tab, "mamãe")
   for label in ["Make mamãe the usual name", "Done", "Dictionary"] { tab.click(label) }
   for search in ["mam", "mamae"] {
     tab.type("Search", search)
