@@ -45,6 +45,11 @@ pub fn chips(tab: BrowserTab, title: Str) -> List<Text> {
   tab.texts(css(".tile[aria-label='{title}'] .region"))
 }
 
+// Returns the badges on a card of the board.
+pub fn flags(tab: BrowserTab, title: Str) -> List<Text> {
+  tab.texts(css(".tile[aria-label='{title}'] .badge"))
+}
+
 // Returns what a card of the board says about whom to ask.
 pub fn needs(tab: BrowserTab, title: Str) -> List<Text> {
   tab.texts(css(".tile[aria-label='{title}'] .awaited"))
@@ -143,6 +148,11 @@ pub fn add_name(tab: BrowserTab, name: Str) {
   tab.press("enter")
 }
 
+// Opens the form that gives a contributor a new name.
+pub fn begin_rename(tab: BrowserTab, name: Str) {
+  for label in ["People", "Change {name}", "Rename"] { tab.click(label) }
+}
+
 // Goes as far as the question. The entry that stays is named with its region, as it's listed.
 pub fn begin_join(tab: BrowserTab, going: Str, staying: Str) {
   for label in ["People", "Change {going}", "Same person as…"] { tab.click(label) }
@@ -174,3 +184,14 @@ pub fn offer_file(tab: BrowserTab, contents: [u8]) {
 
 // Returns what the preview says that the file adds.
 pub fn summary(tab: BrowserTab) -> Text { tab.texts(css(".summary")).join("") }
+
+// Closes a refusal, which has to offer nothing else and change nothing, and returns its reasons.
+pub fn refusal_of(tab: BrowserTab, file: [u8]) -> List<Text> {
+  before = tab.stored(:local, "workspace")
+  offer_file(tab, file)
+  expect tab.texts(css("dialog footer button")) == ["Close"]
+  reasons = tab.texts(css(".clashes li"))
+  tab.click("Close")
+  expect tab.stored(:local, "workspace") == before
+  reasons
+}

@@ -2,7 +2,9 @@
 // mustn't hand those to another person or another card.
 import random
 import test_tabs { BrowserTab, css, open_tab }
-import ./helpers { add_contributor, join, open_as_newcomer, propose_sign, standing, toast, who_you_are }
+import ./helpers {
+  add_contributor, join, open_as_newcomer, propose_sign, standing, toast, who_you_are,
+}
 import ./rules/fixtures { pick }
 
 with test_tabs

@@ -2,7 +2,7 @@
 import test_tabs { BrowserTab, css, open_tab }
 import ./helpers {
   answer, ask, chips, choose_file, download_board, join, offer_file, open_as_newcomer, open_card,
-  people_count, propose_sign, standing, summary,
+  people_count, propose_sign, refusal_of, standing, summary,
 }
 
 with test_tabs
@@ -19,17 +19,6 @@ fn two_copies() -> (BrowserTab, BrowserTab) {
   norte.click("Open the file")
   join(here, "Iarinha", "Iara · Norte")
   (here, norte)
-}
-
-// Closes a refusal, which has to offer nothing else and change nothing, and returns its reasons.
-fn refusal_of(tab: BrowserTab, file: [u8]) -> List<Text> {
-  before = tab.stored(:local, "workspace")
-  offer_file(tab, file)
-  expect tab.texts(css("dialog footer button")) == ["Close"]
-  reasons = tab.texts(css(".clashes li"))
-  tab.click("Close")
-  expect tab.stored(:local, "workspace") == before
-  reasons
 }
 
 fn expect_one_iara(tab: BrowserTab) {

@@ -2,8 +2,8 @@
 import test_tabs { BrowserTab, css, open_tab }
 import ../example { named }
 import ../helpers {
-  chips, counts, lane, offer_file, people_count, saved, standing, store_board, stored_board,
-  summary, toast, who_you_are,
+  begin_rename, chips, counts, join, lane, offer_file, open_board, people_count, refusal_of, saved,
+  standing, store_board, stored_board, summary, toast, who_you_are,
 }
 import ../rules/card { Answer, CardId }
 import ../rules/description { Description }
@@ -161,6 +161,22 @@ test "an answer here outlasts the file's, and so does one that the file took bac
   tab.click("Open desculpa (SE)")
   expect standing(tab, "SE")[..3]
     == ["1 of 2", "Confirmed by Bianca.", "Signed differently by Marina."]
+}
+
+test "a detail that the file corrected, and an answer that it took back, aren't shown or taken" {
+  var file = example.board()
+  verde = file.cards.keys().first_where(id => file.cards[id].description().meaning == "verde")
+    else panic("the example has Bianca's verde")
+  file.answer(named(file, "Otávio"), verde, none)
+  pequi = card_of(file, "pequi")
+  corrected = Description { ..file.cards[pequi].description(), translation: "pequi fruit" }
+  file.correct(named(file, "Jurema"), pequi, corrected)
+  tab = previewing(example.board(), file)
+  expect summary(tab) == "Nothing in this file is new." and tab.count(css("[data-topic]")) == 0
+  tab.click("Bring it in")
+  expect chips(tab, "verde (SE)") == ["Sudeste confirmed"]
+  tab.click("Open pequi (CO)")
+  expect tab.texts(css(".card-sheet h2 small")) == ["souari nut"]
 }
 
 test "answers to two cards that are merged here count once, and stay with their own words" {
@@ -393,4 +409,38 @@ test "a refusal over a join says what to do, and fits a phone" {
   expect not tab.overflows_horizontally(css(".findings"))
   button = tab.bounding_box("Close")
   expect button.y + button.height <= 640.0
+}
+
+test "a file that could be refused in all three ways is given only the first that applies" {
+  set_time_limit(60s)
+  var here = example.board(), file = example.board()
+  _ = here.add_person("Paula", :sul)
+  here.join_people(named(here, "Raimundo"), named(here, "Iara"))
+  _ = file.add_person("Paula", :norte)
+  file.join_people(named(file, "Otávio"), named(file, "Bianca"))
+  say(edit file, "Iara", "pequi", answer: :differs)
+  say(edit file, "Raimundo", "pequi")
+  tab = open_board(here, "people")
+  expect refusal_of(tab, saved(file)) == ["Paula is from Sul here, and from Norte in the file."]
+  begin_rename(tab, "Paula")
+  tab.type("New name", "Paula Reis")
+  tab.click("Save")
+  expect refusal_of(tab, saved(file)) == ["Otávio and Bianca are one person in the file."]
+  join(tab, "Otávio", "Bianca · Sudeste")
+  expect refusal_of(tab, saved(file)) == [
+    "Raimundo can't be taken as Iara, because of Jurema's pequi. One of these two uses a sign, and the other says that it isn't how they sign it.",
+  ]
+}
+
+test "two names that were joined one after the other are both taken as the entry that stays" {
+  var file = example.board()
+  say(edit file, "Marina Otávio", "desculpa")
+  tab = open_tab("/")
+  join(tab, "Marina", "Otávio · Sudeste")
+  join(tab, "Otávio", "Bianca · Sudeste")
+  offer_file(tab, saved(file))
+  expect listed(tab, "joined") == ["Marina is taken as Bianca", "Otávio is taken as Bianca"]
+  expect summary(tab) == "Nothing in this file is new."
+  for label in ["Bring it in", "Board"] { tab.click(label) }
+  expect chips(tab, "desculpa (SE)") == ["Sudeste 1/2"] and who_you_are(tab) == "Bianca · Sudeste"
 }

@@ -1,5 +1,5 @@
 import test_tabs { BrowserTab, css, open_tab, role }
-import ../helpers { chips, confirm_as, lane, open_board, propose_sign, standing }
+import ../helpers { chips, confirm_as, flags, lane, open_board, propose_sign, standing }
 import ../rules/board { Board }
 import ../rules/fixtures { add_card, ana, bia, davi, six_people }
 import ../rules/tally
@@ -117,6 +117,19 @@ test "a duplicate is spotted whichever apostrophe was typed, and each card keeps
   expect shelves(tab)[0] == "Likely duplicates (2)"
   tab.click(css(".pair[aria-label^='caixa'] button", text: "Merge"))
   expect tab.texts(css("dialog h2 [lang], .merged [lang]")) == ["caixa d'água", "caixa d’água"]
+}
+
+test "signs that differ only in capitals, a hyphen and a handshape's cedilla are likely duplicates" {
+  set_time_limit(60s)
+  tab = open_tab("/")
+  for (meaning, handshape) in [("pão-duro", "Letra C"), ("Pão duro", "Letra Ç")] {
+    propose_sign(tab, [meaning, handshape, "Chest", "Waves", "Neutral"])
+    tab.click("Close")
+  }
+
+  for title in ["pão-duro (SE)", "Pão duro (SE)"] {
+    expect flags(tab, title) == ["Likely duplicate"]
+  }
 }
 
 fn preview_of(board: Board) -> List<Text> { open_board(board, "compare").texts(css(".preview p")) }

@@ -16,6 +16,19 @@ test "a half-written proposal outlasts a reload" {
 
 fn ticked(tab: BrowserTab) -> List<Region> { Region.all.filter(it => tab.is_checked(it.label)) }
 
+test "a draft with nothing typed opens with just your region, and any other keeps its ticks" {
+  tab = open_tab("/")
+  for label in ["Propose a sign", "Sudeste", "Norte"] { tab.click(label) }
+  tab.press("escape")
+  tab.click("Propose a sign")
+  expect ticked(tab) == [:sudeste]
+  describe(tab, ["rio", "", "", "", ""])
+  for label in ["Sudeste", "Norte"] { tab.click(label) }
+  tab.press("escape")
+  tab.click("Finish your proposal")
+  expect ticked(tab) == [:norte]
+}
+
 test "choosing another proposer ticks their region, unless other regions were chosen" {
   tab = open_tab("/")
   tab.click("Propose a sign")

@@ -1,5 +1,8 @@
 import test_tabs { BrowserTab, css, open_tab }
-import ../helpers { add_contributor, answer, ask, begin_join, chips, confirm_as, counts, join, lane, merge_with, needs, open_as_newcomer, open_card, people_count, propose_sign, standing, who_you_are }
+import ../helpers {
+  add_contributor, answer, ask, begin_join, chips, confirm_as, counts, join, lane, merge_with,
+  needs, open_as_newcomer, open_card, people_count, propose_sign, standing, who_you_are,
+}
 
 with test_tabs
 

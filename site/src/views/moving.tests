@@ -1,6 +1,6 @@
 import test_tabs { BrowserTab, css, open_tab }
 import ../helpers {
-  ask, chips, confirm_as, drag_onto, lane, merge_with, propose_sign, shown_stage, toast,
+  ask, chips, confirm_as, drag_onto, flags, lane, merge_with, propose_sign, shown_stage, toast,
 }
 
 with test_tabs
@@ -96,7 +96,7 @@ test "a published sign that's on hold can't publish a questioned duplicate eithe
   tab.click("Need more")
   tab.click("Require 3")
   tab.click("Board")
-  expect tab.texts(css(".tile[aria-label='mãe (S)'] .badge")).has("On hold")
+  expect flags(tab, "mãe (S)").has("On hold")
   propose_sign(tab, ["mãe", "Thumb out", "Cheek", "Taps twice", "Smile"])
   confirm_as(tab, ["Otávio", "Bianca", "Kenji"], "Sudeste")
   ask(tab, "Is the smile part of it?")

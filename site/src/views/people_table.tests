@@ -1,5 +1,5 @@
 import test_tabs { css, open_tab }
-import ../helpers { toast }
+import ../helpers { begin_rename, toast }
 
 with test_tabs
 
@@ -8,8 +8,7 @@ test "someone who has taken part can be renamed but not removed" {
   tab.click("Change Marina")
   tab.click("Remove")
   expect toast(tab, "stays on the list")
-  tab.click("Change Marina")
-  tab.click("Rename")
+  begin_rename(tab, "Marina")
   tab.type("New name", "Marina Alves")
   tab.click("Save")
   expect tab.texts(css("[data-person='Marina Alves'] button")) == ["desculpa", "laranja"]
@@ -31,10 +30,7 @@ test "a proposer's confirmation of a duplicate leaves their figures when the two
 
 test "saving a name that wasn't edited keeps the one that another tab has given" {
   (first, second) = (open_tab("/?screen=people"), open_tab("/?screen=people"))
-  for tab in [first, second] {
-    for label in ["Change Marina", "Rename"] { tab.click(label) }
-  }
-
+  for tab in [first, second] { begin_rename(tab, "Marina") }
   first.type("New name", "Marina Alves")
   for tab in [first, second] { tab.click("Save") }
   expect first.count(css("[data-person='Marina Alves']")) == 1 and second.count(css("dialog")) == 0

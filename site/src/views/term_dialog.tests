@@ -1,6 +1,6 @@
 import random
 import test_tabs { BrowserTab, css, open_tab, role }
-import ../helpers { add_name, open_board, propose_sign, term, toast }
+import ../helpers { add_name, flags, open_board, propose_sign, term, toast }
 import ../rules/description { Description }
 import ../rules/fixtures { add_card, ana, mother, pick, six_people }
 
@@ -45,6 +45,15 @@ test "a name that a merged card rests on can't be taken away" {
   expect term(tab, "Letter C")[1] == "or Cup hand"
 }
 
+test "a name that's added brings its whole group, and leaves alone" {
+  tab = open_tab("/?screen=glossary")
+  for target in [role(:tab, "Meaning"), "Edit verde"] { tab.click(target) }
+  add_name(tab, "aipim")
+  expect term(tab, "verde") == ["verde", "or mandioca, macaxeira, aipim", "4 cards"]
+  tab.click("Remove: aipim")
+  expect term(tab, "verde") == ["verde", "or mandioca, macaxeira", "4 cards"]
+}
+
 // Proposes signs that differ only in their meanings, and opens the last one's in the glossary.
 fn edit_last_of(words: [Str]) -> BrowserTab {
   tab = open_tab("/")
@@ -68,7 +77,7 @@ test "Enter adds the name that was typed, and not a word that has it inside" {
   expect term(tab, "papai") == ["papai", "or pai", "1 card"]
   expect term(tab, "país") == ["país", "1 card"]
   tab.click("Board")
-  expect tab.texts(css(".tile[aria-label='papai (SE)'] .badge")) == ["Look-alike"]
+  expect flags(tab, "papai (SE)") == ["Look-alike"]
 }
 
 test "Enter adds the word that was typed, even if a longer one is suggested first" {

@@ -1,5 +1,5 @@
 import test_tabs { css, open_tab }
-import ../helpers { needs }
+import ../helpers { flags, needs }
 
 with test_tabs
 
@@ -42,11 +42,10 @@ test "a card is flagged for what it resembles, and leads to those cards" {
     ("mãe (S)", "Other variant"),
     ("laranja (SE, S)", "Look-alike"),
   ] {
-    expect tab.texts(css(".tile[aria-label='{title}'] .badge")) == [flag]
+    expect flags(tab, "{title}") == [flag]
   }
 
-  expect tab.texts(css(".tile[aria-label='triste (N, NE)'] .badge"))
-    == ["Look-alike", "1 open question"]
+  expect flags(tab, "triste (N, NE)") == ["Look-alike", "1 open question"]
   expect tab.count(css(".tile[aria-label='pequi (CO)'] .badge")) == 0
   tab.click("Open laranja (SE, S)")
   expect tab.texts(css(".relative button")) == ["aprender (CO, SE, S)", "sábado (NE, SE)"]
