@@ -14,7 +14,7 @@ import ./incoming/descriptions { Cards, Homes, Place }
 import ./incoming/joins
 import ./incoming/notes as file_notes
 import ./likeness
-import ./people { Community, Person, PersonId, Region, Required }
+import ./people { Community, Person, PersonId, Region, Required, name_key }
 import ./refusal { Refusal }
 import ./tally
 

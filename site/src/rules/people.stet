@@ -1,5 +1,6 @@
 // Who contributes to the dictionary, and where they're from.
 import json { Json }
+import unicode
 
 pub table Region | label: Str     | code: Str {
   norte          | "Norte"        | "N"
@@ -15,6 +16,10 @@ pub type PersonId = distinct Int
 
 pub data Person { name: Text, region: Region }
 pub Person is Json
+
+// Two names are the same just when they have the same key, which leaves out capitals and extra
+// spaces.
+pub fn name_key(name: Str) -> Text { unicode.words(unicode.name_key(name)).join(" ") }
 
 pub type Required = Int where 1 <= it <= 9, "Choose a number from 1 to 9."
 

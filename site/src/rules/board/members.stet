@@ -1,4 +1,4 @@
-// Adding and removing contributors.
+// Adding, renaming and removing contributors.
 part of board
 
 // Names have to differ, so that one person isn't entered twice by mistake and counted twice.
@@ -9,11 +9,6 @@ fn Board.check_name(self, name: Str, owner: PersonId) {
     fail Refusal.name_taken
   }
 }
-
-fn name_key(name: Str) -> Text { unicode.words(unicode.name_key(name)).join(" ") }
-
-// This is for other modules. saved/ records name_key, and would take even a `pub` for a change.
-pub fn compared_name(name: Str) -> Text { name_key(name) }
 
 // Whether just one name has been forgotten, if it was remembered at all.
 spec fn forgets_only(before: Map<Text, PersonId>, after: Map<Text, PersonId>, name: Str) -> Bool {
@@ -78,10 +73,4 @@ proof fn an_idle_entry_is_not_missed(
   require names_only_members(before, card) and not card.involves(gone)
   require every id, _ in before.people { id == gone or after.people.has(id) }
   claim names_only_members(after, card)
-}
-
-pub fn Board.set_required(edit self, required: Required) {
-  claim @community.required == required
-
-  @community.required = required
 }

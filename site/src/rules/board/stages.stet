@@ -31,6 +31,13 @@ pub fn Board.stage(self, card: Card) -> Stage {
   }
 }
 
+// This applies to every card at once, since no stage is stored.
+pub fn Board.set_required(edit self, required: Required) {
+  claim @community.required == required
+
+  @community.required = required
+}
+
 fn Board.has_duplicate(self, card: Card) -> Bool {
   signature = @signature(card)
   @cards.any((id, other) => {

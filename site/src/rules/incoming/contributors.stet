@@ -1,7 +1,6 @@
 // Works out who a file's people are on the board that it's brought into.
 import text_search
-import ../board { compared_name }
-import ../people { Community, PersonId, Region }
+import ../people { Community, PersonId, Region, name_key }
 
 // This goes from a person's id in the file to their id here.
 pub type Pairing = Map<PersonId, PersonId>
@@ -9,7 +8,7 @@ pub type Pairing = Map<PersonId, PersonId>
 pub spec fn are_namesakes(here: Community, file: Community, id: PersonId, owner: PersonId) -> Bool {
   file.people.get(id) is some(theirs)
     and here.people.get(owner) is some(ours)
-    and compared_name(theirs.name) == compared_name(ours.name)
+    and name_key(theirs.name) == name_key(ours.name)
 }
 
 pub spec fn is_one_to_one(pairing: Pairing) -> Bool {
@@ -34,23 +33,21 @@ pub fn namesakes(here: Community, file: Community) -> Pairing {
   var owners = Map<Text, PersonId>(), pairing = Pairing()
   for id, person in here.people {
     invariant every key, owner in owners {
-      here.people.get(owner) is some(it) and compared_name(it.name) == key
+      here.people.get(owner) is some(it) and name_key(it.name) == key
     }
 
-    invariant every done, it in here.people {
-      _rest.has(done) or owners.has(compared_name(it.name))
-    }
+    invariant every done, it in here.people { _rest.has(done) or owners.has(name_key(it.name)) }
 
-    owners[compared_name(person.name)] = id
+    owners[name_key(person.name)] = id
   }
 
   for id, person in file.people {
     invariant every done, owner in pairing { are_namesakes(here, file, done, owner) }
     invariant every done, it in file.people {
-      _rest.has(done) or pairing.has(done) or not owners.has(compared_name(it.name))
+      _rest.has(done) or pairing.has(done) or not owners.has(name_key(it.name))
     }
 
-    if owners.get(compared_name(person.name)) is some(owner) { pairing[id] = owner }
+    if owners.get(name_key(person.name)) is some(owner) { pairing[id] = owner }
   }
 
   pairing
@@ -98,7 +95,7 @@ fn loose_key(name: Str) -> Text {
     if not apostrophes.chars.any(mark => mark == char) { bare.push_char(char) }
   }
 
-  text_search.fold(compared_name(bare))
+  text_search.fold(name_key(bare))
 }
 
 // Groups people by their region and their name without accents or apostrophes.

@@ -1,7 +1,7 @@
 // Deals with the joins that just one of two copies has made.
-import ../board { Board, compared_name }
+import ../board { Board }
 import ../card { Card, CardId }
-import ../people { PersonId }
+import ../people { PersonId, name_key }
 import ../refusal { Refusal }
 import ./contributors { Pairing }
 
@@ -9,17 +9,17 @@ import ./contributors { Pairing }
 pub fn heirs(here: Board, file: Board) -> Pairing {
   claim every id, _ in result { file.community.people.has(id) }
   claim every id, person in file.community.people {
-    result.get(id) == here.former_names.get(compared_name(person.name))
+    result.get(id) == here.former_names.get(name_key(person.name))
   }
 
   var found = Pairing()
   for id, person in file.community.people {
     invariant every done, _ in found { file.community.people.has(done) and not _rest.has(done) }
     invariant every done, it in file.community.people {
-      _rest.has(done) or found.get(done) == here.former_names.get(compared_name(it.name))
+      _rest.has(done) or found.get(done) == here.former_names.get(name_key(it.name))
     }
 
-    if here.former_names.get(compared_name(person.name)) is some(heir) { found[id] = heir }
+    if here.former_names.get(name_key(person.name)) is some(heir) { found[id] = heir }
   }
 
   found
@@ -50,9 +50,8 @@ pub fn pair_up(here: Board, file: Board, chosen: Pairing) -> Pairing {
 
 // Whether a name is an entry's own, or one that was joined to it.
 spec fn goes_by(board: Board, id: PersonId, name: Str) -> Bool {
-  board.former_names.get(compared_name(name)) == id
-    or (board.community.people.get(id) is some(it)
-      and compared_name(it.name) == compared_name(name))
+  board.former_names.get(name_key(name)) == id
+    or (board.community.people.get(id) is some(it) and name_key(it.name) == name_key(name))
 }
 
 // Whether the file has joined away a name that's listed here, to someone who is another entry here.
@@ -60,7 +59,7 @@ pub spec fn has_joined_two_of(file: Board, here: Board, chosen: Pairing) -> Bool
   any first, one in here.community.people {
     any second, other in here.community.people {
       first != second
-        and file.former_names.get(compared_name(one.name)) is some(entry)
+        and file.former_names.get(name_key(one.name)) is some(entry)
         and (goes_by(file, entry, other.name)
           or goes_by(here, second, file.community.people[entry].name)
           or pair_up(here, file, chosen).get(entry) == second)
@@ -76,10 +75,10 @@ pub fn still_apart(here: Board, file: Board, chosen: Pairing) -> List<(PersonId,
   pairing = pair_up(here, file, chosen)
   var found = List<(PersonId, PersonId)>()
   for going, person in here.community.people {
-    entry = file.former_names.get(compared_name(person.name)) else continue
-    file_name = compared_name(file.community.people[entry].name)
+    entry = file.former_names.get(name_key(person.name)) else continue
+    file_name = name_key(file.community.people[entry].name)
     for staying, other in here.community.people {
-      name = compared_name(other.name)
+      name = name_key(other.name)
       is_same = name == file_name
         or file.former_names.get(name) == entry
         or here.former_names.get(file_name) == staying
