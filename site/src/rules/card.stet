@@ -122,8 +122,10 @@ pub fn Card.answer_of(self, person: PersonId) -> Answer? {
   none
 }
 
-// Once others have vouched for a wording, changing it would put words in their mouths.
-pub fn Card.is_vouched_for(self) -> Bool {
+// Whether the card can't be reworded or withdrawn. That's so while anyone but its proposer confirms
+// it, since a change would put words in their mouths. It's also so of any merged card, even one
+// that nobody has confirmed, since the other descriptions are there for reading like the first.
+pub fn Card.is_locked(self) -> Bool {
   @proposals.size > 1 or @proposals[0].confirmed_by.any(id => id != @proposals[0].proposer)
 }
 

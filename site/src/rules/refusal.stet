@@ -11,7 +11,7 @@ pub table Refusal    | message: Str {
   incomplete         | "Describe all four parts, give a meaning and tick a region."
   own_proposal       | "You proposed this sign, so others have to confirm it."
   not_proposer       | "Only the person who proposed a card can change it."
-  vouched_for        | "Others have confirmed this description. Propose a variant instead."
+  locked             | "Others have confirmed this description. Propose a variant instead."
   not_duplicates     | "Only cards with the same meaning and the same four parts can be merged."
   kept_apart         | "These two were kept apart as different signs."
   told_apart         | "Someone uses one of these and says the other isn't how they sign it."

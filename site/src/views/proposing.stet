@@ -131,7 +131,7 @@ pub view ProposerButtons(summary: Summary) {
   if summary.card.proposals[0].proposer == state.me {
     <div class="row proposer-buttons">
       <button on.click={@is_correcting = true}><Icon name={icons.pencil}/>"Correct"</button>
-      if not summary.card.is_vouched_for() {
+      if not summary.card.is_locked() {
         <button on.click={withdraw(summary.id)}><Icon name={icons.trash_2}/>"Withdraw"</button>
       }
     </div>
@@ -145,7 +145,7 @@ view CorrectDialog(summary: Summary, on.close) {
   var opened = summary.description
   var correction = summary.description
 
-  live is_locked = summary.card.is_vouched_for()
+  live is_locked = summary.card.is_locked()
 
   fn save() {
     (id, before, after) = (summary.id, @opened.trimmed(), @correction.trimmed())

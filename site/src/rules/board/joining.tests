@@ -53,8 +53,8 @@ test "a confirmation that a join makes the proposer's own doesn't lock their car
   board.correct(bia, reworded, at_the_chin)
   expect board.cards[reworded].proposals == [Proposal { proposer: bia, description: at_the_chin }]
   board.withdraw(bia, withdrawn)
-  expect board.correct(bia, vouched_for, at_the_chin) fails Refusal.vouched_for
-  expect board.withdraw(bia, vouched_for) fails Refusal.vouched_for
+  expect board.correct(bia, vouched_for, at_the_chin) fails Refusal.locked
+  expect board.withdraw(bia, vouched_for) fails Refusal.locked
 }
 
 test "answers to two merged descriptions count once, and each stays with its own" {

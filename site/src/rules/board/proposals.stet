@@ -35,12 +35,12 @@ pub fn Board.propose(edit self, proposer: PersonId, description: Description) ->
 }
 
 // Only the description that a card shows can be corrected. Its translation and who uses it always
-// can be, and the sign itself until someone else has confirmed it.
+// can be, and the sign itself unless the card is locked.
 pub fn Board.correct(edit self, by: PersonId, id: CardId, description: Description) {
   claim keeps_others(old @cards, @cards, id)
   claim if old @cards.get(id) is some(card) and succeeds {
     card.proposals[0].proposer == by
-      and (not card.is_vouched_for() or description.has_words_of(card.description()))
+      and (not card.is_locked() or description.has_words_of(card.description()))
   }
 
   claim if old @cards.get(id) is some(card) {
@@ -75,7 +75,7 @@ pub fn Board.correct(edit self, by: PersonId, id: CardId, description: Descripti
   if card.proposals[0].proposer != by { fail Refusal.not_proposer }
   if not is_complete(description) { fail Refusal.incomplete }
   if not description.has_words_of(card.description()) {
-    if card.is_vouched_for() { fail Refusal.vouched_for }
+    if card.is_locked() { fail Refusal.locked }
     if likeness.signature(@glossary, description) != @signature(card) {
       card.proposals[0].differs_for.clear()
     }
@@ -100,7 +100,7 @@ pub fn Board.withdraw(edit self, by: PersonId, id: CardId) {
   claim if succeeds { not @cards.has(id) }
 
   card = @card(id)
-  if card.is_vouched_for() { fail Refusal.vouched_for }
+  if card.is_locked() { fail Refusal.locked }
   if not card.was_proposed_by(by) { fail Refusal.not_proposer }
   @cards.retain((other, _) => other != id)
 }

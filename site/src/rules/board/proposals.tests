@@ -33,12 +33,9 @@ test "the required number applies to every card at once" {
 test "a confirmed description can't be reworded or withdrawn" {
   var board = six_people()
   id = add_card(edit board, ana, [bia])
-  expect board.correct(ana, id, Description {
-    ..mother,
-    location: "Chin",
-  }) fails Refusal.vouched_for
+  expect board.correct(ana, id, Description { ..mother, location: "Chin" }) fails Refusal.locked
 
-  expect board.withdraw(ana, id) fails Refusal.vouched_for
+  expect board.withdraw(ana, id) fails Refusal.locked
   board.correct(ana, id, Description { ..mother, translation: "mother" })
   expect board.cards[id].description().translation == "mother"
   expect board.cards[id].was_confirmed_by(bia)
@@ -54,4 +51,15 @@ test "until then its proposer can, and a new wording is asked about afresh" {
   expect board.cards[id].answer_of(bia) is none
   board.withdraw(ana, id)
   expect board.cards.is_empty()
+}
+
+test "a merged card can't be reworded or withdrawn, even if nobody has confirmed it" {
+  var board = six_people()
+  id = add_card(edit board, ana, [])
+  board.merge(id, add_card(edit board, ana, []))
+  at_the_chin = Description { ..mother, location: "Chin" }
+  expect board.correct(ana, id, at_the_chin) fails Refusal.locked
+  expect board.withdraw(ana, id) fails Refusal.locked
+  _ = board.separate(id, 1)
+  board.correct(ana, id, at_the_chin)
 }
