@@ -9,7 +9,7 @@ import ./card {
 import ./description { Description, Part }
 import ./glossary { Glossary, NewWord }
 import ./incoming/answers { FileAnswer, Verdict }
-import ./incoming/contributors { Pairing }
+import ./incoming/contributors { Matches, Pairing }
 import ./incoming/descriptions { Cards, Homes, Place }
 import ./incoming/joins
 import ./incoming/notes as file_notes

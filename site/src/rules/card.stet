@@ -238,8 +238,8 @@ pub fn Card.handed_over(self, going: PersonId, staying: PersonId) -> Card {
     proposals: @proposals.map(it => Proposal {
       ..it,
       proposer: heir(it.proposer, going, staying),
-      confirmed_by: heirs(it.confirmed_by, going, staying),
-      differs_for: heirs(it.differs_for, going, staying),
+      confirmed_by: passed_on(it.confirmed_by, going, staying),
+      differs_for: passed_on(it.differs_for, going, staying),
     }),
     notes: @notes.map(it => Note { ..it, author: heir(it.author, going, staying) }),
   }
@@ -250,7 +250,7 @@ fn heir(person: PersonId, going: PersonId, staying: PersonId) -> PersonId {
 }
 
 // An answer that both entries gave becomes one.
-fn heirs(people: [PersonId], going: PersonId, staying: PersonId) -> List<PersonId> {
+fn passed_on(people: [PersonId], going: PersonId, staying: PersonId) -> List<PersonId> {
   if people.has(staying) { return people.filter(id => id != going) }
   people.map(id => heir(id, going, staying))
 }

@@ -23,7 +23,7 @@ var choices = Choices {}
 
 pub fn offer(file: Board) {
   @incoming = Incoming { file, here: state.board, copy_id: state.workspace.copy_id }
-  @choices = Choices { pairing: contributors.suggested(state.community, file.community) }
+  @choices = Choices { pairing: contributors.suggested(state.board, file) }
 }
 
 fn close() { @incoming = none }
@@ -72,11 +72,12 @@ view Offer(shown: Incoming) {
 }
 
 view Refused(shown: Incoming) {
-  live clashes = contributors.clashes(shown.here.community, shown.file.community)
-  live still_apart = joins.still_apart(shown.here, shown.file, @choices.pairing)
+  live matches = contributors.match_up(shown.here, shown.file, @choices.pairing)
+  live clashes = joins.clashes(shown.here, shown.file, @matches)
+  live still_apart = joins.still_apart(shown.here, shown.file, @matches)
 
   if not @clashes.is_empty() {
-    <Reasons refusal={:other_region} lines={@clashes.map((id, owner) => clash(shown, id, owner))}>
+    <Reasons refusal={:other_region} lines={@clashes.map(((id, owner)) => clash(shown, id, owner))}>
       "If they're different people, rename one of them in People, and try again."
     </Reasons>
   } else if not @still_apart.is_empty() {
@@ -84,7 +85,7 @@ view Refused(shown: Incoming) {
       "Join them here first, with “Same person as…” in People. If they're different people, rename one of them. Then try again."
     </Reasons>
   } else {
-    obstacles = joins.obstacles(shown.here, shown.file, @choices.pairing)
+    obstacles = joins.obstacles(shown.here, shown.file, @matches)
     <Reasons refusal={:unjoinable_file} lines={obstacles.map(it => blocked(shown, it))}>
       "In the copy that the file came from, take back the answers that are in the way, or rename that entry if it's someone else. Then try again with a new download."
     </Reasons>
@@ -217,17 +218,11 @@ fn tick(choice: Choice, is_wanted: Bool) {
 }
 
 view PartnerPicker(id: PersonId, shown: Incoming, seen: Preview) {
-  live person = shown.file.community.people[id]
-  live partner = seen.report.who[id]
-
-  // A name that was joined away doesn't use up its heir, who may have been renamed since.
-  live joined = joins.heirs(shown.here, shown.file)
-  live others = seen.report.who.filter((other, _) => other != id and not @joined.has(other))
-  live free = contributors.unpaired(shown.here.community, @others, @person.region)
+  live free = contributors.candidates(shown.here, shown.file, seen.report.matches, id)
 
   <select
-    aria-label="Who {@person.name} is"
-    value={if @free.has(@partner) { "{Int(@partner)}" } else { "" }}
+    aria-label="Who {shown.file.community.name_of(id)} is"
+    value={if seen.report.matches[id] is :chosen(partner) { "{Int(partner)}" } else { "" }}
     on.change={pair(id, value.to_int().map(number => PersonId(number)))}
   >
     <option value="">"A new person"</option>

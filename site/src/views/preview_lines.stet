@@ -4,7 +4,6 @@ import ../rules/card { Answer, CardId, NoteKind, Proposal }
 import ../rules/glossary { Group }
 import ../rules/incoming/answers { Fate, FileAnswer, Verdict }
 import ../rules/incoming/descriptions { Place, proposal_at }
-import ../rules/incoming/joins
 import ../rules/incoming/preview { Preview }
 import ../rules/people { PersonId }
 import ./wording
@@ -32,16 +31,18 @@ pub table Topic | title: Str                   | about: Str {
 pub fn lines(topic: Topic, here: Board, file: Board, seen: Preview) -> List<Line> {
   (after, report) = (seen.after, seen.report)
   match topic {
-    :joined => joins.heirs(here, file).map((id, heir) => Line {
-      text: "{file.community.name_of(id)} is taken as {here.community.name_of(heir)}",
-      detail: here.community.people[heir].region.label,
+    :joined => report.matches.keys().filter_map(id => {
+      :heir(heir) = report.matches[id] else return none
+      Line {
+        text: "{file.community.name_of(id)} is taken as {here.community.name_of(heir)}",
+        detail: here.community.people[heir].region.label,
+      }
     })
-    :people => {
-      by_name = joins.pair_up(here, file, Map())
-      file.community.people.filter((id, _) => not by_name.has(id)).map((id, person) => {
+    :people => file.community.people
+      .filter((id, _) => report.matches[id].is_open())
+      .map((id, person) => {
         Line { text: person.name, detail: person.region.label, choice: :person(id) }
       })
-    }
     :cards => report.new_cards.map(source => card_line(file, seen, source))
     :answers => report.verdicts
       .filter(it => it.fate is :added | :unticked)

@@ -10,6 +10,8 @@ pub data Choices {
 
 // What became of a file's work.
 pub data Report {
+  matches: Matches,
+  // Who each of the file's people is afterwards, including the newcomers.
   who: Pairing,
   homes: Homes,
   // The file's descriptions that weren't here, including any that were unticked.
@@ -118,12 +120,14 @@ spec fn keeps_regions(here: Board, file: Community, after: Community, who: Pairi
 }
 
 pub fn Board.bring_in(edit self, file: Board, choices: Choices) -> Report {
+  spec matched = contributors.match_up(old self, file, choices.pairing)
+
   // A file is refused just when it has a name that's from another region here, when it has joined
   // two who are both listed here, or when a join that was made here would be refused in it.
   claim fails
     == (has_name_elsewhere(old @community, file.community)
-      or joins.has_joined_two_of(file, old self, choices.pairing)
-      or joins.is_blocked(old self, file, choices.pairing))
+      or joins.has_joined_two_of(file, old self, matched)
+      or joins.is_blocked(old self, file, matched))
 
   // A name that was joined away here is the entry that has its work. Anyone else is their namesake
   // here, or else whom the editor chose, or else a newcomer.
@@ -161,16 +165,12 @@ pub fn Board.bring_in(edit self, file: Board, choices: Choices) -> Report {
     invents_no_answer(old @cards, @cards, file.cards, result.who)
   }
 
-  proof namesakes_are_exact(self, file)
-  if not contributors.clashes(@community, file.community).is_empty() { fail Refusal.other_region }
-  if not joins.still_apart(self, file, choices.pairing).is_empty() { fail Refusal.joined_in_file }
-  if not joins.obstacles(self, file, choices.pairing).is_empty() { fail Refusal.unjoinable_file }
+  matches = contributors.match_up(self, file, choices.pairing)
+  if not joins.clashes(self, file, matches).is_empty() { fail Refusal.other_region }
+  if not joins.still_apart(self, file, matches).is_empty() { fail Refusal.joined_in_file }
+  if not joins.obstacles(self, file, matches).is_empty() { fail Refusal.unjoinable_file }
   var draft = @stand_in()
-  pairing = joins.pair_up(self, file, choices.pairing)
-  spec joined = joins.heirs(self, file)
-  spec named = contributors.pair_up(@community, file.community, choices.pairing)
-  proof heirs_only_replace(self, file.community, joined, named, pairing)
-  who = contributors.admit(edit draft.community, edit draft.next_id, file.community, pairing)
+  who = contributors.admit(edit draft.community, edit draft.next_id, file.community, matches)
   prove follows_names(self, file.community, choices.pairing, who)
   prove keeps_people_apart(self, file.community, who)
   prove keeps_regions(self, file.community, draft.community, who)
@@ -197,42 +197,7 @@ pub fn Board.bring_in(edit self, file: Board, choices: Choices) -> Report {
 
   new_words = draft.glossary.bring_in(file.glossary)
   self = Board.from_stand_in(draft) else panic("two sound boards made one that breaks a rule")
-  Report { who, homes, new_cards, newly_apart, verdicts, notes, new_words }
-}
-
-proof fn namesakes_are_exact(here: Board, file: Board) {
-  spec same = contributors.namesakes(here.community, file.community)
-
-  claim every id, theirs in file.community.people {
-    every owner, ours in here.community.people {
-      (same.get(id) == owner) == (name_key(theirs.name) == name_key(ours.name))
-    }
-  }
-
-  claim contributors.is_one_to_one(same)
-  claim contributors.keeps_regions(here.community, file.community, same)
-    == not has_name_elsewhere(here.community, file.community)
-}
-
-// The pairing is the one by names and choices, but for those who were joined away.
-proof fn heirs_only_replace(
-  here: Board,
-  file: Community,
-  joined: Pairing,
-  named: Pairing,
-  pairing: Pairing,
-) {
-  require every id, heir in joined {
-    file.people.get(id) is some(person) and here.former_names.get(name_key(person.name)) == heir
-  }
-
-  require contributors.keeps_regions(here.community, file, named)
-  require every id, partner in pairing { joined.get(id) == partner or named.get(id) == partner }
-  claim every id, partner in pairing {
-    here.community.people.has(partner)
-      and file.people.get(id) is some(person)
-      and (here.community.is_from(partner, person.region) or was_joined_away(here, person))
-  }
+  Report { matches, who, homes, new_cards, newly_apart, verdicts, notes, new_words }
 }
 
 // The cards are as they were before, and then with the new cards, the answers and the notes.

@@ -1,30 +1,120 @@
 // Works out who a file's people are on the board that it's brought into.
 import text_search
-import ../people { Community, PersonId, Region, name_key }
+import ../board { Board }
+import ../people { Community, Person, PersonId, Region, name_key }
 
 // This goes from a person's id in the file to their id here.
 pub type Pairing = Map<PersonId, PersonId>
 
-pub spec fn are_namesakes(here: Community, file: Community, id: PersonId, owner: PersonId) -> Bool {
+// Who one of a file's people is here. It's the first of these that fits.
+pub type Match =
+  // Their name was joined away here, and this entry has its work.
+  | heir(PersonId)
+  // This entry has their name.
+  | namesake(PersonId)
+  // The editor has paired them with this entry.
+  | chosen(PersonId)
+  | newcomer
+
+// This has each of a file's people, by their id there.
+pub type Matches = Map<PersonId, Match>
+
+// Returns the entry here that they are, or none for a newcomer.
+pub fn Match.entry(self) -> PersonId? {
+  match self {
+    :heir(id) | :namesake(id) | :chosen(id) => id
+    :newcomer => none
+  }
+}
+
+// Whether their name leaves it to the editor to say who they are.
+pub fn Match.is_open(self) -> Bool { self is :chosen(_) | :newcomer }
+
+// Returns the entry that nobody else can now be paired with. A name that was joined away doesn't
+// use up its heir, who may be in the file too, under a name that's since been changed here.
+fn Match.used_up(self) -> PersonId? {
+  if self is :heir(_) { none } else { @entry() }
+}
+
+spec fn is_unknown(here: Board, name: Str) -> Bool {
+  not here.former_names.has(name_key(name))
+    and (every _, ours in here.community.people { name_key(ours.name) != name_key(name) })
+}
+
+spec fn fits(here: Board, person: Person, choice: PersonId?, found: Match) -> Bool {
+  match found {
+    :heir(id) => here.former_names.get(name_key(person.name)) == id
+    :namesake(id) => {
+      here.community.people.get(id) is some(ours) and name_key(ours.name) == name_key(person.name)
+    }
+    :chosen(id) => {
+      is_unknown(here, person.name) and choice == id and here.community.is_from(id, person.region)
+    }
+    :newcomer => is_unknown(here, person.name)
+  }
+}
+
+// Whether each of a file's people has a match that fits, and nobody else has one.
+pub spec fn all_fit(here: Board, file: Community, chosen: Pairing, matches: Matches) -> Bool {
+  (every id, _ in matches { file.people.has(id) })
+    and (every id, person in file.people {
+      matches.get(id) is some(found) and fits(here, person, chosen.get(id), found)
+    })
+}
+
+pub spec fn is_one_to_one(matches: Matches) -> Bool {
+  every id, one in matches {
+    every other_id, other in matches {
+      id == other_id
+        or one is :heir(_) | :newcomer
+        or other is :heir(_)
+        or one.entry() != other.entry()
+    }
+  }
+}
+
+// A choice that doesn't fit is passed over, since another tab can change the people while a preview
+// is open.
+pub fn match_up(here: Board, file: Board, chosen: Pairing) -> Matches {
+  claim all_fit(here, file.community, chosen, result)
+  claim is_one_to_one(result)
+
+  same = namesakes(here.community, file.community)
+  var matches = Matches()
+  for id, person in file.community.people {
+    matches[id] = if here.former_names.get(name_key(person.name)) is some(heir) {
+      :heir(heir)
+    } else if same.get(id) is some(owner) {
+      :namesake(owner)
+    } else {
+      :newcomer
+    }
+  }
+
+  for id, partner in chosen {
+    if matches.get(id) == :newcomer and candidates(here, file, matches, id).has(partner) {
+      matches[id] = :chosen(partner)
+    }
+  }
+
+  matches
+}
+
+// Returns whom the editor can pair one of a file's people with: the contributors here from their
+// region whom nobody else has used up.
+pub fn candidates(here: Board, file: Board, matches: Matches, id: PersonId) -> List<PersonId> {
+  taken = Set.of(matches.filter((other, _) => other != id).values().filter_map(it => it.used_up()))
+  here.community.people_from(file.community.people[id].region).filter(it => not taken.has(it))
+}
+
+spec fn are_namesakes(here: Community, file: Community, id: PersonId, owner: PersonId) -> Bool {
   file.people.get(id) is some(theirs)
     and here.people.get(owner) is some(ours)
     and name_key(theirs.name) == name_key(ours.name)
 }
 
-pub spec fn is_one_to_one(pairing: Pairing) -> Bool {
-  every id, partner in pairing {
-    every other, taken in pairing { id == other or partner != taken }
-  }
-}
-
-pub spec fn keeps_regions(here: Community, file: Community, pairing: Pairing) -> Bool {
-  every id, partner in pairing {
-    file.people.get(id) is some(person) and here.is_from(partner, person.region)
-  }
-}
-
 // Pairs those who have the same name on both boards.
-pub fn namesakes(here: Community, file: Community) -> Pairing {
+fn namesakes(here: Community, file: Community) -> Pairing {
   claim every id, owner in result { are_namesakes(here, file, id, owner) }
   claim every id, _ in file.people {
     every owner, _ in here.people { not are_namesakes(here, file, id, owner) or result.has(id) }
@@ -48,40 +138,6 @@ pub fn namesakes(here: Community, file: Community) -> Pairing {
     }
 
     if owners.get(name_key(person.name)) is some(owner) { pairing[id] = owner }
-  }
-
-  pairing
-}
-
-// Returns the namesakes whom the two boards put in different regions.
-pub fn clashes(here: Community, file: Community) -> Pairing {
-  claim result.is_empty() == keeps_regions(here, file, namesakes(here, file))
-
-  namesakes(here, file).filter((id, owner) => not here.is_from(owner, file.people[id].region))
-}
-
-// Returns a region's contributors here who are paired with nobody.
-pub fn unpaired(here: Community, pairing: Pairing, region: Region) -> List<PersonId> {
-  taken = Set.of(pairing.values())
-  here.people_from(region).filter(id => not taken.has(id))
-}
-
-// Pairs the namesakes, and then those whom the editor chose. A choice that doesn't fit is passed
-// over, since another tab can change the people while a preview is open.
-pub fn pair_up(here: Community, file: Community, chosen: Pairing) -> Pairing {
-  spec same = namesakes(here, file)
-
-  claim every id, owner in same { result.get(id) == owner }
-  claim every id, partner in result { same.get(id) == partner or chosen.get(id) == partner }
-  claim if is_one_to_one(same) { is_one_to_one(result) }
-  claim if keeps_regions(here, file, same) { keeps_regions(here, file, result) }
-
-  var pairing = namesakes(here, file)
-  for id, partner in chosen {
-    person = file.people.get(id) else continue
-    if not pairing.has(id) and unpaired(here, pairing, person.region).has(partner) {
-      pairing[id] = partner
-    }
   }
 
   pairing
@@ -111,39 +167,42 @@ fn by_loose_name(community: Community, except: [PersonId]) -> Map<(Region, Text)
 }
 
 // Pairs names that differ only in accents or apostrophes, where each board has just one that fits.
-pub fn suggested(here: Community, file: Community) -> Pairing {
-  same = namesakes(here, file)
-  candidates = by_loose_name(here, same.values())
+pub fn suggested(here: Board, file: Board) -> Pairing {
+  same = namesakes(here.community, file.community)
+  fitting = by_loose_name(here.community, same.values())
   var pairing = Pairing()
-  for name, ids in by_loose_name(file, same.keys()) {
-    if ids is [id] and candidates.get(name) is some([partner]) { pairing[id] = partner }
+  for name, ids in by_loose_name(file.community, same.keys()) {
+    if ids is [id] and fitting.get(name) is some([partner]) { pairing[id] = partner }
   }
 
   pairing
 }
 
-spec fn shares_no_newcomer(who: Pairing, pairing: Pairing) -> Bool {
+spec fn shares_no_newcomer(who: Pairing, matches: Matches) -> Bool {
   every id, now in who {
-    every other, taken in who { id == other or now != taken or pairing.has(id) }
+    every other, taken in who { id == other or now != taken or matches.get(id) != :newcomer }
   }
 }
 
-// Adds those of a file's people who aren't paired, and returns who every one of them is here.
+// Adds the newcomers, and returns who every one of them is here.
 pub fn admit(
   edit here: Community,
   edit next_id: Int,
   file: Community,
-  pairing: Pairing,
+  matches: Matches,
 ) -> Pairing {
   proved require every id, _ in here.people { Int(id) < next_id }
-  proved require every _, partner in pairing { here.people.has(partner) }
+  proved require every id, _ in file.people {
+    matches.get(id) is some(found) and (if found.entry() is some(entry) { here.people.has(entry) })
+  }
+
   claim here.required == old here.required and next_id >= old next_id
   claim every id, person in old here.people { here.people.get(id) == person }
-  claim shares_no_newcomer(result, pairing)
+  claim shares_no_newcomer(result, matches)
   claim every id, person in file.people {
     result.get(id) is some(now)
-      and if pairing.has(id) {
-        pairing[id] == now
+      and if matches[id].entry() is some(entry) {
+        entry == now
       } else {
         not (old here.people).has(now) and here.people.get(now) == person
       }
@@ -156,17 +215,17 @@ pub fn admit(
     invariant every done, _ in file.people { _rest.has(done) or who.has(done) }
     invariant every done, now in who {
       file.people.get(done) is some(it)
-        and if pairing.has(done) {
-          pairing[done] == now
+        and if matches[done].entry() is some(entry) {
+          entry == now
         } else {
           Int(now) >= old next_id and here.people.get(now) == it
         }
     }
 
-    invariant shares_no_newcomer(who, pairing)
+    invariant shares_no_newcomer(who, matches)
 
-    if pairing.get(id) is some(partner) {
-      who[id] = partner
+    if matches[id].entry() is some(entry) {
+      who[id] = entry
     } else {
       who[id] = PersonId(next_id)
       here.people[PersonId(next_id)] = person

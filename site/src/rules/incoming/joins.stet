@@ -3,49 +3,18 @@ import ../board { Board }
 import ../card { Card, CardId }
 import ../people { PersonId, name_key }
 import ../refusal { Refusal }
-import ./contributors { Pairing }
+import ./contributors { Matches }
 
-// Returns the file's people whose names were joined away here, and who has their work now.
-pub fn heirs(here: Board, file: Board) -> Pairing {
-  claim every id, _ in result { file.community.people.has(id) }
-  claim every id, person in file.community.people {
-    result.get(id) == here.former_names.get(name_key(person.name))
-  }
-
-  var found = Pairing()
+// Returns the namesakes whom the two boards put in different regions.
+pub fn clashes(here: Board, file: Board, matches: Matches) -> List<(PersonId, PersonId)> {
+  var found = List<(PersonId, PersonId)>()
   for id, person in file.community.people {
-    invariant every done, _ in found { file.community.people.has(done) and not _rest.has(done) }
-    invariant every done, it in file.community.people {
-      _rest.has(done) or found.get(done) == here.former_names.get(name_key(it.name))
+    if matches[id] is :namesake(owner) and not here.community.is_from(owner, person.region) {
+      found.push((id, owner))
     }
-
-    if here.former_names.get(name_key(person.name)) is some(heir) { found[id] = heir }
   }
 
   found
-}
-
-// Returns who the file's people are here, leaving out the newcomers.
-pub fn pair_up(here: Board, file: Board, chosen: Pairing) -> Pairing {
-  spec named = contributors.pair_up(here.community, file.community, chosen)
-
-  claim every id: PersonId {
-    result.get(id)
-      == if heirs(here, file).get(id) is some(heir) { some(heir) } else { named.get(id) }
-  }
-
-  joined = heirs(here, file)
-  var pairing = contributors.pair_up(here.community, file.community, chosen)
-  for id, heir in joined {
-    invariant every it: PersonId {
-      pairing.get(it)
-        == if joined.has(it) and not _rest.has(it) { joined.get(it) } else { named.get(it) }
-    }
-
-    pairing[id] = heir
-  }
-
-  pairing
 }
 
 // Whether a name is an entry's own, or one that was joined to it.
@@ -55,24 +24,23 @@ spec fn goes_by(board: Board, id: PersonId, name: Str) -> Bool {
 }
 
 // Whether the file has joined away a name that's listed here, to someone who is another entry here.
-pub spec fn has_joined_two_of(file: Board, here: Board, chosen: Pairing) -> Bool {
+pub spec fn has_joined_two_of(file: Board, here: Board, matches: Matches) -> Bool {
   any first, one in here.community.people {
     any second, other in here.community.people {
       first != second
         and file.former_names.get(name_key(one.name)) is some(entry)
         and (goes_by(file, entry, other.name)
           or goes_by(here, second, file.community.people[entry].name)
-          or pair_up(here, file, chosen).get(entry) == second)
+          or matches[entry].entry() == second)
     }
   }
 }
 
 // Returns the pairs of entries here that the file has as one person, with a name that it has joined
 // away first.
-pub fn still_apart(here: Board, file: Board, chosen: Pairing) -> List<(PersonId, PersonId)> {
-  claim result.is_empty() == not has_joined_two_of(file, here, chosen)
+pub fn still_apart(here: Board, file: Board, matches: Matches) -> List<(PersonId, PersonId)> {
+  claim result.is_empty() == not has_joined_two_of(file, here, matches)
 
-  pairing = pair_up(here, file, chosen)
   var found = List<(PersonId, PersonId)>()
   for going, person in here.community.people {
     entry = file.former_names.get(name_key(person.name)) else continue
@@ -82,7 +50,7 @@ pub fn still_apart(here: Board, file: Board, chosen: Pairing) -> List<(PersonId,
       is_same = name == file_name
         or file.former_names.get(name) == entry
         or here.former_names.get(file_name) == staying
-        or pairing.get(entry) == staying
+        or matches[entry].entry() == staying
       if is_same and going != staying and not found.has((staying, going)) {
         found.push((going, staying))
       }
@@ -98,51 +66,63 @@ pub data Obstacle { going: PersonId, heir: PersonId, refusal: Refusal, cards: Li
 
 // Whether making this board's joins in the file would take an answer to another region, or give one
 // person opposite answers.
-pub spec fn is_blocked(here: Board, file: Board, chosen: Pairing) -> Bool {
-  (joined, pairing) = (heirs(here, file), pair_up(here, file, chosen))
-  any going, _ in joined {
-    takes_answer_elsewhere(here, file, joined, going) or disagrees_with_self(file, pairing, going)
+pub spec fn is_blocked(here: Board, file: Board, matches: Matches) -> Bool {
+  any going, found in matches {
+    found is :heir(heir)
+      and (takes_answer_elsewhere(here, file, matches, going, heir)
+        or disagrees_with_self(file, matches, going, heir))
   }
 }
 
 // An answer to a description of their own doesn't count, under whichever of their names from that
 // region they proposed it.
-spec fn takes_answer_elsewhere(here: Board, file: Board, joined: Pairing, going: PersonId) -> Bool {
-  joined.get(going) is some(heir)
-    and file.community.people.get(going) is some(person)
+spec fn takes_answer_elsewhere(
+  here: Board,
+  file: Board,
+  matches: Matches,
+  going: PersonId,
+  heir: PersonId,
+) -> Bool {
+  file.community.people.get(going) is some(person)
     and not here.community.is_from(heir, person.region)
     and (any _, card in file.cards {
       any it in card.proposals {
         (it.confirmed_by.has(going) or it.differs_for.has(going))
-          and not (joined.get(it.proposer) == heir
+          and not (matches.get(it.proposer) == :heir(heir)
             and file.community.is_from(it.proposer, person.region))
       }
     })
 }
 
-spec fn disagrees_with_self(file: Board, pairing: Pairing, going: PersonId) -> Bool {
-  any other, partner in pairing {
+spec fn disagrees_with_self(
+  file: Board,
+  matches: Matches,
+  going: PersonId,
+  heir: PersonId,
+) -> Bool {
+  any other, found in matches {
     other != going
-      and pairing.get(going) == partner
+      and found.entry() == heir
       and (any _, card in file.cards { board.disagree(card, going, other) })
   }
 }
 
 // Returns what would stop this board's joins from being made in the file.
-pub fn obstacles(here: Board, file: Board, chosen: Pairing) -> List<Obstacle> {
-  claim result.is_empty() == not is_blocked(here, file, chosen)
+pub fn obstacles(here: Board, file: Board, matches: Matches) -> List<Obstacle> {
+  claim result.is_empty() == not is_blocked(here, file, matches)
 
-  (joined, pairing) = (heirs(here, file), pair_up(here, file, chosen))
   var found = List<Obstacle>()
-  for going, heir in joined {
-    invariant found.is_empty() == (every done, _ in joined {
+  for going, matched in matches {
+    invariant found.is_empty() == (every done, it in matches {
       _rest.has(done)
-        or not (takes_answer_elsewhere(here, file, joined, done)
-          or disagrees_with_self(file, pairing, done))
+        or not (it is :heir(id)
+          and (takes_answer_elsewhere(here, file, matches, done, id)
+            or disagrees_with_self(file, matches, done, id)))
     })
 
-    answered = answered_elsewhere(here, file, joined, going)
-    disputed = disputed_cards(file, pairing, going)
+    :heir(heir) = matched else continue
+    answered = answered_elsewhere(here, file, matches, going, heir)
+    disputed = answered_both_ways(file, matches, going, heir)
     if not answered.is_empty() {
       found.push(Obstacle { going, heir, refusal: :answered_elsewhere, cards: answered })
     } else if not disputed.is_empty() {
@@ -153,24 +133,37 @@ pub fn obstacles(here: Board, file: Board, chosen: Pairing) -> List<Obstacle> {
   found
 }
 
-fn answered_elsewhere(here: Board, file: Board, joined: Pairing, going: PersonId) -> List<CardId> {
-  claim result.is_empty() == not takes_answer_elsewhere(here, file, joined, going)
+fn answered_elsewhere(
+  here: Board,
+  file: Board,
+  matches: Matches,
+  going: PersonId,
+  heir: PersonId,
+) -> List<CardId> {
+  claim result.is_empty() == not takes_answer_elsewhere(here, file, matches, going, heir)
 
-  (heir, region) = (joined[going], file.community.people[going].region)
+  region = file.community.people[going].region
   if here.community.is_from(heir, region) { return [] }
   file.cards.keys().filter(id => file.cards[id].proposals.any(it => {
     it.was_answered_by(going)
-      and not (joined.get(it.proposer) == heir and file.community.is_from(it.proposer, region))
+      and not (matches.get(it.proposer) == :heir(heir)
+        and file.community.is_from(it.proposer, region))
   }))
 }
 
-fn disputed_cards(file: Board, pairing: Pairing, going: PersonId) -> List<CardId> {
-  claim result.is_empty() == not disagrees_with_self(file, pairing, going)
+// Returns the file's cards on which a name disagrees with any other that's the same entry here.
+fn answered_both_ways(
+  file: Board,
+  matches: Matches,
+  going: PersonId,
+  heir: PersonId,
+) -> List<CardId> {
+  claim result.is_empty() == not disagrees_with_self(file, matches, going, heir)
 
-  other_names = pairing.keys().filter(other => other != going and pairing[other] == pairing[going])
+  other_names = matches.keys().filter(other => other != going and matches[other].entry() == heir)
   prove every other: PersonId {
     other_names.has(other)
-      == (other != going and pairing.get(other) is some(partner) and pairing.get(going) == partner)
+      == (other != going and matches.get(other) is some(found) and found.entry() == heir)
   }
 
   file.cards.keys().filter(id => is_disputed_with(file.cards[id], going, other_names))

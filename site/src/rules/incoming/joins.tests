@@ -55,21 +55,22 @@ test "a file is refused if the join would take one of its answers to another reg
   here = joined(file, ana, davi)
   file.answer(ana, id, :confirms)
   expect brought(here, file) fails Refusal.unjoinable_file
-  expect obstacles(here, file, Map())
+  expect obstacles(here, file, contributors.match_up(here, file, Map()))
     == [Obstacle { going: ana, heir: davi, refusal: :answered_elsewhere, cards: [id] }]
 }
 
 test "two names here are one in the file, even if it has joined both to a third" {
   var here = six_people()
   file = joined(joined(here, ana, bia), bia, caio)
-  expect still_apart(here, file, Map()) == [(ana, bia), (ana, caio), (bia, caio)]
+  expect still_apart(here, file, contributors.match_up(here, file, Map()))
+    == [(ana, bia), (ana, caio), (bia, caio)]
   here.remove_person(caio)
   expect brought(here, file) fails Refusal.joined_in_file
 }
 
 test "a join in each copy can add up to two names here that are one person" {
   (here, file) = (joined(six_people(), ana, bia), joined(six_people(), caio, ana))
-  expect still_apart(here, file, Map()) == [(caio, bia)]
+  expect still_apart(here, file, contributors.match_up(here, file, Map())) == [(caio, bia)]
 }
 
 test "an entry that the file joined and then renamed can be paired only with the name that went" {
