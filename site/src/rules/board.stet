@@ -11,7 +11,7 @@ import ./glossary { Glossary, NewWord }
 import ./incoming/answers { FileAnswer, Verdict }
 import ./incoming/contributors { Matches, Pairing }
 import ./incoming/descriptions { Cards, Homes, Place }
-import ./incoming/joins
+import ./incoming/file_refusal
 import ./incoming/notes as file_notes
 import ./likeness
 import ./people { Community, Person, PersonId, Region, Required, name_key }

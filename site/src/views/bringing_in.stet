@@ -5,13 +5,12 @@ import widgets/dialog
 import widgets/toasts
 import ../rules/board { Board, Choices }
 import ../rules/incoming/contributors
-import ../rules/incoming/joins { Obstacle }
 import ../rules/incoming/preview { Preview }
 import ../rules/people { PersonId }
 import ../rules/refusal { Refusal }
 import ../state
 import ./preview_lines { Choice, Line, Topic }
-import ./wording
+import ./refused_file { RefusedFile }
 
 const page_size = 20
 
@@ -32,7 +31,7 @@ fn accept(shown: Incoming, seen: Preview) {
   chosen = @choices
   is_done = state.change(board => {
     if board != shown.here { fail Refusal.board_changed }
-    _ = board.bring_in(shown.file, chosen)
+    _ = board.bring_in(shown.file, chosen) catch refused { fail refused.refusal() }
   })
 
   if is_done {
@@ -51,71 +50,29 @@ pub view BringInDialog() {
 }
 
 view Offer(shown: Incoming) {
-  live seen = preview.of(shown.here, shown.file, @choices)
+  live outcome = preview.of(shown.here, shown.file, @choices)
 
   <dialog.AlertDialog class="bring-in" aria-label="Bring in a board file" on.close={close()}>
     <h2>"Bring in a board file"</h2>
-    if @seen is some(seen) {
-      <div class="findings" tabindex="0" autofocus>
-        <Findings shown={shown} seen={seen}/>
-      </div>
-      <footer>
-        <p class="summary" role="status">{preview_lines.summary(shown.here, seen)}</p>
-        <button class="ghost" on.click={close()}>"Cancel"</button>
-        <button class="primary" on.click={accept(shown, seen)}>"Bring it in"</button>
-      </footer>
-    } else {
-      <div class="findings"><Refused shown={shown}/></div>
-      <footer><button class="primary" on.click={close()}>"Close"</button></footer>
+    match @outcome {
+      :ready(seen) => {
+        <div class="findings" tabindex="0" autofocus>
+          <Findings shown={shown} seen={seen}/>
+        </div>
+        <footer>
+          <p class="summary" role="status">{preview_lines.summary(shown.here, seen)}</p>
+          <button class="ghost" on.click={close()}>"Cancel"</button>
+          <button class="primary" on.click={accept(shown, seen)}>"Bring it in"</button>
+        </footer>
+      }
+      :refused(refused) => {
+        <div class="findings">
+          <RefusedFile refused={refused} here={shown.here} file={shown.file}/>
+        </div>
+        <footer><button class="primary" on.click={close()}>"Close"</button></footer>
+      }
     }
   </dialog.AlertDialog>
-}
-
-view Refused(shown: Incoming) {
-  live matches = contributors.match_up(shown.here, shown.file, @choices.pairing)
-  live clashes = joins.clashes(shown.here, shown.file, @matches)
-  live still_apart = joins.still_apart(shown.here, shown.file, @matches)
-
-  if not @clashes.is_empty() {
-    <Reasons refusal={:other_region} lines={@clashes.map(((id, owner)) => clash(shown, id, owner))}>
-      "If they're different people, rename one of them in People, and try again."
-    </Reasons>
-  } else if not @still_apart.is_empty() {
-    <Reasons refusal={:joined_in_file} lines={@still_apart.map(pair => one_person(shown, pair))}>
-      "Join them here first, with “Same person as…” in People. If they're different people, rename one of them. Then try again."
-    </Reasons>
-  } else {
-    obstacles = joins.obstacles(shown.here, shown.file, @matches)
-    <Reasons refusal={:unjoinable_file} lines={obstacles.map(it => blocked(shown, it))}>
-      "In the copy that the file came from, take back the answers that are in the way, or rename that entry if it's someone else. Then try again with a new download."
-    </Reasons>
-  }
-}
-
-// The children say what to do about it.
-view Reasons(refusal: Refusal, lines: [Text], children: view()) {
-  <p class="alert danger" role="alert">"{refusal.message} Nothing was changed."</p>
-  <ul class="clashes">
-    for at, line in lines key at { <li>{line}</li> }
-  </ul>
-  <p>children()</p>
-}
-
-fn clash(shown: Incoming, id: PersonId, owner: PersonId) -> Text {
-  (ours, theirs) = (shown.here.community.people[owner], shown.file.community.people[id])
-  "{ours.name} is from {ours.region.label} here, and from {theirs.region.label} in the file."
-}
-
-fn one_person(shown: Incoming, pair: (PersonId, PersonId)) -> Text {
-  here = shown.here.community
-  "{here.name_of(pair.0)} and {here.name_of(pair.1)} are one person in the file."
-}
-
-fn blocked(shown: Incoming, obstacle: Obstacle) -> Text {
-  going = shown.file.community.name_of(obstacle.going)
-  heir = shown.here.community.name_of(obstacle.heir)
-  cards = wording.listed(obstacle.cards.map(id => preview_lines.title(shown.file, id)))
-  "{going} can't be taken as {heir}, because of {cards}. {obstacle.refusal.message}"
 }
 
 view Findings(shown: Incoming, seen: Preview) {

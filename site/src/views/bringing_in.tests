@@ -2,8 +2,8 @@
 import test_tabs { BrowserTab, css, open_tab }
 import ../example { named }
 import ../helpers {
-  begin_rename, chips, counts, join, lane, offer_file, open_board, people_count, refusal_of, saved,
-  standing, store_board, stored_board, summary, toast, who_you_are,
+  chips, counts, join, lane, offer_file, people_count, saved, standing, store_board, stored_board,
+  summary, toast, who_you_are,
 }
 import ../rules/card { Answer, CardId }
 import ../rules/description { Description }
@@ -11,7 +11,7 @@ import ../rules/description { Description }
 with test_tabs
 
 // Returns the last card that has a meaning.
-fn card_of(board: Board, meaning: Str) -> CardId {
+pub fn card_of(board: Board, meaning: Str) -> CardId {
   board.cards.keys().last_where(id => board.cards[id].description().meaning == meaning)
     else panic("no card has this meaning")
 }
@@ -27,13 +27,13 @@ fn propose(edit board: Board, by: Str, words: Str) -> ignorable CardId {
   board.propose(named(board, by), described(board, by, words))
 }
 
-fn say(edit board: Board, names: Str, meaning: Str, answer: Answer? = :confirms) {
+pub fn say(edit board: Board, names: Str, meaning: Str, answer: Answer? = :confirms) {
   for name in names.words() {
     board.answer(named(board, name), card_of(board, meaning), answer)
   }
 }
 
-fn previewing(here: Board, file: Board) -> BrowserTab {
+pub fn previewing(here: Board, file: Board) -> BrowserTab {
   tab = open_tab("/")
   store_board(tab, here)
   tab.reload()
@@ -50,7 +50,7 @@ fn details(tab: BrowserTab, topic: Str) -> List<Text> {
   tab.texts(css("[data-topic={topic}] .words small"))
 }
 
-fn is_stored(tab: BrowserTab, board: Board) -> Bool {
+pub fn is_stored(tab: BrowserTab, board: Board) -> Bool {
   tab.stored(:local, "workspace") == saved(board)
 }
 
@@ -98,7 +98,7 @@ test "Cancel and Escape change nothing" {
     and tab.is_disabled("Undo")
 }
 
-fn with_otavio_renamed() -> (Board, Board) {
+pub fn with_otavio_renamed() -> (Board, Board) {
   var here = example.board(), file = example.board()
   file.rename_person(named(file, "Otávio"), "Otavio")
   for meaning in ["laranja", "desculpa"] { say(edit file, "Otavio", meaning) }
@@ -133,18 +133,6 @@ test "the editor can undo a pairing, and make one with anyone from that region w
   expect listed(tab, "cards") == ["Otavio's sábado"]
   tab.click("Bring it in")
   expect people_count(tab) == 17 and who_you_are(tab) == "Otávio · Sudeste"
-}
-
-test "a file that has someone in another region is refused, with their name" {
-  (ours, theirs) = with_otavio_renamed()
-  var here = copy ours, file = copy theirs
-  _ = here.add_person("Paula", :sul)
-  _ = file.add_person("Paula", :norte)
-  tab = previewing(here, file)
-  expect tab.texts(css(".clashes li")) == ["Paula is from Sul here, and from Norte in the file."]
-  expect tab.texts(css("dialog button")) == ["Close"]
-  tab.click("Close")
-  expect is_stored(tab, here)
 }
 
 test "an answer here outlasts the file's, and so does one that the file took back" {
@@ -391,45 +379,6 @@ test "a name that was joined away isn't offered as new, and a renamed heir can s
   expect listed(tab, "people") == ["Iara"]
   tab.type("Who Iara is", "The same as Iara Silva")
   expect summary(tab) == "Nothing in this file is new."
-}
-
-test "a refusal over a join says what to do, and fits a phone" {
-  var before = example.board()
-  going = before.add_person("Maria".repeat(12), :sul)
-  var after = copy before
-  after.join_people(going, named(after, "Iara"))
-  before.answer(going, card_of(before, "pequi"), :confirms)
-  (here, file, reason, advice) = each(
-    (before, after, "Maria and Iara are one person in the file.", "Join them here first"),
-    (after, before, "because of Jurema's pequi. These two are from different regions", "take back"),
-  )
-  tab = previewing(here, file)
-  tab.resize(360, 640)
-  for words in [reason, advice, "rename"] { expect tab.has_text(css(".findings"), words) }
-  expect not tab.overflows_horizontally(css(".findings"))
-  button = tab.bounding_box("Close")
-  expect button.y + button.height <= 640.0
-}
-
-test "a file that could be refused in all three ways is given only the first that applies" {
-  set_time_limit(60s)
-  var here = example.board(), file = example.board()
-  _ = here.add_person("Paula", :sul)
-  here.join_people(named(here, "Raimundo"), named(here, "Iara"))
-  _ = file.add_person("Paula", :norte)
-  file.join_people(named(file, "Otávio"), named(file, "Bianca"))
-  say(edit file, "Iara", "pequi", answer: :differs)
-  say(edit file, "Raimundo", "pequi")
-  tab = open_board(here, "people")
-  expect refusal_of(tab, saved(file)) == ["Paula is from Sul here, and from Norte in the file."]
-  begin_rename(tab, "Paula")
-  tab.type("New name", "Paula Reis")
-  tab.click("Save")
-  expect refusal_of(tab, saved(file)) == ["Otávio and Bianca are one person in the file."]
-  join(tab, "Otávio", "Bianca · Sudeste")
-  expect refusal_of(tab, saved(file)) == [
-    "Raimundo can't be taken as Iara, because of Jurema's pequi. One of these two uses a sign, and the other says that it isn't how they sign it.",
-  ]
 }
 
 test "two names that were joined one after the other are both taken as the entry that stays" {

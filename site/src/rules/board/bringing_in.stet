@@ -126,8 +126,8 @@ pub fn Board.bring_in(edit self, file: Board, choices: Choices) -> Report {
   // two who are both listed here, or when a join that was made here would be refused in it.
   claim fails
     == (has_name_elsewhere(old @community, file.community)
-      or joins.has_joined_two_of(file, old self, matched)
-      or joins.is_blocked(old self, file, matched))
+      or file_refusal.has_joined_two_of(file, old self, matched)
+      or file_refusal.is_blocked(old self, file, matched))
 
   // A name that was joined away here is the entry that has its work. Anyone else is their namesake
   // here, or else whom the editor chose, or else a newcomer.
@@ -166,9 +166,7 @@ pub fn Board.bring_in(edit self, file: Board, choices: Choices) -> Report {
   }
 
   matches = contributors.match_up(self, file, choices.pairing)
-  if not joins.clashes(self, file, matches).is_empty() { fail Refusal.other_region }
-  if not joins.still_apart(self, file, matches).is_empty() { fail Refusal.joined_in_file }
-  if not joins.obstacles(self, file, matches).is_empty() { fail Refusal.unjoinable_file }
+  if file_refusal.find(self, file, matches) is some(refused) { fail refused }
   var draft = @stand_in()
   who = contributors.admit(edit draft.community, edit draft.next_id, file.community, matches)
   prove follows_names(self, file.community, choices.pairing, who)

@@ -23,13 +23,6 @@ test "ids that the two copies gave to different people and cards aren't mixed up
   expect after.community.people.size == 8 and after.community.required == 2
 }
 
-test "a file that has someone in another region is refused" {
-  var here = six_people(), file = six_people()
-  _ = here.add_person("Paula", :sul)
-  _ = file.add_person("paula", :norte)
-  expect brought(here, file) fails Refusal.other_region
-}
-
 test "a description that's here keeps its details, and one in other words is new" {
   var here = six_people()
   id = add_card(edit here, ana, [])

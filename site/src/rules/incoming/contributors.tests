@@ -1,7 +1,9 @@
-import ./joins
+import ../board { Choices }
+import ../fixtures { add_card, ana, bia, brought, caio, davi, eva, joined, six_people }
+import ./file_refusal { FileRefusal }
 
 // The ids count up from 1. Everyone is from Sul, but for those whom `northern` names.
-fn listing(names: [Str], northern: [Str] = []) -> Board {
+pub fn listing(names: [Str], northern: [Str] = []) -> Board {
   var board = Board()
   for name in names {
     _ = board.add_person(name, if northern.has(name) { :norte } else { :sul })
@@ -22,20 +24,10 @@ fn paired(here: Board, file: Board, chosen: Pairing) -> Pairing {
   pairing
 }
 
-fn clashes(here: Board, file: Board) -> Pairing {
-  Map.of_pairs(joins.clashes(here, file, match_up(here, file, Pairing())))
-}
-
 test "the same name is the same person, whatever their ids, capitals or spaces" {
   (here, file) = (listing(["Ana Lúcia", "Bia", "Caio"]), listing(["caio", "Davi", "ANA  LÚCIA"]))
   expect paired(here, file, Pairing()) == pairs([(1, 3), (3, 1)])
-  expect clashes(here, file).is_empty()
-}
-
-test "each name that the boards put in different regions is a clash" {
-  here = listing(["Ana", "Bia", "Caio"], northern: ["Caio"])
-  expect clashes(here, listing(["Caio", "Bia", "Ana"], northern: ["Ana"]))
-    == pairs([(1, 3), (3, 1)])
+  expect brought(here, file) succeeds
 }
 
 test "a pair is suggested where one name differs only in accents or apostrophes" {
@@ -86,4 +78,59 @@ test "a person's match says why it's theirs, and an heir is still free to be cho
     == [:heir(PersonId(2)), :chosen(PersonId(2)), :namesake(PersonId(3)), :newcomer]
   expect candidates(here, file, matches, PersonId(2)) == [PersonId(2), PersonId(4)]
   expect candidates(here, file, matches, PersonId(4)) == [PersonId(4)]
+}
+
+test "an answer that the file has under both names comes in once, and is unticked once" {
+  var file = six_people()
+  id = add_card(edit file, davi, [])
+  here = joined(file, ana, bia)
+  for person in [ana, bia] { file.answer(person, id, :confirms) }
+  var after = copy here
+  [verdict] = after.bring_in(file, Choices {}).verdicts else panic("there should be one answer")
+  expect after.cards[id].proposals[0].confirmed_by == [bia]
+  expect brought(here, file, choices: Choices { unticked_answers: Set.of([verdict.given]) }) == here
+}
+
+test "opposite answers under the two names, to cards that are merged here, are both left out" {
+  var file = six_people()
+  (kept, folded) = (add_card(edit file, davi, []), add_card(edit file, eva, []))
+  var here = joined(file, ana, bia)
+  here.merge(kept, folded)
+  file.answer(ana, kept, :confirms)
+  file.answer(bia, folded, :differs)
+  expect brought(here, file) == here
+}
+
+test "a name is taken as the entry that stays even if the file has never had that entry" {
+  var file = six_people()
+  _ = add_card(edit file, ana, [bia])
+  var here = copy file
+  here.join_people(ana, here.add_person("Aninha", each(:sul, :norte)))
+  expect brought(here, file) == here
+}
+
+test "an entry that was renamed after the join can still be paired with its old name" {
+  var file = six_people()
+  id = add_card(edit file, davi, [ana, bia])
+  var here = joined(file, ana, bia)
+  here.rename_person(bia, "Beatriz")
+  choices = Choices { pairing: Map.of_pairs([(bia, bia)]) }
+  expect brought(here, file, choices: choices) == here
+  file.answer(bia, id, :differs)
+  expect brought(here, file, choices: choices) fails FileRefusal.unjoinable_file(_)
+}
+
+test "two copies that joined the same two, whichever stayed in each, agree" {
+  var start = six_people()
+  _ = add_card(edit start, ana, [bia, caio])
+  _ = add_card(edit start, davi, [ana])
+  here = joined(start, ana, bia)
+  expect brought(here, each(here, joined(start, bia, ana))) == here
+}
+
+test "once someone here has taken the name, the file's is theirs" {
+  file = six_people()
+  var here = joined(file, ana, bia)
+  newcomer = here.add_person("Ana", :sul)
+  expect here.bring_in(file, Choices {}).who[ana] == newcomer
 }

@@ -4,6 +4,7 @@ import ../card { CardId }
 import ../people { Region }
 import ../tally
 import ./descriptions { Place, places, proposal_at }
+import ./file_refusal { FileRefusal }
 
 // The regions that confirm a card afterwards, and didn't before.
 pub data Gain { card: CardId, regions: List<Region> }
@@ -16,15 +17,16 @@ pub data Preview {
   unpublished: List<Place>,
 }
 
-// Returns none if the file is refused.
-pub fn of(here: Board, file: Board, choices: Choices) -> Preview? {
+pub type Outcome = ready(Preview) | refused(FileRefusal)
+
+pub fn of(here: Board, file: Board, choices: Choices) -> Outcome {
   var after = copy here
-  report = after.bring_in(file, choices) catch _ { return none }
+  report = after.bring_in(file, choices) catch refused { return :refused(refused) }
   unpublished = places(file.cards)
     .filter(source => proposal_at(file.cards, source).progress == :published)
     .filter_map(source => report.homes.get(source))
     .filter(home => after.cards[home.card].progress() != :published)
-  Preview { gains: gains(here, after), unpublished, after, report }
+  :ready(Preview { gains: gains(here, after), unpublished, after, report })
 }
 
 fn gains(before: Board, after: Board) -> List<Gain> {

@@ -1,7 +1,8 @@
 import ../fixtures { add_card, ana, bia, caio, davi, eva, flor, six_people }
 
 fn preview(here: Board, file: Board) -> Preview {
-  of(here, file, Choices {}) else panic("the file was refused")
+  :ready(seen) = of(here, file, Choices {}) else panic("the file was refused")
+  seen
 }
 
 test "a sign becomes confirmed by the answers of both boards, at this board's number" {

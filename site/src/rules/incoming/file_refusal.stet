@@ -1,16 +1,63 @@
-// Deals with the joins that just one of two copies has made.
+// Works out why a file can't be brought in, once it's known who its people are.
 import ../board { Board }
 import ../card { Card, CardId }
-import ../people { PersonId, name_key }
+import ../people { Person, PersonId, name_key }
 import ../refusal { Refusal }
 import ./contributors { Matches }
 
-// Returns the namesakes whom the two boards put in different regions.
-pub fn clashes(here: Board, file: Board, matches: Matches) -> List<(PersonId, PersonId)> {
-  var found = List<(PersonId, PersonId)>()
-  for id, person in file.community.people {
-    if matches[id] is :namesake(owner) and not here.community.is_from(owner, person.region) {
-      found.push((id, owner))
+// One name, as each board has it.
+pub data Clash { ours: Person, theirs: Person }
+
+// Why one of the file's people can't be joined there to their heir, and the file's cards that are
+// in the way.
+pub data Obstacle { going: PersonId, heir: PersonId, refusal: Refusal, cards: List<CardId> }
+
+// Each case has all the people who stop the file in that way.
+pub type FileRefusal =
+  // The two boards put these names in different regions.
+  | other_region(List<Clash>)
+  // The file has each of these pairs of entries here as one person.
+  | joined_in_file(List<(PersonId, PersonId)>)
+  // These joins were made here, and would be refused in the file.
+  | unjoinable_file(List<Obstacle>)
+
+pub fn FileRefusal.refusal(self) -> Refusal {
+  match self {
+    :other_region(_) => :other_region
+    :joined_in_file(_) => :joined_in_file
+    :unjoinable_file(_) => :unjoinable_file
+  }
+}
+
+// Returns the first of the three that applies, or none if the file can come in.
+pub fn find(here: Board, file: Board, matches: Matches) -> FileRefusal? {
+  claim (result is none)
+    == not (has_namesake_elsewhere(here, file, matches)
+      or has_joined_two_of(file, here, matches)
+      or is_blocked(here, file, matches))
+
+  in_two_regions = clashes(here, file, matches)
+  if not in_two_regions.is_empty() { return :other_region(in_two_regions) }
+  pairs = still_apart(here, file, matches)
+  if not pairs.is_empty() { return :joined_in_file(pairs) }
+  refused_joins = obstacles(here, file, matches)
+  if not refused_joins.is_empty() { return :unjoinable_file(refused_joins) }
+  none
+}
+
+pub spec fn has_namesake_elsewhere(here: Board, file: Board, matches: Matches) -> Bool {
+  any id, person in file.community.people {
+    matches.get(id) is some(:namesake(owner)) and not here.community.is_from(owner, person.region)
+  }
+}
+
+fn clashes(here: Board, file: Board, matches: Matches) -> List<Clash> {
+  claim result.is_empty() == not has_namesake_elsewhere(here, file, matches)
+
+  var found = List<Clash>()
+  for id, theirs in file.community.people {
+    if matches[id] is :namesake(owner) and not here.community.is_from(owner, theirs.region) {
+      found.push(Clash { ours: here.community.people[owner], theirs })
     }
   }
 
@@ -38,7 +85,7 @@ pub spec fn has_joined_two_of(file: Board, here: Board, matches: Matches) -> Boo
 
 // Returns the pairs of entries here that the file has as one person, with a name that it has joined
 // away first.
-pub fn still_apart(here: Board, file: Board, matches: Matches) -> List<(PersonId, PersonId)> {
+fn still_apart(here: Board, file: Board, matches: Matches) -> List<(PersonId, PersonId)> {
   claim result.is_empty() == not has_joined_two_of(file, here, matches)
 
   var found = List<(PersonId, PersonId)>()
@@ -59,10 +106,6 @@ pub fn still_apart(here: Board, file: Board, matches: Matches) -> List<(PersonId
 
   found
 }
-
-// Why one of the file's people can't be joined there to their heir, and the file's cards that are
-// in the way.
-pub data Obstacle { going: PersonId, heir: PersonId, refusal: Refusal, cards: List<CardId> }
 
 // Whether making this board's joins in the file would take an answer to another region, or give one
 // person opposite answers.
@@ -108,7 +151,7 @@ spec fn disagrees_with_self(
 }
 
 // Returns what would stop this board's joins from being made in the file.
-pub fn obstacles(here: Board, file: Board, matches: Matches) -> List<Obstacle> {
+fn obstacles(here: Board, file: Board, matches: Matches) -> List<Obstacle> {
   claim result.is_empty() == not is_blocked(here, file, matches)
 
   var found = List<Obstacle>()

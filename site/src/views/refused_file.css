@@ -1,0 +1,1 @@
+p, ul { margin: 0 }
