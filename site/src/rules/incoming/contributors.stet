@@ -82,6 +82,14 @@ pub fn match_up(here: Board, file: Board, chosen: Pairing) -> Matches {
   same = namesakes(here.community, file.community)
   var matches = Matches()
   for id, person in file.community.people {
+    invariant every done, found in matches {
+      file.community.people.get(done) is some(it)
+        and found is not :chosen(_)
+        and fits(here, it, chosen.get(done), found)
+    }
+
+    invariant every done, _ in file.community.people { _rest.has(done) or matches.has(done) }
+
     matches[id] = if here.former_names.get(name_key(person.name)) is some(heir) {
       :heir(heir)
     } else if same.get(id) is some(owner) {
@@ -92,6 +100,8 @@ pub fn match_up(here: Board, file: Board, chosen: Pairing) -> Matches {
   }
 
   for id, partner in chosen {
+    invariant all_fit(here, file.community, chosen, matches) and is_one_to_one(matches)
+
     if matches.get(id) == :newcomer and candidates(here, file, matches, id).has(partner) {
       matches[id] = :chosen(partner)
     }
@@ -103,6 +113,11 @@ pub fn match_up(here: Board, file: Board, chosen: Pairing) -> Matches {
 // Returns whom the editor can pair one of a file's people with: the contributors here from their
 // region whom nobody else has used up.
 pub fn candidates(here: Board, file: Board, matches: Matches, id: PersonId) -> List<PersonId> {
+  claim every it in result {
+    here.community.is_from(it, file.community.people[id].region)
+      and (every other, found in matches { other == id or found.used_up() != it })
+  }
+
   taken = Set.of(matches.filter((other, _) => other != id).values().filter_map(it => it.used_up()))
   here.community.people_from(file.community.people[id].region).filter(it => not taken.has(it))
 }

@@ -78,7 +78,7 @@ pub spec fn has_joined_two_of(file: Board, here: Board, matches: Matches) -> Boo
         and file.former_names.get(name_key(one.name)) is some(entry)
         and (goes_by(file, entry, other.name)
           or goes_by(here, second, file.community.people[entry].name)
-          or matches[entry].entry() == second)
+          or matches.get(entry)?.entry() == second)
     }
   }
 }
@@ -97,7 +97,7 @@ fn still_apart(here: Board, file: Board, matches: Matches) -> List<(PersonId, Pe
       is_same = name == file_name
         or file.former_names.get(name) == entry
         or here.former_names.get(file_name) == staying
-        or matches[entry].entry() == staying
+        or matches.get(entry)?.entry() == staying
       if is_same and going != staying and not found.has((staying, going)) {
         found.push((going, staying))
       }
@@ -110,10 +110,8 @@ fn still_apart(here: Board, file: Board, matches: Matches) -> List<(PersonId, Pe
 // Whether making this board's joins in the file would take an answer to another region, or give one
 // person opposite answers.
 pub spec fn is_blocked(here: Board, file: Board, matches: Matches) -> Bool {
-  any going, found in matches {
-    found is :heir(heir)
-      and (takes_answer_elsewhere(here, file, matches, going, heir)
-        or disagrees_with_self(file, matches, going, heir))
+  any going, _ in matches {
+    takes_answer_elsewhere(here, file, matches, going) or disagrees_with_self(file, matches, going)
   }
 }
 
@@ -124,9 +122,9 @@ spec fn takes_answer_elsewhere(
   file: Board,
   matches: Matches,
   going: PersonId,
-  heir: PersonId,
 ) -> Bool {
-  file.community.people.get(going) is some(person)
+  matches.get(going) is some(:heir(heir))
+    and file.community.people.get(going) is some(person)
     and not here.community.is_from(heir, person.region)
     and (any _, card in file.cards {
       any it in card.proposals {
@@ -137,14 +135,10 @@ spec fn takes_answer_elsewhere(
     })
 }
 
-spec fn disagrees_with_self(
-  file: Board,
-  matches: Matches,
-  going: PersonId,
-  heir: PersonId,
-) -> Bool {
+spec fn disagrees_with_self(file: Board, matches: Matches, going: PersonId) -> Bool {
   any other, found in matches {
     other != going
+      and matches.get(going) is some(:heir(heir))
       and found.entry() == heir
       and (any _, card in file.cards { board.disagree(card, going, other) })
   }
@@ -156,11 +150,10 @@ fn obstacles(here: Board, file: Board, matches: Matches) -> List<Obstacle> {
 
   var found = List<Obstacle>()
   for going, matched in matches {
-    invariant found.is_empty() == (every done, it in matches {
+    invariant found.is_empty() == (every done, _ in matches {
       _rest.has(done)
-        or not (it is :heir(id)
-          and (takes_answer_elsewhere(here, file, matches, done, id)
-            or disagrees_with_self(file, matches, done, id)))
+        or not (takes_answer_elsewhere(here, file, matches, done)
+          or disagrees_with_self(file, matches, done))
     })
 
     :heir(heir) = matched else continue
@@ -183,7 +176,8 @@ fn answered_elsewhere(
   going: PersonId,
   heir: PersonId,
 ) -> List<CardId> {
-  claim result.is_empty() == not takes_answer_elsewhere(here, file, matches, going, heir)
+  proved require matches.get(going) == :heir(heir)
+  claim result.is_empty() == not takes_answer_elsewhere(here, file, matches, going)
 
   region = file.community.people[going].region
   if here.community.is_from(heir, region) { return [] }
@@ -201,7 +195,8 @@ fn answered_both_ways(
   going: PersonId,
   heir: PersonId,
 ) -> List<CardId> {
-  claim result.is_empty() == not disagrees_with_self(file, matches, going, heir)
+  proved require matches.get(going) == :heir(heir)
+  claim result.is_empty() == not disagrees_with_self(file, matches, going)
 
   other_names = matches.keys().filter(other => other != going and matches[other].entry() == heir)
   prove every other: PersonId {
