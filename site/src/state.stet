@@ -11,7 +11,6 @@ import ./rules/overview { Summary }
 import ./rules/pairs { Relative }
 import ./rules/people { PersonId }
 import ./rules/refusal { Refusal }
-import ./views/wording
 
 pub data Workspace {
   board: Board,
@@ -108,35 +107,27 @@ pub fn summary_of(id: CardId) -> Summary? { @summaries.first_where(summary => su
 
 pub fn relatives_of(id: CardId) -> List<Relative> { @relatives.get(id) else [] }
 
-// Makes a change as one step that can be undone, or says why it couldn't.
-fn save(
-  make_change: pure fn(edit Workspace) fails Refusal,
-  moved: CardId? = none,
-) -> ignorable Bool {
+// Makes a change as one step that can be undone.
+fn save<E>(make_change: pure fn(edit Workspace) fails E) fails E {
   before = @store.change(it => {
     was = copy it
     make_change(edit it)
     was
-  }) catch refusal {
-    message: Text = if moved is some(id) {
-      wording.refused_move(refusal, id)
-    } else {
-      refusal.message
-    }
-
-    toasts.show(message, kind: :warning)
-    return false
-  }
+  })
 
   if before != @store.value {
     @history.record(Version { workspace: before, made_by: @made_by.take() })
   }
-
-  true
 }
 
+// If the board refuses the change, this says why and returns false.
 pub fn change(make_change: pure fn(edit Board) fails Refusal) -> ignorable Bool {
-  save(it => make_change(edit it.board))
+  save(it => make_change(edit it.board)) catch refusal {
+    toasts.show(refusal.message, kind: :warning)
+    return false
+  }
+
+  true
 }
 
 // This is for a change that's made in someone's name.
@@ -145,9 +136,10 @@ pub fn change_as_me(make_change: pure fn(edit Board, PersonId) fails Refusal) ->
   change(board => make_change(edit board, person else fail Refusal.unknown_person))
 }
 
-pub fn move(id: CardId, to: Stage) -> ignorable Bool {
+// This and `drop` leave it to their caller to say why a move was refused.
+pub fn move(id: CardId, to: Stage) {
   person = @me
-  save(it => it.board.move(person else fail Refusal.unknown_person, id, to), moved: id)
+  save(it => it.board.move(person else fail Refusal.unknown_person, id, to))
 }
 
 // Puts a dragged card in a column, ahead of another card or else at the end.
@@ -158,7 +150,7 @@ pub fn drop(id: CardId, to: Stage, before: CardId?) {
   save(it => {
     it.board.move(person else fail Refusal.unknown_person, id, to)
     it.order = order
-  }, moved: id)
+  })
 }
 
 pub fn join_people(going: PersonId, staying: PersonId) -> Bool {

@@ -5,6 +5,7 @@ import ../rules/overview { Summary }
 import ../rules/people { Region }
 import ../rules/search { Search }
 import ../state
+import ./moving
 import ./proposing { ProposeButton }
 import ./region_picker { RegionPicker }
 import ./tile { Tile }
@@ -34,7 +35,7 @@ pub view BoardScreen() {
     @lists,
     summary => summary.id,
     summary => summary.title(),
-    on.move: state.drop(value.id, Stage.all[value.to.list], value.before),
+    on.move: moving.drop(value.id, Stage.all[value.to.list], value.before),
   )
 
   <div class="heading">

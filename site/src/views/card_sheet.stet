@@ -7,7 +7,8 @@ import ../rules/description { form_parts }
 import ../rules/overview { Summary }
 import ../state
 import ./confirmations { AnswerBox, Confirmations }
-import ./discussion { Discussion, NextStep }
+import ./discussion { Discussion }
+import ./moving { NextStep }
 import ./proposing { ProposerButtons }
 import ./related { RelativeRow }
 import ./sketch { Sketch }

@@ -1,12 +1,9 @@
-// The notes on a card, and the steps that take it to publication.
+// The notes and questions on a card.
 import avatar { Avatar }
-import ../rules/board { Stage }
 import ../rules/card { Card, CardId, Note }
 import ../rules/overview { Summary }
-import ../rules/refusal { Refusal }
 import ../state
 import ../unsent_notes { UnsentNote }
-import ./wording
 
 pub view Discussion(summary: Summary) {
   live typed = unsent_notes.on_card(summary.id)
@@ -73,67 +70,4 @@ view NoteRow(card: Card, note: Note, on.settle) {
       <button class="small" disabled={@is_for_others} on.click={on.settle()}>"Settle"</button>
     }
   </li>
-}
-
-data Step { label: Text, to: Stage }
-
-table forward(stage: Stage) -> Step? {
-  :confirmed => Step { label: "Mark as discussed", to: :discussed }
-  :discussed => Step { label: "Publish", to: :published }
-  else       => none
-}
-
-table backward(stage: Stage) -> Step? {
-  :discussed => Step { label: "Reopen the discussion", to: :confirmed }
-  :published => Step { label: "Unpublish", to: :discussed }
-  else       => none
-}
-
-fn obstacle(summary: Summary, to: Stage) -> Refusal? {
-  state.board.move_obstacle(state.me else return :unknown_person, summary.card, to)
-}
-
-// Each step has a place of its own, so that a double click can't take two.
-pub view NextStep(summary: Summary) {
-  <ol class="steps">
-    for stage in Stage.all {
-      <li
-        class.is-reached={Int(stage) <= Int(summary.stage)}
-        aria-current={if stage == summary.stage { "step" }}
-      >
-        <span>{stage.label}</span>
-        if forward(summary.stage) is some(step) and step.to == stage {
-          <button
-            class="primary small"
-            disabled={obstacle(summary, stage) is not none}
-            on.click={state.move(summary.id, stage)}
-          >
-            {step.label}
-          </button>
-        } else if backward(summary.stage) is some(step) and step.to == stage {
-          <button class="link small" on.click={state.move(summary.id, stage)}>{step.label}</button>
-        }
-      </li>
-    }
-  </ol>
-  <p class="advice" role="status">{advice(summary)}</p>
-}
-
-fn advice(summary: Summary) -> Text {
-  if summary.is_on_hold() {
-    return "This is on hold. It returns to where it was once a region confirms it again."
-  }
-
-  if summary.stage == :proposed {
-    people = state.community.required.with_noun("contributor")
-    return "It moves on by itself once it's confirmed by {people} from one region, not counting a proposer."
-  }
-
-  if obstacle(summary, :discussed) == :held_elsewhere {
-    return wording.refused_move(:held_elsewhere, summary.id)
-  }
-
-  step =
-    forward(summary.stage) else return "It's in the dictionary for each region that confirms it."
-  obstacle(summary, step.to)?.message else "It's ready for the next step."
 }
