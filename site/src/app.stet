@@ -4,6 +4,7 @@ import site
 import widgets/dialog
 import widgets/toasts
 import widgets/tooltips
+import ./opened_card
 import ./state
 import ./views/board_screen { BoardScreen }
 import ./views/bringing_in { BringInDialog }
@@ -88,7 +89,7 @@ view Page() {
     </main>
     <ProposeDialog/>
     <BringInDialog/>
-    if state.opened is some(summary) {
+    if opened_card.summary is some(summary) {
       <CardSheet key={Int(summary.id)} summary={summary}/>
     }
     <dialog.ConfirmDialog/>

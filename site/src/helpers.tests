@@ -2,7 +2,7 @@
 import json
 import test_tabs { BrowserTab, css, open_tab, role }
 import ./rules/board { Board }
-import ./state { Workspace }
+import ./workspace { Workspace, read_workspace }
 
 // Returns a board as a file or the browser's storage has it.
 pub fn saved(board: Board) -> Text { json.encode(Workspace { board }) }
@@ -11,8 +11,7 @@ pub fn saved(board: Board) -> Text { json.encode(Workspace { board }) }
 pub fn store_board(tab: BrowserTab, board: Board) { tab.store(:local, "workspace", saved(board)) }
 
 pub fn stored_board(tab: BrowserTab) -> Board {
-  state.read_workspace(tab.stored(:local, "workspace") else "")?.board
-    else panic("nothing is saved")
+  read_workspace(tab.stored(:local, "workspace") else "")?.board else panic("nothing is saved")
 }
 
 pub fn open_board(board: Board, screen: Str) -> BrowserTab {

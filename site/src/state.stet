@@ -11,28 +11,7 @@ import ./rules/overview { Summary }
 import ./rules/pairs { Relative }
 import ./rules/people { PersonId }
 import ./rules/refusal { Refusal }
-
-pub data Workspace {
-  board: Board,
-  // The cards as they were last arranged by dragging.
-  order: List<CardId> = [],
-  is_example: Bool = false,
-  // On another board, or another copy of this one, the same ids are other people and other cards.
-  // So each board that's opened gets a new one of these, which is remembered along with any id.
-  copy_id: Text = "",
-}
-
-pub Workspace is Json
-
-// Reads a file, or what the browser has saved.
-pub fn read_workspace(text: Str) -> Workspace? {
-  found = try json.try_decode<Workspace>(text)
-  if found.board.has_ids_to_spare() { found } else { none }
-}
-
-pub fn empty_workspace() -> Workspace { Workspace { board: Board() } }
-
-pub fn example_workspace() -> Workspace { Workspace { board: example.board(), is_example: true } }
+import ./workspace { Workspace, example_workspace, read_workspace }
 
 data Identity { person: PersonId? = none, copy_id: Text = "" }
 Identity is Json
@@ -84,15 +63,6 @@ pub live me: PersonId? = if @identity.value.copy_id == @workspace.copy_id
 pub data CardKey { copy_id: Text, id: CardId }
 
 pub fn key_of(id: CardId) -> CardKey { CardKey { copy_id: @workspace.copy_id, id } }
-
-var opened_key: CardKey? = none
-
-// The card whose sheet is open.
-pub live opened = @summaries.first_where(summary => key_of(summary.id) == @opened_key)
-
-pub fn open(id: CardId) { @opened_key = key_of(id) }
-
-pub fn close() { @opened_key = none }
 
 pub fn act_as(person: PersonId?) {
   @followed.clear()

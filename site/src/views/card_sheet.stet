@@ -2,6 +2,7 @@
 import icons { Icon }
 import widgets/dialog
 import widgets/toasts
+import ../opened_card
 import ../rules/card { CardId }
 import ../rules/description { form_parts }
 import ../rules/overview { Summary }
@@ -19,7 +20,7 @@ pub view CardSheet(summary: Summary) {
     side={:right}
     class="card-sheet"
     aria-label={summary.title()}
-    on.close={state.close()}
+    on.close={opened_card.close()}
   >
     <div class="title">
       <h2>
@@ -27,7 +28,7 @@ pub view CardSheet(summary: Summary) {
         <small>{summary.description.translation}</small>
       </h2>
       <span class="badge stage">{summary.stage.label}</span>
-      <button class="ghost icon" aria-label="Close" on.click={state.close()}>
+      <button class="ghost icon" aria-label="Close" on.click={opened_card.close()}>
         <Icon name={icons.x}/>
       </button>
     </div>
@@ -71,13 +72,17 @@ view Related(summary: Summary) {
     <div class="row">
       <h3>"Related cards"</h3>
       if state.relatives_of(summary.id).any(it => it.likeness == :duplicate) {
-        <a class="end" href="?screen=compare" on.click={state.close()}>"Review duplicates"</a>
+        <a class="end" href="?screen=compare" on.click={opened_card.close()}>"Review duplicates"</a>
       }
     </div>
     <ul class="plain-list">
       for relative in state.relatives_of(summary.id) {
         other = state.summary_of(relative.id) else continue
-        <RelativeRow summary={other} likeness={relative.likeness} on.open={state.open(value)}/>
+        <RelativeRow
+          summary={other}
+          likeness={relative.likeness}
+          on.open={opened_card.open(value)}
+        />
       }
     </ul>
   </section>

@@ -1,5 +1,6 @@
 // The published signs, as a reader would see them.
 import icons { Icon }
+import ../opened_card
 import ../rules/description { Description }
 import ../rules/dictionary { Entry }
 import ../rules/overview { Summary }
@@ -71,7 +72,7 @@ view Variant(entry: Entry, summary: Summary, is_elsewhere: Bool) {
     <button
       class="plain picture"
       aria-label="Open {summary.title()}"
-      on.click={state.open(summary.id)}
+      on.click={opened_card.open(summary.id)}
     >
       <Sketch description={summary.description}/>
     </button>

@@ -9,8 +9,9 @@ import widgets/dialog
 import widgets/menus
 import widgets/toasts
 import ../example
-import ../state { Workspace }
+import ../state
 import ./bringing_in
+import ../workspace { Workspace, empty_workspace, example_workspace, read_workspace }
 
 // A slot moves text that it couldn't read to this key, before it saves over it.
 live set_aside = storage.slot("workspace.unread", Text(""), from_text: as_saved)
@@ -84,7 +85,7 @@ fn download_unreadable() {
 }
 
 fn read_file(file: File) -> Workspace? {
-  found = state.read_workspace(await Files.read_text(file) else "")
+  found = read_workspace(await Files.read_text(file) else "")
   if found is none {
     toasts.show("That file isn't a sign board, or it's damaged. Nothing was changed.", kind: :error)
   }
@@ -110,15 +111,13 @@ action bring_in_file(file: File) {
 action start_empty() {
   skip if running
 
-  if await ask_to_replace(state.empty_workspace(), "Start empty") { router.push("?screen=people") }
+  if await ask_to_replace(empty_workspace(), "Start empty") { router.push("?screen=people") }
 }
 
 action start_example() {
   skip if running
 
-  if await ask_to_replace(state.example_workspace(), "Load it") {
-    state.act_as(example.first_person)
-  }
+  if await ask_to_replace(example_workspace(), "Load it") { state.act_as(example.first_person) }
 }
 
 fn ask_to_replace(workspace: Workspace, accept: Str) -> Bool {

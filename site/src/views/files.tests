@@ -3,7 +3,7 @@ import test_tabs { BrowserTab, becomes_true, css, open_tab }
 import ../helpers {
   add_contributor, choose_file, counts, download_board, lane, propose_sign, standing, toast,
 }
-import ../state
+import ../workspace { example_workspace }
 
 with test_tabs
 
@@ -73,7 +73,7 @@ test "a saved board that's damaged is reported, and can be rescued" {
 }
 
 test "a board in which nobody's id confirms pequi is refused, as a file and from storage" {
-  saved = json.encode(state.example_workspace())
+  saved = json.encode(example_workspace())
   expect saved.contains(`"confirmed_by":[13],`) and saved.contains(`"next_id":30`)
   edited = saved.replace(`"confirmed_by":[13],`, `"confirmed_by":[13,30],`)
   tab = open_tab("/")
@@ -138,7 +138,7 @@ test "the warning before a board is replaced says just when Undo can no longer b
 }
 
 test "a file that has no ids left to give out is refused" {
-  saved = json.encode(state.example_workspace())
+  saved = json.encode(example_workspace())
   tab = open_tab("/")
   choose_file(tab, saved.replace(`"next_id":30`, "\"next_id\":{Int.max_value()}"))
   expect becomes_true(2s, () => toast(tab, "That file isn't a sign board"))

@@ -2,6 +2,7 @@
 import icons { Icon }
 import widgets/dialog
 import widgets/toasts
+import ../opened_card
 import ../rules/card { CardId }
 import ../rules/description { Description, Part }
 import ../rules/likeness { Likeness }
@@ -46,7 +47,7 @@ view Side(summary: Summary, differences: [Part]) {
     <button
       class="plain picture"
       aria-label="Open {summary.title()}"
-      on.click={state.open(summary.id)}
+      on.click={opened_card.open(summary.id)}
     >
       <Sketch description={summary.description}/>
     </button>
@@ -95,7 +96,7 @@ fn merge(kept: CardId, folded: CardId) {
   if state.change(board => board.merge(kept, folded)) {
     unsent_notes.merge(kept, folded)
     toasts.show("Merged. Both descriptions are on this card.", kind: :success)
-    state.open(kept)
+    opened_card.open(kept)
   }
 }
 

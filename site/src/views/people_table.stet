@@ -5,6 +5,7 @@ import icons { Icon }
 import extra/data_table
 import widgets/dialog
 import widgets/menus
+import ../opened_card
 import ../rules/people { PersonId }
 import ../state
 import ./joining { JoinDialog }
@@ -68,7 +69,9 @@ view Waiting(person: PersonId) {
 
   <span class="waiting" data-person={state.community.name_of(person)}>
     for summary in @cards[..min(most_links, @cards.size)] {
-      <button class="small" on.click={state.open(summary.id)}>{summary.description.meaning}</button>
+      <button class="small" on.click={opened_card.open(summary.id)}>
+        {summary.description.meaning}
+      </button>
     }
     if @cards.size > most_links {
       <span class="muted">"and {@cards.size - most_links} more"</span>

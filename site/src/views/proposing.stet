@@ -4,6 +4,7 @@ import json { Json }
 import storage
 import widgets/dialog
 import widgets/toasts
+import ../opened_card
 import ../rules/card { CardId }
 import ../rules/description { Description }
 import ../rules/overview { Summary }
@@ -108,7 +109,7 @@ view Resemblances() {
         likeness={relative.likeness}
         on.open={
           @is_proposing = false
-          state.open(value)
+          opened_card.open(value)
         }
       />
     }
@@ -120,7 +121,7 @@ fn propose() {
   if state.change_as_me((board, me) => { _ = board.propose(me, description) }) {
     (@draft, @is_proposing) = (blank, false)
     toasts.show("“{description.meaning}” is on the board.", kind: :success)
-    state.open(state.board.cards.keys().last() else return)
+    opened_card.open(state.board.cards.keys().last() else return)
   }
 }
 
@@ -184,6 +185,6 @@ action withdraw(id: CardId) {
     accept: "Withdraw it",
     is_destructive: true,
   ) {
-    if state.change_as_me((board, me) => board.withdraw(me, id)) { state.close() }
+    if state.change_as_me((board, me) => board.withdraw(me, id)) { opened_card.close() }
   }
 }

@@ -1,5 +1,6 @@
 // A card as it appears in a column of the board.
 import icons { Icon }
+import ../opened_card
 import ../rules/overview { Summary }
 import ../rules/tally { Standing }
 import ../state
@@ -8,7 +9,7 @@ import ./sketch { Sketch }
 import ./wording
 
 pub view Tile(summary: Summary) {
-  <article class="tile" aria-label={summary.title()} on.click={state.open(summary.id)}>
+  <article class="tile" aria-label={summary.title()} on.click={opened_card.open(summary.id)}>
     <div class="picture"><Sketch description={summary.description}/></div>
     // A press on this button reaches the card's own handler, so the keys can open it too.
     <h3>

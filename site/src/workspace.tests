@@ -1,4 +1,5 @@
 import ./rules/fixtures { add_card, ana, bia, caio, davi, mother, six_people }
+import ./rules/overview
 
 test "whichever number in a file is made extreme, the file is refused or its board still works" {
   var start = six_people()
