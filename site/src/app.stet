@@ -4,6 +4,8 @@ import site
 import widgets/dialog
 import widgets/toasts
 import widgets/tooltips
+import ./changes
+import ./history
 import ./opened_card
 import ./state
 import ./views/board_screen { BoardScreen }
@@ -18,7 +20,11 @@ import ./views/proposing { ProposeDialog }
 import ./views/who { WhoPicker }
 
 // The rules about changes can't stop a whole board from being replaced, so that always takes a yes.
-claim before state.replace_workspace(_) { dialog.confirm returned true }
+claim before changes.replace_workspace(_) { dialog.confirm returned true }
+
+// Nothing goes round changes.stet to write the board, and so round Undo.
+claim never uses state.save except [changes.take_step]
+claim never uses state.restore except [changes.undo, changes.redo]
 
 // The site works from any folder of its host.
 const config = site.Config { base: "./" }
@@ -58,8 +64,8 @@ view Page() {
           class="ghost icon"
           aria-label="Undo"
           data-tip="Undo"
-          disabled={not state.can_undo}
-          on.click={state.undo()}
+          disabled={not history.can_undo}
+          on.click={changes.undo()}
         >
           <Icon name={icons.undo_2}/>
         </button>
@@ -67,8 +73,8 @@ view Page() {
           class="ghost icon"
           aria-label="Redo"
           data-tip="Redo"
-          disabled={not state.can_redo}
-          on.click={state.redo()}
+          disabled={not history.can_redo}
+          on.click={changes.redo()}
         >
           <Icon name={icons.redo_2}/>
         </button>

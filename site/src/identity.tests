@@ -1,11 +1,11 @@
-// The page remembers who you are, and what you've typed on a card, by ids. Undo and other boards
-// mustn't hand those to another person or another card.
+// The page remembers who you are by an id, as it does what you've typed on a card. Undo and other
+// boards mustn't hand those to another person or another card.
 import random
 import test_tabs { BrowserTab, css, open_tab }
 import ./helpers {
   add_contributor, join, open_as_newcomer, propose_sign, standing, toast, who_you_are,
 }
-import ./rules/fixtures { pick }
+import ./rules/fixtures { ana, bia, caio, joined, pick, six_people }
 
 with test_tabs
 
@@ -112,4 +112,17 @@ test "a join that's been undone isn't followed when the entry is removed" {
   join(tab, "Lu", "Luzia · Nordeste")
   for label in ["Undo", "Change Lu", "Remove", "Undo", "Redo"] { tab.click(label) }
   expect who_you_are(tab) is none
+}
+
+test "a step is taken for a join just if it was one, and not for a board that's opened" {
+  before = Workspace { board: six_people() }
+  var after = copy before
+  after.board.remove_person(caio)
+  after.board.rename_person(ana, "Aninha")
+  expect join_between(before, after) is none
+  after = Workspace { board: joined(six_people(), ana, bia) }
+  expect join_between(before, after) == Join { going: ana, staying: bia }
+  expect join_between(before, Workspace { ..after, copy_id: "another" }) is none
+  again = Workspace { board: joined(after.board, bia, caio) }
+  expect join_between(after, again) == Join { going: bia, staying: caio }
 }

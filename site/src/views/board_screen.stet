@@ -1,5 +1,6 @@
 // The four columns, and the filters above them.
 import extra/sortable
+import ../identity
 import ../rules/board { Stage }
 import ../rules/overview { Summary }
 import ../rules/people { Region }
@@ -77,4 +78,4 @@ pub view BoardScreen() {
   </div>
 }
 
-fn awaits_me(summary: Summary) -> Bool { summary.awaited.has(state.me else return false) }
+fn awaits_me(summary: Summary) -> Bool { summary.awaited.has(identity.me else return false) }

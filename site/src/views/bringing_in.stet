@@ -3,6 +3,7 @@ import text_search
 import extra/data_table/pagination { Pagination }
 import widgets/dialog
 import widgets/toasts
+import ../changes
 import ../rules/board { Board, Choices }
 import ../rules/incoming/contributors
 import ../rules/incoming/preview { Preview }
@@ -29,7 +30,7 @@ fn close() { @incoming = none }
 
 fn accept(shown: Incoming, seen: Preview) {
   chosen = @choices
-  is_done = state.change(board => {
+  is_done = changes.make(board => {
     if board != shown.here { fail Refusal.board_changed }
     _ = board.bring_in(shown.file, chosen) catch refused { fail refused.refusal() }
   })

@@ -2,6 +2,7 @@
 import icons { Icon }
 import widgets/dialog
 import widgets/toasts
+import ../changes
 import ../opened_card
 import ../rules/card { CardId }
 import ../rules/description { form_parts }
@@ -117,7 +118,7 @@ view Merged(summary: Summary) {
 }
 
 fn separate(id: CardId, position: Int) {
-  if state.change(board => { _ = board.separate(id, position) }) {
+  if changes.make(board => { _ = board.separate(id, position) }) {
     toasts.show("It has its own card again, with the answers that belong to it.")
   }
 }

@@ -1,6 +1,8 @@
 // The part of a card's sheet that shows who stands behind the sign, and takes an answer.
 import icons { Icon }
 import widgets/toasts
+import ../changes
+import ../identity
 import ../rules/card { Answer, CardId }
 import ../rules/overview { Summary }
 import ../rules/tally { Standing }
@@ -50,11 +52,11 @@ fn need(standing: Standing) -> Text {
 }
 
 pub view AnswerBox(summary: Summary) {
-  live mine: Answer? = if state.me is some(me) { summary.card.answer_of(me) } else { none }
+  live mine: Answer? = if identity.me is some(me) { summary.card.answer_of(me) } else { none }
 
   <div class="answer">
     <WhoPicker label="Answering as"/>
-    if state.me is some(me) and summary.card.was_proposed_by(me) {
+    if identity.me is some(me) and summary.card.was_proposed_by(me) {
       <p>"You proposed this sign, so others have to confirm it."</p>
     } else {
       <div class="row">
@@ -86,7 +88,7 @@ pub view AnswerBox(summary: Summary) {
 
 fn answer(id: CardId, given: Answer?) {
   before = copy (state.summary_of(id) else return).confirmed_in
-  if not state.change_as_me((board, me) => board.answer(me, id, given)) { return }
+  if not changes.make_as_me((board, me) => board.answer(me, id, given)) { return }
   after = state.summary_of(id) else return
   for region in after.confirmed_in.filter(region => not before.has(region)) {
     toasts.show("“{after.description.meaning}” is now confirmed in {region.label}.", kind: :success)

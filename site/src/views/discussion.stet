@@ -1,5 +1,7 @@
 // The notes and questions on a card.
 import avatar { Avatar }
+import ../changes
+import ../identity
 import ../rules/card { Card, CardId, Note }
 import ../rules/overview { Summary }
 import ../state
@@ -10,7 +12,7 @@ pub view Discussion(summary: Summary) {
 
   fn add_note() {
     (id, note) = (summary.id, @typed)
-    if state.change_as_me((board, me) => board.add_note(me, id, note.text, note.is_question)) {
+    if changes.make_as_me((board, me) => board.add_note(me, id, note.text, note.is_question)) {
       unsent_notes.set(id, UnsentNote {})
     }
   }
@@ -43,12 +45,12 @@ pub view Discussion(summary: Summary) {
 }
 
 fn settle(id: CardId, position: Int) {
-  state.change_as_me((board, me) => board.settle_question(me, id, position))
+  changes.make_as_me((board, me) => board.settle_question(me, id, position))
 }
 
 view NoteRow(card: Card, note: Note, on.settle) {
   live author = state.community.name_of(note.author)
-  live is_for_others = state.me is some(me) and not card.lets_settle(me, note)
+  live is_for_others = identity.me is some(me) and not card.lets_settle(me, note)
 
   <li>
     <Avatar name={@author}/>

@@ -8,7 +8,10 @@ import uploads
 import widgets/dialog
 import widgets/menus
 import widgets/toasts
+import ../changes
 import ../example
+import ../history
+import ../identity
 import ../state
 import ./bringing_in
 import ../workspace { Workspace, empty_workspace, example_workspace, read_workspace }
@@ -117,18 +120,18 @@ action start_empty() {
 action start_example() {
   skip if running
 
-  if await ask_to_replace(example_workspace(), "Load it") { state.act_as(example.first_person) }
+  if await ask_to_replace(example_workspace(), "Load it") { identity.act_as(example.first_person) }
 }
 
 fn ask_to_replace(workspace: Workspace, accept: Str) -> Bool {
   menus.close_popover()
-  detail = "To keep it, download it first. Undo can't bring it back after {state.undo_steps} more changes, after a change in another tab, or once this page is closed or reloaded."
+  detail = "To keep it, download it first. Undo can't bring it back after {history.most_steps} more changes, after a change in another tab, or once this page is closed or reloaded."
   is_agreed = await dialog.confirm(
     "Replace the board that's open?",
     detail: detail,
     accept: accept,
     is_destructive: true,
   )
-  if is_agreed { state.replace_workspace(workspace) }
+  if is_agreed { changes.replace_workspace(workspace) }
   is_agreed
 }

@@ -1,6 +1,7 @@
 // Asks which entry is the same person as another, says what joining them would do, and joins them.
 import widgets/dialog
 import widgets/toasts
+import ../changes
 import ../rules/card { CardId }
 import ../rules/join_preview { JoinPreview }
 import ../rules/people { PersonId, Region }
@@ -19,7 +20,7 @@ pub view JoinDialog(going: PersonId, on.close) {
   fn join() {
     kept = @staying else return
     message = "{name(going)} is joined to {name(kept)}."
-    if not state.join_people(going, kept) { return }
+    if not changes.join_people(going, kept) { return }
     toasts.show(message, kind: :success)
     on.close()
   }

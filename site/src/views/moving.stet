@@ -1,5 +1,7 @@
 // Moving a card to another column, by the buttons on its sheet or by dragging it.
 import widgets/toasts
+import ../changes
+import ../identity
 import ../rules/board { Stage }
 import ../rules/card { CardId }
 import ../rules/overview { Summary }
@@ -23,7 +25,7 @@ table backward(stage: Stage) -> Step? {
 }
 
 fn obstacle(summary: Summary, to: Stage) -> Refusal? {
-  state.board.move_obstacle(state.me else return :unknown_person, summary.card, to)
+  state.board.move_obstacle(identity.me else return :unknown_person, summary.card, to)
 }
 
 // Each step has a place of its own, so that a double click can't take two.
@@ -72,17 +74,17 @@ fn advice(summary: Summary) -> Text {
 }
 
 fn move(id: CardId, to: Stage) {
-  state.move(id, to) catch refusal { toasts.show(explain(refusal, id), kind: :warning) }
+  changes.move(id, to) catch refusal { toasts.show(explain(refusal, id), kind: :warning) }
 }
 
 pub fn drop(id: CardId, to: Stage, before: CardId?) {
-  state.drop(id, to, before) catch refusal { toasts.show(explain(refusal, id), kind: :warning) }
+  changes.drop(id, to, before) catch refusal { toasts.show(explain(refusal, id), kind: :warning) }
 }
 
 // Says why I can't move a card, and names the description if one holds it.
 fn explain(refusal: Refusal, id: CardId) -> Text {
   if refusal == :held_elsewhere
-      and state.me is some(me)
+      and identity.me is some(me)
       and state.board.cards.get(id) is some(card)
       and state.board.holder(card, state.community.people[me].region) is some(alone) {
     proposer = state.community.name_of(alone.proposals[0].proposer)

@@ -2,6 +2,7 @@
 import icons { Icon }
 import widgets/dialog
 import widgets/toasts
+import ../changes
 import ../opened_card
 import ../rules/card { CardId }
 import ../rules/description { Description, Part }
@@ -93,7 +94,7 @@ view MergeOffer(first: Summary, second: Summary) {
 // The merged card opens, which shows the result, and keeps a double click from merging the next
 // pair.
 fn merge(kept: CardId, folded: CardId) {
-  if state.change(board => board.merge(kept, folded)) {
+  if changes.make(board => board.merge(kept, folded)) {
     unsent_notes.merge(kept, folded)
     toasts.show("Merged. Both descriptions are on this card.", kind: :success)
     opened_card.open(kept)
@@ -101,7 +102,7 @@ fn merge(kept: CardId, folded: CardId) {
 }
 
 fn set_apart(first: CardId, second: CardId, is_apart: Bool) {
-  if not state.change(board => board.set_apart(first, second, is_apart)) { return }
+  if not changes.make(board => board.set_apart(first, second, is_apart)) { return }
   toasts.show(
     if is_apart {
       "They're now listed as close variants."
@@ -121,6 +122,6 @@ action link(part: Part, first: Description, second: Description) {
     detail: detail,
     accept: "They're the same",
   ) {
-    state.change(board => board.change_glossary(glossary => glossary.link(part, usual, other)))
+    changes.make(board => board.change_glossary(glossary => glossary.link(part, usual, other)))
   }
 }

@@ -1,5 +1,7 @@
 // Who contributes, whether each region has enough people, and how many it takes to confirm a sign.
 import widgets/dialog
+import ../changes
+import ../identity
 import ../rules/people { Community, Region, Required }
 import ../rules/tally
 import ../state
@@ -40,11 +42,11 @@ view AddPerson() {
 
   fn add() {
     (typed, from) = (@name, @region else return)
-    if not state.change(board => { _ = board.add_person(typed, from) }) { return }
+    if not changes.make(board => { _ = board.add_person(typed, from) }) { return }
     @name = ""
 
     // Whoever starts a board is asked to add themselves first.
-    if state.community.people.keys() is [founder] { state.act_as(founder) }
+    if state.community.people.keys() is [founder] { identity.act_as(founder) }
   }
 
   <form class="add" on.submit={add()}>
@@ -106,5 +108,5 @@ action set_required(number: Int) {
     }
   }
 
-  state.change(board => board.set_required(required))
+  changes.make(board => board.set_required(required))
 }

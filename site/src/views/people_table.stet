@@ -5,6 +5,7 @@ import icons { Icon }
 import extra/data_table
 import widgets/dialog
 import widgets/menus
+import ../changes
 import ../opened_card
 import ../rules/people { PersonId }
 import ../state
@@ -62,7 +63,7 @@ pub view PeopleTable() {
   if @joining is some(person) { <JoinDialog going={person} on.close={@joining = none}/> }
 }
 
-fn remove(person: PersonId) { state.change(board => board.remove_person(person)) }
+fn remove(person: PersonId) { changes.make(board => board.remove_person(person)) }
 
 view Waiting(person: PersonId) {
   live cards = state.summaries.filter(it => it.awaited.has(person))
@@ -88,7 +89,7 @@ view RenameDialog(person: PersonId, on.close) {
     (id, typed) = (person, @name)
 
     // A name that wasn't edited here may have been changed in another tab.
-    if typed == @opened or state.change(board => board.rename_person(id, typed)) { on.close() }
+    if typed == @opened or changes.make(board => board.rename_person(id, typed)) { on.close() }
   }
 
   <dialog.Dialog aria-label="Rename" on.close={on.close()}>

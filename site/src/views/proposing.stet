@@ -4,6 +4,8 @@ import json { Json }
 import storage
 import widgets/dialog
 import widgets/toasts
+import ../changes
+import ../identity
 import ../opened_card
 import ../rules/card { CardId }
 import ../rules/description { Description }
@@ -41,7 +43,7 @@ data Proposer { person: Person? = none }
 Proposer is Json
 
 live last_proposer = storage.slot("draft-proposer", Proposer {})
-live proposer: Person? = if state.me is some(me) { state.community.people[me] } else { none }
+live proposer: Person? = if identity.me is some(me) { state.community.people[me] } else { none }
 
 // The regions follow the proposer, unless someone has chosen others.
 task follow_proposer {
@@ -65,7 +67,7 @@ pub view ProposeButton() {
 }
 
 fn begin() {
-  if Description { ..@draft, regions: [] } == blank and state.me is some(me) {
+  if Description { ..@draft, regions: [] } == blank and identity.me is some(me) {
     @draft.regions = [state.community.people[me].region]
   }
 
@@ -118,7 +120,7 @@ view Resemblances() {
 
 fn propose() {
   description = @draft.trimmed()
-  if state.change_as_me((board, me) => { _ = board.propose(me, description) }) {
+  if changes.make_as_me((board, me) => { _ = board.propose(me, description) }) {
     (@draft, @is_proposing) = (blank, false)
     toasts.show("“{description.meaning}” is on the board.", kind: :success)
     opened_card.open(state.board.cards.keys().last() else return)
@@ -129,7 +131,7 @@ fn propose() {
 pub view ProposerButtons(summary: Summary) {
   var is_correcting = false
 
-  if summary.card.proposals[0].proposer == state.me {
+  if summary.card.proposals[0].proposer == identity.me {
     <div class="row proposer-buttons">
       <button on.click={@is_correcting = true}><Icon name={icons.pencil}/>"Correct"</button>
       if not summary.card.is_locked() {
@@ -150,7 +152,7 @@ view CorrectDialog(summary: Summary, on.close) {
 
   fn save() {
     (id, before, after) = (summary.id, @opened.trimmed(), @correction.trimmed())
-    is_saved = state.change_as_me((board, me) => {
+    is_saved = changes.make_as_me((board, me) => {
       current = board.cards.get(id)?.description() else fail Refusal.unknown_card
       board.correct(me, id, current.with_edits(before, after))
     })
@@ -185,6 +187,6 @@ action withdraw(id: CardId) {
     accept: "Withdraw it",
     is_destructive: true,
   ) {
-    if state.change_as_me((board, me) => board.withdraw(me, id)) { opened_card.close() }
+    if changes.make_as_me((board, me) => board.withdraw(me, id)) { opened_card.close() }
   }
 }

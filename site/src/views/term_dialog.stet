@@ -3,6 +3,7 @@ import icons { Icon }
 import text_search
 import widgets/combobox { Option }
 import widgets/dialog
+import ../changes
 import ../rules/description { Part }
 import ../rules/glossary { Group }
 import ../rules/pictures { Picture }
@@ -97,7 +98,7 @@ fn names_in(chosen: [Option]) -> List<Text> {
 }
 
 fn set_names(part: Part, group: Group, names: [Text]) {
-  state.change(board => board.change_glossary(glossary => {
+  changes.make(board => board.change_glossary(glossary => {
     for name in group.names[1..] {
       if not names.has(name) { glossary.unlink(part, name) }
     }
@@ -107,11 +108,11 @@ fn set_names(part: Part, group: Group, names: [Text]) {
 }
 
 fn prefer(part: Part, name: Str) {
-  state.change(board => board.change_glossary(glossary => glossary.prefer(part, name)))
+  changes.make(board => board.change_glossary(glossary => glossary.prefer(part, name)))
 }
 
 fn draw(part: Part, group: Group, picture: Picture?) {
-  state.change(
+  changes.make(
     board => board.change_glossary(glossary => glossary.set_picture(part, group.names[0], picture))
   )
 }
