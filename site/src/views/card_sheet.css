@@ -21,6 +21,8 @@
 .facts dt { font-size: 0.75rem; font-weight: 400; color: var(--muted-foreground) }
 .facts dd { margin: 0; font-weight: 600 }
 
+.proposer-buttons { margin-top: 0.9rem }
+
 section { display: grid; grid-template-columns: minmax(0, 1fr); gap: 0.8rem; margin-top: 1.1rem; padding-top: 1rem; border-top: 1px solid var(--border) }
 h3 { margin: 0; font-size: 1.15rem }
 

@@ -3,17 +3,19 @@ import icons { Icon }
 import widgets/dialog
 import widgets/toasts
 import ../changes
+import ../identity
 import ../opened_card
 import ../rules/card { CardId }
 import ../rules/description { form_parts }
 import ../rules/overview { Summary }
 import ../state
 import ./confirmations { AnswerBox, Confirmations }
+import ./correcting { CorrectDialog }
 import ./discussion { Discussion }
 import ./moving { NextStep }
-import ./proposing { ProposerButtons }
 import ./related { RelativeRow }
 import ./sketch { Sketch }
+import ./withdrawing { WithdrawButton }
 import ./wording
 
 pub view CardSheet(summary: Summary) {
@@ -66,6 +68,21 @@ view Overview(summary: Summary) {
       <dt>"Proposed by"</dt><dd>{state.community.name_of(summary.card.proposals[0].proposer)}</dd>
     </div>
   </dl>
+}
+
+// These show on a card for the person who proposed it.
+view ProposerButtons(summary: Summary) {
+  var is_correcting = false
+
+  if summary.card.proposals[0].proposer == identity.me {
+    <div class="row proposer-buttons">
+      <button on.click={@is_correcting = true}><Icon name={icons.pencil}/>"Correct"</button>
+      if not summary.card.is_locked() { <WithdrawButton id={summary.id}/> }
+    </div>
+  }
+  if @is_correcting {
+    <CorrectDialog summary={summary} on.close={@is_correcting = false}/>
+  }
 }
 
 view Related(summary: Summary) {

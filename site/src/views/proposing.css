@@ -1,4 +1,2 @@
 .sign-dialog { width: min(58rem, 100vw - 1rem); max-width: none }
 .sign-dialog h2 { margin: 0; font-size: 1.5rem }
-.sign-dialog > h2 { margin-bottom: 1rem }
-.proposer-buttons { margin-top: 0.9rem }
