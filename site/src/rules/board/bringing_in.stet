@@ -135,7 +135,13 @@ pub fn Board.bring_in(edit self, file: Board, choices: Choices) -> Report {
     follows_names(old self, file.community, choices.pairing, result.who)
   }
 
-  // No two of those others become one, and each keeps their region.
+  // The report has those matches, and all but the newcomers become the entries that they name.
+  claim if succeeds {
+    result.matches == matched
+      and (every id, found in matched { found == :newcomer or result.who.get(id) == found.entry() })
+  }
+
+  // Apart from those who were joined away, no two become one, and each keeps their region.
   claim if succeeds {
     keeps_people_apart(old self, file.community, result.who)
       and keeps_regions(old self, file.community, @community, result.who)

@@ -36,48 +36,12 @@ fn Match.used_up(self) -> PersonId? {
   if self is :heir(_) { none } else { @entry() }
 }
 
-spec fn is_unknown(here: Board, name: Str) -> Bool {
-  not here.former_names.has(name_key(name))
-    and (every _, ours in here.community.people { name_key(ours.name) != name_key(name) })
-}
-
-spec fn fits(here: Board, person: Person, choice: PersonId?, found: Match) -> Bool {
-  match found {
-    :heir(id) => here.former_names.get(name_key(person.name)) == id
-    :namesake(id) => {
-      here.community.people.get(id) is some(ours) and name_key(ours.name) == name_key(person.name)
-    }
-    :chosen(id) => {
-      is_unknown(here, person.name) and choice == id and here.community.is_from(id, person.region)
-    }
-    :newcomer => is_unknown(here, person.name)
-  }
-}
-
-// Whether each of a file's people has a match that fits, and nobody else has one.
-pub spec fn all_fit(here: Board, file: Community, chosen: Pairing, matches: Matches) -> Bool {
-  (every id, _ in matches { file.people.has(id) })
-    and (every id, person in file.people {
-      matches.get(id) is some(found) and fits(here, person, chosen.get(id), found)
-    })
-}
-
-pub spec fn is_one_to_one(matches: Matches) -> Bool {
-  every id, one in matches {
-    every other_id, other in matches {
-      id == other_id
-        or one is :heir(_) | :newcomer
-        or other is :heir(_)
-        or one.entry() != other.entry()
-    }
-  }
-}
-
 // A choice that doesn't fit is passed over, since another tab can change the people while a preview
 // is open.
 pub fn match_up(here: Board, file: Board, chosen: Pairing) -> Matches {
   claim all_fit(here, file.community, chosen, result)
   claim is_one_to_one(result)
+  claim every id, partner in chosen { not is_overlooked(here, file, result, id, partner) }
 
   same = namesakes(here.community, file.community)
   var matches = Matches()
@@ -101,6 +65,9 @@ pub fn match_up(here: Board, file: Board, chosen: Pairing) -> Matches {
 
   for id, partner in chosen {
     invariant all_fit(here, file.community, chosen, matches) and is_one_to_one(matches)
+    invariant every done, it in chosen {
+      _rest.has(done) or not is_overlooked(here, file, matches, done, it)
+    }
 
     if matches.get(id) == :newcomer and candidates(here, file, matches, id).has(partner) {
       matches[id] = :chosen(partner)
@@ -113,13 +80,74 @@ pub fn match_up(here: Board, file: Board, chosen: Pairing) -> Matches {
 // Returns whom the editor can pair one of a file's people with: the contributors here from their
 // region whom nobody else has used up.
 pub fn candidates(here: Board, file: Board, matches: Matches, id: PersonId) -> List<PersonId> {
-  claim every it in result {
-    here.community.is_from(it, file.community.people[id].region)
-      and (every other, found in matches { other == id or found.used_up() != it })
+  claim every it: PersonId {
+    result.has(it)
+      == (here.community.is_from(it, file.community.people[id].region)
+        and (every other, found in matches { other == id or found.used_up() != it }))
   }
 
-  taken = Set.of(matches.filter((other, _) => other != id).values().filter_map(it => it.used_up()))
+  var taken = Set<PersonId>()
+  for other, found in matches {
+    invariant every it: PersonId {
+      taken.has(it)
+        == (any done, was in matches { not _rest.has(done) and done != id and was.used_up() == it })
+    }
+
+    if other != id and found.used_up() is some(entry) { taken.add(entry) }
+  }
+
   here.community.people_from(file.community.people[id].region).filter(it => not taken.has(it))
+}
+
+spec fn is_unknown(here: Board, name: Str) -> Bool {
+  not here.former_names.has(name_key(name))
+    and (every _, ours in here.community.people { name_key(ours.name) != name_key(name) })
+}
+
+spec fn fits(here: Board, person: Person, choice: PersonId?, found: Match) -> Bool {
+  match found {
+    :heir(id) => here.former_names.get(name_key(person.name)) == id
+    :namesake(id) => {
+      here.community.people.get(id) is some(ours) and name_key(ours.name) == name_key(person.name)
+    }
+    :chosen(id) => {
+      is_unknown(here, person.name) and choice == id and here.community.is_from(id, person.region)
+    }
+    :newcomer => is_unknown(here, person.name)
+  }
+}
+
+// Whether each of a file's people has a match that fits, and nobody else has one.
+spec fn all_fit(here: Board, file: Community, chosen: Pairing, matches: Matches) -> Bool {
+  (every id, _ in matches { file.people.has(id) })
+    and (every id, person in file.people {
+      matches.get(id) is some(found) and fits(here, person, chosen.get(id), found)
+    })
+}
+
+spec fn is_one_to_one(matches: Matches) -> Bool {
+  every id, one in matches {
+    every other_id, other in matches {
+      id == other_id
+        or one is :heir(_) | :newcomer
+        or other is :heir(_)
+        or one.entry() != other.entry()
+    }
+  }
+}
+
+// Whether someone is left a newcomer, though an entry is from their region and free.
+spec fn is_overlooked(
+  here: Board,
+  file: Board,
+  matches: Matches,
+  id: PersonId,
+  entry: PersonId,
+) -> Bool {
+  matches.get(id) == :newcomer
+    and file.community.people.get(id) is some(person)
+    and here.community.is_from(entry, person.region)
+    and (every _, other in matches { other != :namesake(entry) and other != :chosen(entry) })
 }
 
 spec fn are_namesakes(here: Community, file: Community, id: PersonId, owner: PersonId) -> Bool {
