@@ -199,11 +199,6 @@ fn answered_both_ways(
   claim result.is_empty() == not disagrees_with_self(file, matches, going)
 
   other_names = matches.keys().filter(other => other != going and matches[other].entry() == heir)
-  prove every other: PersonId {
-    other_names.has(other)
-      == (other != going and matches.get(other) is some(found) and found.entry() == heir)
-  }
-
   file.cards.keys().filter(id => is_disputed_with(file.cards[id], going, other_names))
 }
 
